@@ -1,0 +1,3 @@
+# Shard Owner Lookup
+
+A UDP server that tells storage clients which machines own a key. SPEC.md describes it.

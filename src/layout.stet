@@ -1,0 +1,42 @@
+// The operator's description of the cluster, as it's written in the layout file.
+import json { Json }
+
+// These two keep the longest reply within one unfragmented datagram.
+pub const max_copies = 7
+pub const max_name_size = 63
+
+// These two keep a change of layout quick to plan, and small enough to save as one transaction.
+pub const max_shards = 16_384
+pub const max_machines = 4_096
+
+pub const max_capacity = 1_000_000_000_000
+
+// The name of a machine or a rack. It has nothing that the protocol uses as a separator.
+pub type Name = Text
+  where is_name(it), "must be 1 to 63 letters, digits, dots, colons, dashes or underscores"
+
+pub type Capacity = Int where 1 <= it <= max_capacity
+pub type ShardCount = Int where 1 <= it <= max_shards
+pub type CopyCount = Int where 1 <= it <= max_copies
+
+pub data Machine is Json { name: Name, rack: Name, capacity: Capacity }
+
+pub data Layout is Json { shards: ShardCount, copies: CopyCount, machines: List<Machine> }
+  where machines.size <= max_machines, "has more than 4096 machines",
+    machines.size >= copies, "has fewer machines than copies",
+    has_distinct_names(machines), "has two machines with the same name"
+
+fn is_name(text: Str) -> Bool {
+  1 <= text.size <= max_name_size
+    and text.bytes.all(c => c is 'a'..='z' | 'A'..='Z' | '0'..='9' | '.' | ':' | '-' | '_')
+}
+
+fn has_distinct_names(machines: [Machine]) -> Bool {
+  Set.of(machines.map(machine => machine.name)).size == machines.size
+}
+
+// The order of the machines in the file means nothing, so layouts are compared and planned in
+// order of name.
+pub fn Layout.sorted(self) -> Layout {
+  Layout { ..self, machines: @machines.sorted_by(machine => machine.name[..]) }
+}

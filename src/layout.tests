@@ -1,0 +1,43 @@
+fn parse(shards: Int, copies: Int, machines: [Text]) -> Layout {
+  text = "\{\"shards\": {shards}, \"copies\": {copies}, \"machines\": [{machines.join(",")}]}"
+  json.decode_strict<Layout>(text)
+}
+
+fn machine(name: Str, rack: Str = "r", capacity: Int = 1) -> Text {
+  "\{\"name\": \"{name}\", \"rack\": \"{rack}\", \"capacity\": {capacity}}"
+}
+
+test "a layout is read, and sorted by name" {
+  layout = parse(8, 2, [machine("b"), machine("10.0.0.1:7000", "Row_2-a", 40)]).sorted()
+  expect layout.shards == 8 and layout.copies == 2
+  expect layout.machines[0] == Machine { name: "10.0.0.1:7000", rack: "Row_2-a", capacity: 40 }
+}
+
+test "a layout needs a different machine for each copy" {
+  expect parse(8, 1, []) fails json.Error { .. }
+  expect parse(8, 2, [machine("a")]) fails json.Error { .. }
+  expect parse(8, 2, [machine("a"), machine("a", "other")]) fails json.Error { .. }
+}
+
+test "a name that would break a reply is refused" {
+  name = each("", "a b", "a,b", "*", "é", "a".repeat(64))
+  expect parse(8, 1, [machine(name)]) fails json.Error { .. }
+  expect parse(8, 1, [machine("a", name)]) fails json.Error { .. }
+}
+
+test "a number that's out of range is refused" {
+  machines = List.filled_by(4_097, i => machine("m{i}"))
+  expect parse(16_384, 7, machines[1..]).machines.size == 4_096
+  expect parse(8, 1, machines) fails json.Error { .. }
+  for shards in [0, 16_385] {
+    expect parse(shards, 1, machines[..1]) fails json.Error { .. }
+  }
+
+  for copies in [0, 8] {
+    expect parse(8, copies, machines[..8]) fails json.Error { .. }
+  }
+
+  for capacity in [0, -1, 1_000_000_000_001] {
+    expect parse(8, 1, [machine("a", "r", capacity)]) fails json.Error { .. }
+  }
+}

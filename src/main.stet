@@ -1,0 +1,37 @@
+// shard-lookup --listen HOST:PORT --layout FILE [--data DIR]
+//
+// A UDP server that tells storage clients which machines own a key. README.md has the protocol.
+import cli
+import error
+import net
+import serving
+import tasks
+import server/saved_state
+import ./relayout
+import ./server
+import ./state { database }
+
+data Options is cli.Cli {
+  listen: net.Address,  // where clients send their requests
+  layout: cli.File,     // the JSON file that lists the machines
+  data: cli.File?,      // the folder that holds the placement (data by default)
+}
+
+fn run(options: Options) {
+  relayout.apply_file(options.layout.path())
+  socket = net.listen_udp(options.listen.host, options.listen.port)
+  Console.line("listening on {options.listen}")
+  tasks.cancel_when(() => server.serve(socket), () => { _ = Signal.wait_for_term() })
+  if not serving.is_shutting_down() { fail error.other("the socket failed") }
+}
+
+// The exit code is 2 for a bad setting or layout, 3 if the data is in use, 4 if it's damaged, and 1
+// for any other failure.
+fn main() {
+  options = cli.read<Options>("shard-lookup")
+  _serving = serving.begin()
+  data: Path = options.data?.path() else "data"
+  with saved_state.Store = database.open_in(data, saved_state.Options {}) {
+    database.upkeep().run(() => run(options))
+  }
+}

@@ -1,0 +1,36 @@
+// Reads requests. A request is one datagram, "ID COMMAND ARGUMENT…", and its reply begins with the
+// same ID.
+
+pub const max_request_size = 4_096
+pub const max_id_size = 32
+
+// Why a request was rejected. The client gets "ERR" and the case's name.
+pub type Rejection =
+  | bad_request  // An argument is missing, extra or malformed.
+
+type Verb = status
+
+pub type Command = status
+
+// A datagram that's meant for this server, whose arguments haven't been checked yet.
+pub type Request { pub readonly id: Str, verb: Verb, arguments: List<[u8]> }
+
+// Returns none for a datagram that gets no reply. That includes any reply, since two servers that
+// answered each other's errors would never stop.
+pub fn parse(datagram: [u8]) -> Request? {
+  words = datagram.words().list()
+  [id, verb, ..] = words[..] else return none
+  if id.size > max_id_size or not id.all(c => c is '!'..='~') { return none }
+  Request { id: try id.utf8(), verb: try parse_verb(verb), arguments: copy words[2..] }
+}
+
+fn parse_verb(word: [u8]) -> Verb? {
+  Verb.all.first_where(verb => word == verb.name.upper_ascii().bytes)
+}
+
+pub fn Request.command(self) -> Command fails Rejection {
+  match (@verb, @arguments[..]) {
+    (:status, []) => :status
+    else => fail :bad_request
+  }
+}
