@@ -1,0 +1,68 @@
+// A layout as the planner sees it, with its machines and racks numbered, and the rule for which
+// machines may share a shard.
+//
+// A shard's copies are spread over the racks as evenly as the racks' sizes allow. Think of them as
+// laid in layers, with one copy for each rack that still has a free machine. Every layer is whole
+// but the top one. With enough racks there's just one layer, so no two copies share a rack.
+import ./layout { Capacity, CopyCount, Layout, Name, ShardCount }
+
+pub data Member { name: Name, rack: Size, capacity: Capacity }
+pub data Rack { machines: List<Size> = [], capacity: Size = 0 }
+
+pub type Cluster {
+  pub readonly shards: ShardCount,
+  pub readonly copies: CopyCount,
+  pub readonly machines: List<Member>,
+  pub readonly racks: List<Rack>,
+
+  // How many copies each layer has, from the bottom up.
+  pub readonly layers: List<Size>,
+}
+
+pub fn Cluster.new(layout: Layout) -> Cluster {
+  var machines = List<Member>(), racks = List<Rack>(), rack_numbers = Map<Text, Size>()
+  for number, machine in layout.machines {
+    rack = rack_numbers.get_or_insert(machine.rack, racks.size)
+    if rack == racks.size { racks.push(Rack {}) }
+    racks[rack].machines.push(number)
+    racks[rack].capacity += machine.capacity
+    machines.push(Member { name: machine.name, rack, capacity: machine.capacity })
+  }
+
+  layers = layers_of(layout.copies, racks)
+  Cluster { shards: layout.shards, copies: layout.copies, machines, racks, layers }
+}
+
+fn layers_of(copies: CopyCount, racks: [Rack]) -> List<Size> {
+  var layers = List<Size>()
+  while layers.sum() < copies {
+    with_free_machine = racks.count(rack => rack.machines.size > layers.size)
+    if with_free_machine == 0 { panic("a layout has a machine for each copy") }
+    layers.push(min(with_free_machine, copies - layers.sum()))
+  }
+
+  layers
+}
+
+// Whether a shard whose copies are on `owners` can put another on `machine`, and still end up
+// evenly spread.
+pub fn Cluster.admits(self, owners: [Size], machine: Size) -> Bool {
+  not owners.has(machine) and @admits_rack(owners, @machines[machine].rack)
+}
+
+// The same for any one of a rack's machines.
+pub fn Cluster.admits_rack(self, owners: [Size], rack: Size) -> Bool {
+  layer = @copies_in(rack, owners)
+  top = @layers.size - 1
+  if layer > top or layer == @racks[rack].machines.size { return false }
+  layer < top or @copies_in_top_layer(owners) < @layers[top]
+}
+
+fn Cluster.copies_in(self, rack: Size, owners: [Size]) -> Size {
+  owners.count(owner => @machines[owner].rack == rack)
+}
+
+fn Cluster.copies_in_top_layer(self, owners: [Size]) -> Size {
+  height = @layers.size
+  owners.count(owner => @copies_in(@machines[owner].rack, owners) == height) / height
+}
