@@ -1,5 +1,5 @@
 // Layouts for the tests of several modules.
-import ./layout { Layout, Machine }
+import ./layout { CopyCount, Layout, Machine }
 
 // Builds a layout from words such as "a1 a2 b1*3". A machine's rack is the first letter of its
 // name, and its capacity is 1 unless a star gives another.
@@ -11,4 +11,24 @@ fn machine_of(word: Str) -> Machine {
   (name, digits) = word.cut('*')
   capacity = (digits else "1").to_int() else panic("a capacity is a number")
   Machine { name, rack: name[..1], capacity }
+}
+
+// A machine for a generated layout, with few enough racks that they're often shared or too few.
+pub data AnyMachine { rack: u8, capacity: u8 }
+
+pub type FewShards = Int where 1 <= it <= 40
+
+// The machines are named by their positions, so two generated layouts overlap, and a machine may
+// change its rack or its capacity from one to the next. Machines are added if there are too few.
+pub fn generated_layout(shards: FewShards, copies: CopyCount, drawn: [AnyMachine]) -> Layout {
+  machines = List.filled_by(max(drawn.size, copies), at => {
+    machine = drawn.get(at) else AnyMachine { rack: u8(at), capacity: 0 }
+    Machine { name: "m{at}", rack: "r{machine.rack % 8}", capacity: 1 + Int(machine.capacity) }
+  })
+
+  Layout { shards, copies, machines }.sorted()
+}
+
+pub fn without(layout: Layout, name: Str) -> Layout {
+  Layout { ..layout, machines: layout.machines.filter(machine => machine.name != name) }
 }

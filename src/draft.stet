@@ -1,0 +1,99 @@
+// A placement that's being worked out, with running totals of how far each machine and rack is from
+// its share.
+import random
+import ./cluster { Cluster }
+import ./shares
+
+pub type Draft {
+  pub readonly cluster: Cluster,
+  pub readonly owners: List<List<Size>>,  // Each shard's machines.
+
+  // How many more copies each should have. It's negative for one that has too many.
+  pub readonly machine_needs: List<Int>,
+  pub readonly rack_needs: List<Int>,
+
+  // Ties are broken at random, so that a machine shares its shards with many others, which can all
+  // help to replace it.
+  rng: random.Rng,
+}
+
+pub fn Draft.new(take cluster: Cluster, take owners: List<List<Size>>, seed: u64) -> Draft {
+  var loads = List<Size>.filled(cluster.machines.size, 0)
+  for machines in owners {
+    for machine in machines { loads[machine] += 1 }
+  }
+
+  fair = shares.fair_shares(cluster, loads)
+  machine_needs = List.filled_by(loads.size, machine => fair[machine] - loads[machine])
+  rack_needs = cluster.racks.map(rack => rack.machines.sum(machine => machine_needs[machine]))
+  Draft { cluster, owners, machine_needs, rack_needs, rng: random.new(seed) }
+}
+
+pub fn Draft.shuffled_shards(edit self) -> List<Size> {
+  var shards = List.filled_by(@owners.size, shard => Size(shard))
+  @rng.shuffle(edit shards)
+  shards
+}
+
+pub fn Draft.add(edit self, shard: Size, machine: Size) {
+  require @cluster.admits(@owners[shard], machine)
+
+  @owners[shard].push(machine)
+  @change_need(machine, -1)
+}
+
+fn Draft.change_need(edit self, machine: Size, change: Int) {
+  @machine_needs[machine] += change
+  @rack_needs[@cluster.machines[machine].rack] += change
+}
+
+// Returns the best machine for one more copy of a shard that's on `owners`. The rack is chosen
+// first, since a large one needs nearly every shard, and couldn't make up for one that it missed.
+pub fn Draft.neediest_machine(edit self, owners: [Size]) -> Size {
+  rack = most_urgent(
+    @rack_needs.size,
+    edit @rng,
+    rack => urgency(@rack_needs[rack], @cluster.racks[rack].capacity),
+    rack => @cluster.admits_rack(owners, rack),
+  )
+  @neediest_in(rack, owners)
+}
+
+// The rack has to have a machine that isn't one of `owners`.
+pub fn Draft.neediest_in(edit self, rack: Size, owners: [Size]) -> Size {
+  machines = @cluster.racks[rack].machines
+  at = most_urgent(
+    machines.size,
+    edit @rng,
+    at => urgency(@machine_needs[machines[at]], @cluster.machines[machines[at]].capacity),
+    at => not owners.has(machines[at]),
+  )
+  machines[at]
+}
+
+// The greatest need comes first. Once no need is left, it's whoever would be overfilled by the
+// least for its size.
+fn urgency(need: Int, capacity: Size) -> F64 {
+  if need > 0 { F64(need) } else { F64(need - 1) / F64(capacity) }
+}
+
+// Chooses among the allowed numbers below `count`, of which there has to be one.
+fn most_urgent(
+  count: Size,
+  edit rng: random.Rng,
+  urgency_of: fn(Size) -> F64,
+  is_allowed: fn(Size) -> Bool,
+) -> Size {
+  start = rng.below(count)
+  var best: Size? = none, highest = -F64.infinity()
+  for step in start..start + count {
+    candidate = if step < count { step } else { step - count }
+    value = urgency_of(candidate)
+    if value > highest and is_allowed(candidate) {
+      best = candidate
+      highest = value
+    }
+  }
+
+  best else panic("a shard that lacks a copy has somewhere to put it")
+}
