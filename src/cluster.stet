@@ -9,6 +9,10 @@ import ./layout { Capacity, CopyCount, Layout, Name, ShardCount }
 pub data Member { name: Name, rack: Size, capacity: Capacity }
 pub data Rack { machines: List<Size> = [], capacity: Size = 0 }
 
+// Some of the machines, listed by rack, so that a search can pass over a whole rack at once.
+pub type Group = List<RackPart>
+pub data RackPart { rack: Size, machines: List<Size> }
+
 pub type Cluster {
   pub readonly shards: ShardCount,
   pub readonly copies: CopyCount,
@@ -44,18 +48,31 @@ fn layers_of(copies: CopyCount, racks: [Rack]) -> List<Size> {
   layers
 }
 
+pub fn Cluster.group(self, is_member: fn(Size) -> Bool) -> Group {
+  var group = List<RackPart>()
+  for number, rack in @racks {
+    machines = rack.machines.filter(machine => is_member(machine))
+    if not machines.is_empty() { group.push(RackPart { rack: number, machines }) }
+  }
+
+  group
+}
+
 // Whether a shard whose copies are on `owners` can put another on `machine`, and still end up
 // evenly spread.
 pub fn Cluster.admits(self, owners: [Size], machine: Size) -> Bool {
   not owners.has(machine) and @admits_rack(owners, @machines[machine].rack)
 }
 
-// The same for any one of a rack's machines.
-pub fn Cluster.admits_rack(self, owners: [Size], rack: Size) -> Bool {
+// The same for at least one of these machines.
+pub fn Cluster.admits_part(self, owners: [Size], part: RackPart) -> Bool {
+  @admits_rack(owners, part.rack) and part.machines.any(machine => not owners.has(machine))
+}
+
+fn Cluster.admits_rack(self, owners: [Size], rack: Size) -> Bool {
   layer = @copies_in(rack, owners)
   top = @layers.size - 1
-  if layer > top or layer == @racks[rack].machines.size { return false }
-  layer < top or @copies_in_top_layer(owners) < @layers[top]
+  layer < top or (layer == top and @copies_in_top_layer(owners) < @layers[top])
 }
 
 fn Cluster.copies_in(self, rack: Size, owners: [Size]) -> Size {

@@ -1,7 +1,7 @@
 // A placement that's being worked out, with running totals of how far each machine and rack is from
 // its share.
 import random
-import ./cluster { Cluster }
+import ./cluster { Cluster, Group }
 import ./shares
 
 pub type Draft {
@@ -42,31 +42,43 @@ pub fn Draft.add(edit self, shard: Size, machine: Size) {
   @change_need(machine, -1)
 }
 
+pub fn Draft.move(edit self, shard: Size, from: Size, to: Size) {
+  require @owners[shard].has(from)
+
+  @owners[shard].retain(machine => machine != from)
+  @change_need(from, 1)
+  @add(shard, to)
+}
+
+pub fn Draft.others(self, shard: Size, except: Size) -> List<Size> {
+  @owners[shard].filter(machine => machine != except)
+}
+
 fn Draft.change_need(edit self, machine: Size, change: Int) {
   @machine_needs[machine] += change
   @rack_needs[@cluster.machines[machine].rack] += change
 }
 
-// Returns the best machine for one more copy of a shard that's on `owners`. The rack is chosen
-// first, since a large one needs nearly every shard, and couldn't make up for one that it missed.
-pub fn Draft.neediest_machine(edit self, owners: [Size]) -> Size {
-  rack = most_urgent(
-    @rack_needs.size,
+// Returns the group's best machine for one more copy of a shard that's on `owners`, if any may take
+// it. The rack is chosen first, since a large one needs nearly every shard, and couldn't make up
+// for one that it missed.
+pub fn Draft.neediest_in(edit self, group: Group, owners: [Size]) -> Size? {
+  at = try most_urgent(
+    group.size,
     edit @rng,
-    rack => urgency(@rack_needs[rack], @cluster.racks[rack].capacity),
-    rack => @cluster.admits_rack(owners, rack),
+    at => urgency(@rack_needs[group[at].rack], @cluster.racks[group[at].rack].capacity),
+    at => @cluster.admits_part(owners, group[at]),
   )
-  @neediest_in(rack, owners)
+  @neediest_of(group[at].machines, owners)
 }
 
-// The rack has to have a machine that isn't one of `owners`.
-pub fn Draft.neediest_in(edit self, rack: Size, owners: [Size]) -> Size {
-  machines = @cluster.racks[rack].machines
-  at = most_urgent(
+// The same for a list of machines, whatever their racks need.
+pub fn Draft.neediest_of(edit self, machines: [Size], owners: [Size]) -> Size? {
+  at = try most_urgent(
     machines.size,
     edit @rng,
     at => urgency(@machine_needs[machines[at]], @cluster.machines[machines[at]].capacity),
-    at => not owners.has(machines[at]),
+    at => @cluster.admits(owners, machines[at]),
   )
   machines[at]
 }
@@ -77,13 +89,14 @@ fn urgency(need: Int, capacity: Size) -> F64 {
   if need > 0 { F64(need) } else { F64(need - 1) / F64(capacity) }
 }
 
-// Chooses among the allowed numbers below `count`, of which there has to be one.
+// Chooses among the allowed numbers below `count`.
 fn most_urgent(
   count: Size,
   edit rng: random.Rng,
   urgency_of: fn(Size) -> F64,
   is_allowed: fn(Size) -> Bool,
-) -> Size {
+) -> Size? {
+  if count == 0 { return none }
   start = rng.below(count)
   var best: Size? = none, highest = -F64.infinity()
   for step in start..start + count {
@@ -95,5 +108,5 @@ fn most_urgent(
     }
   }
 
-  best else panic("a shard that lacks a copy has somewhere to put it")
+  best
 }

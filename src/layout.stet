@@ -40,3 +40,8 @@ fn has_distinct_names(machines: [Machine]) -> Bool {
 pub fn Layout.sorted(self) -> Layout {
   Layout { ..self, machines: @machines.sorted_by(machine => machine.name[..]) }
 }
+
+// Whether this layout is `before` with some machines taken out, and no other change.
+pub fn Layout.only_removes_from(self, before: Layout) -> Bool {
+  @copies == before.copies and Set.of(before.machines).has_all(Set.of(@machines))
+}

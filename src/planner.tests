@@ -1,11 +1,21 @@
 import ./layout { CopyCount }
+import ./shares
 import ./samples { AnyMachine, FewShards, generated_layout, layout_of, without }
 
 fn first_plan(layout: Layout) -> List<List<Name>> {
-  plan(layout, List.filled(layout.shards, List<Name>()), 1)
+  plan(layout, none, List.filled(layout.shards, List<Name>()), 1)
 }
 
-fn replan(owners: [List<Name>], layout: Layout) -> List<List<Name>> { plan(layout, owners, 2) }
+// Returns the new owner in each move that's needed to get from one layout's plan to another's.
+fn moves_between(before: Layout, after: Layout) -> List<Name> {
+  owners = first_plan(before)
+  var arrivals = List<Name>()
+  for shard, names in plan(after, before, owners, 2) {
+    arrivals.append(names.filter(name => not owners[shard].has(name)))
+  }
+
+  arrivals
+}
 
 fn loads(layout: Layout, owners: [List<Name>]) -> List<Size> {
   layout.machines.map(machine => owners.count(names => names.has(machine.name)))
@@ -33,20 +43,21 @@ test "the first placement follows capacity" {
 test "a removed machine's copies are shared out by capacity" {
   layout = layout_of(1_000, 3, "a1 a2 b1 b2*2 c1 c2 d1 d2*2 e1 e2")
   smaller = without(layout, "a1")
-  for at, load in loads(smaller, replan(first_plan(layout), smaller)) {
+  for at, load in loads(smaller, plan(smaller, layout, first_plan(layout), 2)) {
     expect (load - 3_000 * smaller.machines[at].capacity / 11).abs() <= 2
   }
 }
 
-test "copies are spread over the racks after any change of layout" (
+test "a plan spreads the copies over the racks, and gives each machine exactly its share" (
   shards: FewShards,
   layouts: List<(CopyCount, List<AnyMachine>)>,
 ) {
   var owners = List.filled(shards, List<Name>())
   for (copies, machines) in layouts {
     layout = generated_layout(shards, copies, machines)
-    owners = replan(owners, layout)
+    owners = plan(layout, none, owners, 2)
     expect_even_spread(layout, owners)
+    expect loads(layout, owners) == shares.fair_shares(Cluster(layout), loads(layout, owners))
   }
 }
 
@@ -59,8 +70,9 @@ test "removing machines moves only the copies that they held" (
   var layout = generated_layout(shards, copies, machines), owners = first_plan(layout)
   for removal in removals.first_items(layout.machines.size - copies) {
     removed = layout.machines[removal % layout.machines.size].name
+    before = layout
     layout = without(layout, removed)
-    next = replan(owners, layout)
+    next = plan(layout, before, owners, 2)
     expect_even_spread(layout, next)
     for shard, names in owners {
       expect names.all(name => name == removed or next[shard].has(name))
@@ -68,4 +80,49 @@ test "removing machines moves only the copies that they held" (
 
     owners = next
   }
+}
+
+test "adding a machine moves only the copies that it takes" {
+  before = layout_of(1_100, 3, "a1 a2 b1 b2 c1 c2 d1 d2 e1 e2")
+  added = each("a3", "f1")
+  after = layout_of(1_100, 3, "a1 a2 b1 b2 c1 c2 d1 d2 e1 e2 {added}")
+  expect moves_between(before, after) == List<Name>.filled(300, added)
+}
+
+test "a machine that replaces another in its rack takes just its copies" {
+  moves = moves_between(layout_of(600, 2, "a1 a2 b1 c1"), layout_of(600, 2, "a1 a3 b1 c1"))
+  expect moves == List<Name>.filled(300, "a3")
+}
+
+test "a machine that grows takes copies from the others" {
+  moves = moves_between(layout_of(600, 2, "a1 b1 c1 d1"), layout_of(600, 2, "a1*2 b1 c1 d1"))
+  expect moves == List<Name>.filled(180, "a1")
+}
+
+test "a third rack takes one of the two copies that shared a rack" {
+  moves = moves_between(layout_of(100, 3, "a1 a2 b1 b2"), layout_of(100, 3, "a1 a2 b1 b2 c1"))
+  expect moves == List<Name>.filled(100, "c1")
+}
+
+test "a copy is passed along a chain when no direct move is allowed" {
+  // a1 has a copy too many and b1 one too few, but b1 has both of a1's shards.
+  layout = layout_of(3, 2, "a1 b1*3 c1 d1")
+  owners: List<List<Name>> = [["a1", "b1"], ["a1", "b1"], ["c1", "d1"]]
+  expect loads(layout, plan(layout, none, owners, 2)) == [1, 3, 1, 1]
+}
+
+test "when many copies need a stopover, none takes more than one" {
+  // Rack b needs the 300 shards that it lacks, but their machines can spare only 200.
+  layout = layout_of(600, 2, "a1 a2 a3 a4 b1*12 c1*4 d1*4")
+  owners = List.filled_by(600, shard => {
+    pair: List<Name> = if shard < 300 { ["a{1 + shard % 4}", "b1"] } else { ["c1", "d1"] }
+    pair
+  })
+
+  next = plan(layout, none, owners, 2)
+  expect loads(layout, next) == [50, 50, 50, 50, 600, 200, 200]
+
+  // b1 takes 200 copies directly, and the last 100 take two moves each.
+  moves = List.filled_by(600, shard => next[shard].count(name => not owners[shard].has(name)))
+  expect moves.sum() == 400
 }

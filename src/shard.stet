@@ -1,0 +1,118 @@
+// Where one shard's copies are, and the only two ways in which that changes: the planner gives it
+// new owners, or a machine confirms its copy.
+import server/store
+import ./layout { Name }
+
+// A copy that a machine has yet to make. The ticket is the revision that planned it, so if the
+// machine loses the shard and gets it back, a confirmation of the earlier move doesn't count.
+pub data Move { machine: Name, ticket: Size }
+
+pub type Shard {
+  // It goes up whenever the read or write destinations change.
+  pub readonly revision: Size = 0,
+
+  pub readonly settled: List<Name> = [],  // Confirmed copies that are to stay.
+  pub readonly leaving: List<Name> = [],  // Confirmed copies that are being replaced.
+  pub readonly moves: List<Move> = [],
+}
+  claim every move in @moves { move.ticket <= @revision }
+
+pub Shard is store.Row
+
+pub fn Shard.new() -> Shard {
+  claim result.readers().is_empty()
+
+  Shard {}
+}
+
+// The machines whose copies are confirmed.
+pub fn Shard.readers(self) -> List<Name> { @settled + @leaving }
+
+// The machines whose copies aren't confirmed yet.
+pub fn Shard.arriving(self) -> List<Name> { @moves.map(move => move.machine) }
+
+pub fn Shard.writers(self) -> List<Name> {
+  claim every machine in @readers() { result.has(machine) }
+  claim every move in @moves { result.has(move.machine) }
+
+  @readers() + @arriving()
+}
+
+// The machines that will hold the shard once its moves are confirmed.
+pub fn Shard.owners(self) -> List<Name> { @settled + @arriving() }
+
+// Plans a move to each of `owners` that has no confirmed copy, and cancels any other move.
+pub fn Shard.assign(edit self, owners: [Name]) {
+  claim every machine in @owners() { owners.has(machine) }
+  claim every owner in owners {
+    @settled.has(owner) or any move in @moves { move.machine == owner }
+  }
+
+  // **No reads without a confirmation.**
+  claim every machine in @readers() { (old self).readers().has(machine) }
+
+  // **No copy is given up early.**
+  claim every machine in (old self).readers() {
+    @readers().has(machine) or every owner in owners { @readers().has(owner) }
+  }
+
+  // **A ticket is never used again.** Each move is one that was under way, or has a later ticket
+  // than any that was ever given out.
+  claim every move in @moves { (old @moves).has(move) or move.ticket > old @revision }
+  claim @revision >= old @revision
+
+  current = @owners()
+  if owners.all(owner => current.has(owner)) and current.all(owner => owners.has(owner)) { return }
+
+  readers = @readers()
+  revision = @revision + 1
+  moves = owners.filter(owner => not readers.has(owner)).map(owner => @move_to(owner, revision))
+  @revision = revision
+  @settled = readers.filter(reader => owners.has(reader))
+  @leaving = if moves.is_empty() { [] } else { readers.filter(reader => not owners.has(reader)) }
+  @moves = moves
+}
+
+// A move that's under way keeps its ticket, since its machine hasn't missed any writes.
+fn Shard.move_to(self, machine: Name, new_ticket: Size) -> Move {
+  claim result.machine == machine
+
+  @moves.first_where(move => move.machine == machine) else Move { machine, ticket: new_ticket }
+}
+
+// Records that a move's copy is complete, and gives up the copy that it replaces. Does nothing if
+// no such move is under way.
+pub fn Shard.confirm(edit self, move: Move, rack_of: fn(Name) -> Name) {
+  spec is_under_way = (old @moves).has(move)
+
+  claim if not is_under_way { self == old self }
+  claim if is_under_way { @readers().has(move.machine) and @revision > old @revision }
+  claim every machine: Name { @owners().has(machine) == (old self).owners().has(machine) }
+  claim every other in @moves { (old @moves).has(other) }
+
+  // **No reads without a confirmation.**
+  claim every machine in @readers() { (old self).readers().has(machine) or machine == move.machine }
+
+  // **No copy is given up early.**
+  claim @moves.is_empty() or @readers().size >= (old self).readers().size
+
+  at = @moves.find(move) else return
+  _ = @moves.remove(at)
+  @settled.push(move.machine)
+  @revision += 1
+  if @moves.is_empty() {
+    @leaving.clear()
+  } else if @leaving.size > @moves.size {
+    _ = @leaving.remove(least_needed(@leaving, @settled, rack_of))
+  }
+}
+
+// Returns the position of the leaving copy whose rack has the most confirmed copies. Giving that
+// one up keeps the confirmed copies in different racks, in whichever order the moves finish.
+fn least_needed(leaving: [Name], settled: [Name], rack_of: fn(Name) -> Name) -> Size {
+  require not leaving.is_empty()
+
+  racks = (leaving + settled).map(machine => rack_of(machine))
+  racks[..leaving.size].find_max_by(rack => racks.count(other => other == rack))
+    else panic("some copy is leaving")
+}

@@ -1,0 +1,74 @@
+fn names(text: Str) -> List<Name> { text.words().map(word => Name(word)) }
+
+// As in the sample layouts, a machine's rack is the first letter of its name.
+fn Shard.finish(edit self, machine: Str, ticket: Size) {
+  @confirm(Move { machine, ticket }, name => name[..1])
+}
+
+fn Shard.describe(self) -> Text { "read {@readers().join(" ")}, write {@writers().join(" ")}" }
+
+fn settled_on(owners: Str) -> Shard {
+  var shard = Shard()
+  shard.assign(names(owners))
+  for owner in owners.words() { shard.finish(owner, 1) }
+
+  shard
+}
+
+test "a new owner is written to at once, and read from once it confirms" {
+  var shard = settled_on("a1 b1")
+  shard.assign(names("b1 c1"))
+  expect shard.describe() == "read b1 a1, write b1 a1 c1"
+  expect shard.moves == [Move { machine: "c1", ticket: 4 }]
+
+  shard.finish("c1", 4)
+  expect shard.describe() == "read b1 c1, write b1 c1" and shard.revision == 5
+}
+
+test "the same owners in another order change nothing" {
+  var shard = settled_on("a1 b1")
+  shard.assign(names("b1 a1"))
+  expect shard == settled_on("a1 b1")
+}
+
+test "a move keeps its ticket while it's under way, and gets a new one if it's planned again" {
+  var shard = settled_on("a1 b1")
+  shard.assign(names("b1 c1"))
+  shard.assign(names("c1 d1"))
+  expect shard.moves == [Move { machine: "c1", ticket: 4 }, Move { machine: "d1", ticket: 5 }]
+
+  shard.assign(names("a1 b1"))
+  expect shard.describe() == "read b1 a1, write b1 a1"
+
+  shard.assign(names("b1 c1"))
+  shard.finish("c1", 4)
+  expect shard.describe() == "read b1 a1, write b1 a1 c1"
+}
+
+test "each confirmation gives up the old copy in its own rack, if there is one" {
+  var shard = settled_on("a1 b1 c1")
+  shard.assign(names("b2 c2 d1"))
+  shard.finish("c2", 5)
+  expect shard.readers() == names("c2 a1 b1")
+  shard.finish("b2", 5)
+  expect shard.readers() == names("c2 b2 a1")
+  shard.finish("d1", 5)
+  expect shard.readers() == names("c2 b2 d1")
+}
+
+test "with more copies than before, no old one is given up until there are enough" {
+  var shard = settled_on("a1")
+  shard.assign(names("b1 c1"))
+  shard.finish("b1", 3)
+  expect shard.readers() == names("b1 a1")
+}
+
+test "with fewer copies than before, the extra ones go once every owner has its own" {
+  var shard = settled_on("a1 b1 c1")
+  shard.assign(names("a1 d1"))
+  expect shard.readers() == names("a1 b1 c1")
+  shard.finish("d1", 5)
+  expect shard.readers() == names("a1 d1")
+  shard.assign(names("d1"))
+  expect shard.describe() == "read d1, write d1"
+}
