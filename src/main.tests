@@ -32,9 +32,21 @@ fn restart_with(layout_file: Str) {
   start([])
 }
 
+// Reads every page of a listing, and returns its lines.
+fn moves(machine: Str) -> List<Text> {
+  var lines = List<Text>(), first = "0"
+  loop {
+    page = ask("MOVES {machine} {first}")
+    for line in page.lines()[1..] { lines.push(line) }
+
+    if page.lines()[0] == "OK end" { return lines }
+    first = page.lines()[0].strip_prefix("OK next ") else panic("MOVES failed: {page}")
+  }
+}
+
 test "a reply begins with its request's ID" {
   with_server(layout_of(8, 2, "a1 b1 c1"), () => {
-    expect send("x-1 STATUS\n") == "x-1 OK layout 1 shards 8 copies 2 machines 3\n"
+    expect send("x-1 STATUS\n") == "x-1 OK layout 1 shards 8 copies 2 machines 3 moving 8\n"
     expect send("x-2 STATUS of it all") == "x-2 ERR bad_request\n"
   })
 }
@@ -68,5 +80,37 @@ test "a shutdown exits with 0, and a start with a bad layout with 2" {
     restart_with(`{"shards": 8, "copies": 1, "machines": []}`)
     expect since.exit_codes() == [0, 2]
     expect since.was_logged("fewer machines than copies")
+  })
+}
+
+test "the first layout's copies are all moves, listed for one machine or for all" {
+  with_server(layout_of(2, 2, "a1 b1"), () => {
+    expect ask("MOVES a1 0") == "OK end\n0 a1 1\n1 a1 1"
+    expect ask("MOVES b1 1") == "OK end\n1 b1 1"
+    expect ask("MOVES b1 2") == "OK end"
+    expect moves("*").sorted() == ["0 a1 1", "0 b1 1", "1 a1 1", "1 b1 1"]
+    expect ask("STATUS a1") == "OK confirmed 0 arriving 2"
+
+    for request in ["STATUS c1", "MOVES c1 0"] { expect ask(request) == "ERR unknown_machine" }
+    for request in ["MOVES a1", "MOVES a1 -1", "MOVES a,b 0", "MOVES * 99999999999999999999"] {
+      expect ask(request) == "ERR bad_request"
+    }
+  })
+}
+
+test "a long listing comes in pages, with each move once" {
+  with_server(layout_of(300, 3, "a1 b1 c1 d1"), () => {
+    expect ask("MOVES * 0").starts_with("OK next ")
+    all = moves("*")
+    expect all.size == 900 and Set.of(all).size == 900
+    expect moves("c1") == all.filter(line => line.contains("c1"))
+  })
+}
+
+test "the number of shards can't change" {
+  with_server(layout_of(8, 1, "a1"), () => {
+    since = checkpoint()
+    restart_with(json.encode(layout_of(9, 1, "a1")))
+    expect since.exit_codes() == [0, 2] and since.was_logged("must keep 8 shards")
   })
 }

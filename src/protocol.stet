@@ -1,16 +1,22 @@
 // Reads requests. A request is one datagram, "ID COMMAND ARGUMENT…", and its reply begins with the
 // same ID.
+import ./layout { Name }
 
 pub const max_request_size = 4_096
+pub const max_reply_size = 1_452  // The most that Ethernet carries over IPv6 without fragments.
 pub const max_id_size = 32
 
 // Why a request was rejected. The client gets "ERR" and the case's name.
 pub type Rejection =
-  | bad_request  // An argument is missing, extra or malformed.
+  | bad_request      // An argument is missing, extra or malformed.
+  | unknown_machine  // No layout has had that machine.
 
-type Verb = status
+type Verb = moves | status
 
-pub type Command = status
+pub type Command =
+  | moves(machine: Name?, first_shard: Int)  // With none, the moves to every machine.
+  | status
+  | machine_status(Name)
 
 // A datagram that's meant for this server, whose arguments haven't been checked yet.
 pub type Request { pub readonly id: Str, verb: Verb, arguments: List<[u8]> }
@@ -30,7 +36,21 @@ fn parse_verb(word: [u8]) -> Verb? {
 
 pub fn Request.command(self) -> Command fails Rejection {
   match (@verb, @arguments[..]) {
+    (:moves, [machine, first]) => {
+      :moves(if machine == "*" { none } else { parse_name(machine) }, parse_number(first))
+    }
     (:status, []) => :status
+    (:status, [machine]) => :machine_status(parse_name(machine))
     else => fail :bad_request
   }
+}
+
+fn parse_name(word: [u8]) -> Name fails Rejection {
+  text = word.utf8() else fail :bad_request
+  Name.of(text) else fail :bad_request
+}
+
+fn parse_number(word: [u8]) -> Size fails Rejection {
+  number = word.parse_digits(10) else fail :bad_request
+  Size.of(number) else fail :bad_request
 }

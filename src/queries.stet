@@ -1,8 +1,44 @@
 // The replies to the commands that only read.
+import ./layout { Name }
+import ./protocol { Rejection }
+import ./shard { Shard }
 import ./state { State }
+
+// This leaves room for the ID and the first line, and holds all the moves of any one shard.
+const max_listing_size = protocol.max_reply_size - protocol.max_id_size - " OK next 16383\n".size
 
 pub fn status(state: State) -> Text {
   layout = state.layout() else panic("a layout is applied before the server listens")
   "OK layout {state.layout_number} shards {layout.shards} copies {layout.copies}"
-    + " machines {layout.machines.size}"
+    + " machines {layout.machines.size} moving {state.moving_count(none)}"
+}
+
+pub fn machine_status(state: State, machine: Name) -> Text fails Rejection {
+  check_known(state, machine)
+  "OK confirmed {state.confirmed_count(machine)} arriving {state.moving_count(machine)}"
+}
+
+// Lists the moves to this machine, or with none, all of them. A page ends between two shards.
+pub fn moves(state: State, machine: Name?, first: Int) -> Text fails Rejection {
+  if machine is some(name) { check_known(state, name) }
+
+  var heading = "OK end", listing = ""
+  state.visit_moving(machine, first, (number, shard) => {
+    lines = move_lines(number, shard, machine)
+    fits = listing.size + lines.size <= max_listing_size
+    if fits { listing += lines } else { heading = "OK next {number}" }
+    fits
+  })
+
+  heading + listing
+}
+
+fn move_lines(number: Int, shard: Shard, machine: Name?) -> Text {
+  wanted = shard.moves.filter(move => machine is none or machine == move.machine)
+  wanted.map(move => "\n{number} {move.machine} {move.ticket}").join("")
+}
+
+// A misspelled name mustn't look like a machine that's empty, and so safe to turn off.
+fn check_known(state: State, machine: Name) fails Rejection {
+  if not state.knows(machine) { fail :unknown_machine }
 }

@@ -35,6 +35,8 @@ fn answer(socket: net.Socket, datagram: Datagram) {
 
 fn run(command: Command) -> Text {
   match command {
+    :moves(machine, first) => queries.moves(database.state(), machine, first)
     :status => queries.status(database.state())
+    :machine_status(machine) => queries.machine_status(database.state(), machine)
   }
 }

@@ -1,12 +1,34 @@
 // The saved data, and the rules that every change to it has to follow.
 import server/saved_state
 import server/store
-import ./layout { Layout }
+import ./layout { Layout, Name }
+import ./shard { Shard }
+
+// Finds shards by the machines that are in them.
+pub data ShardIndexes {
+  reader: store.Index<Text>,
+  arriving: store.Index<Text>,  // A shard with any move is also found under `any_machine`.
+}
+
+const any_machine = "*"
+
+pub ShardIndexes is store.Indexes<Int, Shard> {
+  fn add_keys(edit self, _number: Int, shard: Shard) {
+    for machine in shard.readers() { @reader.add(machine) }
+    for move in shard.moves { @arriving.add(move.machine) }
+    if not shard.moves.is_empty() { @arriving.add(any_machine) }
+  }
+}
 
 pub type State {
   // Every layout that has been applied is counted, but only the last is kept, under its number.
   pub readonly layout_number: Size = 0,
   layouts: store.Table<Int, Layout> = store.Table(),
+
+  // The rack of every machine that has been in a layout, since a removed one may still hold copies.
+  racks: store.Table<Name, Name> = store.Table(),
+
+  pub readonly shards: store.Table<Int, Shard, store.InMemory, ShardIndexes> = store.Table(),
 }
 
 pub State is store.Tables
@@ -20,8 +42,35 @@ pub State is saved_state.Stored {
 // Returns none only until the first layout is applied, which is before any request is answered.
 pub fn State.layout(self) -> Layout? { @layouts.get(@layout_number) }
 
-pub fn State.apply_layout(edit self, layout: Layout) {
+pub fn State.knows(self, machine: Name) -> Bool { @racks.has(machine) }
+
+pub fn State.confirmed_count(self, machine: Name) -> Int {
+  @shards.count_by(it => it.reader, machine)
+}
+
+// How many shards are moving to this machine, or with none, to any machine.
+pub fn State.moving_count(self, machine: Name?) -> Int {
+  @shards.count_by(it => it.arriving, machine else any_machine)
+}
+
+// Calls `visit` on each of those shards in order, from the number `first`, until it returns false.
+pub fn State.visit_moving(self, machine: Name?, first: Int, visit: fn(Int, Shard) -> Bool) {
+  for row in @shards.all_with_key(it => it.arriving, machine else any_machine).from(first) {
+    if not visit(row.key(), row.value()) { return }
+  }
+}
+
+// `plan` has each shard's owners under the new layout.
+pub fn State.apply_layout(edit self, layout: Layout, plan: [List<Name>]) {
   @layouts.remove(@layout_number)
   @layout_number += 1
   @layouts.insert(@layout_number, layout)
+  for machine in layout.machines { @racks.put(machine.name, machine.rack) }
+
+  for number, owners in plan {
+    var shard = @shards.get(number) else Shard()
+    revision = shard.revision
+    shard.assign(owners)
+    if shard.revision != revision { @shards.put(number, shard) }
+  }
 }
