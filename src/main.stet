@@ -1,4 +1,4 @@
-// shard-lookup --listen HOST:PORT --layout FILE [--data DIR]
+// CONFIRM_SECRET=… shard-lookup --listen HOST:PORT --layout FILE [--data DIR]
 //
 // A UDP server that tells storage clients which machines own a key. README.md has the protocol.
 import cli
@@ -9,6 +9,7 @@ import tasks
 import server/saved_state
 import ./relayout
 import ./server
+import ./signatures { Verifier }
 import ./state { database }
 
 data Options is cli.Cli {
@@ -17,11 +18,11 @@ data Options is cli.Cli {
   data: cli.File?,      // the folder that holds the placement (data by default)
 }
 
-fn run(options: Options) {
+fn run(options: Options, verifier: Verifier) {
   relayout.apply_file(options.layout.path())
   socket = net.listen_udp(options.listen.host, options.listen.port)
   Console.line("listening on {options.listen}")
-  tasks.cancel_when(() => server.serve(socket), () => { _ = Signal.wait_for_term() })
+  tasks.cancel_when(() => server.serve(socket, verifier), () => { _ = Signal.wait_for_term() })
   if not serving.is_shutting_down() { fail error.other("the socket failed") }
 }
 
@@ -29,9 +30,10 @@ fn run(options: Options) {
 // for any other failure.
 fn main() {
   options = cli.read<Options>("shard-lookup")
+  verifier = Verifier.from_env()
   _serving = serving.begin()
   data: Path = options.data?.path() else "data"
   with saved_state.Store = database.open_in(data, saved_state.Options {}) {
-    database.upkeep().run(() => run(options))
+    database.upkeep().run(() => run(options, verifier))
   }
 }

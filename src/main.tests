@@ -1,15 +1,21 @@
 // These tests run the real main on a simulated network, disk and clock.
+import codec
 import json
-import server/scenarios { checkpoint, send_sigterm, start, udp_connect_to, write_bytes, write_file }
+import sha256
+import server/scenarios {
+  checkpoint, send_sigterm, set_disk_fault, start, udp_connect_to, write_bytes, write_file,
+}
 import ./layout { Layout }
 import ./samples { layout_of }
 
 with scenarios
 
+const secret = "sixteen-bytes-ok"
+
 fn with_server(first: Layout, scenario: fn()) {
   scenarios.run(
     main,
-    settings: ["--listen", "127.0.0.1:8090", "--layout", "layout.json"],
+    settings: ["--listen", "127.0.0.1:8090", "--layout", "layout.json", "CONFIRM_SECRET={secret}"],
     files: [("layout.json", json.encode(first))],
     scenario,
   )
@@ -42,6 +48,15 @@ fn moves(machine: Str) -> List<Text> {
     if page.lines()[0] == "OK end" { return lines }
     first = page.lines()[0].strip_prefix("OK next ") else panic("MOVES failed: {page}")
   }
+}
+
+fn signature(move: Str, key: Str = secret) -> Text {
+  codec.hex(sha256.hmac_bytes(key, "CONFIRM {move}"))
+}
+
+// `move` is a line from MOVES.
+fn confirm(move: Str, client: Str = "client") -> Text {
+  ask("CONFIRM {move} {signature(move)}", client)
 }
 
 test "a reply begins with its request's ID" {
@@ -112,5 +127,50 @@ test "the number of shards can't change" {
     since = checkpoint()
     restart_with(json.encode(layout_of(9, 1, "a1")))
     expect since.exit_codes() == [0, 2] and since.was_logged("must keep 8 shards")
+  })
+}
+
+test "a confirmation ends its move, and can be repeated" {
+  with_server(layout_of(2, 1, "a1"), () => {
+    // This signature comes from Python's hmac module.
+    request = "CONFIRM 0 a1 1 850d7fbae2386b6c401e9a15b01c94e7cd0e0dd3eb0b41eea2422d46bf21dc9a"
+    for _ in 0..2 { expect ask(request) == "OK" }
+
+    expect moves("*") == ["1 a1 1"] and ask("STATUS a1") == "OK confirmed 1 arriving 1"
+  })
+}
+
+test "a confirmation has to be signed, and to match a move" {
+  with_server(layout_of(2, 1, "a1"), () => {
+    wrong = [
+      signature("0 a1 1", "some-other-secret"),
+      signature("1 a1 1"),
+      signature("0 a1 1")[..62],
+    ]
+    for forged in wrong { expect ask("CONFIRM 0 a1 1 {forged}") == "ERR bad_signature" }
+    for forged in ["", "xy"] { expect ask("CONFIRM 0 a1 1 {forged}") == "ERR bad_request" }
+    for move in ["0 a1 2", "0 b1 1"] { expect confirm(move) == "ERR stale" }
+
+    expect confirm("2 a1 1") == "ERR unknown_shard"
+    expect ask("STATUS a1") == "OK confirmed 0 arriving 2"
+  })
+}
+
+test "a confirmation that can't be saved doesn't count" {
+  with_server(layout_of(1, 1, "a1"), () => {
+    set_disk_fault(:full)
+    expect confirm("0 a1 1") == "ERR try_again" and moves("*") == ["0 a1 1"]
+
+    set_disk_fault(:ok)
+    expect confirm("0 a1 1") == "OK"
+  })
+}
+
+test "the server doesn't start without a long enough secret" {
+  with_server(layout_of(1, 1, "a1"), () => {
+    send_sigterm()
+    since = checkpoint()
+    start(["CONFIRM_SECRET={each("", secret[1..])}"])
+    expect since.exit_codes() == [2] and since.was_logged("CONFIRM_SECRET")
   })
 }

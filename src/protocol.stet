@@ -1,6 +1,8 @@
 // Reads requests. A request is one datagram, "ID COMMAND ARGUMENT…", and its reply begins with the
 // same ID.
+import codec
 import ./layout { Name }
+import ./shard { Move }
 
 pub const max_request_size = 4_096
 pub const max_reply_size = 1_452  // The most that Ethernet carries over IPv6 without fragments.
@@ -10,11 +12,18 @@ pub const max_id_size = 32
 pub type Rejection =
   | bad_request      // An argument is missing, extra or malformed.
   | unknown_machine  // No layout has had that machine.
+  | unknown_shard    // The number is past the last shard.
+  | bad_signature    // The confirmation wasn't signed with the cluster's secret.
+  | stale            // No such move is under way, and the machine has no confirmed copy.
+  | try_again        // The confirmation may or may not have been saved.
 
-type Verb = moves | status
+type Verb = moves | confirm | status
+
+pub data Confirmation { shard: Size, move: Move, signature: List<u8> }
 
 pub type Command =
   | moves(machine: Name?, first_shard: Int)  // With none, the moves to every machine.
+  | confirm(Confirmation)
   | status
   | machine_status(Name)
 
@@ -39,6 +48,11 @@ pub fn Request.command(self) -> Command fails Rejection {
     (:moves, [machine, first]) => {
       :moves(if machine == "*" { none } else { parse_name(machine) }, parse_number(first))
     }
+    (:confirm, [shard, machine, ticket, signature]) => :confirm(Confirmation {
+      shard: parse_number(shard),
+      move: Move { machine: parse_name(machine), ticket: parse_number(ticket) },
+      signature: codec.from_hex(signature) else fail :bad_request,
+    })
     (:status, []) => :status
     (:status, [machine]) => :machine_status(parse_name(machine))
     else => fail :bad_request

@@ -1,18 +1,21 @@
 // Receives datagrams and answers them. Each has a task of its own, so a panic loses only one.
+import error
 import net
 import tasks
-import ./protocol { Command }
+import server/rules
+import ./protocol { Command, Confirmation, Rejection }
 import ./queries
+import ./signatures { Verifier }
 import ./state { database }
 
 data Datagram { sender: net.Peer, bytes: List<u8> }
 
 // Returns when it's canceled, or when the socket fails.
-pub fn serve(socket: net.Socket) {
+pub fn serve(socket: net.Socket, verifier: Verifier) {
   tasks.workers<Datagram>(
     limits: tasks.request_limits,
     () => receive(socket),
-    datagram => answer(socket, datagram),
+    datagram => answer(socket, verifier, datagram),
   )
 }
 
@@ -25,18 +28,30 @@ fn receive(socket: net.Socket) -> tasks.Next<Datagram> {
   }
 }
 
-fn answer(socket: net.Socket, datagram: Datagram) {
+fn answer(socket: net.Socket, verifier: Verifier, datagram: Datagram) {
   request = protocol.parse(datagram.bytes) else return
-  body = run(request.command()) catch rejection { "ERR {rejection.name}" }
+  body = run(request.command(), verifier) catch rejection { "ERR {rejection.name}" }
 
   // A reply that can't be sent is like one that's lost, and the client asks again.
   _ = Udp.reply(socket, datagram.sender, "{request.id} {body}\n")
 }
 
-fn run(command: Command) -> Text {
+fn run(command: Command, verifier: Verifier) -> Text fails Rejection {
   match command {
     :moves(machine, first) => queries.moves(database.state(), machine, first)
+    :confirm(confirmation) => confirm(confirmation, verifier)
     :status => queries.status(database.state())
     :machine_status(machine) => queries.machine_status(database.state(), machine)
   }
+}
+
+// Returns once the confirmation is on disk. Until then, lookups don't see it.
+fn confirm(confirmation: Confirmation, verifier: Verifier) -> Text fails Rejection {
+  signed = verifier.verify(confirmation)
+  database.change(rules.no_caller(), (state, _) => state.confirm(signed)) catch error.Error(e) {
+    Log.line("can't save a confirmation: {e}")
+    fail :try_again
+  }
+
+  "OK"
 }

@@ -2,7 +2,9 @@
 import server/saved_state
 import server/store
 import ./layout { Layout, Name }
+import ./protocol { Rejection }
 import ./shard { Shard }
+import ./signatures { SignedMove }
 
 // Finds shards by the machines that are in them.
 pub data ShardIndexes {
@@ -42,6 +44,14 @@ pub State is saved_state.Stored {
 // Returns none only until the first layout is applied, which is before any request is answered.
 pub fn State.layout(self) -> Layout? { @layouts.get(@layout_number) }
 
+pub fn State.shard(self, number: Int) -> Shard fails Rejection {
+  @shards.get(number) else fail :unknown_shard
+}
+
+fn State.rack_of(self, machine: Name) -> Name {
+  @racks.get(machine) else panic("a machine that has a copy has been in a layout")
+}
+
 pub fn State.knows(self, machine: Name) -> Bool { @racks.has(machine) }
 
 pub fn State.confirmed_count(self, machine: Name) -> Int {
@@ -73,4 +83,13 @@ pub fn State.apply_layout(edit self, layout: Layout, plan: [List<Name>]) {
     shard.assign(owners)
     if shard.revision != revision { @shards.put(number, shard) }
   }
+}
+
+// Succeeds if the machine's copy is confirmed afterward, so that a repeat gets the same answer.
+pub fn State.confirm(edit self, signed: SignedMove) fails Rejection {
+  var shard = @shard(signed.shard)
+  if shard.readers().has(signed.move.machine) { return }
+  if not shard.moves.has(signed.move) { fail :stale }
+  shard.confirm(signed.move, machine => @rack_of(machine))
+  @shards.put(signed.shard, shard)
 }

@@ -1,0 +1,31 @@
+// Checks that a confirmation comes from someone who has the cluster's secret. A sender's address
+// shows nothing, since it can be forged. Replaying a signed confirmation does no harm, because its
+// ticket is only ever good for one move.
+import settings
+import sha256
+import ./protocol { Confirmation, Rejection }
+import ./shard { Move }
+
+const min_secret_size = 16
+
+pub type Verifier { secret: settings.Secret }
+
+// Only `verify` makes one, so nothing can confirm a move without a good signature.
+pub check SignedMove { pub shard: Size, pub move: Move }
+
+pub fn Verifier.from_env() -> Verifier {
+  secret =
+    settings.secret("CONFIRM_SECRET") else fail settings.invalid("CONFIRM_SECRET", "isn't set")
+  if secret.expose().size < min_secret_size {
+    fail settings.invalid("CONFIRM_SECRET", "must have at least {min_secret_size} bytes")
+  }
+
+  Verifier { secret }
+}
+
+pub fn Verifier.verify(self, confirmation: Confirmation) -> SignedMove fails Rejection {
+  Confirmation { shard, move, signature } = confirmation
+  message = "CONFIRM {shard} {move.machine} {move.ticket}"
+  if not sha256.verify(@secret.expose(), message, signature) { fail :bad_signature }
+  SignedMove { shard, move }
+}
