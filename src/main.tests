@@ -59,6 +59,10 @@ fn confirm(move: Str, client: Str = "client") -> Text {
   ask("CONFIRM {move} {signature(move)}", client)
 }
 
+fn confirm_all() {
+  for move in moves("*") { expect confirm(move) == "OK" }
+}
+
 test "a reply begins with its request's ID" {
   with_server(layout_of(8, 2, "a1 b1 c1"), () => {
     expect send("x-1 STATUS\n") == "x-1 OK layout 1 shards 8 copies 2 machines 3 moving 8\n"
@@ -172,5 +176,28 @@ test "the server doesn't start without a long enough secret" {
     since = checkpoint()
     start(["CONFIRM_SECRET={each("", secret[1..])}"])
     expect since.exit_codes() == [2] and since.was_logged("CONFIRM_SECRET")
+  })
+}
+
+test "a shard has no destinations until a copy is confirmed, and then is read only from that one" {
+  with_server(layout_of(1, 2, "a1 b1"), () => {
+    expect ask("LOOKUP k") == "ERR not_ready" and ask("SHARD 0") == "ERR not_ready"
+    expect confirm("0 b1 1") == "OK"
+    expect ask("LOOKUP k") == "OK shard 0 revision 2 read b1 write b1,a1"
+    expect confirm("0 a1 1") == "OK"
+    expect ask("SHARD 0") == "OK shard 0 revision 3 read b1,a1 write b1,a1"
+    expect ask("SHARD 1") == "ERR unknown_shard"
+  })
+}
+
+test "a key may hold any bytes, if they're percent-encoded" {
+  with_server(layout_of(50, 1, "a1"), () => {
+    confirm_all()
+    for key in ["user:42", "user%3a42"] {
+      expect ask("LOOKUP {key}") == "OK shard 20 revision 2 read a1 write a1"
+    }
+
+    expect ask("LOOKUP a%20b+%00%FF").starts_with("OK shard 5 ")
+    for key in ["", "a b", "100%"] { expect ask("LOOKUP {key}") == "ERR bad_request" }
   })
 }

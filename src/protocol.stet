@@ -13,15 +13,18 @@ pub type Rejection =
   | bad_request      // An argument is missing, extra or malformed.
   | unknown_machine  // No layout has had that machine.
   | unknown_shard    // The number is past the last shard.
+  | not_ready        // None of the shard's first copies has been confirmed yet.
   | bad_signature    // The confirmation wasn't signed with the cluster's secret.
   | stale            // No such move is under way, and the machine has no confirmed copy.
   | try_again        // The confirmation may or may not have been saved.
 
-type Verb = moves | confirm | status
+type Verb = lookup | shard | moves | confirm | status
 
 pub data Confirmation { shard: Size, move: Move, signature: List<u8> }
 
 pub type Command =
+  | lookup(key: List<u8>)
+  | shard(Size)
   | moves(machine: Name?, first_shard: Int)  // With none, the moves to every machine.
   | confirm(Confirmation)
   | status
@@ -45,6 +48,8 @@ fn parse_verb(word: [u8]) -> Verb? {
 
 pub fn Request.command(self) -> Command fails Rejection {
   match (@verb, @arguments[..]) {
+    (:lookup, [key]) => :lookup(key.percent_decode() else fail :bad_request)
+    (:shard, [number]) => :shard(parse_number(number))
     (:moves, [machine, first]) => {
       :moves(if machine == "*" { none } else { parse_name(machine) }, parse_number(first))
     }

@@ -1,4 +1,5 @@
 // The replies to the commands that only read.
+import ./keys
 import ./layout { Name }
 import ./protocol { Rejection }
 import ./shard { Shard }
@@ -6,6 +7,20 @@ import ./state { State }
 
 // This leaves room for the ID and the first line, and holds all the moves of any one shard.
 const max_listing_size = protocol.max_reply_size - protocol.max_id_size - " OK next 16383\n".size
+
+pub fn lookup(state: State, key: [u8]) -> Text fails Rejection {
+  destinations(state, keys.shard_of(key, state.shards.size()))
+}
+
+pub fn destinations(state: State, number: Size) -> Text fails Rejection {
+  shard = state.shard(number)
+  readers = shard.readers()
+
+  // Writes have to wait too. They'd reach only unconfirmed copies, which a new layout may cancel.
+  if readers.is_empty() { fail :not_ready }
+  "OK shard {number} revision {shard.revision}"
+    + " read {readers.join(",")} write {shard.writers().join(",")}"
+}
 
 pub fn status(state: State) -> Text {
   layout = state.layout() else panic("a layout is applied before the server listens")

@@ -38,6 +38,8 @@ fn answer(socket: net.Socket, verifier: Verifier, datagram: Datagram) {
 
 fn run(command: Command, verifier: Verifier) -> Text fails Rejection {
   match command {
+    :lookup(key) => queries.lookup(database.state(), key)
+    :shard(number) => queries.destinations(database.state(), number)
     :moves(machine, first) => queries.moves(database.state(), machine, first)
     :confirm(confirmation) => confirm(confirmation, verifier)
     :status => queries.status(database.state())
