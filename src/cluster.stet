@@ -18,6 +18,7 @@ pub type Cluster {
   pub readonly copies: CopyCount,
   pub readonly machines: List<Member>,
   pub readonly racks: List<Rack>,
+  numbers: Map<Name, Size>,
 
   // How many copies each layer has, from the bottom up.
   pub readonly layers: List<Size>,
@@ -25,7 +26,9 @@ pub type Cluster {
 
 pub fn Cluster.new(layout: Layout) -> Cluster {
   var machines = List<Member>(), racks = List<Rack>(), rack_numbers = Map<Text, Size>()
+  var numbers = Map<Name, Size>()
   for number, machine in layout.machines {
+    numbers[machine.name] = number
     rack = rack_numbers.get_or_insert(machine.rack, racks.size)
     if rack == racks.size { racks.push(Rack {}) }
     racks[rack].machines.push(number)
@@ -34,7 +37,7 @@ pub fn Cluster.new(layout: Layout) -> Cluster {
   }
 
   layers = layers_of(layout.copies, racks)
-  Cluster { shards: layout.shards, copies: layout.copies, machines, racks, layers }
+  Cluster { shards: layout.shards, copies: layout.copies, machines, racks, numbers, layers }
 }
 
 fn layers_of(copies: CopyCount, racks: [Rack]) -> List<Size> {
@@ -46,6 +49,11 @@ fn layers_of(copies: CopyCount, racks: [Rack]) -> List<Size> {
   }
 
   layers
+}
+
+// Leaves out the machines that aren't in the layout.
+pub fn Cluster.numbers_of(self, names: [Name]) -> List<Size> {
+  names.filter_map(name => @numbers.get(name))
 }
 
 pub fn Cluster.group(self, is_member: fn(Size) -> Bool) -> Group {

@@ -6,7 +6,8 @@ import ./shares
 
 pub type Draft {
   pub readonly cluster: Cluster,
-  pub readonly owners: List<List<Size>>,  // Each shard's machines.
+  pub readonly owners: List<List<Size>>,   // Each shard's machines.
+  pub readonly holders: List<List<Size>>,  // The machines that have each shard's data already.
 
   // How many more copies each should have. It's negative for one that has too many.
   pub readonly machine_needs: List<Int>,
@@ -17,16 +18,26 @@ pub type Draft {
   rng: random.Rng,
 }
 
-pub fn Draft.new(take cluster: Cluster, take owners: List<List<Size>>, seed: u64) -> Draft {
+pub fn Draft.new(
+  take cluster: Cluster,
+  take owners: List<List<Size>>,
+  take holders: List<List<Size>>,
+  seed: u64,
+) -> Draft {
+  fair = shares.fair_shares(cluster, loads_of(cluster, holders))
+  loads = loads_of(cluster, owners)
+  machine_needs = List.filled_by(loads.size, machine => fair[machine] - loads[machine])
+  rack_needs = cluster.racks.map(rack => rack.machines.sum(machine => machine_needs[machine]))
+  Draft { cluster, owners, holders, machine_needs, rack_needs, rng: random.new(seed) }
+}
+
+fn loads_of(cluster: Cluster, shards: [List<Size>]) -> List<Size> {
   var loads = List<Size>.filled(cluster.machines.size, 0)
-  for machines in owners {
+  for machines in shards {
     for machine in machines { loads[machine] += 1 }
   }
 
-  fair = shares.fair_shares(cluster, loads)
-  machine_needs = List.filled_by(loads.size, machine => fair[machine] - loads[machine])
-  rack_needs = cluster.racks.map(rack => rack.machines.sum(machine => machine_needs[machine]))
-  Draft { cluster, owners, machine_needs, rack_needs, rng: random.new(seed) }
+  loads
 }
 
 pub fn Draft.shuffled_shards(edit self) -> List<Size> {

@@ -19,10 +19,15 @@ data Options is cli.Cli {
 }
 
 fn run(options: Options, verifier: Verifier) {
-  relayout.apply_file(options.layout.path())
+  layout_file = options.layout.path()
+  relayout.apply_file(layout_file)
   socket = net.listen_udp(options.listen.host, options.listen.port)
   Console.line("listening on {options.listen}")
-  tasks.cancel_when(() => server.serve(socket, verifier), () => { _ = Signal.wait_for_term() })
+  tasks.race(
+    () => server.serve(socket, verifier),
+    () => relayout.follow_file(layout_file),
+    () => { _ = Signal.wait_for_term() },
+  )
   if not serving.is_shutting_down() { fail error.other("the socket failed") }
 }
 

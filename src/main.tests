@@ -2,8 +2,10 @@
 import codec
 import json
 import sha256
+import tasks
 import server/scenarios {
-  checkpoint, send_sigterm, set_disk_fault, start, udp_connect_to, write_bytes, write_file,
+  checkpoint, power_loss, reload_config, wait, send_sigterm, set_disk_fault, start, udp_connect_to,
+  write_bytes, write_file,
 }
 import ./layout { Layout }
 import ./samples { layout_of }
@@ -30,6 +32,11 @@ fn send(datagram: [u8], client: Str = "client") -> Text {
 // Sends a request with an ID, and returns its reply without the ID.
 fn ask(request: Str, client: Str = "client") -> Text {
   send("7 {request}", client).trim_prefix("7 ").trim_suffix("\n")
+}
+
+fn change_layout(next: Layout) {
+  reload_config([("layout.json", json.encode(next))])
+  wait(1s)
 }
 
 fn restart_with(layout_file: Str) {
@@ -199,5 +206,118 @@ test "a key may hold any bytes, if they're percent-encoded" {
 
     expect ask("LOOKUP a%20b+%00%FF").starts_with("OK shard 5 ")
     for key in ["", "a b", "100%"] { expect ask("LOOKUP {key}") == "ERR bad_request" }
+  })
+}
+
+test "a replaced machine is read from until the new one confirms" {
+  with_server(layout_of(1, 2, "a1 b1"), () => {
+    for move in ["0 a1 1", "0 b1 1"] { expect confirm(move) == "OK" }
+
+    change_layout(layout_of(1, 2, "a2 b1"))
+    expect ask("LOOKUP k") == "OK shard 0 revision 4 read b1,a1 write b1,a1,a2"
+    expect moves("*") == ["0 a2 4"] and ask("STATUS a1") == "OK confirmed 1 arriving 0"
+
+    expect confirm("0 a2 4") == "OK"
+    expect ask("LOOKUP k") == "OK shard 0 revision 5 read b1,a2 write b1,a2"
+    expect ask("STATUS a1") == "OK confirmed 0 arriving 0"
+  })
+}
+
+test "a confirmation that arrives after its machine lost the shard and got it back doesn't count" {
+  with_server(layout_of(1, 1, "a1"), () => {
+    confirm_all()
+    for machine in ["b1", "a1", "b1"] { change_layout(layout_of(1, 1, machine)) }
+
+    expect confirm("0 b1 3") == "ERR stale"
+    expect ask("LOOKUP k") == "OK shard 0 revision 5 read a1 write a1,b1"
+  })
+}
+
+test "undoing a change before anything is confirmed cancels its moves" {
+  shards = each(20, 21)
+  first = layout_of(shards, 2, "a1 b1 c1 d1")
+  with_server(first, () => {
+    confirm_all()
+    change_layout(layout_of(shards, 2, each("a1 b1 c1 d1 e1", "a1 b1 c1")))
+    expect not moves("*").is_empty()
+
+    change_layout(first)
+    expect moves("*").is_empty()
+  })
+}
+
+test "an edited file is noticed without a signal" {
+  with_server(layout_of(8, 1, "a1"), () => {
+    write_file("layout.json", json.encode(layout_of(8, 1, "a1 b1")))
+    wait(3s)
+    expect ask("STATUS").starts_with("OK layout 2 ")
+  })
+}
+
+test "a bad file is logged, and the layout in force stays" {
+  with_server(layout_of(8, 1, "a1"), () => {
+    good = json.encode(layout_of(8, 1, "a1 b1"))
+    bad = each(good.trim_suffix("]}"), good.replace("rack", "rakc"), good.replace("8", "9"))
+    since = checkpoint()
+    reload_config([("layout.json", bad)])
+    wait(5s)
+    expect ask("STATUS").starts_with("OK layout 1 ") and since.was_logged("reload: failed")
+  })
+}
+
+test "a layout that can't be saved is tried again" {
+  with_server(layout_of(8, 1, "a1"), () => {
+    set_disk_fault(:full)
+    change_layout(layout_of(8, 1, "a1 b1"))
+    expect ask("STATUS").starts_with("OK layout 1 ")
+
+    set_disk_fault(:ok)
+    wait(10s)
+    expect ask("STATUS").starts_with("OK layout 2 ")
+  })
+}
+
+test "confirmations that race each other and a new layout all count, unless it canceled their move" {
+  with_server(layout_of(1, 3, "a1 b1 c1"), () => {
+    (replies, _) = simulate(
+      only: [],
+      () => tasks.all(
+        () => tasks.map(["a1", "b1", "c1"], machine => confirm("0 {machine} 1", machine)),
+        () => change_layout(layout_of(1, 3, "a1 b1 d1")),
+      ),
+    )
+
+    expect replies == ["OK", "OK", "OK"] or replies == ["OK", "OK", "ERR stale"]
+    for at, machine in ["a1", "b1", "c1"] {
+      confirmed = if replies[at] == "OK" { 1 } else { 0 }
+      expect ask("STATUS {machine}") == "OK confirmed {confirmed} arriving 0"
+    }
+
+    expect ask("STATUS d1") == "OK confirmed 0 arriving 1"
+  })
+}
+
+test "whatever fails, a confirmation that got OK is kept" {
+  with_server(layout_of(1, 1, "a1"), () => {
+    reply = simulate(() => confirm("0 a1 1"))
+    power_loss()
+    start([])
+
+    found = ask("LOOKUP k")
+    was_saved = found == "OK shard 0 revision 2 read a1 write a1"
+    expect was_saved or (found == "ERR not_ready" and reply != "OK")
+  })
+}
+
+test "whatever fails, a new layout is applied once and whole, and reads stay where they were" {
+  with_server(layout_of(2, 1, "a1"), () => {
+    confirm_all()
+    simulate(() => change_layout(layout_of(2, 1, "b1")))
+    wait(1m)
+
+    expect ask("STATUS") == "OK layout 2 shards 2 copies 1 machines 1 moving 2"
+    for shard in 0..2 {
+      expect ask("SHARD {shard}") == "OK shard {shard} revision 3 read a1 write a1,b1"
+    }
   })
 }

@@ -4,26 +4,25 @@ import ./draft { Draft }
 import ./layout { Layout, Name }
 import ./rebalance { rebalance }
 
-// Returns each shard's owners. `preferred` has the machines that each shard should stay on if it
-// can, best first. The same arguments always give the same plan.
-pub fn plan(
-  layout: Layout,
-  previous: Layout?,
-  preferred: [List<Name>],
-  seed: u64,
-) -> List<List<Name>> {
-  require preferred.size == layout.shards
+// Where a shard stands before the change. The two lists differ while it's moving.
+pub data Holding { owners: List<Name> = [], confirmed: List<Name> = [] }
+
+// Returns each shard's owners. The same arguments always give the same plan.
+pub fn plan(layout: Layout, previous: Layout?, holdings: [Holding], seed: u64) -> List<List<Name>> {
+  require holdings.size == layout.shards
 
   cluster = Cluster(layout)
-  numbers =
-    Map.of_pairs(List.filled_by(layout.machines.size, at => (layout.machines[at].name, Size(at))))
-  candidates = preferred.map(names => names.filter_map(name => numbers.get(name)))
-  var draft = Draft(cluster, candidates.map(machines => keep(cluster, machines)), seed)
+
+  // A machine that's losing a shard still has the data, so it's the next best after the owners.
+  kept =
+    holdings.map(holding => keep(cluster, cluster.numbers_of(holding.owners + holding.confirmed)))
+  holders = holdings.map(holding => cluster.numbers_of(holding.confirmed))
+  var draft = Draft(cluster, kept, holders, seed)
   fill(edit draft)
 
   // A removal may leave the machines a little uneven, since only the removed copies may move.
   is_removal = previous is some(before) and layout.only_removes_from(before)
-  if not is_removal { rebalance(edit draft, candidates) }
+  if not is_removal { rebalance(edit draft) }
   draft.owners.map(machines => machines.map(machine => layout.machines[machine].name))
 }
 

@@ -3,14 +3,19 @@ import ./shares
 import ./samples { AnyMachine, FewShards, generated_layout, layout_of, without }
 
 fn first_plan(layout: Layout) -> List<List<Name>> {
-  plan(layout, none, List.filled(layout.shards, List<Name>()), 1)
+  plan(layout, none, List.filled(layout.shards, Holding {}), 1)
+}
+
+// Plans a change that comes after every earlier move has been confirmed.
+fn replan(layout: Layout, previous: Layout?, owners: [List<Name>]) -> List<List<Name>> {
+  plan(layout, previous, owners.map(names => Holding { owners: names, confirmed: names }), 2)
 }
 
 // Returns the new owner in each move that's needed to get from one layout's plan to another's.
 fn moves_between(before: Layout, after: Layout) -> List<Name> {
   owners = first_plan(before)
   var arrivals = List<Name>()
-  for shard, names in plan(after, before, owners, 2) {
+  for shard, names in replan(after, before, owners) {
     arrivals.append(names.filter(name => not owners[shard].has(name)))
   }
 
@@ -43,7 +48,7 @@ test "the first placement follows capacity" {
 test "a removed machine's copies are shared out by capacity" {
   layout = layout_of(1_000, 3, "a1 a2 b1 b2*2 c1 c2 d1 d2*2 e1 e2")
   smaller = without(layout, "a1")
-  for at, load in loads(smaller, plan(smaller, layout, first_plan(layout), 2)) {
+  for at, load in loads(smaller, replan(smaller, layout, first_plan(layout))) {
     expect (load - 3_000 * smaller.machines[at].capacity / 11).abs() <= 2
   }
 }
@@ -55,7 +60,7 @@ test "a plan spreads the copies over the racks, and gives each machine exactly i
   var owners = List.filled(shards, List<Name>())
   for (copies, machines) in layouts {
     layout = generated_layout(shards, copies, machines)
-    owners = plan(layout, none, owners, 2)
+    owners = replan(layout, none, owners)
     expect_even_spread(layout, owners)
     expect loads(layout, owners) == shares.fair_shares(Cluster(layout), loads(layout, owners))
   }
@@ -72,7 +77,7 @@ test "removing machines moves only the copies that they held" (
     removed = layout.machines[removal % layout.machines.size].name
     before = layout
     layout = without(layout, removed)
-    next = plan(layout, before, owners, 2)
+    next = replan(layout, before, owners)
     expect_even_spread(layout, next)
     for shard, names in owners {
       expect names.all(name => name == removed or next[shard].has(name))
@@ -108,7 +113,7 @@ test "a copy is passed along a chain when no direct move is allowed" {
   // a1 has a copy too many and b1 one too few, but b1 has both of a1's shards.
   layout = layout_of(3, 2, "a1 b1*3 c1 d1")
   owners: List<List<Name>> = [["a1", "b1"], ["a1", "b1"], ["c1", "d1"]]
-  expect loads(layout, plan(layout, none, owners, 2)) == [1, 3, 1, 1]
+  expect loads(layout, replan(layout, none, owners)) == [1, 3, 1, 1]
 }
 
 test "when many copies need a stopover, none takes more than one" {
@@ -119,7 +124,7 @@ test "when many copies need a stopover, none takes more than one" {
     pair
   })
 
-  next = plan(layout, none, owners, 2)
+  next = replan(layout, none, owners)
   expect loads(layout, next) == [50, 50, 50, 50, 600, 200, 200]
 
   // b1 takes 200 copies directly, and the last 100 take two moves each.

@@ -5,25 +5,25 @@ import ./draft { Draft }
 
 // Where a pass over the shards may move a copy.
 type Reach =
-  | holder           // To a needy machine that the shard was on before.
+  | holder           // To a needy machine that has the data already.
   | same_rack        // To a needy machine in the same rack.
   | needy(Group)     // To a needy machine in the group.
   | stopover(Group)  // To any machine in the group, which then has to pass a copy on.
 
-// `holders` has the machines that each shard was on before. The cheapest moves are tried first.
-pub fn rebalance(edit draft: Draft, holders: [List<Size>]) {
-  move_surplus(edit draft, holders, :holder)
-  move_surplus(edit draft, holders, :same_rack)
+// The cheapest moves are tried first.
+pub fn rebalance(edit draft: Draft) {
+  move_surplus(edit draft, :holder)
+  move_surplus(edit draft, :same_rack)
 
   // Each round brings at least one copy to a needy machine, and usually most of them.
   while draft.machine_needs.any(need => need > 0) {
     for distance, tier in reverse tiers(draft) {
-      move_surplus(edit draft, holders, if distance == 0 { :needy(tier) } else { :stopover(tier) })
+      move_surplus(edit draft, if distance == 0 { :needy(tier) } else { :stopover(tier) })
     }
   }
 }
 
-fn move_surplus(edit draft: Draft, holders: [List<Size>], reach: Reach) {
+fn move_surplus(edit draft: Draft, reach: Reach) {
   // A stopover doesn't give in the pass in which it takes, or copies would wander among stopovers.
   was_overfull = draft.machine_needs.map(need => need < 0)
   shards = draft.shuffled_shards()
@@ -32,21 +32,21 @@ fn move_surplus(edit draft: Draft, holders: [List<Size>], reach: Reach) {
   for is_held in [false, true] {
     for shard in shards {
       givers = draft.owners[shard].filter(
-        from => was_overfull[from] and holders[shard].has(from) == is_held
+        from => was_overfull[from] and draft.holders[shard].has(from) == is_held
       )
       for from in givers.sorted_by(giver => draft.machine_needs[giver]) {
         if draft.machine_needs[from] >= 0 { break }
-        to = destination(edit draft, shard, from, holders[shard], reach) else continue
+        to = destination(edit draft, shard, from, reach) else continue
         if reach is :stopover(_) or draft.machine_needs[to] > 0 { draft.move(shard, from, to) }
       }
     }
   }
 }
 
-fn destination(edit draft: Draft, shard: Size, from: Size, holders: [Size], reach: Reach) -> Size? {
+fn destination(edit draft: Draft, shard: Size, from: Size, reach: Reach) -> Size? {
   others = draft.others(shard, from)
   match reach {
-    :holder => draft.neediest_of(holders, others)
+    :holder => draft.neediest_of(draft.holders[shard], others)
     :same_rack => {
       rack = draft.cluster.machines[from].rack
       draft.neediest_of(draft.cluster.racks[rack].machines, others)

@@ -2,10 +2,25 @@
 import cores
 import error
 import settings
+import tasks
 import server/rules
-import ./layout { Layout, Name }
-import ./planner
+import ./layout { Layout }
+import ./planner { Holding }
 import ./state { database, State }
+
+// Applies the file whenever it changes, or on SIGHUP, until it's canceled. After a failure, the
+// layout in force stays, and the file is tried again.
+pub fn follow_file(file: Path) {
+  // The work is all done in the reading step, since only that one may fail and be retried.
+  settings.on_reload([file], 1s, _ => apply_isolated(file), _ => {})
+}
+
+// A panic in the planner mustn't stop the lookups.
+fn apply_isolated(file: Path) {
+  tasks.isolated(count_frozen: false, () => apply_file(file)) catch tasks.StopReport(report) {
+    fail error.other("the planning stopped: {report}")
+  }
+}
 
 // Plans and saves the file's layout, unless it's the one in force.
 //
@@ -25,15 +40,14 @@ pub fn apply_file(file: Path) {
   }
 
   number = saved.layout_number + 1
-  preferred = List.filled_by(layout.shards, shard => preferred_machines(saved, shard))
-  plan = cores.compute(() => planner.plan(layout, previous, preferred, seed: u64(number)))
+  holdings = List.filled_by(layout.shards, shard => holding_of(saved, shard))
+  plan = cores.compute(() => planner.plan(layout, previous, holdings, seed: u64(number)))
     else fail error.other("the planning was interrupted")
   database.change(rules.no_caller(), (state, _) => state.apply_layout(layout, plan))
   Log.line("applied layout {number}, and {database.state().moving_count(none)} shards are moving")
 }
 
-// A machine that's losing a shard still has the data, so it's the next best after the owners.
-fn preferred_machines(state: State, number: Int) -> List<Name> {
-  shard = state.shards.get(number) else return []
-  shard.owners() + shard.leaving
+fn holding_of(state: State, number: Int) -> Holding {
+  shard = state.shards.get(number) else return Holding {}
+  Holding { owners: shard.owners(), confirmed: shard.readers() }
 }
