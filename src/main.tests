@@ -29,9 +29,9 @@ fn send(datagram: [u8], client: Str = "client") -> Text {
   write_bytes(client, datagram, 5s).bytes().utf8_lossy()
 }
 
-// Sends a request with an ID, and returns its reply without the ID.
+// Sends a request with an ID and padding, and returns its reply without the ID.
 fn ask(request: Str, client: Str = "client") -> Text {
-  send("7 {request}", client).trim_prefix("7 ").trim_suffix("\n")
+  send("7 {request}".pad_end(500), client).trim_prefix("7 ").trim_suffix("\n")
 }
 
 fn change_layout(next: Layout) {
@@ -72,8 +72,16 @@ fn confirm_all() {
 
 test "a reply begins with its request's ID" {
   with_server(layout_of(8, 2, "a1 b1 c1"), () => {
-    expect send("x-1 STATUS\n") == "x-1 OK layout 1 shards 8 copies 2 machines 3 moving 8\n"
+    expect send("x-1 STATUS\n".pad_end(20))
+      == "x-1 OK layout 1 shards 8 copies 2 machines 3 moving 8\n"
     expect send("x-2 STATUS of it all") == "x-2 ERR bad_request\n"
+  })
+}
+
+test "a reply is never more than three times as large as its request" {
+  with_server(layout_of(8, 2, "a1 b1 c1"), () => {
+    expect send("123 STATUS".pad_end(18)).size == 3 * 18
+    expect send("1234 STATUS".pad_end(18)) == "1234 ERR too_short\n"
   })
 }
 

@@ -1,5 +1,5 @@
-// Reads requests. A request is one datagram, "ID COMMAND ARGUMENT…", and its reply begins with the
-// same ID.
+// Reads requests and frames replies. A request is one datagram, "ID COMMAND ARGUMENT…", and its
+// reply begins with the same ID.
 import codec
 import ./layout { Name }
 import ./shard { Move }
@@ -31,7 +31,8 @@ pub type Command =
   | machine_status(Name)
 
 // A datagram that's meant for this server, whose arguments haven't been checked yet.
-pub type Request { pub readonly id: Str, verb: Verb, arguments: List<[u8]> }
+pub type Request { id: Str, verb: Verb, arguments: List<[u8]>, pub readonly size: Size }
+  where size >= id.size + " SHARD".size  // No command is shorter.
 
 // Returns none for a datagram that gets no reply. That includes any reply, since two servers that
 // answered each other's errors would never stop.
@@ -39,7 +40,12 @@ pub fn parse(datagram: [u8]) -> Request? {
   words = datagram.words().list()
   [id, verb, ..] = words[..] else return none
   if id.size > max_id_size or not id.all(c => c is '!'..='~') { return none }
-  Request { id: try id.utf8(), verb: try parse_verb(verb), arguments: copy words[2..] }
+  Request {
+    id: try id.utf8(),
+    verb: try parse_verb(verb),
+    arguments: copy words[2..],
+    size: datagram.size,
+  }
 }
 
 fn parse_verb(word: [u8]) -> Verb? {
@@ -62,6 +68,15 @@ pub fn Request.command(self) -> Command fails Rejection {
     (:status, [machine]) => :machine_status(parse_name(machine))
     else => fail :bad_request
   }
+}
+
+// Returns the datagram that carries `body` back. A sender's address can be forged, so a reply that
+// was much larger than its request could be used to flood someone else. Clients pad with spaces.
+pub fn Request.reply(self, body: Str) -> Text {
+  claim result.size <= 3 * @size
+
+  reply = "{@id} {body}\n"
+  if reply.size <= 3 * @size { reply } else { "{@id} ERR too_short\n" }
 }
 
 fn parse_name(word: [u8]) -> Name fails Rejection {

@@ -33,7 +33,7 @@ fn answer(socket: net.Socket, verifier: Verifier, datagram: Datagram) {
   body = run(request.command(), verifier) catch rejection { "ERR {rejection.name}" }
 
   // A reply that can't be sent is like one that's lost, and the client asks again.
-  _ = Udp.reply(socket, datagram.sender, "{request.id} {body}\n")
+  _ = Udp.reply(socket, datagram.sender, request.reply(body))
 }
 
 fn run(command: Command, verifier: Verifier) -> Text fails Rejection {
