@@ -1,3 +1,5 @@
+import ./samples { layout_of }
+
 fn parse(shards: Int, copies: Int, machines: [Text]) -> Layout {
   text = "\{\"shards\": {shards}, \"copies\": {copies}, \"machines\": [{machines.join(",")}]}"
   json.decode_strict<Layout>(text)
@@ -11,6 +13,15 @@ test "a layout is read, and sorted by name" {
   layout = parse(8, 2, [machine("b"), machine("10.0.0.1:7000", "Row_2-a", 40)]).sorted()
   expect layout.shards == 8 and layout.copies == 2
   expect layout.machines[0] == Machine { name: "10.0.0.1:7000", rack: "Row_2-a", capacity: 40 }
+}
+
+test "a change is a removal only if nothing else differs" {
+  before = layout_of(8, 2, "a1 b1 c1 d1")
+  expect layout_of(8, 2, "a1 d1").only_removes_from(before)
+  expect not layout_of(8, 1, "a1 d1").only_removes_from(before)
+  expect not layout_of(8, 2, "a1 e1").only_removes_from(before)
+  expect not layout_of(8, 2, "a1 d1*2").only_removes_from(before)
+  expect not parse(8, 2, [machine("a1", "a"), machine("d1", "b")]).only_removes_from(before)
 }
 
 test "a layout needs a different machine for each copy" {

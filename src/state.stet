@@ -38,7 +38,56 @@ pub State is store.Tables
 pub const database = saved_state.Database<State>.new()
 
 pub State is saved_state.Stored {
-  fn rules(_before: State, _after: State, edit _tx: saved_state.Tx) {}
+  // This runs after every change, and nothing is saved if a rule is broken. It shares no code with
+  // the planner's search, which isn't proved.
+  fn rules(before: State, after: State, edit tx: saved_state.Tx) {
+    same_count = before.shards.size() == 0 or after.shards.size() == before.shards.size()
+    tx.guard_rule("the number of shards never changes", same_count)
+
+    readers_were_written_to = after.shards.all_changes(before.shards, (_, was, now) => {
+      writers = was?.writers() else []
+      now is some(shard) and shard.readers().all(machine => writers.has(machine))
+    })
+
+    tx.guard_rule("a machine is read from only if it was being written to", readers_were_written_to)
+
+    if after.layout_number == before.layout_number {
+      same_owners =
+        after.shards.all_changes(before.shards, (_, was, now) => owners_of(was) == owners_of(now))
+      tx.guard_rule("owners change only with the layout", same_owners)
+    } else {
+      tx.guard_rule("copies sit in different racks if there are enough", is_spread(after))
+      tx.guard_rule("a removal moves only the removed copies", spares_the_rest(before, after))
+    }
+  }
+}
+
+fn owners_of(shard: Shard?) -> Set<Name> { Set.of(shard?.owners() else []) }
+
+// Whether each shard has the right number of different owners, all from the layout, and in as many
+// racks as possible.
+fn is_spread(state: State) -> Bool {
+  layout = state.layout() else return false
+  racks = Map.of(layout.machines, machine => (machine.name, machine.rack))
+  span = min(layout.copies, Set.of(racks.values()).size)
+  every number in 0..layout.shards {
+    owners = state.shards.get(number)?.owners() else []
+    owners.size == layout.copies
+      and Set.of(owners).size == layout.copies
+      and owners.all(owner => racks.has(owner))
+      and Set.of(owners.filter_map(owner => racks.get(owner))).size == span
+  }
+}
+
+// If the new layout only removes machines, whether all the others still own what they did.
+fn spares_the_rest(before: State, after: State) -> Bool {
+  (some(previous), some(layout)) = (before.layout(), after.layout()) else return true
+  if not layout.only_removes_from(previous) { return true }
+
+  remaining = Set.of(layout.machines.map(machine => machine.name))
+  after.shards.all_changes(before.shards, (_, was, now) => {
+    owners_of(now).has_all(owners_of(was).intersection(remaining))
+  })
 }
 
 // Returns none only until the first layout is applied, which is before any request is answered.

@@ -1,0 +1,58 @@
+// These tests break each rule in `State.rules` on purpose, which the commands never do.
+import ./samples { layout_of }
+import ./shard { Move }
+
+const first_machines = "a1 a2 b1 c1"
+
+fn names(text: Str) -> List<Name> { text.words().map(word => Name(word)) }
+
+// Returns the rule that this edit breaks, if any. It starts from one shard, with two copies that
+// are moving to a1 and b1.
+fn broken_rule(make_edit: fn(edit State)) -> Text {
+  var before = State {}
+  before.apply_layout(layout_of(1, 2, first_machines), [names("a1 b1")])
+
+  var after = copy before, tx = saved_state.fake_tx("", Moment.epoch())
+  make_edit(edit after)
+  saved_state.run_rules(before, after, edit tx)
+  if tx.broken_rule is some(e) { "{e}" } else { "" }
+}
+
+fn broken_by_plan(machines: Str, owners: Str) -> Text {
+  broken_rule(state => state.apply_layout(layout_of(1, 2, machines), [names(owners)]))
+}
+
+test "a plan has to use different racks, if there are enough" {
+  expect broken_by_plan("a1 a2 b1 d1", "a2 d1") == ""
+  expect broken_by_plan("a1 a2", "a1 a2") == ""
+  for owners in ["a1 a2", "a1", "a1 a1", "a1 b1 d1", "a1 e1"] {
+    expect broken_by_plan("a1 a2 b1 d1", owners).contains("different racks")
+  }
+}
+
+test "a plan for a removal has to leave the other copies alone" {
+  expect broken_by_plan("a1 a2 c1", "a1 c1") == ""
+  expect broken_by_plan("a1 a2 c1", "a2 c1").contains("removal")
+}
+
+test "shards can't be added" {
+  expect broken_rule(state => {
+    state.apply_layout(layout_of(2, 2, first_machines), [names("a1 b1"), names("a1 b1")])
+  }).contains("number of shards")
+}
+
+test "owners can't change without a new layout" {
+  expect broken_rule(state => {
+    _ = state.shards.update(0, shard => shard.assign(names("a1 c1")))
+  }).contains("only with the layout")
+}
+
+test "a machine can't be read from in the change that gives it the shard" {
+  expect broken_rule(state => {
+    state.apply_layout(layout_of(1, 2, "a1 d1"), [names("a1 d1")])
+    _ = state.shards.update(
+      0,
+      shard => shard.confirm(Move { machine: "d1", ticket: 2 }, name => name),
+    )
+  }).contains("being written to")
+}
