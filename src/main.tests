@@ -329,3 +329,100 @@ test "whatever fails, a new layout is applied once and whole, and reads stay whe
     }
   })
 }
+
+// ## A model of the machines
+// It knows only what the replies say, and works out from those which machines have all the data.
+
+const model_shards = 3
+const model_copies = 3
+const model_machines: List<Text> = ["a1", "a2", "b1", "b2*3", "c1", "c2", "d1*2", "e1"]
+
+type Step =
+  | toggle(machine: u8)  // Adds the machine to the layout, or removes it.
+  | finish(move: u8)     // A machine finishes copying, and confirms.
+  | replay(move: u8)     // A confirmation arrives for a move that was canceled or has ended.
+
+data Destinations { readers: List<Text> = [], writers: List<Text> = [] }
+
+type Model {
+  // A copy is complete if it was finished, and has been sent every write since.
+  complete: Set<(Int, Text)> = Set(),
+  listed: List<Text> = [],
+  latest: List<Destinations> = List.filled(model_shards, Destinations {}),
+}
+
+fn destinations(shard: Int) -> Destinations {
+  reply = ask("SHARD {shard}")
+  if reply == "ERR not_ready" { return Destinations {} }
+  [_, _, _, _, _, "read", readers, "write", writers] =
+    reply.words().list()[..] else panic("SHARD failed: {reply}")
+  Destinations {
+    readers: readers.split(',').map(name => Text(name)),
+    writers: writers.split(',').map(name => Text(name)),
+  }
+}
+
+fn rack_count(machines: [Text]) -> Int { Set.of(machines.map(name => name[0])).size }
+
+fn Model.finish(edit self, move: Str) {
+  [shard, machine, _] = move.words().list()[..] else panic("a move has three words")
+  @complete.add((shard.to_int() else panic("a shard is a number"), machine))
+  expect confirm(move) == "OK"
+}
+
+fn Model.check(edit self) {
+  for move in moves("*") { @listed.push_unique(move) }
+
+  for shard in 0..model_shards {
+    now = destinations(shard)
+    was = replace(edit @latest[shard], now)
+    @complete.retain(((number, machine)) => number != shard or now.writers.has(machine))
+    expect now.readers.all(machine => @complete.has((shard, machine)))
+    expect was.readers.size <= now.readers.size <= model_copies
+    expect rack_count(now.readers) >= rack_count(was.readers)
+  }
+}
+
+test "reads go only to complete copies, and no step loses a copy or a rack" (steps: List<Step>) {
+  set_time_limit(120s)
+  var machines = model_machines.filter(name => name[1] == '1')
+  with_server(layout_of(model_shards, model_copies, machines.join(" ")), () => {
+    var model = Model {}
+    for move in moves("*") { model.finish(move) }
+
+    model.check()
+    for step in steps {
+      pending = moves("*")
+      match step {
+        :toggle(drawn) => {
+          machine = model_machines[drawn % model_machines.size]
+          next = if machines.has(machine) {
+            machines.filter(name => name != machine)
+          } else {
+            machines + [machine]
+          }
+
+          // With fewer racks than copies, it would be right to lose one.
+          if rack_count(next) < model_copies { continue }
+          machines = next
+          change_layout(layout_of(model_shards, model_copies, machines.join(" ")))
+        }
+        :finish(drawn) => if not pending.is_empty() { model.finish(pending[drawn % pending.size]) }
+        :replay(drawn) => {
+          past = model.listed.filter(move => not pending.has(move))
+          if not past.is_empty() { _ = confirm(past[drawn % past.size]) }
+        }
+      }
+
+      model.check()
+    }
+
+    for move in moves("*") { model.finish(move) }
+
+    model.check()
+    for last in model.latest {
+      expect last.readers == last.writers
+      expect last.readers.all(reader => machines.any(name => name.starts_with(reader)))
+    }
+  })
+}
