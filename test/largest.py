@@ -1,0 +1,139 @@
+#!/usr/bin/env python3
+"""Runs the built server on real sockets, with the largest layout that it accepts.
+
+The test runner starts this in an empty folder, and sets PROGRAM and PORT.
+"""
+import hashlib
+import hmac
+import json
+import os
+import signal
+import socket
+import subprocess
+import time
+
+SHARDS, COPIES, MACHINES = 16384, 7, 4096
+SECRET = "a-secret-for-this-test"
+PORT = int(os.environ["PORT"])
+
+client = socket.socket(socket.AF_INET, socket.SOCK_DGRAM)
+client.connect(("127.0.0.1", PORT))
+client.settimeout(1)
+last_id = 0
+
+
+def ask_all(requests, window=64):
+    """Sends a window of requests at a time, again if need be, and returns the replies in order."""
+    global last_id
+    replies = []
+    for start in range(0, len(requests), window):
+        batch = {f"{last_id + i:032}": text for i, text in enumerate(requests[start:start + window])}
+        last_id += window
+        answered, deadline = {}, time.monotonic() + 60
+        while len(answered) < len(batch):
+            assert time.monotonic() < deadline, "the server stopped answering"
+            for request_id in batch.keys() - answered.keys():
+                client.send(f"{request_id} {batch[request_id]}".ljust(500).encode())
+            try:
+                while len(answered) < len(batch):
+                    datagram = client.recv(65536)
+                    assert len(datagram) <= 1452, len(datagram)
+                    request_id, reply = datagram.decode().rstrip("\n").split(" ", 1)
+                    if request_id in batch:
+                        answered[request_id] = reply
+            except TimeoutError:
+                pass
+        replies += [answered[request_id] for request_id in batch]
+    return replies
+
+
+def ask(request):
+    return ask_all([request])[0]
+
+
+def moves():
+    lines, first = [], "0"
+    while first != "end":
+        heading, *page = ask(f"MOVES * {first}").split("\n")
+        assert heading.startswith("OK "), heading
+        lines += page
+        first = heading.split()[-1]
+    return lines
+
+
+def confirm(lines):
+    requests = [f"CONFIRM {line}" for line in lines]
+    signed = [f"{r} {hmac.digest(SECRET.encode(), r.encode(), 'sha256').hex()}" for r in requests]
+    assert set(ask_all(signed)) == {"OK"}
+
+
+def placement():
+    """Returns each shard's read and write destinations."""
+    replies = [reply.split() for reply in ask_all([f"SHARD {n}" for n in range(SHARDS)])]
+    return [(set(words[6].split(",")), set(words[8].split(","))) for words in replies]
+
+
+def cluster(prefix, racks):
+    return [
+        {"name": f"{prefix}{n}".ljust(63, "x"), "rack": f"r{n % racks}".ljust(63, "x"), "capacity": 1 + n % 5}
+        for n in range(MACHINES)
+    ]
+
+
+def write_layout(machines):
+    with open("layout.new", "w") as file:
+        json.dump({"shards": SHARDS, "copies": COPIES, "machines": machines}, file)
+    os.rename("layout.new", "layout.json")
+
+
+def change_layout(machines, number):
+    write_layout(machines)
+    server.send_signal(signal.SIGHUP)
+    deadline = time.monotonic() + 60
+    while not ask("STATUS").startswith(f"OK layout {number} "):
+        assert time.monotonic() < deadline, "the layout wasn't applied"
+        time.sleep(0.01)
+
+
+def start():
+    command = [os.environ["PROGRAM"], "--listen", f"127.0.0.1:{PORT}", "--layout", "layout.json"]
+    process = subprocess.Popen(command, env={**os.environ, "CONFIRM_SECRET": SECRET}, stdout=subprocess.PIPE)
+    assert process.stdout.readline().startswith(b"listening")
+    return process
+
+
+first = cluster("old", racks=8)
+write_layout(first)
+server = start()
+try:
+    confirm(moves())
+    before = placement()
+    rack_of = {machine["name"]: machine["rack"] for machine in first}
+    assert all(len({rack_of[name] for name in read}) == COPIES and read == write for read, write in before)
+
+    key = b"\xff" * 1024
+    shard = int.from_bytes(hashlib.sha256(key).digest()[:8], "big") % SHARDS
+    assert ask("LOOKUP " + "%FF" * 1024) == ask(f"SHARD {shard}")
+
+    # Removing a machine moves only its own copies.
+    removed = first[4]["name"]
+    change_layout([machine for machine in first if machine["name"] != removed], 2)
+    lines = moves()
+    assert [int(line.split()[0]) for line in lines] == [n for n in range(SHARDS) if removed in before[n][0]]
+    confirm(lines)
+    before = placement()
+
+    # Replacing every machine makes the largest change, and the longest replies.
+    change_layout(cluster("new", racks=MACHINES), 3)
+    during = placement()
+    assert all(now[0] == was[0] and len(now[1]) == 2 * COPIES for was, now in zip(before, during))
+
+    server.kill()
+    server.wait()
+    server = start()
+    assert placement() == during
+
+    server.terminate()
+    assert server.wait(30) == 0
+finally:
+    server.kill()
