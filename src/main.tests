@@ -185,6 +185,18 @@ test "a confirmation that can't be saved doesn't count" {
   })
 }
 
+test "while the disk is stalled, only so many confirmations wait, and lookups go on" {
+  waiting = server.max_unsaved_confirmations
+  with_server(layout_of(waiting + 2, 1, "a1"), () => {
+    expect confirm("0 a1 1") == "OK"
+    set_disk_fault(:slow(1m))
+    replies = tasks.map_index(waiting + 1, at => confirm("{at + 1} a1 1", "client-{at}"))
+    expect replies.filter(reply => reply != "") == ["ERR try_again"]
+    expect ask("SHARD 0") == "OK shard 0 revision 2 read a1 write a1"
+    expect ask("SHARD 1") == "ERR not_ready"
+  })
+}
+
 test "the server doesn't start without a long enough secret" {
   with_server(layout_of(1, 1, "a1"), () => {
     send_sigterm()

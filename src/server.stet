@@ -1,6 +1,7 @@
 // Receives datagrams and answers them. Each has a task of its own, so a panic loses only one.
 import error
 import net
+import semaphore
 import tasks
 import server/rules
 import ./protocol { Command, Confirmation, Rejection }
@@ -8,15 +9,22 @@ import ./queries
 import ./signatures { Verifier }
 import ./state { database }
 
+// Without a limit, confirmations would pile up behind a stalled disk, and crowd out the lookups.
+pub const max_unsaved_confirmations = 256
+
+shared port Saves = semaphore.Semaphore
+
 data Datagram { sender: net.Peer, bytes: List<u8> }
 
 // Returns when it's canceled, or when the socket fails.
 pub fn serve(socket: net.Socket, verifier: Verifier) {
-  tasks.workers<Datagram>(
-    limits: tasks.request_limits,
-    () => receive(socket),
-    datagram => answer(socket, verifier, datagram),
-  )
+  with Saves = semaphore.Semaphore.new(max_unsaved_confirmations) {
+    tasks.workers<Datagram>(
+      limits: tasks.request_limits,
+      () => receive(socket),
+      datagram => answer(socket, verifier, datagram),
+    )
+  }
 }
 
 fn receive(socket: net.Socket) -> tasks.Next<Datagram> {
@@ -50,9 +58,17 @@ fn run(command: Command, verifier: Verifier) -> Text fails Rejection {
 // Returns once the confirmation is on disk. Until then, lookups don't see it.
 fn confirm(confirmation: Confirmation, verifier: Verifier) -> Text fails Rejection {
   signed = verifier.verify(confirmation)
-  database.change(rules.no_caller(), (state, _) => state.confirm(signed)) catch error.Error(e) {
-    Log.line("can't save a confirmation: {e}")
-    fail :try_again
+  semaphore.with_permit(Saves, timeout: 0s, () => {
+    database.change(rules.no_caller(), (state, _) => state.confirm(signed))
+  }) catch e {
+    match e {
+      Rejection(rejection) => fail rejection
+      tasks.CancelReason(_) => fail :try_again
+      error.Error(failure) => {
+        Log.line("can't save a confirmation: {failure}")
+        fail :try_again
+      }
+    }
   }
 
   "OK"
