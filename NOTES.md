@@ -3,6 +3,7 @@
 ## Open questions
 - **Is a removed machine dead, or being drained?** The spec doesn't say. It's taken to be draining: it stays a read and write destination of each of its shards, listed after the machines that stay, until the replacement is confirmed. The server doesn't watch machines, so clients have to cope with one that doesn't answer.
 - **Do the first layout's copies need confirming?** They do, since "reads are never directed to a machine whose copy is unconfirmed" has no exception. A shard has no destinations, even for writes, until its first copy is confirmed.
+- **Who stops a client that writes by an out-of-date lookup?** The server can't, since it never sees the writes. It gives each reply a revision, and README.md says how the storage machines should use it.
 - **Who may confirm a move?** Whoever has the secret that the server was started with. Anyone who can reach the port may look things up.
 
 ## Rules that must always hold
@@ -13,3 +14,15 @@
 5. A move never costs me a copy: the old one is given up only when a new one is confirmed.
 6. Removing a machine moves only the copies that it held.
 7. A layout or a confirmation that the server has acknowledged survives a crash.
+
+## Other rules
+- Racks come before capacity. With as many racks as copies, each rack holds every shard, however small it is.
+- With fewer racks than copies, a shard uses every rack, as evenly as their numbers of machines allow. A machine never holds a shard twice.
+- A change that only removes machines may leave the rest a little uneven. Any other change brings every machine to its exact share, which may move a few copies between machines that it didn't touch.
+- For rule 6, a machine also "holds" a copy that was on its way to it.
+- A layout may change while moves are under way. A move that's still wanted keeps its ticket, and the others are canceled.
+- A machine is known by its name. One that's removed and put back keeps the confirmed copies that it hadn't yet lost, so give a wiped machine a new name.
+- The order of the machines in the file means nothing.
+- Confirming a copy that's already confirmed gets `OK`, whatever the ticket.
+- At most 256 confirmations wait for the disk at once, and more get `ERR try_again`.
+- Lookups and confirmations go on while a layout is planned, but a bad layout file at startup stops the server with exit code 2.

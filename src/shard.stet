@@ -59,7 +59,7 @@ pub fn Shard.assign(edit self, owners: [Name]) {
   // **A ticket is never used again.** Each move is one that was under way, or has a later ticket
   // than any that was ever given out.
   claim every move in @moves { (old @moves).has(move) or move.ticket > old @revision }
-  claim @revision >= old @revision
+  claim self == old self or @revision > old @revision
 
   current = @owners()
   if owners.all(owner => current.has(owner)) and current.all(owner => owners.has(owner)) { return }
