@@ -131,3 +131,22 @@ test "when many copies need a stopover, none takes more than one" {
   moves = List.filled_by(600, shard => next[shard].count(name => not owners[shard].has(name)))
   expect moves.sum() == 400
 }
+
+test "a plan is as good when the moves of earlier plans are still unconfirmed" (
+  shards: FewShards,
+  layouts: List<(CopyCount, List<AnyMachine>)>,
+) {
+  var holdings = List.filled(shards, Holding {})
+  for at, (copies, machines) in layouts {
+    layout = generated_layout(shards, copies, machines)
+    owners = plan(layout, none, holdings, u64(at))
+    expect_even_spread(layout, owners)
+    expect loads(layout, owners) == shares.fair_shares(Cluster(layout), loads(layout, owners))
+
+    // Only a third of the shards finish moving before the next layout.
+    for shard, names in owners {
+      holdings[shard].owners = names
+      if (shard + at) % 3 == 0 { holdings[shard].confirmed = names }
+    }
+  }
+}
