@@ -1,3 +1,4 @@
+import ./fairness { expect_fair }
 import ./layout { CopyCount }
 import ./shares
 import ./samples { AnyMachine, FewShards, generated_layout, layout_of, without }
@@ -62,6 +63,7 @@ test "a plan spreads the copies over the racks, and gives each machine exactly i
     layout = generated_layout(shards, copies, machines)
     owners = replan(layout, none, owners)
     expect_even_spread(layout, owners)
+    expect_fair(layout, loads(layout, owners))
     expect loads(layout, owners) == shares.fair_shares(Cluster(layout), loads(layout, owners))
   }
 }
@@ -141,6 +143,7 @@ test "a plan is as good when the moves of earlier plans are still unconfirmed" (
     layout = generated_layout(shards, copies, machines)
     owners = plan(layout, none, holdings, u64(at))
     expect_even_spread(layout, owners)
+    expect_fair(layout, loads(layout, owners))
     expect loads(layout, owners) == shares.fair_shares(Cluster(layout), loads(layout, owners))
 
     // Only a third of the shards finish moving before the next layout.

@@ -1,4 +1,6 @@
-import ./samples { layout_of }
+import ./fairness { expect_fair }
+import ./layout { CopyCount }
+import ./samples { AnyMachine, FewShards, generated_layout, layout_of }
 
 fn shares_of(shards: Int, copies: Int, machines: Str) -> List<Size> {
   cluster = Cluster(layout_of(shards, copies, machines))
@@ -27,4 +29,15 @@ test "an odd copy stays where it is" {
   cluster = Cluster(layout_of(10, 1, "a1 b1 c1"))
   expect fair_shares(cluster, [3, 3, 4]) == [3, 3, 4]
   expect fair_shares(cluster, [3, 4, 3]) == [3, 4, 3]
+}
+
+test "no copy would be fairer on another machine, wherever the copies are now" (
+  shards: FewShards,
+  copies: CopyCount,
+  machines: List<AnyMachine>,
+  held: List<u8>,
+) {
+  layout = generated_layout(shards, copies, machines)
+  loads = List.filled_by(layout.machines.size, at => Size((held.get(at) else 0) % (shards + 1)))
+  expect_fair(layout, fair_shares(Cluster(layout), loads))
 }
