@@ -1,5 +1,6 @@
 import ./fairness { expect_fair }
 import ./layout { CopyCount }
+import ./shard { Shard }
 import ./shares
 import ./samples { AnyMachine, FewShards, generated_layout, layout_of, without }
 
@@ -86,6 +87,65 @@ test "removing machines moves only the copies that they held" (
     }
 
     owners = next
+  }
+}
+
+// What may happen to a cluster, in the test below.
+type Event =
+  | replace(CopyCount, List<AnyMachine>)  // Any new layout.
+  | remove(machines: List<u8>)            // A layout without some of the machines.
+  | finish(moves: List<u8>)               // Each shard has up to this many moves confirmed.
+
+fn take_up(edit shards: List<Shard>, layout: Layout, previous: Layout?, seed: u64) {
+  holdings = shards.map(shard => Holding { owners: shard.owners(), confirmed: shard.readers() })
+  for number, owners in plan(layout, previous, holdings, seed) { shards[number].assign(owners) }
+
+  expect_even_spread(layout, shards.map(shard => shard.owners()))
+}
+
+fn expect_only_removed_copies_move(was: Shard, now: Shard, removed: [Name]) {
+  lost = was.owners().count(owner => removed.has(owner))
+  if lost == 0 { expect now == was }
+  expect was.settled.all(machine => removed.has(machine) or now.settled.has(machine))
+  expect was.moves.all(move => removed.has(move.machine) or now.moves.has(move))
+  expect now.moves.count(move => not was.moves.has(move)) <= lost
+}
+
+test "removing machines moves only their copies, even while other moves are under way" (
+  count: FewShards,
+  first: (CopyCount, List<AnyMachine>),
+  events: List<Event>,
+) {
+  var layout = generated_layout(count, first.0, first.1), shards = List.filled(count, Shard())
+  var racks = Map<Name, Name>()
+  take_up(edit shards, layout, none, 0)
+  for at, event in events {
+    for machine in layout.machines { racks[machine.name] = machine.rack }
+
+    previous = layout
+    match event {
+      :replace(copies, machines) => {
+        layout = generated_layout(count, copies, machines)
+        take_up(edit shards, layout, previous, u64(at))
+      }
+      :remove(drawn) => {
+        removed = drawn.first_items(previous.machines.size - previous.copies)
+          .map(choice => previous.machines[choice % previous.machines.size].name)
+        for machine in removed { layout = without(layout, machine) }
+
+        before = shards
+        take_up(edit shards, layout, previous, u64(at))
+        for number, was in before {
+          expect_only_removed_copies_move(was, shards[number], removed)
+        }
+      }
+      :finish(drawn) => for number in 0..count {
+        edit shard = shards[number]
+        for choice in drawn.first_items(shard.moves.size) {
+          shard.confirm(shard.moves[(number + choice) % shard.moves.size], name => racks[name])
+        }
+      }
+    }
   }
 }
 
