@@ -4,10 +4,11 @@ import json
 import sha256
 import tasks
 import server/scenarios {
-  checkpoint, power_loss, reload_config, wait, send_sigterm, set_disk_fault, start, udp_connect_to,
-  write_bytes, write_file,
+  checkpoint, kill, power_loss, reload_config, wait, send_sigterm, set_disk_fault, start,
+  udp_connect_to, write_bytes, write_file,
 }
-import ./layout { Layout }
+import ./layout { CopyCount, Layout, Machine }
+import ./model { Event, Listed, Model, View }
 import ./samples { layout_of }
 
 with scenarios
@@ -342,99 +343,158 @@ test "whatever fails, a new layout is applied once and whole, and reads stay whe
   })
 }
 
-// ## A model of the machines
-// It knows only what the replies say, and works out from those which machines have all the data.
+// ## Drawn steps, checked against the model in model.tests
 
 const model_shards = 3
-const model_copies = 3
-const model_machines: List<Text> = ["a1", "a2", "b1", "b2*3", "c1", "c2", "d1*2", "e1"]
+const model_machines = "a1 a2 a3 b1 b2*3 c1 c2 d1*2 e1"
+
+type Stop = shutdown | crash | power_cut
+
+// Each number picks from a list, modulo its size.
+type Edit =
+  | toggle(machine: u8)  // Adds the machine to the layout, or removes it.
+  | remove_rack(machine: u8)
+  | set_rack(machine: u8, rack: u8)
+  | set_capacity(machine: u8, capacity: u8)
+  | set_copies(CopyCount)
 
 type Step =
-  | toggle(machine: u8)  // Adds the machine to the layout, or removes it.
-  | finish(move: u8)     // A machine finishes copying, and confirms.
-  | replay(move: u8)     // A confirmation arrives for a move that was canceled or has ended.
+  | change(Edit)
+  | change_while_down(Edit, Stop)
+  | restart(Stop)
+  | finish(move: u8)  // A machine finishes copying, and confirms.
+  | finish_all
+  | replay(move: u8)  // A confirmation arrives for a move that was canceled or has ended.
 
-data Destinations { readers: List<Text> = [], writers: List<Text> = [] }
+fn number_of(word: Str) -> Int { word.to_int() else panic("not a number: {word}") }
 
-type Model {
-  // A copy is complete if it was finished, and has been sent every write since.
-  complete: Set<(Int, Text)> = Set(),
-  listed: List<Text> = [],
-  latest: List<Destinations> = List.filled(model_shards, Destinations {}),
+fn views() -> List<View> {
+  listed = moves("*").map(line => {
+    [shard, machine, ticket] = line.words().list()[..] else panic("a move has three words")
+    Listed { shard: number_of(shard), machine, ticket: number_of(ticket) }
+  })
+
+  List.filled_by(model_shards, shard => view_of(shard, listed.filter(move => move.shard == shard)))
 }
 
-fn destinations(shard: Int) -> Destinations {
+fn view_of(shard: Int, listed: [Listed]) -> View {
   reply = ask("SHARD {shard}")
-  if reply == "ERR not_ready" { return Destinations {} }
-  [_, _, _, _, _, "read", readers, "write", writers] =
+  if reply == "ERR not_ready" { return View { moves: listed } }
+  [_, _, _, "revision", revision, "read", readers, "write", writers] =
     reply.words().list()[..] else panic("SHARD failed: {reply}")
-  Destinations {
+  View {
+    revision: number_of(revision),
     readers: readers.split(',').map(name => Text(name)),
     writers: writers.split(',').map(name => Text(name)),
+    moves: listed,
   }
 }
 
-fn rack_count(machines: [Text]) -> Int { Set.of(machines.map(name => name[0])).size }
+// Has the model check the shards, and then checks that the other commands agree with them.
+fn observe(edit model: Model, event: Event) {
+  model.observe(event, views())
+  expect ask("LOOKUP user:42") == ask("SHARD 0")
+  expect ask("STATUS")
+    == "OK layout {model.layout_count} shards {model_shards} copies {model.layout.copies}"
+      + " machines {model.layout.machines.size}"
+      + " moving {model.views.count(view => not view.moves.is_empty())}"
 
-fn Model.finish(edit self, move: Str) {
-  [shard, machine, _] = move.words().list()[..] else panic("a move has three words")
-  @complete.add((shard.to_int() else panic("a shard is a number"), machine))
-  expect confirm(move) == "OK"
+  confirmed = model.views.count(view => view.readers.has("a1"))
+  arriving = model.pending().filter(move => move.machine == "a1")
+  expect ask("STATUS a1") == "OK confirmed {confirmed} arriving {arriving.size}"
+  expect moves("a1") == arriving.map(move => line_of(move))
 }
 
-fn Model.check(edit self) {
-  for move in moves("*") { @listed.push_unique(move) }
+fn line_of(move: Listed) -> Text { "{move.shard} {move.machine} {move.ticket}" }
 
-  for shard in 0..model_shards {
-    now = destinations(shard)
-    was = replace(edit @latest[shard], now)
-    @complete.retain(((number, machine)) => number != shard or now.writers.has(machine))
-    expect now.readers.all(machine => @complete.has((shard, machine)))
-    expect was.readers.size <= now.readers.size <= model_copies
-    expect rack_count(now.readers) >= rack_count(was.readers)
+fn finish(edit model: Model, move: Listed) {
+  expect confirm(line_of(move)) == "OK"
+  observe(edit model, :finished(move))
+}
+
+fn stop(how: Stop) {
+  match how {
+    :shutdown => send_sigterm()
+    :crash => kill()
+    :power_cut => power_loss()
   }
+}
+
+// Returns the next layout, and the kind of change that it is. An edit that would leave too few
+// machines isn't made.
+fn edited(layout: Layout, change: Edit) -> (Layout, Event) {
+  known = layout_of(model_shards, 1, model_machines).machines
+  var machines = copy layout.machines, copies = layout.copies
+  match change {
+    :toggle(drawn) => {
+      chosen = known[drawn % known.size]
+      machines.retain(machine => machine.name != chosen.name)
+      if machines == layout.machines { machines.push(chosen) }
+    }
+    :remove_rack(drawn) =>
+      machines.retain(machine => machine.rack != known[drawn % known.size].rack)
+    :set_rack(drawn, rack) => machines[drawn % machines.size].rack = known[rack % known.size].rack
+    :set_capacity(drawn, capacity) => machines[drawn % machines.size].capacity = 1 + Int(capacity)
+    :set_copies(count) => copies = count
+  }
+
+  if machines.size < copies { return (layout, :nothing) }
+  next = Layout { shards: model_shards, copies, machines }
+  if next == layout { return (layout, :nothing) }
+  (next, if machines.size < layout.machines.size { :removed(next) } else { :rearranged(next) })
+}
+
+fn take_step(edit model: Model, step: Step) {
+  pending = model.pending()
+  match step {
+    :change(change) => {
+      (next, event) = edited(model.layout, change)
+      change_layout(next)
+      observe(edit model, event)
+    }
+    :change_while_down(change, how) => {
+      (next, event) = edited(model.layout, change)
+      stop(how)
+      write_file("layout.json", json.encode(next))
+      start([])
+      observe(edit model, event)
+    }
+    :restart(how) => {
+      stop(how)
+      start([])
+      observe(edit model, :nothing)
+    }
+    :finish(drawn) => if not pending.is_empty() {
+      finish(edit model, pending[drawn % pending.size])
+    }
+    :finish_all => for move in pending { finish(edit model, move) }
+    :replay(drawn) => {
+      past = model.ever_listed.filter(move => not pending.has(move))
+      if past.is_empty() { return }
+      late = past[drawn % past.size]
+      is_confirmed = model.views[late.shard].readers.has(late.machine)
+      expect confirm(line_of(late)) == if is_confirmed { "OK" } else { "ERR stale" }
+      observe(edit model, :nothing)
+    }
+  }
+}
+
+fn take_steps(steps: [Step]) {
+  first = layout_of(model_shards, 3, "a1 b1 c1 d1*2 e1")
+  with_server(first, () => {
+    var model = Model(first, views())
+    for step in steps { take_step(edit model, step) }
+
+    take_step(edit model, :finish_all)
+  })
 }
 
 test "reads go only to complete copies, and no step loses a copy or a rack" (steps: List<Step>) {
   set_time_limit(120s)
-  var machines = model_machines.filter(name => name[1] == '1')
-  with_server(layout_of(model_shards, model_copies, machines.join(" ")), () => {
-    var model = Model {}
-    for move in moves("*") { model.finish(move) }
+  take_steps([Step.finish_all] + steps)
+}
 
-    model.check()
-    for step in steps {
-      pending = moves("*")
-      match step {
-        :toggle(drawn) => {
-          machine = model_machines[drawn % model_machines.size]
-          next = if machines.has(machine) {
-            machines.filter(name => name != machine)
-          } else {
-            machines + [machine]
-          }
-
-          // With fewer racks than copies, it would be right to lose one.
-          if rack_count(next) < model_copies { continue }
-          machines = next
-          change_layout(layout_of(model_shards, model_copies, machines.join(" ")))
-        }
-        :finish(drawn) => if not pending.is_empty() { model.finish(pending[drawn % pending.size]) }
-        :replay(drawn) => {
-          past = model.listed.filter(move => not pending.has(move))
-          if not past.is_empty() { _ = confirm(past[drawn % past.size]) }
-        }
-      }
-
-      model.check()
-    }
-
-    for move in moves("*") { model.finish(move) }
-
-    model.check()
-    for last in model.latest {
-      expect last.readers == last.writers
-      expect last.readers.all(reader => machines.any(name => name.starts_with(reader)))
-    }
-  })
+test "the same holds before the first layout's copies are confirmed" (steps: List<Step>) {
+  set_time_limit(120s)
+  take_steps(steps)
 }

@@ -1,0 +1,138 @@
+// A model of the storage machines, for the tests of the whole server. It knows only the operator's
+// layouts and what the replies say, and works out from those which machines have all the data.
+import ./fairness { expect_fair }
+import ./layout { Layout }
+
+// A line from MOVES.
+pub data Listed { shard: Int, machine: Text, ticket: Int }
+
+// All that the replies say about one shard. It has no revision while it's not ready.
+pub data View {
+  revision: Int? = none,
+  readers: List<Text> = [],
+  writers: List<Text> = [],
+  moves: List<Listed> = [],
+}
+
+// What has happened since the last look at the server.
+pub type Event =
+  | nothing             // Nothing that should show, such as a restart or a late confirmation.
+  | finished(Listed)    // A machine finished copying, and its confirmation got OK.
+  | removed(Layout)     // A new layout that only takes machines out.
+  | rearranged(Layout)  // Any other new layout.
+
+pub type Model {
+  pub readonly layout: Layout,
+  pub readonly layout_count: Int = 0,
+  pub readonly views: List<View>,
+  pub readonly ever_listed: List<Listed> = [],
+
+  // A copy is complete if it was finished, and has been sent every write since.
+  complete: Set<(Int, Text)> = Set(),
+
+  racks: Map<Text, Text> = Map(),  // A removed machine stays in the rack that it was in.
+  is_balanced: Bool = true,        // A removal may leave the machines uneven.
+}
+
+pub fn Model.new(first: Layout, views: [View]) -> Model {
+  var model = Model { layout: first, views: List.filled(first.shards, View {}) }
+  model.observe(:rearranged(first), views)
+  model
+}
+
+pub fn Model.pending(self) -> List<Listed> { @views.flat_map(view => view.moves) }
+
+// Checks what the server says after an event against what it said before.
+pub fn Model.observe(edit self, event: Event, views: [View]) {
+  match event {
+    :nothing => {}
+    :finished(move) => _ = @complete.add((move.shard, move.machine))
+    :removed(layout) | :rearranged(layout) => {
+      @layout = layout
+      @layout_count += 1
+      for machine in layout.machines { @racks[machine.name] = machine.rack }
+    }
+  }
+
+  @complete.retain(((shard, machine)) => views[shard].writers.has(machine))
+  for shard, now in views {
+    was = @views[shard]
+    expect now.readers.all(machine => @complete.has((shard, machine)))
+    expect_writers(now)
+    @expect_revisions(was, now)
+    @expect_copies(was, now)
+    match event {
+      :nothing => expect now == was
+      :finished(move) if move.shard != shard => expect now == was
+      :finished(move) => {
+        expect now.readers.has(move.machine)
+        expect now.moves == was.moves.filter(other => other != move)
+      }
+      :removed(_) => @expect_only_removed_copies_move(was, now)
+      :rearranged(_) => {}
+    }
+  }
+
+  // With nothing left to move, the replies show the whole plan.
+  if event is :removed(_) or event is :rearranged(_) { @is_balanced = event is :rearranged(_) }
+  if @is_balanced and views.all(view => view.moves.is_empty()) {
+    loads: List<Size> =
+      @layout.machines.map(machine => views.count(view => view.readers.has(machine.name)))
+    expect_fair(@layout, loads)
+  }
+
+  @views = views
+  for move in @pending() { @ever_listed.push_unique(move) }
+}
+
+// Writes go once to each machine that's read from or has a listed move, and to no other.
+fn expect_writers(view: View) {
+  if view.revision is none { return }
+  expect view.writers.sorted() == (view.readers + view.moves.map(move => move.machine)).sorted()
+  expect Set.of(view.writers).size == view.writers.size
+}
+
+fn Model.expect_revisions(self, was: View, now: View) {
+  (earlier, later) = (was.revision else 0, now.revision else 0)
+  expect later >= earlier
+  if (now.readers, now.writers) != (was.readers, was.writers) { expect later > earlier }
+
+  // A source refuses writes whose revision is below a move's ticket. That has to stop every client
+  // that doesn't know of the move, and none that does.
+  for move in now.moves {
+    if now.revision is not none { expect move.ticket <= later }
+    if was.moves.has(move) { continue }
+    expect move.ticket > earlier
+    expect @ever_listed.all(other => other.shard != move.shard or other.ticket < move.ticket)
+    expect was.moves.all(other => other.machine != move.machine)
+  }
+}
+
+// No copy or rack is lost unless the layout has fewer, and a shard ends up where the layout says.
+fn Model.expect_copies(self, was: View, now: View) {
+  span = min(@layout.copies, Set.of(@layout.machines.map(machine => machine.rack)).size)
+  if now.moves.is_empty() {
+    expect now.readers.size == @layout.copies and @rack_count(now.readers) == span
+    expect now.readers.all(machine => @is_in_layout(machine))
+  } else {
+    expect was.readers.size <= now.readers.size <= max(was.readers.size, @layout.copies)
+    expect @rack_count(now.readers) >= min(@rack_count(was.readers), span)
+    expect now.moves.all(move => @is_in_layout(move.machine))
+  }
+}
+
+fn Model.expect_only_removed_copies_move(self, was: View, now: View) {
+  holders = was.readers + was.moves.map(move => move.machine)
+  lost = holders.count(machine => not @is_in_layout(machine))
+  if lost == 0 { expect now == was }
+  expect was.moves.all(move => now.moves.has(move) or not @is_in_layout(move.machine))
+  expect now.moves.count(move => not was.moves.has(move)) <= lost
+}
+
+fn Model.is_in_layout(self, name: Str) -> Bool {
+  @layout.machines.any(machine => machine.name == name)
+}
+
+fn Model.rack_count(self, machines: [Text]) -> Int {
+  Set.of(machines.map(machine => @racks[machine])).size
+}
