@@ -1,7 +1,7 @@
 // A placement that's being worked out, with running totals of how far each machine and rack is from
 // its share.
 import random
-import ./cluster { Cluster, Group }
+import ./cluster { Cluster, Group, one_copy_fewer }
 import ./shares
 
 pub type Draft {
@@ -17,6 +17,8 @@ pub type Draft {
   // help to replace it.
   rng: random.Rng,
 }
+  // However the search goes, it can't crowd a rack.
+  claim every machines in @owners { @cluster.fits(machines) }
 
 pub fn Draft.new(
   take cluster: Cluster,
@@ -24,6 +26,9 @@ pub fn Draft.new(
   take holders: List<List<Size>>,
   seed: u64,
 ) -> Draft {
+  proved require every machines in owners { cluster.fits(machines) }
+  claim identical(result.cluster, old cluster) and result.owners == old owners
+
   fair = shares.fair_shares(cluster, loads_of(cluster, holders))
   loads = loads_of(cluster, owners)
   machine_needs = List.filled_by(loads.size, machine => fair[machine] - loads[machine])
@@ -40,7 +45,21 @@ fn loads_of(cluster: Cluster, shards: [List<Size>]) -> List<Size> {
   loads
 }
 
+pub spec fn Draft.is_placed_as(self, before: Draft) -> Bool {
+  identical(@cluster, before.cluster) and @owners == before.owners
+}
+
+// Copies may have moved, but each shard has as many as it did.
+pub spec fn Draft.has_copies_of(self, before: Draft) -> Bool {
+  identical(@cluster, before.cluster)
+    and @owners.size == before.owners.size
+    and every shard, machines in @owners { machines.size == before.owners[shard].size }
+}
+
 pub fn Draft.shuffled_shards(edit self) -> List<Size> {
+  claim @is_placed_as(old self)
+  claim every shard in 0..@owners.size { result.has(shard) }
+
   var shards = List.filled_by(@owners.size, shard => Size(shard))
   @rng.shuffle(edit shards)
   shards
@@ -48,6 +67,9 @@ pub fn Draft.shuffled_shards(edit self) -> List<Size> {
 
 pub fn Draft.add(edit self, shard: Size, machine: Size) {
   require @cluster.admits(@owners[shard], machine)
+  proved require shard < @owners.size and @cluster.fits(@owners[shard] + [machine])
+  claim identical(@cluster, old @cluster)
+  claim @owners == (old @owners).with_item_at(shard, (old @owners)[shard] + [machine])
 
   @owners[shard].push(machine)
   @change_need(machine, -1)
@@ -55,13 +77,19 @@ pub fn Draft.add(edit self, shard: Size, machine: Size) {
 
 pub fn Draft.move(edit self, shard: Size, from: Size, to: Size) {
   require @owners[shard].has(from)
+  proved require shard < @owners.size
+    and @cluster.fits(@owners[shard].filter(machine => machine != from) + [to])
+  claim @has_copies_of(old self)
 
+  proof one_copy_fewer(@cluster, @owners[shard], from)
   @owners[shard].retain(machine => machine != from)
   @change_need(from, 1)
   @add(shard, to)
 }
 
 pub fn Draft.others(self, shard: Size, except: Size) -> List<Size> {
+  claim @cluster.fits(result) by { one_copy_fewer(@cluster, @owners[shard], except) }
+
   @owners[shard].filter(machine => machine != except)
 }
 
@@ -74,6 +102,9 @@ fn Draft.change_need(edit self, machine: Size, change: Int) {
 // it. The rack is chosen first, since a large one needs nearly every shard, and couldn't make up
 // for one that it missed.
 pub fn Draft.neediest_in(edit self, group: Group, owners: [Size]) -> Size? {
+  claim @is_placed_as(old self)
+  claim if result is some(machine) and @cluster.fits(owners) { @cluster.fits(owners + [machine]) }
+
   at = try most_urgent(
     group.size,
     edit @rng,
@@ -85,6 +116,9 @@ pub fn Draft.neediest_in(edit self, group: Group, owners: [Size]) -> Size? {
 
 // The same for a list of machines, whatever their racks need.
 pub fn Draft.neediest_of(edit self, machines: [Size], owners: [Size]) -> Size? {
+  claim @is_placed_as(old self)
+  claim if result is some(machine) and @cluster.fits(owners) { @cluster.fits(owners + [machine]) }
+
   at = try most_urgent(
     machines.size,
     edit @rng,
@@ -107,6 +141,8 @@ fn most_urgent(
   urgency_of: fn(Size) -> F64,
   is_allowed: fn(Size) -> Bool,
 ) -> Size? {
+  claim if result is some(chosen) { is_allowed(chosen) }
+
   if count == 0 { return none }
   start = rng.below(count)
   var best: Size? = none, highest = -F64.infinity()

@@ -28,6 +28,8 @@ pub fn plan(layout: Layout, previous: Layout?, holdings: [Holding], seed: u64) -
 
 // Returns as many of the candidates as can share a shard.
 fn keep(cluster: Cluster, candidates: [Size]) -> List<Size> {
+  claim cluster.fits(result)
+
   var kept = List<Size>()
   for machine in candidates {
     if cluster.admits(kept, machine) { kept.push(machine) }

@@ -12,6 +12,8 @@ type Reach =
 
 // The cheapest moves are tried first.
 pub fn rebalance(edit draft: Draft) {
+  claim draft.has_copies_of(old draft)
+
   move_surplus(edit draft, :holder)
   move_surplus(edit draft, :same_rack)
 
@@ -24,6 +26,8 @@ pub fn rebalance(edit draft: Draft) {
 }
 
 fn move_surplus(edit draft: Draft, reach: Reach) {
+  claim draft.has_copies_of(old draft)
+
   // A stopover doesn't give in the pass in which it takes, or copies would wander among stopovers.
   was_overfull = draft.machine_needs.map(need => need < 0)
   shards = draft.shuffled_shards()
@@ -44,6 +48,11 @@ fn move_surplus(edit draft: Draft, reach: Reach) {
 }
 
 fn destination(edit draft: Draft, shard: Size, from: Size, reach: Reach) -> Size? {
+  claim draft.is_placed_as(old draft)
+  claim if result is some(to) {
+    draft.cluster.fits(draft.owners[shard].filter(machine => machine != from) + [to])
+  }
+
   others = draft.others(shard, from)
   match reach {
     :holder => draft.neediest_of(draft.holders[shard], others)
