@@ -7,9 +7,10 @@
 part proofs/cluster
 
 import ./layout { Capacity, CopyCount, Layout, Name, ShardCount }
+import ./placement
 
 pub data Member { name: Name, rack: Size, capacity: Capacity }
-pub data Rack { machines: List<Size> = [], capacity: Size = 0 }
+pub data Rack { name: Name, machines: List<Size> = [], capacity: Size = 0 }
 
 // Some of the machines, listed by rack, so that a search can pass over a whole rack at once.
 pub type Group = List<RackPart>
@@ -52,16 +53,35 @@ spec fn are_layers(layers: [Size], copies: Int, racks: [Rack]) -> Bool {
     and copies <= room(racks, layers.size)
 }
 
+// It has the layout's machines in the same order, and numbers each of its racks once.
+pub spec fn Cluster.describes(self, layout: Layout) -> Bool {
+  opaque
+  @copies == layout.copies
+    and @machines.size == layout.machines.size
+    and @racks.all_distinct(rack => rack.name)
+    and (every number, machine in layout.machines {
+      @numbers.get(machine.name) == number and @racks.get(@rack_of(number))?.name == machine.rack
+    })
+    and every name, number in @numbers { layout.machines.get(number)?.name == name }
+}
+
 pub fn Cluster.new(layout: Layout) -> Cluster {
+  claim result.describes(layout)
+
+  proof placement.names_are_distinct(layout)
   var machines = List<Member>(), racks = List<Rack>(), rack_numbers = Map<Text, Size>()
   var numbers = Map<Name, Size>()
   for number, machine in layout.machines {
     invariant machines.size == number and are_racked(machines, racks)
-    invariant every _, known in rack_numbers { known < racks.size }
+    invariant every name, at in rack_numbers { at < racks.size and racks[at].name == name }
+    invariant every at, known in racks { rack_numbers.get(known.name) == at }
+    invariant every name, at in numbers { at < number and layout.machines[at].name == name }
+    invariant every at in 0..number { numbers.get(layout.machines[at].name) == at }
+    invariant every at in 0..number { racks[machines[at].rack].name == layout.machines[at].rack }
 
     numbers[machine.name] = number
     rack = rack_numbers.get_or_insert(machine.rack, racks.size)
-    if rack == racks.size { racks.push(Rack {}) }
+    if rack == racks.size { racks.push(Rack { name: machine.rack }) }
     racks[rack].machines.push(number)
     racks[rack].capacity += machine.capacity
     machines.push(Member { name: machine.name, rack, capacity: machine.capacity })

@@ -1,7 +1,8 @@
 // Decides which machines should own each shard under a new layout.
-import ./cluster { Cluster }
+import ./cluster { Cluster, whole_shard_is_even }
 import ./draft { Draft }
 import ./layout { Layout, Name }
+import ./placement
 import ./rebalance { rebalance }
 
 // Where a shard stands before the change. The two lists differ while it's moving.
@@ -10,6 +11,8 @@ pub data Holding { owners: List<Name> = [], confirmed: List<Name> = [] }
 // Returns each shard's owners. The same arguments always give the same plan.
 pub fn plan(layout: Layout, previous: Layout?, holdings: [Holding], seed: u64) -> List<List<Name>> {
   require holdings.size == layout.shards
+  claim result.size == layout.shards
+  claim every owners in result { placement.is_even(layout, owners) }
 
   cluster = Cluster(layout)
 
@@ -23,7 +26,12 @@ pub fn plan(layout: Layout, previous: Layout?, holdings: [Holding], seed: u64) -
   // A removal may leave the machines a little uneven, since only the removed copies may move.
   is_removal = previous is some(before) and layout.only_removes_from(before)
   if not is_removal { rebalance(edit draft) }
-  draft.owners.map(machines => machines.map(machine => layout.machines[machine].name))
+  named = draft.owners.map(machines => machines.map(machine => layout.machines[machine].name))
+  prove every shard, owners in named { placement.is_even(layout, owners) } by {
+    whole_shard_is_even(draft.cluster, layout, draft.owners[shard], owners)
+  }
+
+  named
 }
 
 // Returns as many of the candidates as can share a shard.
@@ -40,6 +48,10 @@ fn keep(cluster: Cluster, candidates: [Size]) -> List<Size> {
 
 // Gives every shard the copies that it lacks.
 fn fill(edit draft: Draft) {
+  claim identical(draft.cluster, (old draft).cluster)
+    and draft.owners.size == (old draft).owners.size
+  claim every machines in draft.owners { machines.size >= draft.cluster.copies }
+
   everyone = draft.cluster.group(_ => true)
   for shard in draft.shuffled_shards() {
     while draft.owners[shard].size < draft.cluster.copies {

@@ -68,3 +68,115 @@ pub proof fn one_copy_fewer(cluster: Cluster, owners: [Size], machine: Size) {
 
   prove cluster.full_racks(others) <= cluster.full_racks(owners)
 }
+
+// A rack has no more copies than machines, and has as many only if none of them is free.
+proof fn load_and_free_machines(cluster: Cluster, owners: [Size], rack: Int) {
+  require owners.all_distinct(owner => owner), 0 <= rack < cluster.racks.size
+
+  spec machines = cluster.racks[rack].machines
+  claim cluster.load(rack, owners) <= machines.size
+  claim (cluster.load(rack, owners) == machines.size)
+    == every machine in machines { owners.has(machine) }
+
+  here = owners.filter(owner => cluster.rack_of(owner) == rack)
+  pigeonhole(here, owner => owner, machines)
+  if every machine in machines { owners.has(machine) } {
+    pigeonhole(machines, machine => machine, here)
+  }
+}
+
+// How many copies a rack has in this many whole layers.
+spec fn Cluster.room_in(self, rack: Int, height: Int) -> Int {
+  if 0 <= rack < @racks.size { min(@racks[rack].machines.size, height) } else { 0 }
+}
+
+proof fn room_by_rack(cluster: Cluster, height: Int) {
+  claim room(cluster.racks, height)
+    == range_list(0, cluster.racks.size).sum(rack => cluster.room_in(rack, height))
+}
+
+// If amounts are within their limits and add up to no less, each is at its limit.
+proof fn no_slack(count: Int, amount: fn(Int) -> Int, limit: fn(Int) -> Int) {
+  require count >= 0, every at in 0..count { amount(at) <= limit(at) }
+  claim range_list(0, count).sum(amount) <= range_list(0, count).sum(limit)
+  claim if range_list(0, count).sum(amount) >= range_list(0, count).sum(limit) {
+    every at in 0..count { amount(at) == limit(at) }
+  }
+
+  if count > 0 { no_slack(count - 1, amount, limit) }
+}
+
+// What a rack has if the layers below the top one are whole.
+spec fn Cluster.layered_load(self, rack: Int, owners: [Size]) -> Int {
+  @room_in(rack, @layers.size - 1) + Int(@load(rack, owners) == @layers.size)
+}
+
+proof fn layered_total(cluster: Cluster, owners: [Size]) {
+  claim range_list(0, cluster.racks.size).sum(rack => cluster.layered_load(rack, owners))
+    == room(cluster.racks, cluster.layers.size - 1) + cluster.full_racks(owners)
+
+  room_by_rack(cluster, cluster.layers.size - 1)
+}
+
+// The top layer is limited, so a shard can only have all its copies if the others are whole.
+proof fn lower_layers_are_whole(cluster: Cluster, owners: [Size]) {
+  require cluster.fits(owners), owners.size >= cluster.copies
+  claim owners.size == cluster.copies
+  claim every rack in 0..cluster.racks.size {
+    cluster.load(rack, owners) == cluster.layered_load(rack, owners)
+  }
+
+  prove every rack in 0..cluster.racks.size {
+    cluster.load(rack, owners) <= cluster.layered_load(rack, owners)
+  } by {
+    load_and_free_machines(cluster, owners, rack)
+  }
+
+  count_by_rack(cluster, owners, _ => true, cluster.racks.size)
+  prove range_list(0, cluster.racks.size).sum(rack => cluster.load(rack, owners)) == owners.size
+  layered_total(cluster, owners)
+  no_slack(
+    cluster.racks.size,
+    rack => cluster.load(rack, owners),
+    rack => cluster.layered_load(rack, owners),
+  )
+}
+
+pub proof fn whole_shard_is_even(cluster: Cluster, layout: Layout, owners: [Size], names: [Name]) {
+  require cluster.describes(layout), cluster.fits(owners), owners.size >= cluster.copies
+  require names.size == owners.size
+  require every at, owner in owners { layout.machines.get(owner)?.name == names[at] }
+  claim placement.is_even(layout, names)
+
+  placement.names_are_distinct(layout)
+  lower_layers_are_whole(cluster, owners)
+  prove every at, owner in owners {
+    placement.rack_of(layout, names[at]) == layout.machines[owner].rack
+  }
+
+  prove every number, machine in layout.machines {
+    placement.copies_in(layout, machine.rack, names)
+      == cluster.load(cluster.rack_of(number), owners)
+  } by {
+    counts_agree(
+      names,
+      name => placement.rack_of(layout, name) == machine.rack,
+      owners,
+      owner => cluster.rack_of(owner) == cluster.rack_of(number),
+    )
+  }
+
+  prove every number, machine in layout.machines {
+    names.has(machine.name)
+      or cluster.load(cluster.rack_of(number), owners) >= cluster.layers.size - 1
+  } by {
+    load_and_free_machines(cluster, owners, cluster.rack_of(number))
+  }
+}
+
+proof fn counts_agree<A: Exact, B: Exact>(a: [A], f: fn(A) -> Bool, b: [B], g: fn(B) -> Bool) {
+  require a.size == b.size, every at in 0..a.size { f(a[at]) == g(b[at]) }
+  claim a.count(f) == b.count(g)
+
+  if a.size > 0 { counts_agree(a[..a.size - 1], f, b[..b.size - 1], g) }
+}
