@@ -4,7 +4,7 @@
 // A shard's copies are spread over the racks as evenly as the racks' sizes allow. Think of them as
 // laid in layers, with one copy for each rack that still has a free machine. Every layer is whole
 // but the top one. With enough racks there's just one layer, so no two copies share a rack.
-part proofs/cluster
+part proofs/spread, proofs/removal
 
 import ./layout { Capacity, CopyCount, Layout, Name, ShardCount }
 import ./placement
@@ -109,8 +109,14 @@ fn layers_of(copies: CopyCount, racks: [Rack]) -> List<Size> {
   layers
 }
 
+pub spec fn Cluster.numbered(self, names: [Name]) -> [Size] {
+  names.filter(name => @numbers.has(name)).map(name => @numbers.get(name) else Size(0))
+}
+
 // Leaves out the machines that aren't in the layout.
 pub fn Cluster.numbers_of(self, names: [Name]) -> List<Size> {
+  claim result == @numbered(names)
+
   names.filter_map(name => @numbers.get(name))
 }
 

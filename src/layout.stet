@@ -1,5 +1,6 @@
 // The operator's description of the cluster, as it's written in the layout file.
 import json { Json }
+import ./placement
 
 // These two keep the longest reply within one unfragmented datagram.
 pub const max_copies = 7
@@ -43,5 +44,7 @@ pub fn Layout.sorted(self) -> Layout {
 
 // Whether this layout is `before` with some machines taken out, and no other change.
 pub fn Layout.only_removes_from(self, before: Layout) -> Bool {
+  claim result == placement.is_removal(before, self)
+
   @copies == before.copies and Set.of(before.machines).has_all(Set.of(@machines))
 }

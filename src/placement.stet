@@ -1,6 +1,6 @@
 // The rules of placement, in the layout's own terms. Only claims use these, and they use none of
 // the code that they judge.
-import ./layout { Layout, Name }
+import ./layout { Layout, Machine, Name }
 
 // It's none for a machine that isn't in the layout.
 pub spec fn rack_of(layout: Layout, name: Name) -> Name? {
@@ -26,6 +26,16 @@ pub spec fn is_even(layout: Layout, owners: [Name]) -> Bool {
         copies_in(layout, other.rack, owners) <= copies_in(layout, spare.rack, owners) + 1
       }
     }
+}
+
+// The new layout takes some machines out, or none, and changes nothing else that affects a shard.
+pub spec fn is_removal(before: Layout, after: Layout) -> Bool {
+  after.copies == before.copies and every machine in after.machines { before.machines.has(machine) }
+}
+
+// Each of a shard's owners is still one, unless it has left the layout.
+pub spec fn keeps_the_rest(layout: Layout, before: [Name], after: [Name]) -> Bool {
+  every owner in before { after.has(owner) or not has_machine(layout, owner) }
 }
 
 pub proof fn names_are_distinct(layout: Layout) {
@@ -56,4 +66,11 @@ pub proof fn shares_a_rack_only_if_all_are_used(layout: Layout, owners: [Name]) 
   }
 
   names_are_distinct(layout)
+}
+
+pub proof fn no_rack_is_two_ahead(layout: Layout, owners: [Name], spare: Machine) {
+  require is_even(layout, owners), layout.machines.has(spare), not owners.has(spare.name)
+  claim every rack: Name {
+    copies_in(layout, rack, owners) <= copies_in(layout, spare.rack, owners) + 1
+  }
 }

@@ -1,5 +1,7 @@
 // Decides which machines should own each shard under a new layout.
-import ./cluster { Cluster, whole_shard_is_even }
+import ./cluster {
+  Cluster, first_copies_fit, numbers_match_names, the_rest_still_fit, whole_shard_is_even,
+}
 import ./draft { Draft }
 import ./layout { Layout, Name }
 import ./placement
@@ -14,11 +16,18 @@ pub fn plan(layout: Layout, previous: Layout?, holdings: [Holding], seed: u64) -
   claim result.size == layout.shards
   claim every owners in result { placement.is_even(layout, owners) }
 
-  cluster = Cluster(layout)
+  // **Removing a machine moves only the copies that it held.** The owners of any earlier plan are
+  // even, whichever of its moves have been confirmed.
+  claim if previous is some(before) and placement.is_removal(before, layout) {
+    every shard, holding in holdings {
+      if placement.is_even(before, holding.owners) {
+        placement.keeps_the_rest(layout, holding.owners, result[shard])
+      }
+    }
+  }
 
-  // A machine that's losing a shard still has the data, so it's the next best after the owners.
-  kept =
-    holdings.map(holding => keep(cluster, cluster.numbers_of(holding.owners + holding.confirmed)))
+  cluster = Cluster(layout)
+  kept = holdings.map(holding => keep(cluster, holding))
   holders = holdings.map(holding => cluster.numbers_of(holding.confirmed))
   var draft = Draft(cluster, kept, holders, seed)
   fill(edit draft)
@@ -31,15 +40,39 @@ pub fn plan(layout: Layout, previous: Layout?, holdings: [Holding], seed: u64) -
     whole_shard_is_even(draft.cluster, layout, draft.owners[shard], owners)
   }
 
+  prove every shard, holding in holdings {
+    if is_removal and previous is some(before) and placement.is_even(before, holding.owners) {
+      placement.keeps_the_rest(layout, holding.owners, named[shard])
+    }
+  } by {
+    if previous is some(before) {
+      the_rest_still_fit(draft.cluster, before, layout, holding.owners)
+    }
+
+    numbers_match_names(draft.cluster, layout, holding.owners)
+    prove draft.cluster.numbered(holding.owners).is_prefix_of(draft.owners[shard])
+  }
+
   named
 }
 
-// Returns as many of the candidates as can share a shard.
-fn keep(cluster: Cluster, candidates: [Size]) -> List<Size> {
+// Returns as many of the shard's machines as can go on sharing it.
+fn keep(cluster: Cluster, holding: Holding) -> List<Size> {
+  spec owners = cluster.numbered(holding.owners)
   claim cluster.fits(result)
+  claim if cluster.fits(owners) { owners.is_prefix_of(result) }
 
+  // A machine that's losing a shard still has the data, so it's the next best after the owners.
+  candidates = cluster.numbers_of(holding.owners + holding.confirmed)
+  prove owners.is_prefix_of(candidates)
   var kept = List<Size>()
-  for machine in candidates {
+  for at, machine in candidates {
+    invariant cluster.fits(kept)
+    invariant if cluster.fits(owners) {
+      if at <= owners.size { kept == owners[..at] } else { owners.is_prefix_of(kept) }
+    }
+
+    proof first_copies_fit(cluster, owners, at + 1)
     if cluster.admits(kept, machine) { kept.push(machine) }
   }
 
@@ -51,6 +84,7 @@ fn fill(edit draft: Draft) {
   claim identical(draft.cluster, (old draft).cluster)
     and draft.owners.size == (old draft).owners.size
   claim every machines in draft.owners { machines.size >= draft.cluster.copies }
+  claim every shard, machines in (old draft).owners { machines.is_prefix_of(draft.owners[shard]) }
 
   everyone = draft.cluster.group(_ => true)
   for shard in draft.shuffled_shards() {
