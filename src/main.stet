@@ -9,8 +9,14 @@ import tasks
 import server/saved_state
 import ./relayout
 import ./server
+import ./shard
 import ./signatures { Verifier }
 import ./state { database }
+
+// The saved state changes in two ways. A new layout confirms no copy, so a machine becomes a read
+// destination only in `State.confirm`, which needs a `SignedMove`.
+claim never uses saved_state.Database.change except [server.confirm, relayout.apply_file]
+claim never uses shard.Shard.confirm except [state.State.confirm]
 
 data Options is cli.Cli {
   listen: net.Address,  // where clients send their requests

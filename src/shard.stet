@@ -19,6 +19,16 @@ pub type Shard {
 
 pub Shard is store.Row
 
+// Claims use these three in place of the lists that the code builds, so that they judge those too.
+pub spec fn Shard.confirmed(self) -> [Name] { @settled + @leaving }
+pub spec fn Shard.unconfirmed(self) -> [Name] { @moves.map(move => move.machine) }
+pub spec fn Shard.planned(self) -> [Name] { @settled + @unconfirmed() }
+
+// No machine is listed twice, so none is both confirmed and unconfirmed.
+pub spec fn Shard.is_consistent(self) -> Bool {
+  (@confirmed() + @unconfirmed()).all_distinct(machine => machine)
+}
+
 pub fn Shard.new() -> Shard {
   claim result.readers().is_empty()
 
@@ -26,7 +36,11 @@ pub fn Shard.new() -> Shard {
 }
 
 // The machines whose copies are confirmed.
-pub fn Shard.readers(self) -> List<Name> { @settled + @leaving }
+pub fn Shard.readers(self) -> List<Name> {
+  claim result == @confirmed()
+
+  @settled + @leaving
+}
 
 // The machines whose copies aren't confirmed yet.
 pub fn Shard.arriving(self) -> List<Name> { @moves.map(move => move.machine) }
@@ -34,12 +48,17 @@ pub fn Shard.arriving(self) -> List<Name> { @moves.map(move => move.machine) }
 pub fn Shard.writers(self) -> List<Name> {
   claim every machine in @readers() { result.has(machine) }
   claim every move in @moves { result.has(move.machine) }
+  claim result == @confirmed() + @unconfirmed()
 
   @readers() + @arriving()
 }
 
 // The machines that will hold the shard once its moves are confirmed.
-pub fn Shard.owners(self) -> List<Name> { @settled + @arriving() }
+pub fn Shard.owners(self) -> List<Name> {
+  claim result == @planned()
+
+  @settled + @arriving()
+}
 
 // Plans a move to each of `owners` that has no confirmed copy, and cancels any other move.
 pub fn Shard.assign(edit self, owners: [Name]) {
@@ -47,6 +66,8 @@ pub fn Shard.assign(edit self, owners: [Name]) {
   claim every owner in owners {
     @settled.has(owner) or any move in @moves { move.machine == owner }
   }
+
+  claim if (old self).is_consistent() and owners.all_distinct(owner => owner) { @is_consistent() }
 
   // **No reads without a confirmation.**
   claim every machine in @readers() { (old self).readers().has(machine) }
@@ -71,6 +92,9 @@ pub fn Shard.assign(edit self, owners: [Name]) {
   @settled = readers.filter(reader => owners.has(reader))
   @leaving = if moves.is_empty() { [] } else { readers.filter(reader => not owners.has(reader)) }
   @moves = moves
+  prove @unconfirmed() == owners.filter(owner => not readers.has(owner))
+  prove if (old self).is_consistent() { readers.all_distinct(machine => machine) }
+  prove if (old self).is_consistent() { @confirmed().all_distinct(machine => machine) }
 }
 
 // A move that's under way keeps its ticket, since its machine hasn't missed any writes.
@@ -89,6 +113,8 @@ pub fn Shard.confirm(edit self, move: Move, rack_of: fn(Name) -> Name) {
   claim if is_under_way { @readers().has(move.machine) and @revision > old @revision }
   claim every machine: Name { @owners().has(machine) == (old self).owners().has(machine) }
   claim every other in @moves { (old @moves).has(other) }
+  claim is_permutation(@planned(), (old self).planned())
+  claim if (old self).is_consistent() { @is_consistent() }
 
   // **No reads without a confirmation.**
   claim every machine in @readers() { (old self).readers().has(machine) or machine == move.machine }

@@ -3,7 +3,7 @@ import server/saved_state
 import server/store
 import ./layout { Layout, Name }
 import ./protocol { Rejection }
-import ./shard { Shard }
+import ./shard { Move, Shard }
 import ./signatures { SignedMove }
 
 // Finds shards by the machines that are in them.
@@ -49,13 +49,25 @@ pub State is saved_state.Stored {
       now is some(shard) and shard.readers().all(machine => writers.has(machine))
     })
 
-    tx.guard_rule("a machine is read from only if it was being written to", readers_were_written_to)
+    kept_written = tx.keeps_rule(
+      "a machine is read from only if it was being written to",
+      readers_were_written_to,
+    )
+    proved require kept_written
 
     if after.layout_number == before.layout_number {
       same_owners =
         after.shards.all_changes(before.shards, (_, was, now) => owners_of(was) == owners_of(now))
-      tx.guard_rule("owners change only with the layout", same_owners)
+      kept_owners = tx.keeps_rule("owners change only with the layout", same_owners)
+      proved require kept_owners
     } else {
+      no_new_readers = after.shards.all_changes(before.shards, (_, was, now) => {
+        readers = was?.readers() else []
+        now is some(shard) and shard.readers().all(machine => readers.has(machine))
+      })
+
+      kept_readers = tx.keeps_rule("a new layout confirms no copy", no_new_readers)
+      proved require kept_readers
       tx.guard_rule("copies sit in different racks if there are enough", is_spread(after))
       tx.guard_rule("a removal moves only the removed copies", spares_the_rest(before, after))
     }
@@ -119,14 +131,34 @@ pub fn State.visit_moving(self, machine: Name?, first: Int, visit: fn(Int, Shard
   }
 }
 
+spec fn State.confirmed(self, number: Int) -> [Name] {
+  if @shards.row(number) is some(shard) { shard.confirmed() } else { [] }
+}
+
+spec fn State.is_under_way(self, number: Int, move: Move) -> Bool {
+  @shards.row(number) is some(shard) and shard.moves.has(move)
+}
+
 // `plan` has each shard's owners under the new layout.
 pub fn State.apply_layout(edit self, layout: Layout, plan: [List<Name>]) {
+  claim every number: Int {
+    every machine in @confirmed(number) { (old self).confirmed(number).has(machine) }
+  }
+
   @layouts.remove(@layout_number)
   @layout_number += 1
   @layouts.insert(@layout_number, layout)
   for machine in layout.machines { @racks.put(machine.name, machine.rack) }
 
   for number, owners in plan {
+    invariant every other: Int {
+      every machine in @confirmed(other) { (old self).confirmed(other).has(machine) }
+    }
+
+    invariant every other: Int {
+      @shards.row(other) is not none or (old @shards).row(other) is none
+    }
+
     var shard = @shards.get(number) else Shard()
     revision = shard.revision
     shard.assign(owners)
@@ -136,6 +168,20 @@ pub fn State.apply_layout(edit self, layout: Layout, plan: [List<Name>]) {
 
 // Succeeds if the machine's copy is confirmed afterward, so that a repeat gets the same answer.
 pub fn State.confirm(edit self, signed: SignedMove) fails Rejection {
+  spec is_under_way = (old self).is_under_way(signed.shard, signed.move)
+
+  // **Only the copy that was signed for becomes readable,** and only with its current ticket.
+  claim every number: Int {
+    every machine in @confirmed(number) {
+      (old self).confirmed(number).has(machine)
+        or (is_under_way and number == signed.shard and machine == signed.move.machine)
+    }
+  }
+
+  claim succeeds == (is_under_way or (old self).confirmed(signed.shard).has(signed.move.machine))
+  claim if succeeds { @confirmed(signed.shard).has(signed.move.machine) }
+  claim if not is_under_way { identical(self, old self) }
+
   var shard = @shard(signed.shard)
   if shard.readers().has(signed.move.machine) { return }
   if not shard.moves.has(signed.move) { fail :stale }

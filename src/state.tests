@@ -56,3 +56,13 @@ test "a machine can't be read from in the change that gives it the shard" {
     )
   }).contains("being written to")
 }
+
+test "a new layout can't confirm a copy that was already being written to" {
+  expect broken_rule(state => {
+    state.apply_layout(layout_of(1, 2, "a1 b1"), [names("a1 b1")])
+    _ = state.shards.update(
+      0,
+      shard => shard.confirm(Move { machine: "b1", ticket: 1 }, name => name),
+    )
+  }).contains("confirms no copy")
+}
