@@ -74,3 +74,14 @@ pub proof fn no_rack_is_two_ahead(layout: Layout, owners: [Name], spare: Machine
     copies_in(layout, rack, owners) <= copies_in(layout, spare.rack, owners) + 1
   }
 }
+
+pub proof fn order_is_ignored(layout: Layout, owners: [Name], others: [Name]) {
+  require is_even(layout, owners), others.all_distinct(other => other)
+  require every owner in owners { others.has(owner) }, every other in others { owners.has(other) }
+  claim is_even(layout, others)
+
+  prove is_permutation(owners, others)
+  prove every rack: Name {
+    copies_in(layout, rack, others) == copies_in(layout, rack, owners)
+  }
+}

@@ -10,6 +10,18 @@ import ./rebalance { rebalance }
 // Where a shard stands before the change. The two lists differ while it's moving.
 pub data Holding { owners: List<Name> = [], confirmed: List<Name> = [] }
 
+// Each shard's owners under a layout. It carries what's proved of `plan` to the change that saves
+// it.
+pub type Plan { pub readonly layout: Layout, pub readonly owners: List<List<Name>> }
+  claim @owners.size == @layout.shards
+  claim every names in @owners { placement.is_even(@layout, names) }
+
+pub fn Plan.new(layout: Layout, previous: Layout?, holdings: [Holding], seed: u64) -> Plan {
+  require holdings.size == layout.shards
+
+  Plan { layout, owners: plan(layout, previous, holdings, seed) }
+}
+
 // Returns each shard's owners. The same arguments always give the same plan.
 pub fn plan(layout: Layout, previous: Layout?, holdings: [Holding], seed: u64) -> List<List<Name>> {
   require holdings.size == layout.shards

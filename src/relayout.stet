@@ -5,7 +5,7 @@ import settings
 import tasks
 import server/rules
 import ./layout { Layout }
-import ./planner { Holding }
+import ./planner { Holding, Plan }
 import ./state { database, State }
 
 // Applies the file whenever it changes, or on SIGHUP, until it's canceled. After a failure, the
@@ -41,13 +41,21 @@ pub fn apply_file(file: Path) {
 
   number = saved.layout_number + 1
   holdings = List.filled_by(layout.shards, shard => holding_of(saved, shard))
-  plan = cores.compute(() => planner.plan(layout, previous, holdings, seed: u64(number)))
+  plan = cores.compute(() => Plan(layout, previous, holdings, seed: u64(number)))
     else fail error.other("the planning was interrupted")
-  database.change(rules.no_caller(), (state, _) => state.apply_layout(layout, plan))
+  database.change(rules.no_caller(), (state, _) => adopt(edit state, plan))
   Log.line("applied layout {number}, and {database.state().moving_count(none)} shards are moving")
 }
 
 fn holding_of(state: State, number: Int) -> Holding {
   shard = state.shards.get(number) else return Holding {}
   Holding { owners: shard.owners(), confirmed: shard.readers() }
+}
+
+fn adopt(edit state: State, plan: Plan) {
+  if state.layout() is some(current) and current.shards != plan.layout.shards {
+    panic("the number of shards was checked before planning")
+  }
+
+  state.apply_layout(plan.layout, plan.owners)
 }

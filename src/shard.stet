@@ -1,7 +1,8 @@
 // Where one shard's copies are, and the only two ways in which that changes: the planner gives it
 // new owners, or a machine confirms its copy.
 import server/store
-import ./layout { Name }
+import ./layout { Layout, Name }
+import ./placement
 
 // A copy that a machine has yet to make. The ticket is the revision that planned it, so if the
 // machine loses the shard and gets it back, a confirmation of the earlier move doesn't count.
@@ -27,6 +28,15 @@ pub spec fn Shard.planned(self) -> [Name] { @settled + @unconfirmed() }
 // No machine is listed twice, so none is both confirmed and unconfirmed.
 pub spec fn Shard.is_consistent(self) -> Bool {
   (@confirmed() + @unconfirmed()).all_distinct(machine => machine)
+}
+
+pub spec fn Shard.is_owned_by(self, owners: [Name]) -> Bool {
+  every machine: Name { @planned().has(machine) == owners.has(machine) }
+}
+
+pub spec fn Shard.follows(self, layout: Layout) -> Bool {
+  opaque
+  @is_consistent() and placement.is_even(layout, @planned())
 }
 
 pub fn Shard.new() -> Shard {
@@ -67,6 +77,7 @@ pub fn Shard.assign(edit self, owners: [Name]) {
     @settled.has(owner) or any move in @moves { move.machine == owner }
   }
 
+  claim @is_owned_by(owners)
   claim if (old self).is_consistent() and owners.all_distinct(owner => owner) { @is_consistent() }
 
   // **No reads without a confirmation.**
@@ -113,7 +124,7 @@ pub fn Shard.confirm(edit self, move: Move, rack_of: fn(Name) -> Name) {
   claim if is_under_way { @readers().has(move.machine) and @revision > old @revision }
   claim every machine: Name { @owners().has(machine) == (old self).owners().has(machine) }
   claim every other in @moves { (old @moves).has(other) }
-  claim is_permutation(@planned(), (old self).planned())
+  claim @is_owned_by((old self).planned())
   claim if (old self).is_consistent() { @is_consistent() }
 
   // **No reads without a confirmation.**
@@ -141,4 +152,15 @@ fn least_needed(leaving: [Name], settled: [Name], rack_of: fn(Name) -> Name) -> 
   racks = (leaving + settled).map(machine => rack_of(machine))
   racks[..leaving.size].find_max_by(rack => racks.count(other => other == rack))
     else panic("some copy is leaving")
+}
+
+// A shard follows a layout if its owners do, in whatever order it lists them.
+pub proof fn follows_like_its_owners(shard: Shard, layout: Layout, owners: [Name]) {
+  claim if shard.is_consistent()
+      and placement.is_even(layout, owners)
+      and shard.is_owned_by(owners) {
+    shard.follows(layout)
+  } by {
+    placement.order_is_ignored(layout, owners, shard.planned())
+  }
 }

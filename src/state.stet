@@ -2,8 +2,9 @@
 import server/saved_state
 import server/store
 import ./layout { Layout, Name }
+import ./placement
 import ./protocol { Rejection }
-import ./shard { Move, Shard }
+import ./shard { follows_like_its_owners, Move, Shard }
 import ./signatures { SignedMove }
 
 // Finds shards by the machines that are in them.
@@ -38,8 +39,8 @@ pub State is store.Tables
 pub const database = saved_state.Database<State>.new()
 
 pub State is saved_state.Stored {
-  // This runs after every change, and nothing is saved if a rule is broken. It shares no code with
-  // the planner's search, which isn't proved.
+  // This runs after every change, and nothing is saved if a rule is broken. Each `proved require`
+  // shows that no change in the program can break it.
   fn rules(before: State, after: State, edit tx: saved_state.Tx) {
     same_count = before.shards.size() == 0 or after.shards.size() == before.shards.size()
     tx.guard_rule("the number of shards never changes", same_count)
@@ -71,8 +72,27 @@ pub State is saved_state.Stored {
       tx.guard_rule("copies sit in different racks if there are enough", is_spread(after))
       tx.guard_rule("a removal moves only the removed copies", spares_the_rest(before, after))
     }
+
+    // Only the tests that break a rule on purpose skip these (see package.stet).
+    if not tx.skips_proof {
+      proved require if before.is_valid() { after.is_valid() }
+    }
   }
 }
+
+// What's true of every state that's saved: it has each of its layout's shards and no others, and
+// each is evenly spread over that layout's racks.
+pub spec fn State.is_valid(self) -> Bool {
+  every number: Int {
+    if @layouts.row(@layout_number) is some(layout) and 0 <= number < layout.shards {
+      @shards.row(number) is some(shard) and shard.follows(layout)
+    } else {
+      @shards.row(number) is none
+    }
+  }
+}
+
+pub proof fn new_state_is_valid() { claim State {}.is_valid() }
 
 fn owners_of(shard: Shard?) -> Set<Name> { Set.of(shard?.owners() else []) }
 
@@ -141,6 +161,21 @@ spec fn State.is_under_way(self, number: Int, move: Move) -> Bool {
 
 // `plan` has each shard's owners under the new layout.
 pub fn State.apply_layout(edit self, layout: Layout, plan: [List<Name>]) {
+  spec is_good = (old self).is_valid()
+    and every owners in plan { placement.is_even(layout, owners) }
+
+  claim @layout_number == old @layout_number + 1 and @layouts.row(@layout_number) == layout
+  claim every number: Int {
+    if 0 <= number < plan.size {
+      (@shards.row(number) is some(shard)
+          and shard.is_owned_by(plan[number])
+          and shard.follows(layout))
+        or not is_good
+    } else {
+      @shards.row(number) == (old @shards).row(number)
+    }
+  }
+
   claim every number: Int {
     every machine in @confirmed(number) { (old self).confirmed(number).has(machine) }
   }
@@ -152,6 +187,17 @@ pub fn State.apply_layout(edit self, layout: Layout, plan: [List<Name>]) {
 
   for number, owners in plan {
     invariant every other: Int {
+      if 0 <= other < number {
+        (@shards.row(other) is some(done)
+            and done.is_owned_by(plan[other])
+            and done.follows(layout))
+          or not is_good
+      } else {
+        @shards.row(other) == (old @shards).row(other)
+      }
+    }
+
+    invariant every other: Int {
       every machine in @confirmed(other) { (old self).confirmed(other).has(machine) }
     }
 
@@ -162,6 +208,7 @@ pub fn State.apply_layout(edit self, layout: Layout, plan: [List<Name>]) {
     var shard = @shards.get(number) else Shard()
     revision = shard.revision
     shard.assign(owners)
+    proof follows_like_its_owners(shard, layout, owners)
     if shard.revision != revision { @shards.put(number, shard) }
   }
 }
@@ -185,6 +232,11 @@ pub fn State.confirm(edit self, signed: SignedMove) fails Rejection {
   var shard = @shard(signed.shard)
   if shard.readers().has(signed.move.machine) { return }
   if not shard.moves.has(signed.move) { fail :stale }
+  spec owners = shard.planned()
   shard.confirm(signed.move, machine => @rack_of(machine))
+  proof if @layouts.row(@layout_number) is some(layout) {
+    follows_like_its_owners(shard, layout, owners)
+  }
+
   @shards.put(signed.shard, shard)
 }
