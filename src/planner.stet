@@ -12,14 +12,28 @@ pub data Holding { owners: List<Name> = [], confirmed: List<Name> = [] }
 
 // Each shard's owners under a layout. It carries what's proved of `plan` to the change that saves
 // it.
-pub type Plan { pub readonly layout: Layout, pub readonly owners: List<List<Name>> }
-  claim @owners.size == @layout.shards
+pub type Plan {
+  pub readonly layout: Layout,
+  pub readonly owners: List<List<Name>>,
+
+  // What it was planned from.
+  pub readonly previous: Layout?,
+  pub readonly holdings: List<Holding>,
+}
+  claim @owners.size == @layout.shards and @holdings.size == @layout.shards
   claim every names in @owners { placement.is_even(@layout, names) }
+  claim if @previous is some(before) and placement.is_removal(before, @layout) {
+    every shard, holding in @holdings {
+      if placement.is_even(before, holding.owners) {
+        placement.keeps_the_rest(@layout, holding.owners, @owners[shard])
+      }
+    }
+  }
 
 pub fn Plan.new(layout: Layout, previous: Layout?, holdings: [Holding], seed: u64) -> Plan {
   require holdings.size == layout.shards
 
-  Plan { layout, owners: plan(layout, previous, holdings, seed) }
+  Plan { layout, owners: plan(layout, previous, holdings, seed), previous, holdings }
 }
 
 // Returns each shard's owners. The same arguments always give the same plan.

@@ -43,19 +43,11 @@ pub fn apply_file(file: Path) {
   holdings = List.filled_by(layout.shards, shard => holding_of(saved, shard))
   plan = cores.compute(() => Plan(layout, previous, holdings, seed: u64(number)))
     else fail error.other("the planning was interrupted")
-  database.change(rules.no_caller(), (state, _) => adopt(edit state, plan))
+  database.change(rules.no_caller(), (state, _) => state.adopt(plan))
   Log.line("applied layout {number}, and {database.state().moving_count(none)} shards are moving")
 }
 
 fn holding_of(state: State, number: Int) -> Holding {
   shard = state.shards.get(number) else return Holding {}
   Holding { owners: shard.owners(), confirmed: shard.readers() }
-}
-
-fn adopt(edit state: State, plan: Plan) {
-  if state.layout() is some(current) and current.shards != plan.layout.shards {
-    panic("the number of shards was checked before planning")
-  }
-
-  state.apply_layout(plan.layout, plan.owners)
 }

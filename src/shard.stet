@@ -39,6 +39,31 @@ pub spec fn Shard.follows(self, layout: Layout) -> Bool {
   @is_consistent() and placement.is_even(layout, @planned())
 }
 
+// It has just these owners. Those that it had before are undisturbed, and if that's all of them,
+// nothing has changed.
+pub spec fn Shard.is_reassigned(self, before: Shard, owners: [Name]) -> Bool {
+  opaque
+  @is_owned_by(owners)
+    and (every machine in before.settled { @settled.has(machine) or not owners.has(machine) })
+    and (every move in before.moves { @moves.has(move) or not owners.has(move.machine) })
+    and (self == before or not before.is_owned_by(owners))
+}
+
+// **Removing a machine moves only the copies that it held.** On the machines that are still in the
+// layout, each confirmed copy stays, and each move goes on with its ticket. A shard that lost no
+// owner doesn't change at all.
+pub spec fn Shard.spares_the_rest_of(self, before: Shard, layout: Layout) -> Bool {
+  opaque
+  (every machine in before.settled {
+    @settled.has(machine) or not placement.has_machine(layout, machine)
+  })
+    and (every move in before.moves {
+      @moves.has(move) or not placement.has_machine(layout, move.machine)
+    })
+    and (self == before
+      or any owner in before.planned() { not placement.has_machine(layout, owner) })
+}
+
 pub fn Shard.new() -> Shard {
   claim result.readers().is_empty()
 
@@ -78,6 +103,7 @@ pub fn Shard.assign(edit self, owners: [Name]) {
   }
 
   claim @is_owned_by(owners)
+  claim if (old self).is_consistent() { @is_reassigned(old self, owners) }
   claim if (old self).is_consistent() and owners.all_distinct(owner => owner) { @is_consistent() }
 
   // **No reads without a confirmation.**
@@ -162,5 +188,26 @@ pub proof fn follows_like_its_owners(shard: Shard, layout: Layout, owners: [Name
     shard.follows(layout)
   } by {
     placement.order_is_ignored(layout, owners, shard.planned())
+  }
+}
+
+// `held` is the owners of `was` as the planner saw them, and `owners` is what it chose.
+pub proof fn only_removed_copies_move(
+  was: Shard,
+  now: Shard,
+  previous: Layout,
+  layout: Layout,
+  held: [Name],
+  owners: [Name],
+) {
+  require was.follows(previous), is_permutation(was.planned(), held), now.is_reassigned(was, owners)
+  require layout.copies == previous.copies, placement.is_even(layout, owners)
+  require if placement.is_even(previous, held) { placement.keeps_the_rest(layout, held, owners) }
+  claim now.spares_the_rest_of(was, layout)
+
+  placement.order_is_ignored(previous, was.planned(), held)
+  if every owner in was.planned() { placement.has_machine(layout, owner) } {
+    pigeonhole(was.planned(), owner => owner, owners)
+    prove was.is_owned_by(owners)
   }
 }

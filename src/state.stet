@@ -3,8 +3,9 @@ import server/saved_state
 import server/store
 import ./layout { Layout, Name }
 import ./placement
+import ./planner { Plan }
 import ./protocol { Rejection }
-import ./shard { follows_like_its_owners, Move, Shard }
+import ./shard { follows_like_its_owners, Move, only_removed_copies_move, Shard }
 import ./signatures { SignedMove }
 
 // Finds shards by the machines that are in them.
@@ -76,6 +77,7 @@ pub State is saved_state.Stored {
     // Only the tests that break a rule on purpose skip these (see package.stet).
     if not tx.skips_proof {
       proved require if before.is_valid() { after.is_valid() }
+      proved require if before.is_valid() { after.moves_only_removed_copies(before) }
     }
   }
 }
@@ -93,6 +95,22 @@ pub spec fn State.is_valid(self) -> Bool {
 }
 
 pub proof fn new_state_is_valid() { claim State {}.is_valid() }
+
+// If a new layout has only removed machines, the copies on the others are as they were.
+pub spec fn State.moves_only_removed_copies(self, before: State) -> Bool {
+  if @layout_number != before.layout_number
+      and before.layouts.row(before.layout_number) is some(previous)
+      and @layouts.row(@layout_number) is some(layout)
+      and placement.is_removal(previous, layout) {
+    every number in 0..layout.shards {
+      before.shards.row(number) is some(was)
+        and @shards.row(number) is some(now)
+        and now.spares_the_rest_of(was, layout)
+    }
+  } else {
+    true
+  }
+}
 
 fn owners_of(shard: Shard?) -> Set<Name> { Set.of(shard?.owners() else []) }
 
@@ -155,8 +173,69 @@ spec fn State.confirmed(self, number: Int) -> [Name] {
   if @shards.row(number) is some(shard) { shard.confirmed() } else { [] }
 }
 
+spec fn State.planned(self, number: Int) -> [Name] {
+  if @shards.row(number) is some(shard) { shard.planned() } else { [] }
+}
+
 spec fn State.is_under_way(self, number: Int, move: Move) -> Bool {
   @shards.row(number) is some(shard) and shard.moves.has(move)
+}
+
+// Puts a plan's layout in force.
+pub fn State.adopt(edit self, plan: Plan) {
+  claim if (old self).is_valid() { @is_valid() }
+  claim if (old self).is_valid() { @moves_only_removed_copies(old self) }
+
+  if not @is_start_of(plan) { panic("only one layout is planned at a time") }
+
+  spec before = self
+  @apply_layout(plan.layout, plan.owners)
+  prove every number in 0..plan.layout.shards {
+    if before.is_valid()
+        and before.layouts.row(before.layout_number) is some(previous)
+        and placement.is_removal(previous, plan.layout) {
+      before.shards.row(number) is some(was)
+        and @shards.row(number) is some(now)
+        and now.spares_the_rest_of(was, plan.layout)
+    }
+  } by {
+    if before.layouts.row(before.layout_number) is some(previous)
+        and before.shards.row(number) is some(was)
+        and @shards.row(number) is some(now) {
+      prove identical(plan.previous, some(previous))
+      prove was.follows(previous)
+      prove is_permutation(was.planned(), plan.holdings[number].owners)
+      prove now.is_reassigned(was, plan.owners[number])
+      only_removed_copies_move(
+        was,
+        now,
+        previous,
+        plan.layout,
+        plan.holdings[number].owners,
+        plan.owners[number],
+      )
+    }
+  }
+}
+
+// Whether the layout and the owners are still the ones that the plan started from. A confirmation
+// may have put a shard's owners in another order.
+fn State.is_start_of(self, plan: Plan) -> Bool {
+  claim if result { @layouts.row(@layout_number) == plan.previous }
+  claim if result and plan.previous is some(previous) { previous.shards == plan.layout.shards }
+  claim if result {
+    every number, holding in plan.holdings { is_permutation(@planned(number), holding.owners) }
+  }
+
+  @layout() == plan.previous
+    and (plan.previous is none or plan.previous?.shards == plan.layout.shards)
+    and every number, holding in plan.holdings { @has_owners(number, holding.owners) }
+}
+
+fn State.has_owners(self, number: Int, owners: [Name]) -> Bool {
+  claim if result { is_permutation(@planned(number), owners) }
+
+  (@shards.get(number)?.owners() else []).sorted() == owners.sorted()
 }
 
 // `plan` has each shard's owners under the new layout.
@@ -168,7 +247,7 @@ pub fn State.apply_layout(edit self, layout: Layout, plan: [List<Name>]) {
   claim every number: Int {
     if 0 <= number < plan.size {
       (@shards.row(number) is some(shard)
-          and shard.is_owned_by(plan[number])
+          and shard.is_reassigned((old @shards).row(number) else Shard(), plan[number])
           and shard.follows(layout))
         or not is_good
     } else {
@@ -189,7 +268,7 @@ pub fn State.apply_layout(edit self, layout: Layout, plan: [List<Name>]) {
     invariant every other: Int {
       if 0 <= other < number {
         (@shards.row(other) is some(done)
-            and done.is_owned_by(plan[other])
+            and done.is_reassigned((old @shards).row(other) else Shard(), plan[other])
             and done.follows(layout))
           or not is_good
       } else {

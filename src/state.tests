@@ -1,4 +1,5 @@
 // These tests break each rule in `State.rules` on purpose, which the commands never do.
+import ./planner { Holding }
 import ./samples { layout_of }
 import ./shard { Move }
 
@@ -65,4 +66,28 @@ test "a new layout can't confirm a copy that was already being written to" {
       shard => shard.confirm(Move { machine: "b1", ticket: 1 }, name => name),
     )
   }).contains("confirms no copy")
+}
+
+// Plans the removal of b1 from the shard as it stands.
+fn removal_from(state: State) -> Plan {
+  shard = state.shards.get(0) else panic("there's a shard")
+  holding = Holding { owners: shard.owners(), confirmed: shard.readers() }
+  Plan(layout_of(1, 2, "a1 a2 c1"), state.layout(), [holding], 1)
+}
+
+test "a plan is still good after a confirmation, but not after another layout" {
+  var state = State {}
+  state.apply_layout(layout_of(1, 2, first_machines), [names("a1 b1")])
+  plan = removal_from(state)
+
+  _ = state.shards.update(
+    0,
+    shard => shard.confirm(Move { machine: "b1", ticket: 1 }, name => name),
+  )
+  expect state.shard(0).owners() == names("b1 a1") and state.is_start_of(plan)
+
+  // Each of these differs from the start in one way.
+  (machines, owners) = each(("a1 a2 b1 c1 d1", "a1 b1"), (first_machines, "a2 b1"))
+  state.apply_layout(layout_of(1, 2, machines), [names(owners)])
+  expect not state.is_start_of(plan)
 }
