@@ -18,6 +18,10 @@ import ./state { database }
 claim never uses saved_state.Database.change except [server.confirm, relayout.apply_file]
 claim never uses shard.Shard.confirm except [state.State.confirm]
 
+// Nothing else sends a datagram, so the claim on `answer` covers every reply.
+claim never uses Udp.reply except [server.answer]
+claim never uses Udp.send
+
 data Options is cli.Cli {
   listen: net.Address,  // where clients send their requests
   layout: cli.File,     // the JSON file that lists the machines

@@ -74,6 +74,10 @@ pub fn Request.command(self) -> Command fails Rejection {
 // was much larger than its request could be used to flood someone else. Clients pad with spaces.
 pub fn Request.reply(self, body: Str) -> Text {
   claim result.size <= 3 * @size
+  claim result
+    == @id
+      + " "
+      + if @id.size + body.size + 2 <= 3 * @size { body + "\n" } else { "ERR too_short\n" }
 
   reply = "{@id} {body}\n"
   if reply.size <= 3 * @size { reply } else { "{@id} ERR too_short\n" }

@@ -2,24 +2,38 @@
 import ./keys
 import ./layout { Name }
 import ./protocol { Rejection }
+import ./replies
 import ./shard { Shard }
 import ./state { State }
 
 // This leaves room for the ID and the first line, and holds all the moves of any one shard.
 const max_listing_size = protocol.max_reply_size - protocol.max_id_size - " OK next 16383\n".size
 
+pub spec fn describes(reply: [u8], state: State, number: Int) -> Bool {
+  state.shards.row(number) is some(shard) and replies.shows(reply, number, shard)
+}
+
 pub fn lookup(state: State, key: [u8]) -> Text fails Rejection {
+  claim if succeeds {
+    describes(result, state, keys.shard_of(key, state.shards.size()))
+  }
+
   destinations(state, keys.shard_of(key, state.shards.size()))
 }
 
 pub fn destinations(state: State, number: Size) -> Text fails Rejection {
+  claim if succeeds { describes(result, state, number) }
+  claim succeeds == (state.shards.row(number) is some(found) and found.confirmed().size > 0)
+
   shard = state.shard(number)
   readers = shard.readers()
 
   // Writes have to wait too. They'd reach only unconfirmed copies, which a new layout may cancel.
   if readers.is_empty() { fail :not_ready }
-  "OK shard {number} revision {shard.revision}"
+  reply = "OK shard {number} revision {shard.revision}"
     + " read {readers.join(",")} write {shard.writers().join(",")}"
+  proof replies.reply_reads_back(number, shard, reply)
+  reply
 }
 
 pub fn status(state: State) -> Text {

@@ -4,10 +4,12 @@ import net
 import semaphore
 import tasks
 import server/rules
+import server/saved_state
+import ./keys
 import ./protocol { Command, Confirmation, Rejection }
 import ./queries
 import ./signatures { Verifier }
-import ./state { database }
+import ./state { database, State }
 
 // Without a limit, confirmations would pile up behind a stalled disk, and crowd out the lookups.
 pub const max_unsaved_confirmations = 256
@@ -37,6 +39,18 @@ fn receive(socket: net.Socket) -> tasks.Next<Datagram> {
 }
 
 fn answer(socket: net.Socket, verifier: Verifier, datagram: Datagram) {
+  // All that's sent is what `run` answered to this request, or an error, and only to its sender.
+  claim before Udp.reply(_, peer, sent) {
+    peer == datagram.sender
+      and last protocol.Request.reply(_, framed) returned reply
+      and reply == sent
+      and (framed.starts_with("ERR ")
+        or (last run(asked, _) returned answered
+          and answered == framed
+          and last protocol.Request.command returned parsed
+          and parsed == asked))
+  }
+
   request = protocol.parse(datagram.bytes) else return
   body = run(request.command(), verifier) catch rejection { "ERR {rejection.name}" }
 
@@ -45,6 +59,17 @@ fn answer(socket: net.Socket, verifier: Verifier, datagram: Datagram) {
 }
 
 fn run(command: Command, verifier: Verifier) -> Text fails Rejection {
+  // The destinations in a reply are those of the saved state, as it is while the request is run.
+  claim if succeeds and command is :lookup(key) {
+    last saved_state.Database<State>.state returned saved
+      and queries.describes(result, saved, keys.shard_of(key, saved.shards.size()))
+  }
+
+  claim if succeeds and command is :shard(number) {
+    last saved_state.Database<State>.state returned saved
+      and queries.describes(result, saved, number)
+  }
+
   match command {
     :lookup(key) => queries.lookup(database.state(), key)
     :shard(number) => queries.destinations(database.state(), number)
