@@ -78,6 +78,9 @@ pub State is saved_state.Stored {
     if not tx.skips_proof {
       proved require if before.is_valid() { after.is_valid() }
       proved require if before.is_valid() { after.moves_only_removed_copies(before) }
+      proof counts_its_shards(before)
+      proof counts_its_shards(after)
+      proved require if before.is_valid() { same_count }
     }
   }
 }
@@ -95,6 +98,21 @@ pub spec fn State.is_valid(self) -> Bool {
 }
 
 pub proof fn new_state_is_valid() { claim State {}.is_valid() }
+
+// A lookup takes the number of shards from the table, so that has to be the layout's.
+proof fn counts_its_shards(state: State) {
+  claim if state.is_valid() {
+    state.shards.count_in(:all) == (state.layouts.row(state.layout_number)?.shards else 0)
+  }
+
+  if not state.is_valid() { return }
+  count = state.layouts.row(state.layout_number)?.shards else 0
+  rows = state.shards.entries()
+  prove rows.all_distinct(row => row.0)
+  pigeonhole_in_range(rows, row => row.0, 0, count)
+  prove every number in 0..count { rows.map(row => row.0).has(number) }
+  pigeonhole(range_list(0, count), number => number, rows.map(row => row.0))
+}
 
 // If a new layout has only removed machines, the copies on the others are as they were.
 pub spec fn State.moves_only_removed_copies(self, before: State) -> Bool {
@@ -184,6 +202,10 @@ spec fn State.is_under_way(self, number: Int, move: Move) -> Bool {
 // Puts a plan's layout in force.
 pub fn State.adopt(edit self, plan: Plan) {
   claim if (old self).is_valid() { @is_valid() }
+  claim if (old @layouts).row(old @layout_number) is some(previous) {
+    @layouts.row(@layout_number)?.shards == previous.shards
+  }
+
   claim if (old self).is_valid() { @moves_only_removed_copies(old self) }
 
   if not @is_start_of(plan) { panic("only one layout is planned at a time") }
