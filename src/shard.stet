@@ -39,6 +39,15 @@ pub spec fn Shard.follows(self, layout: Layout) -> Bool {
   @is_consistent() and placement.is_even(layout, @planned())
 }
 
+// What any change to a shard keeps to. A client can tell it by the revision, no ticket is used
+// again, and while the shard is moving it has as many confirmed copies as it had.
+pub spec fn Shard.can_follow(self, before: Shard) -> Bool {
+  opaque
+  (self == before or @revision > before.revision)
+    and (every move in @moves { before.moves.has(move) or move.ticket > before.revision })
+    and (@moves.is_empty() or @confirmed().size >= before.confirmed().size)
+}
+
 // It has just these owners. Those that it had before are undisturbed, and if that's all of them,
 // nothing has changed.
 pub spec fn Shard.is_reassigned(self, before: Shard, owners: [Name]) -> Bool {
@@ -118,6 +127,7 @@ pub fn Shard.assign(edit self, owners: [Name]) {
   // than any that was ever given out.
   claim every move in @moves { (old @moves).has(move) or move.ticket > old @revision }
   claim self == old self or @revision > old @revision
+  claim @can_follow(old self)
 
   current = @owners()
   if owners.all(owner => current.has(owner)) and current.all(owner => owners.has(owner)) { return }
@@ -129,6 +139,12 @@ pub fn Shard.assign(edit self, owners: [Name]) {
   @settled = readers.filter(reader => owners.has(reader))
   @leaving = if moves.is_empty() { [] } else { readers.filter(reader => not owners.has(reader)) }
   @moves = moves
+
+  // While any copy is on its way, the readers are only split into two lists.
+  prove readers.count(reader => owners.has(reader))
+      + readers.count(reader => not owners.has(reader))
+    == readers.size
+  prove @moves.is_empty() or @confirmed().size == readers.size
   prove @unconfirmed() == owners.filter(owner => not readers.has(owner))
   prove if (old self).is_consistent() { readers.all_distinct(machine => machine) }
   prove if (old self).is_consistent() { @confirmed().all_distinct(machine => machine) }
@@ -152,6 +168,7 @@ pub fn Shard.confirm(edit self, move: Move, rack_of: fn(Name) -> Name) {
   claim every other in @moves { (old @moves).has(other) }
   claim @is_owned_by((old self).planned())
   claim if (old self).is_consistent() { @is_consistent() }
+  claim @can_follow(old self)
 
   // **No reads without a confirmation.**
   claim every machine in @readers() { (old self).readers().has(machine) or machine == move.machine }
@@ -209,5 +226,12 @@ pub proof fn only_removed_copies_move(
   if every owner in was.planned() { placement.has_machine(layout, owner) } {
     pigeonhole(was.planned(), owner => owner, owners)
     prove was.is_owned_by(owners)
+  }
+}
+
+// A shard that has stopped moving has a confirmed copy on each of its owners.
+pub proof fn copies_are_kept(was: Shard, now: Shard, layout: Layout) {
+  claim if now.can_follow(was) and now.follows(layout) {
+    now.confirmed().size >= min(was.confirmed().size, layout.copies)
   }
 }

@@ -5,7 +5,7 @@ import ./layout { Layout, Name }
 import ./placement
 import ./planner { Plan }
 import ./protocol { Rejection }
-import ./shard { follows_like_its_owners, Move, only_removed_copies_move, Shard }
+import ./shard { copies_are_kept, follows_like_its_owners, Move, only_removed_copies_move, Shard }
 import ./signatures { SignedMove }
 
 // Finds shards by the machines that are in them.
@@ -85,6 +85,7 @@ pub State is saved_state.Stored {
     if not tx.skips_proof {
       proved require if before.is_valid() { after.is_valid() }
       proved require if before.is_valid() { after.moves_only_removed_copies(before) }
+      proved require if before.is_valid() { after.keeps_copies_of(before) }
       proof counts_its_shards(before)
       proof counts_its_shards(after)
       proved require if before.is_valid() { same_count }
@@ -134,6 +135,19 @@ pub spec fn State.moves_only_removed_copies(self, before: State) -> Bool {
     }
   } else {
     true
+  }
+}
+
+// **A move never costs a copy.** No shard's confirmed copies fall in number, except to the number
+// that the layout asks for. Nor does a revision go back, or a ticket return.
+pub spec fn State.keeps_copies_of(self, before: State) -> Bool {
+  every number: Int {
+    if before.shards.row(number) is some(was) {
+      @shards.row(number) is some(now)
+        and now.can_follow(was)
+        and @layouts.row(@layout_number) is some(layout)
+        and now.confirmed().size >= min(was.confirmed().size, layout.copies)
+    }
   }
 }
 
@@ -267,7 +281,7 @@ spec fn State.is_under_way(self, number: Int, move: Move) -> Bool {
 
 // Puts a plan's layout in force.
 pub fn State.adopt(edit self, plan: Plan) {
-  claim if (old self).is_valid() { @is_valid() }
+  claim if (old self).is_valid() { @is_valid() and @keeps_copies_of(old self) }
   claim if (old @layouts).row(old @layout_number) is some(previous) {
     @layouts.row(@layout_number)?.shards == previous.shards
   }
@@ -336,6 +350,7 @@ pub fn State.apply_layout(edit self, layout: Layout, plan: [List<Name>]) {
     if 0 <= number < plan.size {
       (@shards.row(number) is some(shard)
           and shard.is_reassigned((old @shards).row(number) else Shard(), plan[number])
+          and shard.can_follow((old @shards).row(number) else Shard())
           and shard.follows(layout))
         or not is_good
     } else {
@@ -357,6 +372,7 @@ pub fn State.apply_layout(edit self, layout: Layout, plan: [List<Name>]) {
       if 0 <= other < number {
         (@shards.row(other) is some(done)
             and done.is_reassigned((old @shards).row(other) else Shard(), plan[other])
+            and done.can_follow((old @shards).row(other) else Shard())
             and done.follows(layout))
           or not is_good
       } else {
@@ -395,14 +411,16 @@ pub fn State.confirm(edit self, signed: SignedMove) fails Rejection {
   claim succeeds == (is_under_way or (old self).confirmed(signed.shard).has(signed.move.machine))
   claim if succeeds { @confirmed(signed.shard).has(signed.move.machine) }
   claim if not is_under_way { identical(self, old self) }
+  claim if (old self).is_valid() { @is_valid() and @keeps_copies_of(old self) }
 
   var shard = @shard(signed.shard)
   if shard.readers().has(signed.move.machine) { return }
   if not shard.moves.has(signed.move) { fail :stale }
-  spec owners = shard.planned()
+  spec was = shard
   shard.confirm(signed.move, machine => @rack_of(machine))
   proof if @layouts.row(@layout_number) is some(layout) {
-    follows_like_its_owners(shard, layout, owners)
+    follows_like_its_owners(shard, layout, was.planned())
+    copies_are_kept(was, shard, layout)
   }
 
   @shards.put(signed.shard, shard)
