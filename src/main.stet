@@ -5,6 +5,7 @@ import cli
 import error
 import net
 import serving
+import settings
 import tasks
 import server/saved_state
 import ./relayout
@@ -21,6 +22,12 @@ claim never uses shard.Shard.confirm except [state.State.confirm]
 // Nothing else sends a datagram, so the claim on `answer` covers every reply.
 claim never uses Udp.reply except [server.answer]
 claim never uses Udp.send
+
+// The secret is read only to check its length at startup, and to check a signature.
+claim never uses settings.Secret.expose except [
+  signatures.Verifier.from_env,
+  signatures.Verifier.verify,
+]
 
 data Options is cli.Cli {
   listen: net.Address,  // where clients send their requests

@@ -207,6 +207,36 @@ test "the server doesn't start without a long enough secret" {
   })
 }
 
+test "someone without the secret gets the same replies whatever it is, and it isn't logged" {
+  requests = [
+    "STATUS",
+    "STATUS a1",
+    "STATUS b1",
+    "MOVES * 0",
+    "LOOKUP k",
+    "SHARD 0",
+    "SHARD 1",
+    "SHARD 2",
+    "CONFIRM 1 a1 1",
+    "CONFIRM 1 a1 1 00",
+    "CONFIRM 0 a1 1 {signature("0 a1 1", "a guess")}",
+    "CONFIRM 1 a1 1 {signature("1 a1 1", secret[..15])}",
+  ]
+  with_server(layout_of(2, 1, "a1"), () => {
+    expect confirm("0 a1 1") == "OK"
+    since = checkpoint()
+    replies = requests.map(request => ask(request))
+
+    other = each("sixteen-bytes-no", "A much longer secret, with nothing in common")
+    send_sigterm()
+    start(["CONFIRM_SECRET={other}"])
+    expect requests.map(request => ask(request)) == replies
+    expect confirm("1 a1 1") == "ERR bad_signature"
+    expect ask("CONFIRM 1 a1 1 {signature("1 a1 1", other)}") == "OK"
+    expect not since.was_logged(secret) and not since.was_logged(other)
+  })
+}
+
 test "a shard has no destinations until a copy is confirmed, and then is read only from that one" {
   with_server(layout_of(1, 2, "a1 b1"), () => {
     expect ask("LOOKUP k") == "ERR not_ready" and ask("SHARD 0") == "ERR not_ready"

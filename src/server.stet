@@ -82,6 +82,13 @@ fn run(command: Command, verifier: Verifier) -> Text fails Rejection {
 
 // Returns once the confirmation is on disk. Until then, lookups don't see it.
 fn confirm(confirmation: Confirmation, verifier: Verifier) -> Text fails Rejection {
+  claim if succeeds {
+    saved_state.Database.change returned _
+      and any State.confirm(_, made) returned _ {
+        made.shard == confirmation.shard and made.move == confirmation.move
+      }
+  }
+
   signed = verifier.verify(confirmation)
   semaphore.with_permit(Saves, timeout: 0s, () => {
     database.change(rules.no_caller(), (state, _) => state.confirm(signed))

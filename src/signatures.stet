@@ -23,7 +23,19 @@ pub fn Verifier.from_env() -> Verifier {
   Verifier { secret }
 }
 
+spec fn Verifier.has_signed(self, confirmation: Confirmation) -> Bool {
+  Confirmation { shard, move, signature } = confirmation
+  sha256.verify(@secret.expose(), "CONFIRM {shard} {move.machine} {move.ticket}", signature)
+}
+
 pub fn Verifier.verify(self, confirmation: Confirmation) -> SignedMove fails Rejection {
+  claim if succeeds {
+    result.shard == confirmation.shard and result.move == confirmation.move
+  }
+
+  // The signature covers the whole move, and a refusal says only that it was wrong.
+  claim if @has_signed(confirmation) { succeeds } else { fails Rejection.bad_signature }
+
   Confirmation { shard, move, signature } = confirmation
   message = "CONFIRM {shard} {move.machine} {move.ticket}"
   if not sha256.verify(@secret.expose(), message, signature) { fail :bad_signature }
