@@ -2,7 +2,13 @@
 // Their claims say that a good change passes them, and state.tests shows that a bad one doesn't.
 part of state
 
-fn owners_of(shard: Shard?) -> Set<Name> { Set.of(shard?.owners() else []) }
+fn owners_of(shard: Shard?) -> Set<Name> {
+  claim every machine: Name {
+    result.has(machine) == (shard is some(found) and found.planned().has(machine))
+  }
+
+  Set.of(shard?.owners() else [])
+}
 
 // Whether each shard has the right number of different owners, all from the layout, and in as many
 // racks as possible.

@@ -326,6 +326,12 @@ pub fn State.confirm(edit self, signed: SignedMove) fails Rejection {
   claim succeeds == (is_under_way or (old self).confirmed(signed.shard).has(signed.move.machine))
   claim if succeeds { @confirmed(signed.shard).has(signed.move.machine) }
   claim if not is_under_way { identical(self, old self) }
+  claim every number: Int {
+    every machine: Name {
+      @planned(number).has(machine) == (old self).planned(number).has(machine)
+    }
+  }
+
   claim if (old self).is_valid() { @is_valid() and @keeps_copies_of(old self) }
 
   var shard = @shard(signed.shard)
