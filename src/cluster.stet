@@ -100,7 +100,6 @@ fn layers_of(copies: CopyCount, racks: [Rack]) -> List<Size> {
     invariant layers.size == 0
       or room(racks, layers.size - 1) + layers[layers.size - 1] == layers.sum()
 
-    proof room_in_next_layer(racks, layers.size)
     with_free_machine = racks.count(rack => rack.machines.size > layers.size)
     if with_free_machine == 0 { panic("a layout has a machine for each copy") }
     layers.push(min(with_free_machine, copies - layers.sum()))

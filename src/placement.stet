@@ -81,7 +81,4 @@ pub proof fn order_is_ignored(layout: Layout, owners: [Name], others: [Name]) {
   claim is_even(layout, others)
 
   prove is_permutation(owners, others)
-  prove every rack: Name {
-    copies_in(layout, rack, others) == copies_in(layout, rack, owners)
-  }
 }

@@ -19,10 +19,6 @@ fn is_spread(state: State) -> Bool {
   racks = Map.of(layout.machines, machine => (machine.name, machine.rack))
   all_racks = Set.of(racks.values())
   proof placement.names_are_distinct(layout)
-  prove every name: Name { racks.get(name) == placement.rack_of(layout, name) }
-  prove every rack: Name {
-    all_racks.has(rack) == any machine in layout.machines { machine.rack == rack }
-  }
 
   every number in 0..layout.shards {
     spans_racks(state.shards.get(number)?.owners() else [], layout, racks, all_racks)

@@ -225,7 +225,6 @@ pub proof fn only_removed_copies_move(
   placement.order_is_ignored(previous, was.planned(), held)
   if every owner in was.planned() { placement.has_machine(layout, owner) } {
     pigeonhole(was.planned(), owner => owner, owners)
-    prove was.is_owned_by(owners)
   }
 }
 

@@ -118,7 +118,6 @@ proof fn counts_its_shards(state: State) {
   if not state.is_valid() { return }
   count = state.layouts.row(state.layout_number)?.shards else 0
   rows = state.shards.entries()
-  prove rows.all_distinct(row => row.0)
   pigeonhole_in_range(rows, row => row.0, 0, count)
   prove every number in 0..count { rows.map(row => row.0).has(number) }
   pigeonhole(range_list(0, count), number => number, rows.map(row => row.0))

@@ -19,13 +19,11 @@ proof fn fits_if_it_was_even(cluster: Cluster, kept: [Size], held: fn(Int) -> In
   height = cluster.layers.size
   prove every rack in 0..count { cluster.load(rack, kept) <= height } by {
     if cluster.load(rack, kept) > height {
-      room_by_rack(cluster, height)
       no_slack(count, other => cluster.room_in(other, height), held)
     }
   }
 
   if range_list(0, count).first_where(rack => cluster.load(rack, kept) == height) is some(full) {
-    prove held(full) >= height
     layered_total(cluster, kept)
     no_slack(count, rack => cluster.layered_load(rack, kept), held)
   }
@@ -74,7 +72,6 @@ proof fn load_was_held(cluster: Cluster, before: Layout, after: Layout, owners: 
     0 <= rack < cluster.racks.size
   claim cluster.load(rack, cluster.numbered(owners)) <= cluster.held_in(rack, before, owners)
 
-  placement.names_are_distinct(before)
   prove every name, number in cluster.numbers {
     cluster.rack_of(number) != rack or placement.rack_of(before, name) == cluster.racks[rack].name
   }
@@ -117,6 +114,4 @@ pub proof fn first_copies_fit(cluster: Cluster, owners: [Size], count: Int) {
   prove every rack in 0..cluster.racks.size {
     cluster.load(rack, first) <= cluster.load(rack, owners)
   }
-
-  prove cluster.full_racks(first) <= cluster.full_racks(owners)
 }

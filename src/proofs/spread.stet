@@ -50,11 +50,6 @@ proof fn one_more_copy(cluster: Cluster, owners: [Size], machine: Size) {
   )
 }
 
-proof fn room_in_next_layer(racks: [Rack], height: Int) {
-  claim room(racks, height + 1)
-    == room(racks, height) + racks.count(rack => rack.machines.size > height)
-}
-
 pub proof fn one_copy_fewer(cluster: Cluster, owners: [Size], machine: Size) {
   require cluster.fits(owners)
 
@@ -65,8 +60,6 @@ pub proof fn one_copy_fewer(cluster: Cluster, owners: [Size], machine: Size) {
   prove every rack in 0..cluster.racks.size {
     cluster.load(rack, others) <= cluster.load(rack, owners)
   }
-
-  prove cluster.full_racks(others) <= cluster.full_racks(owners)
 }
 
 // A rack has no more copies than machines, and has as many only if none of them is free.
@@ -90,11 +83,6 @@ spec fn Cluster.room_in(self, rack: Int, height: Int) -> Int {
   if 0 <= rack < @racks.size { min(@racks[rack].machines.size, height) } else { 0 }
 }
 
-proof fn room_by_rack(cluster: Cluster, height: Int) {
-  claim room(cluster.racks, height)
-    == range_list(0, cluster.racks.size).sum(rack => cluster.room_in(rack, height))
-}
-
 // If amounts are within their limits and add up to no less, each is at its limit.
 proof fn no_slack(count: Int, amount: fn(Int) -> Int, limit: fn(Int) -> Int) {
   require count >= 0, every at in 0..count { amount(at) <= limit(at) }
@@ -114,8 +102,6 @@ spec fn Cluster.layered_load(self, rack: Int, owners: [Size]) -> Int {
 proof fn layered_total(cluster: Cluster, owners: [Size]) {
   claim range_list(0, cluster.racks.size).sum(rack => cluster.layered_load(rack, owners))
     == room(cluster.racks, cluster.layers.size - 1) + cluster.full_racks(owners)
-
-  room_by_rack(cluster, cluster.layers.size - 1)
 }
 
 // The top layer is limited, so a shard can only have all its copies if the others are whole.
@@ -148,7 +134,6 @@ pub proof fn whole_shard_is_even(cluster: Cluster, layout: Layout, owners: [Size
   require every at, owner in owners { layout.machines.get(owner)?.name == names[at] }
   claim placement.is_even(layout, names)
 
-  placement.names_are_distinct(layout)
   lower_layers_are_whole(cluster, owners)
   prove every at, owner in owners {
     placement.rack_of(layout, names[at]) == layout.machines[owner].rack
@@ -157,13 +142,6 @@ pub proof fn whole_shard_is_even(cluster: Cluster, layout: Layout, owners: [Size
   prove every number, machine in layout.machines {
     placement.copies_in(layout, machine.rack, names)
       == cluster.load(cluster.rack_of(number), owners)
-  } by {
-    counts_agree(
-      names,
-      name => placement.rack_of(layout, name) == machine.rack,
-      owners,
-      owner => cluster.rack_of(owner) == cluster.rack_of(number),
-    )
   }
 
   prove every number, machine in layout.machines {
@@ -172,11 +150,4 @@ pub proof fn whole_shard_is_even(cluster: Cluster, layout: Layout, owners: [Size
   } by {
     load_and_free_machines(cluster, owners, cluster.rack_of(number))
   }
-}
-
-proof fn counts_agree<A: Exact, B: Exact>(a: [A], f: fn(A) -> Bool, b: [B], g: fn(B) -> Bool) {
-  require a.size == b.size, every at in 0..a.size { f(a[at]) == g(b[at]) }
-  claim a.count(f) == b.count(g)
-
-  if a.size > 0 { counts_agree(a[..a.size - 1], f, b[..b.size - 1], g) }
 }
