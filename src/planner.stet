@@ -18,14 +18,14 @@ pub type Plan {
 
   // What it was planned from.
   pub readonly previous: Layout?,
-  pub readonly holdings: List<Holding>,
+  pub readonly previous_owners: List<List<Name>>,
 }
-  claim @owners.size == @layout.shards and @holdings.size == @layout.shards
+  claim @owners.size == @layout.shards and @previous_owners.size == @layout.shards
   claim every names in @owners { placement.is_even(@layout, names) }
   claim if @previous is some(before) and placement.is_removal(before, @layout) {
-    every shard, holding in @holdings {
-      if placement.is_even(before, holding.owners) {
-        placement.keeps_the_rest(@layout, holding.owners, @owners[shard])
+    every shard, names in @previous_owners {
+      if placement.is_even(before, names) {
+        placement.keeps_the_rest(@layout, names, @owners[shard])
       }
     }
   }
@@ -33,7 +33,8 @@ pub type Plan {
 pub fn Plan.new(layout: Layout, previous: Layout?, holdings: [Holding], seed: u64) -> Plan {
   require holdings.size == layout.shards
 
-  Plan { layout, owners: plan(layout, previous, holdings, seed), previous, holdings }
+  owners = plan(layout, previous, holdings, seed)
+  Plan { layout, owners, previous, previous_owners: holdings.map(holding => holding.owners) }
 }
 
 // Returns each shard's owners. The same arguments always give the same plan.

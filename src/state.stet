@@ -220,14 +220,14 @@ pub fn State.adopt(edit self, plan: Plan) {
         and @shards.row(number) is some(now) {
       prove identical(plan.previous, some(previous))
       prove was.follows(previous)
-      prove is_permutation(was.planned(), plan.holdings[number].owners)
+      prove is_permutation(was.planned(), plan.previous_owners[number])
       prove now.is_reassigned(was, plan.owners[number])
       only_removed_copies_move(
         was,
         now,
         previous,
         plan.layout,
-        plan.holdings[number].owners,
+        plan.previous_owners[number],
         plan.owners[number],
       )
     }
@@ -240,12 +240,12 @@ fn State.is_start_of(self, plan: Plan) -> Bool {
   claim if result { @layouts.row(@layout_number) == plan.previous }
   claim if result and plan.previous is some(previous) { previous.shards == plan.layout.shards }
   claim if result {
-    every number, holding in plan.holdings { is_permutation(@planned(number), holding.owners) }
+    every number, owners in plan.previous_owners { is_permutation(@planned(number), owners) }
   }
 
   @layout() == plan.previous
     and (plan.previous is none or plan.previous?.shards == plan.layout.shards)
-    and every number, holding in plan.holdings { @has_owners(number, holding.owners) }
+    and every number, owners in plan.previous_owners { @has_owners(number, owners) }
 }
 
 fn State.has_owners(self, number: Int, owners: [Name]) -> Bool {
