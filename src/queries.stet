@@ -13,17 +13,21 @@ pub spec fn describes(reply: [u8], state: State, number: Int) -> Bool {
   state.shards.row(number) is some(shard) and replies.shows(reply, number, shard)
 }
 
+spec fn is_ready(state: State, number: Int) -> Bool {
+  state.shards.row(number) is some(shard) and shard.confirmed().size > 0
+}
+
 pub fn lookup(state: State, key: [u8]) -> Text fails Rejection {
-  claim if succeeds {
-    describes(result, state, keys.shard_of(key, state.shards.size()))
-  }
+  spec number = keys.shard_of(key, state.shards.size())
+  claim if succeeds { describes(result, state, number) }
+  claim succeeds == is_ready(state, number)
 
   destinations(state, keys.shard_of(key, state.shards.size()))
 }
 
 pub fn destinations(state: State, number: Size) -> Text fails Rejection {
   claim if succeeds { describes(result, state, number) }
-  claim succeeds == (state.shards.row(number) is some(found) and found.confirmed().size > 0)
+  claim succeeds == is_ready(state, number)
 
   shard = state.shard(number)
   readers = shard.readers()

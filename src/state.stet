@@ -195,6 +195,7 @@ spec fn State.is_under_way(self, number: Int, move: Move) -> Bool {
 
 // Puts a plan's layout in force.
 pub fn State.adopt(edit self, plan: Plan) {
+  claim @layout_number == old @layout_number + 1 and @layouts.row(@layout_number) == plan.layout
   claim if (old self).is_valid() { @is_valid() and @keeps_copies_of(old self) }
   claim if (old @layouts).row(old @layout_number) is some(previous) {
     @layouts.row(@layout_number)?.shards == previous.shards
