@@ -70,6 +70,10 @@ fn run(command: Command, verifier: Verifier) -> Text fails Rejection {
       and queries.describes(result, saved, number)
   }
 
+  claim if succeeds and command is :confirm(asked) {
+    any confirm(made, _) returned _ { made == asked }
+  }
+
   match command {
     :lookup(key) => queries.lookup(database.state(), key)
     :shard(number) => queries.destinations(database.state(), number)

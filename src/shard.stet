@@ -25,9 +25,11 @@ pub spec fn Shard.confirmed(self) -> [Name] { @settled + @leaving }
 pub spec fn Shard.unconfirmed(self) -> [Name] { @moves.map(move => move.machine) }
 pub spec fn Shard.planned(self) -> [Name] { @settled + @unconfirmed() }
 
-// No machine is listed twice, so none is both confirmed and unconfirmed.
+// No machine is listed twice, so none is both confirmed and unconfirmed. No old copy outlasts the
+// moves that replace it.
 pub spec fn Shard.is_consistent(self) -> Bool {
   (@confirmed() + @unconfirmed()).all_distinct(machine => machine)
+    and (@leaving.is_empty() or not @moves.is_empty())
 }
 
 pub spec fn Shard.is_owned_by(self, owners: [Name]) -> Bool {
@@ -233,4 +235,10 @@ pub proof fn copies_are_kept(was: Shard, now: Shard, layout: Layout) {
   claim if now.can_follow(was) and now.follows(layout) {
     now.confirmed().size >= min(was.confirmed().size, layout.copies)
   }
+}
+
+// Once a shard has stopped moving, it's the copies that are read from that are evenly spread.
+pub proof fn settles_evenly(shard: Shard, layout: Layout) {
+  require shard.follows(layout), shard.moves.is_empty()
+  claim placement.is_even(layout, shard.confirmed())
 }
