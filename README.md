@@ -60,13 +60,31 @@ An error is `ERR` and one of these: `bad_request`, `too_short` (pad the request)
 **A storage machine** polls `MOVES` for its name. For each move it copies the shard from a read destination, and then confirms. If the shard is `not_ready`, there's nothing to copy. Before it copies, it should have the sources refuse writes that carry a revision below the ticket, since those clients don't know about the new copy. It can delete a shard once it's no longer a write destination.
 
 ## How sure this is
-**Proved,** of the functions that change a shard (src/shard.stet):
-- A machine becomes a read destination only by a confirmation with the ticket of its current move, and a shard never gives a later move an old ticket.
-- The write destinations include every read destination and every machine that's being copied to.
-- Until all of a shard's moves are confirmed, its number of read destinations doesn't fall at a confirmation, and a new plan takes none of them away.
+**Proved of everything that's saved,** for any series of layouts and confirmations (`State.rules` in src/state.stet):
+- **Racks.** Each shard's owners, which are the machines that hold it once its moves are confirmed, are different machines of the layout, one for each copy. They're in different racks if there are enough, and otherwise as evenly spread as the racks' sizes allow. A shard with no moves is read from just its owners.
+- **Reads.** A copy becomes readable only by a signed confirmation of that shard and machine, with the ticket of its current move. A later move never gets an old ticket, and any change to a shard raises its revision.
+- **Removals.** If a layout only removes machines, the other owners keep their confirmed copies, their moves keep their tickets, and a shard that lost no owner doesn't change at all.
+- **Copies.** A shard's number of confirmed copies never falls while it's still moving, and afterward it's the number that the layout asks for.
+- **Keys.** The number of shards never changes, so a key keeps its shard.
 
-It's also proved that a reply is framed to at most three times its request's size.
+These hold of a data folder that began empty. They aren't checked again when one is loaded, and they take the store's word that it saves and reads back what it's given.
 
-**Checked before every save,** which is refused if one fails: each shard's owners are in different racks if there are enough, a removal moves only the removed machines' copies, and the number of shards stays the same. The planner itself isn't proved.
+**Proved of replies** (src/replies.stet and src/server.stet):
+- An `OK` to `LOOKUP` or `SHARD`, split at its spaces and commas, has the right shard and its saved revision. It reads from exactly the confirmed copies, and writes to exactly those and the ones being made. The code that builds it refuses only a shard that doesn't exist or has no confirmed copy.
+- `CONFIRM` gets `OK` only after the store has reported that the change is saved.
+- A reply is at most three times its request's size, and goes only to the sender.
+- The secret is read only to check its length and to check a signature.
 
-**Only tested:** that placement follows capacity, that the confirmed copies stay in different racks during a move, the key hash, signatures, parsing, that replies show the right lists, and that acknowledged changes survive crashes and disk faults.
+These begin after a request has been parsed. That, and that a good request gets its `OK` and not an error or silence, are only tested.
+
+**Checked before every save,** which is refused if one fails: the racks, removals, the number of shards, that owners change only with the layout, that a new layout confirms no copy, and that a new reader was being written to. It's proved that none of those checks ever fails. It's also checked that the layout and the owners are the ones that a plan started from, and only tested that they always are.
+
+**Only tested:**
+- That the planner finishes, without a panic. Its proofs are about the plans that it returns. If it panicked, the layout in force would stay, or at startup the server would stop.
+- That placement follows capacity, and that other changes move few copies.
+- That the confirmed copies stay in different racks during a move.
+- Parsing, reading the layout file, and the replies to `MOVES` and `STATUS`.
+- That someone without the secret gets the same replies whatever it is.
+- That acknowledged changes survive crashes and disk faults.
+
+src/main.tests runs the whole server against a model of the storage machines, with drawn changes of machines, racks, capacities and copies, late confirmations and restarts. src/fairness.tests judges the balance without the planner's code, and test/largest.py runs the built server at its largest size.
