@@ -348,15 +348,27 @@ test "confirmations that race each other and a new layout all count, unless it c
   })
 }
 
+// `reply` is what the only copy's confirmation got. A datagram may be repeated, so that client may
+// have a second reply waiting, and another client asks.
+fn expect_kept_after_power_loss(reply: Str) {
+  power_loss()
+  start([])
+
+  found = ask("LOOKUP k", "another-client")
+  was_saved = found == "OK shard 0 revision 2 read a1 write a1"
+  expect was_saved or (found == "ERR not_ready" and reply != "OK")
+}
+
 test "whatever fails, a confirmation that got OK is kept" {
   with_server(layout_of(1, 1, "a1"), () => {
-    reply = simulate(() => confirm("0 a1 1"))
-    power_loss()
-    start([])
+    expect_kept_after_power_loss(simulate(() => confirm("0 a1 1")))
+  })
+}
 
-    found = ask("LOOKUP k")
-    was_saved = found == "OK shard 0 revision 2 read a1 write a1"
-    expect was_saved or (found == "ERR not_ready" and reply != "OK")
+test "a confirmation is kept if its datagram is repeated while a write is cut short" {
+  with_server(layout_of(1, 1, "a1"), () => {
+    faults = "cut_short(file_write, 1), repeated(datagram, 1)"
+    expect_kept_after_power_loss(simulate(replay: faults, () => confirm("0 a1 1")))
   })
 }
 
