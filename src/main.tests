@@ -297,6 +297,20 @@ test "undoing a change before anything is confirmed cancels its moves" {
   })
 }
 
+test "putting a machine back in its rack before anything is confirmed cancels its moves" {
+  first = layout_of(24, 2, "a1 b1 c1 d1")
+  with_server(first, () => {
+    confirm_all()
+    var mistyped = copy first.machines
+    mistyped[0].rack = "b"
+    change_layout(Layout { ..first, machines: mistyped })
+    expect not moves("*").is_empty()
+
+    change_layout(first)
+    expect moves("*") == []
+  })
+}
+
 test "an edited file is noticed without a signal" {
   with_server(layout_of(8, 1, "a1"), () => {
     write_file("layout.json", json.encode(layout_of(8, 1, "a1 b1")))
