@@ -149,6 +149,38 @@ test "removing machines moves only their copies, even while other moves are unde
   }
 }
 
+fn finish_moves(edit shard: Shard) {
+  for move in copy shard.moves { shard.confirm(move, name => name) }
+}
+
+fn settled_under(layout: Layout) -> List<Shard> {
+  var shards = List.filled(layout.shards, Shard())
+  take_up(edit shards, layout, none, 0)
+  for edit shard in shards { finish_moves(edit shard) }
+
+  shards
+}
+
+test "nothing moves once the confirmed copies are right again, whatever was planned in between" (
+  count: FewShards,
+  first: (CopyCount, List<AnyMachine>),
+  detours: List<(CopyCount, List<AnyMachine>)>,
+) {
+  layout = generated_layout(count, first.0, first.1)
+  var shards = settled_under(layout), previous = layout
+  for at, (copies, machines) in detours {
+    // With fewer copies, some would be given up at once, and have to be made again.
+    detour = generated_layout(count, max(copies, layout.copies), machines)
+    take_up(edit shards, detour, previous, u64(at))
+    previous = detour
+  }
+
+  // A removal has to let the moves to the other machines go on.
+  if layout.only_removes_from(previous) { return }
+  take_up(edit shards, layout, previous, 1)
+  expect shards.flat_map(shard => shard.moves) == []
+}
+
 test "adding a machine moves only the copies that it takes" {
   before = layout_of(1_100, 3, "a1 a2 b1 b2 c1 c2 d1 d2 e1 e2")
   added = each("a3", "f1")
