@@ -49,6 +49,13 @@ pub spec fn Draft.is_placed_as(self, before: Draft) -> Bool {
   identical(@cluster, before.cluster) and @owners == before.owners
 }
 
+// It has this many shards, and none of them lacks a copy.
+pub spec fn Draft.is_whole(self, cluster: Cluster, shards: Int) -> Bool {
+  identical(@cluster, cluster)
+    and @owners.size == shards
+    and every machines in @owners { machines.size >= cluster.copies }
+}
+
 // Copies may have moved, but each shard has as many as it did.
 pub spec fn Draft.has_copies_of(self, before: Draft) -> Bool {
   identical(@cluster, before.cluster)

@@ -54,14 +54,15 @@ pub fn plan(layout: Layout, previous: Layout?, holdings: [Holding], seed: u64) -
   }
 
   cluster = Cluster(layout)
-  kept = holdings.map(holding => keep(cluster, holding))
-  holders = holdings.map(holding => cluster.numbers_of(holding.confirmed))
-  var draft = Draft(cluster, kept, holders, seed)
-  fill(edit draft)
 
   // A removal may leave the machines a little uneven, since only the removed copies may move.
   is_removal = previous is some(before) and layout.only_removes_from(before)
-  if not is_removal { rebalance(edit draft) }
+  draft = if is_removal {
+    filled(cluster, holdings, seed)
+  } else {
+    balanced(cluster, holdings, seed)
+  }
+
   named = draft.owners.map(machines => machines.map(machine => layout.machines[machine].name))
   prove every shard, owners in named { placement.is_even(layout, owners) } by {
     whole_shard_is_even(draft.cluster, layout, draft.owners[shard], owners)
@@ -81,6 +82,52 @@ pub fn plan(layout: Layout, previous: Layout?, holdings: [Holding], seed: u64) -
   }
 
   named
+}
+
+// Gives every machine its share. Going on from the moves that are under way is usually best, but a
+// change that undoes an earlier one is better off without them.
+fn balanced(cluster: Cluster, holdings: [Holding], seed: u64) -> Draft {
+  claim result.is_whole(cluster, holdings.size)
+
+  var continued = filled(cluster, holdings, seed)
+  rebalance(edit continued)
+  if holdings.all(holding => holding.owners == holding.confirmed) { return continued }
+
+  unmoved = holdings.map(holding => Holding { ..holding, owners: holding.confirmed })
+  var afresh = filled(cluster, unmoved, seed)
+  rebalance(edit afresh)
+  if work_left(afresh, holdings) < work_left(continued, holdings) { afresh } else { continued }
+}
+
+// Counts half copies. A move that's under way may be partly done, so it counts for half a new one.
+fn work_left(draft: Draft, holdings: [Holding]) -> Int {
+  var halves = 0
+  for shard, holding in holdings {
+    for machine in draft.owners[shard] {
+      name = draft.cluster.machines[machine].name
+      if not holding.confirmed.has(name) {
+        halves += if holding.owners.has(name) { 1 } else { 2 }
+      }
+    }
+  }
+
+  halves
+}
+
+// Keeps each copy that can stay where it is, and places the rest.
+fn filled(cluster: Cluster, holdings: [Holding], seed: u64) -> Draft {
+  claim result.is_whole(cluster, holdings.size)
+  claim every shard, holding in holdings {
+    if cluster.fits(cluster.numbered(holding.owners)) {
+      cluster.numbered(holding.owners).is_prefix_of(result.owners[shard])
+    }
+  }
+
+  kept = holdings.map(holding => keep(cluster, holding))
+  holders = holdings.map(holding => cluster.numbers_of(holding.confirmed))
+  var draft = Draft(cluster, kept, holders, seed)
+  fill(edit draft)
+  draft
 }
 
 // Returns as many of the shard's machines as can go on sharing it.

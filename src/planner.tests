@@ -181,6 +181,36 @@ test "nothing moves once the confirmed copies are right again, whatever was plan
   expect shards.flat_map(shard => shard.moves) == []
 }
 
+test "undoing a change that has barely begun moves back only what had moved" {
+  layout = layout_of(600, 2, "a1 b1 c1 d1")
+  var machines = copy layout.machines, shards = settled_under(layout)
+  machines[0].rack = "b"
+  mistyped = Layout { ..layout, machines }
+  take_up(edit shards, mistyped, layout, 1)
+
+  finished = shards[..30].sum(shard => shard.moves.size)
+  for number in 0..30 { finish_moves(edit shards[number]) }
+
+  take_up(edit shards, layout, mistyped, 2)
+  expect finished > 0 and shards.sum(shard => shard.moves.size) <= finished
+}
+
+test "a machine's moves go on while another machine is added" {
+  first = layout_of(1_200, 3, "a1 a2 b1 b2 c1 c2 d1 d2 e1 e2")
+  second = layout_of(1_200, 3, "a1 a2 a3 b1 b2 c1 c2 d1 d2 e1 e2")
+  var shards = settled_under(first)
+  take_up(edit shards, second, first, 1)
+  earlier = shards
+
+  take_up(edit shards, layout_of(1_200, 3, "a1 a2 a3 b1 b2 c1 c2 d1 d2 e1 e2 f1"), second, 2)
+  var continued = 0
+  for number, was in earlier {
+    continued += shards[number].moves.count(move => was.moves.has(move))
+  }
+
+  expect continued == 300  // That's the whole of a3's share.
+}
+
 test "adding a machine moves only the copies that it takes" {
   before = layout_of(1_100, 3, "a1 a2 b1 b2 c1 c2 d1 d2 e1 e2")
   added = each("a3", "f1")
