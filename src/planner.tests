@@ -55,6 +55,15 @@ test "a removed machine's copies are shared out by capacity" {
   }
 }
 
+test "a removal doesn't overfill a small machine with copies that a larger one has room for" {
+  layout = layout_of(512, 3, "a1 a2*4 b1*4 b2*2 b3*4 b4*2")
+  smaller = without(layout, "b3")
+  after = loads(smaller, replan(smaller, layout, first_plan(layout)))
+
+  // The exact shares are 118, 473, 473, 236 and 236, but a2 and b1 have most shards already.
+  expect after[0] <= 135
+}
+
 test "a plan spreads the copies over the racks, and gives each machine exactly its share" (
   shards: FewShards,
   layouts: List<(CopyCount, List<AnyMachine>)>,
