@@ -29,17 +29,19 @@ fn loads(layout: Layout, owners: [List<Name>]) -> List<Size> {
 }
 
 // No rack has two more of a shard's copies than another rack that has a machine free.
+fn is_evenly_spread(layout: Layout, names: [Name]) -> Bool {
+  used = layout.machines.filter(machine => names.has(machine.name))
+  counts = layout.machines.map(machine => used.count(other => other.rack == machine.rack))
+  names.size == layout.copies
+    and used.size == layout.copies
+    and every at, machine in layout.machines {
+      names.has(machine.name) or counts.all(count => count <= counts[at] + 1)
+    }
+}
+
 fn expect_even_spread(layout: Layout, owners: [List<Name>]) {
   expect owners.size == layout.shards
-  for names in owners {
-    used = layout.machines.filter(machine => names.has(machine.name))
-    expect names.size == layout.copies and used.size == layout.copies
-
-    counts = layout.machines.map(machine => used.count(other => other.rack == machine.rack))
-    for at, machine in layout.machines {
-      if not names.has(machine.name) { expect counts.all(count => count <= counts[at] + 1) }
-    }
-  }
+  for names in owners { expect is_evenly_spread(layout, names) }
 }
 
 test "the first placement follows capacity" {
@@ -96,6 +98,37 @@ test "removing machines moves only the copies that they held" (
     }
 
     owners = next
+  }
+}
+
+test "a removal overfills a machine only with copies that no other could take more easily" (
+  shards: FewShards,
+  copies: CopyCount,
+  machines: List<AnyMachine>,
+  removals: List<u8>,
+) {
+  before = generated_layout(shards, copies, machines)
+  var layout = copy before
+  for removal in removals.first_items(before.machines.size - copies) {
+    layout = without(layout, layout.machines[removal % layout.machines.size].name)
+  }
+
+  owners = first_plan(before)
+  next = replan(layout, before, owners)
+  fair = shares.fair_shares(Cluster(layout), loads(layout, owners))
+  held = loads(layout, next)
+  for from, giver in layout.machines {
+    excess = held[from] - fair[from]
+    for shard, names in next {
+      if excess <= 0 or not names.has(giver.name) or owners[shard].has(giver.name) { continue }
+
+      // Any machine that could have had this copy would then be at least as overfull for its size.
+      others = names.filter(name => name != giver.name)
+      for to, taker in layout.machines {
+        if not is_evenly_spread(layout, others + [taker.name]) { continue }
+        expect (held[to] + 1 - fair[to]) * giver.capacity >= excess * taker.capacity
+      }
+    }
   }
 }
 
