@@ -18,7 +18,7 @@
 ## Other rules
 - Racks come before capacity. With as many racks as copies, each rack holds every shard, however small it is.
 - With fewer racks than copies, a shard uses every rack, as evenly as their numbers of machines allow. A machine never holds a shard twice.
-- A change that only removes machines may leave the rest a little uneven. Any other change brings every machine to its exact share, which may move a few copies between machines that it didn't touch.
+- A change that only removes machines may leave the rest uneven, since a machine can't take a shard that it already has. The surplus goes to those that it overfills least for their size. Any other change brings every machine to its exact share, which may move a few copies between machines that it didn't touch.
 - For rule 6, a machine also "holds" a copy that was on its way to it.
 - A layout may change while moves are under way. A move that's still wanted keeps its ticket, and the others are canceled. They're planned afresh if that leaves less to copy, counting a move that's under way as half done. So undoing a change before anything is confirmed cancels its moves, unless the undoing only removes machines.
 - A machine is known by its name. One that's removed and put back keeps the confirmed copies that it hadn't yet lost, so give a wiped machine a new name.

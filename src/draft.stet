@@ -87,6 +87,11 @@ pub fn Draft.move(edit self, shard: Size, from: Size, to: Size) {
   proved require shard < @owners.size
     and @cluster.fits(@owners[shard].filter(machine => machine != from) + [to])
   claim @has_copies_of(old self)
+  claim every at, machines in old @owners {
+    every machine in machines {
+      @owners[at].has(machine) or (at == shard and machine == from)
+    }
+  }
 
   proof one_copy_fewer(@cluster, @owners[shard], from)
   @owners[shard].retain(machine => machine != from)
@@ -133,6 +138,12 @@ pub fn Draft.neediest_of(edit self, machines: [Size], owners: [Size]) -> Size? {
     at => @cluster.admits(owners, machines[at]),
   )
   machines[at]
+}
+
+// Whether `to` needs a copy more than `from` would, once it had given that copy up.
+pub fn Draft.is_fairer_on(self, to: Size, from: Size) -> Bool {
+  urgency(@machine_needs[to], @cluster.machines[to].capacity)
+    > urgency(@machine_needs[from] + 1, @cluster.machines[from].capacity)
 }
 
 // The greatest need comes first. Once no need is left, it's whoever would be overfilled by the

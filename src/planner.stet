@@ -5,7 +5,7 @@ import ./cluster {
 import ./draft { Draft }
 import ./layout { Layout, Name }
 import ./placement
-import ./rebalance { rebalance }
+import ./rebalance { rebalance, rebalance_around }
 
 // Where a shard stands before the change. The two lists differ while it's moving.
 pub data Holding { owners: List<Name> = [], confirmed: List<Name> = [] }
@@ -54,11 +54,9 @@ pub fn plan(layout: Layout, previous: Layout?, holdings: [Holding], seed: u64) -
   }
 
   cluster = Cluster(layout)
-
-  // A removal may leave the machines a little uneven, since only the removed copies may move.
   is_removal = previous is some(before) and layout.only_removes_from(before)
   draft = if is_removal {
-    filled(cluster, holdings, seed)
+    repaired(cluster, holdings, seed)
   } else {
     balanced(cluster, holdings, seed)
   }
@@ -78,10 +76,24 @@ pub fn plan(layout: Layout, previous: Layout?, holdings: [Holding], seed: u64) -
     }
 
     numbers_match_names(draft.cluster, layout, holding.owners)
-    prove draft.cluster.numbered(holding.owners).is_prefix_of(draft.owners[shard])
   }
 
   named
+}
+
+// Replaces the lost copies and moves no other, which may leave the machines uneven.
+fn repaired(cluster: Cluster, holdings: [Holding], seed: u64) -> Draft {
+  claim result.is_whole(cluster, holdings.size)
+  claim every shard, holding in holdings {
+    if cluster.fits(cluster.numbered(holding.owners)) {
+      every machine in cluster.numbered(holding.owners) { result.owners[shard].has(machine) }
+    }
+  }
+
+  var draft = filled(cluster, holdings, seed)
+  held = holdings.map(holding => cluster.numbers_of(holding.owners + holding.confirmed))
+  rebalance_around(edit draft, held)
+  draft
 }
 
 // Gives every machine its share. Going on from the moves that are under way is usually best, but a

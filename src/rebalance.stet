@@ -1,5 +1,4 @@
-// Moves copies from the machines that have more than their share to those that have less, until
-// every machine has exactly its share.
+// Moves copies from the machines that have more than their share to those that have less.
 import ./cluster { Group }
 import ./draft { Draft }
 
@@ -10,7 +9,7 @@ type Reach =
   | needy(Group)     // To a needy machine in the group.
   | stopover(Group)  // To any machine in the group, which then has to pass a copy on.
 
-// The cheapest moves are tried first.
+// Brings every machine to exactly its share. The cheapest moves are tried first.
 pub fn rebalance(edit draft: Draft) {
   claim draft.has_copies_of(old draft)
 
@@ -21,6 +20,35 @@ pub fn rebalance(edit draft: Draft) {
   while draft.machine_needs.any(need => need > 0) {
     for distance, tier in reverse tiers(draft) {
       move_surplus(edit draft, if distance == 0 { :needy(tier) } else { :stopover(tier) })
+    }
+  }
+}
+
+// Evens out the machines as far as it can without disturbing each shard's `fixed` copies.
+pub fn rebalance_around(edit draft: Draft, fixed: [List<Size>]) {
+  require fixed.size == draft.owners.size
+  claim draft.has_copies_of(old draft)
+  claim every shard, machines in fixed {
+    every machine in machines {
+      draft.owners[shard].has(machine) or not (old draft).owners[shard].has(machine)
+    }
+  }
+
+  everyone = List.filled_by(draft.cluster.machines.size, machine => Size(machine))
+
+  // Each move makes the whole placement fairer, so this ends.
+  var has_moved = true
+  while has_moved {
+    has_moved = false
+    for shard in draft.shuffled_shards() {
+      for from in draft.owners[shard].filter(machine => not fixed[shard].has(machine)) {
+        if draft.machine_needs[from] >= 0 { continue }
+        to = draft.neediest_of(everyone, draft.others(shard, from)) else continue
+        if draft.is_fairer_on(to, from) {
+          draft.move(shard, from, to)
+          has_moved = true
+        }
+      }
     }
   }
 }
