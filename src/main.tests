@@ -260,6 +260,13 @@ test "a key may hold any bytes, if they're percent-encoded" {
   })
 }
 
+test "a lookup that's padded with zero bytes is refused, and not sent to another key's shard" {
+  with_server(layout_of(50, 1, "a1"), () => {
+    confirm_all()
+    expect send("7 LOOKUP user:42".pad_end(500, '\0')) == "7 ERR bad_request\n"
+  })
+}
+
 test "a replaced machine is read from until the new one confirms" {
   with_server(layout_of(1, 2, "a1 b1"), () => {
     for move in ["0 a1 1", "0 b1 1"] { expect confirm(move) == "OK" }
