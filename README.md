@@ -51,7 +51,7 @@ A request is one datagram of up to 4,096 bytes: `ID COMMAND ARGUMENT…`. The ID
 | `STATUS` | `OK layout L shards S copies C machines M moving N`, where `N` counts shards |
 | `STATUS machine` | `OK confirmed N arriving N`. A removed machine can be turned off once both are 0 |
 
-A key is percent-encoded, so write a space as `%20` and `%` as `%25`. Its shard is the first 8 bytes of its SHA-256, as a big-endian number, modulo the number of shards. A signature is the HMAC-SHA-256, in hex, of `CONFIRM shard machine ticket` under `CONFIRM_SECRET`, which needs at least 16 bytes and should differ for each cluster.
+A key is percent-encoded, so write a space as `%20`, `%` as `%25`, and likewise any control byte. Its shard is the first 8 bytes of its SHA-256, as a big-endian number, modulo the number of shards. A signature is the HMAC-SHA-256, in hex, of `CONFIRM shard machine ticket` under `CONFIRM_SECRET`, which needs at least 16 bytes and should differ for each cluster.
 
 An error is `ERR` and one of these: `bad_request`, `too_short` (pad the request), `unknown_shard`, `unknown_machine`, `not_ready` (the shard has no confirmed copy yet), `bad_signature`, `stale` (that move was canceled) or `try_again` (the confirmation may not have been saved). A datagram without an ID and a command gets no reply.
 

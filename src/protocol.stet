@@ -54,7 +54,7 @@ fn parse_verb(word: [u8]) -> Verb? {
 
 pub fn Request.command(self) -> Command fails Rejection {
   match (@verb, @arguments[..]) {
-    (:lookup, [key]) => :lookup(key.percent_decode() else fail :bad_request)
+    (:lookup, [key]) => :lookup(parse_key(key))
     (:shard, [number]) => :shard(parse_number(number))
     (:moves, [machine, first]) => {
       :moves(if machine == "*" { none } else { parse_name(machine) }, parse_number(first))
@@ -81,6 +81,12 @@ pub fn Request.reply(self, body: Str) -> Text {
 
   reply = "{@id} {body}\n"
   if reply.size <= 3 * @size { reply } else { "{@id} ERR too_short\n" }
+}
+
+// A bare control byte is most likely padding, which would put the key in another shard.
+fn parse_key(word: [u8]) -> List<u8> fails Rejection {
+  if word.any(c => c < ' ' or c == 0x7f) { fail :bad_request }
+  word.percent_decode() else fail :bad_request
 }
 
 fn parse_name(word: [u8]) -> Name fails Rejection {

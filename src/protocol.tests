@@ -19,15 +19,14 @@ test "no datagram causes a panic, and no reply is taken for a request" (words: L
   expect parse(request.reply(body)) is none
 }
 
-// README.md has a client escape the rest.
-const left_bare = ascii_set_where(c => c is '!'..='~' and c != '%')
+const needs_no_escape = ascii_set_where(c => c is '!'..='~' and c != '%')
 
 test "a key arrives as it was meant or is refused, whatever unprintable byte pads the request" (
   key: List<u8>,
 ) {
   if key.is_empty() { return }
   padding = u8(each(each(0..=32), 127))
-  datagram = concat(["1 LOOKUP {key.percent_encode(left_bare)}", List.filled(3, padding)])
+  datagram = concat(["1 LOOKUP {key.percent_encode(needs_no_escape)}", List.filled(3, padding)])
   request = parse(datagram) else panic("it has an ID and a command")
   if padding.is_space() {
     expect request.command() == :lookup(key)
