@@ -73,6 +73,17 @@ def placement():
     return [(set(words[6].split(",")), set(words[8].split(","))) for words in replies]
 
 
+def costs(requests):
+    """Returns how long each request takes. The best of many tries leaves out a busy machine's noise."""
+    best = dict.fromkeys(requests, float("inf"))
+    for _ in range(30):
+        for request in requests:
+            began = time.perf_counter()
+            ask_all([request] * 64)
+            best[request] = min(best[request], time.perf_counter() - began)
+    return best
+
+
 def cluster(prefix, racks):
     return [
         {"name": f"{prefix}{n}".ljust(63, "x"), "rack": f"r{n % racks}".ljust(63, "x"), "capacity": 1 + n % 5}
@@ -127,6 +138,14 @@ try:
     change_layout(cluster("new", racks=MACHINES), 3)
     during = placement()
     assert all(now[0] == was[0] and len(now[1]) == 2 * COPIES for was, now in zip(before, during))
+
+    # Anyone may send these. So that a few can't crowd out the lookups, each may cost only about as
+    # much as a lookup for each line of its reply.
+    arriving = moves()[0].split()[1]
+    cost = costs(["LOOKUP k", "STATUS", f"STATUS {arriving}", "MOVES * 0", f"MOVES {arriving} 0", "CONFIRM 0 a 1 00"])
+    for request, seconds in cost.items():
+        lookups = seconds / cost["LOOKUP k"]
+        assert lookups < 4 + len(ask(request).split("\n")), f"{request} costs {lookups:.0f} lookups"
 
     server.kill()
     server.wait()
