@@ -41,9 +41,9 @@ pub fn destinations(state: State, number: Size) -> Text fails Rejection {
 }
 
 pub fn status(state: State) -> Text {
-  layout = state.layout() else panic("a layout is applied before the server listens")
-  "OK layout {state.layout_number} shards {layout.shards} copies {layout.copies}"
-    + " machines {layout.machines.size} moving {state.moving_count(none)}"
+  sizes = state.layout_sizes() else panic("a layout is applied before the server listens")
+  "OK layout {state.layout_number} shards {sizes.shards} copies {sizes.copies}"
+    + " machines {sizes.machines} moving {state.moving_count(none)}"
 }
 
 pub fn machine_status(state: State, machine: Name) -> Text fails Rejection {

@@ -155,6 +155,15 @@ pub spec fn State.keeps_copies_of(self, before: State) -> Bool {
 // Returns none only until the first layout is applied, which is before any request is answered.
 pub fn State.layout(self) -> Layout? { @layouts.get(@layout_number) }
 
+pub data LayoutSizes { shards: Int, copies: Int, machines: Int }
+
+// Unlike `layout`, this doesn't copy every machine, so it's cheap enough for a request.
+pub fn State.layout_sizes(self) -> LayoutSizes? {
+  @layouts.read(@layout_number, layout => {
+    LayoutSizes { shards: layout.shards, copies: layout.copies, machines: layout.machines.size }
+  })
+}
+
 pub fn State.shard(self, number: Int) -> Shard fails Rejection {
   @shards.get(number) else fail :unknown_shard
 }
