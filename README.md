@@ -35,7 +35,11 @@ ask LOOKUP user:42    # 1 OK shard 2 revision 5 read bee,elk write bee,elk
 kill %%
 ```
 
-The server notices a changed layout file within a few seconds, or at once on SIGHUP. It logs a bad one and keeps the layout in force. The placement is saved in the `--data` folder, and can't be worked out again from the layout, so back that up.
+The server notices a changed layout file within a few seconds, or at once on SIGHUP. It logs a bad one and keeps the layout in force.
+
+The placement is saved in the `--data` folder, and can't be worked out again from the layout, so back that up.
+- **After the first start, set `DATA_THERE=1`,** and the server won't start without its data. Otherwise it takes a missing folder for a new cluster, and the storage machines would confirm empty copies and delete the real ones.
+- **A backup is only good until the placement next changes.** An older one sends reads to machines that may have given up their copies, and gives out tickets again. If you have to restore one, change `CONFIRM_SECRET` and check it against the machines first.
 
 A layout has up to 16,384 shards, 7 copies and 4,096 machines, with at least one machine for each copy. The number of shards can never change. A capacity is from 1 to 10^12, in any unit. A name is up to 63 letters, digits and `.:-_`, so it can be an address. At those limits, the largest change takes about 2 s and 150 MB.
 

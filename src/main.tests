@@ -118,6 +118,23 @@ test "a shutdown exits with 0, and a start with a bad layout with 2" {
   })
 }
 
+fn start_from(folder: Str) {
+  start(["--listen", "127.0.0.1:8090", "--layout", "layout.json", "--data", folder, "DATA_THERE=1"])
+}
+
+test "with DATA_THERE set, the server starts only from a folder that has its data" {
+  with_server(layout_of(1, 1, "a1"), () => {
+    confirm_all()
+    send_sigterm()
+    since = checkpoint()
+    start_from("mistyped")
+    expect since.exit_codes() == [2] and since.was_logged("DATA_THERE")
+
+    start_from("data")
+    expect ask("SHARD 0") == "OK shard 0 revision 2 read a1 write a1"
+  })
+}
+
 test "the first layout's copies are all moves, listed for one machine or for all" {
   with_server(layout_of(2, 2, "a1 b1"), () => {
     expect ask("MOVES a1 0") == "OK end\n0 a1 1\n1 a1 1"
