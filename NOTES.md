@@ -3,7 +3,8 @@
 ## Open questions
 - **Should the server start without its data?** It does, with only a warning in the log, unless `DATA_THERE=1` is set. It then plans a new placement, and machines that follow README.md would confirm empty copies and delete the real ones. The alternative is a flag that the first start has to give.
 - **How is a cluster recovered from an old backup, or a log that was cut short?** The server takes either as current, so reads can go to a machine that has given up its copy, and tickets are used again. A safe way would have the machines report what they hold, which the protocol can't do.
-- **Is a removed machine dead, or being drained?** The spec doesn't say. It's taken to be draining: it stays a read and write destination of each of its shards, listed after the machines that stay, until the replacement is confirmed. The server doesn't watch machines, so clients have to cope with one that doesn't answer.
+- **Is a removed machine dead, or being drained?** The spec doesn't say. It's taken to be draining: it stays a read and write destination of each of its shards until the replacement is confirmed. If the shard has other moves too, it may be listed before a working copy, and outlast one. The server doesn't watch machines, so clients have to cope with one that doesn't answer.
+- **Should balance be restored after a removal?** It isn't until the next change of another kind, since only the removed copies may move. Until then a machine can be well over its share, by up to 20% in trials. For the same reason, removing a machine that was just added doesn't cancel any moves that adding it started between other machines. The alternative is a command that rebalances.
 - **Do the first layout's copies need confirming?** They do, since "reads are never directed to a machine whose copy is unconfirmed" has no exception. A shard has no destinations, even for writes, until its first copy is confirmed.
 - **Who stops a client that writes by an out-of-date lookup?** The server can't, since it never sees the writes. It gives each reply a revision, and README.md says how the storage machines should use it.
 - **Who may confirm a move?** Whoever has the secret that the server was started with. Anyone who can reach the port may look things up.

@@ -41,7 +41,7 @@ The placement is saved in the `--data` folder, and can't be worked out again fro
 - **After the first start, set `DATA_THERE=1`,** and the server won't start without its data. Otherwise it takes a missing folder for a new cluster, and the storage machines would confirm empty copies and delete the real ones.
 - **A backup is only good until the placement next changes.** An older one sends reads to machines that may have given up their copies, and gives out tickets again. If you have to restore one, change `CONFIRM_SECRET` and check it against the machines first.
 
-A layout has up to 16,384 shards, 7 copies and 4,096 machines, with at least one machine for each copy. The number of shards can never change. A capacity is from 1 to 10^12, in any unit. A name is up to 63 letters, digits and `.:-_`, so it can be an address. At those limits, the largest change takes about 2 s and 150 MB.
+A layout has up to 16,384 shards, 7 copies and 4,096 machines, with at least one machine for each copy. The number of shards can never change. A capacity is from 1 to 10^12, in any unit. A name is up to 63 letters, digits and `.:-_`, so it can be an address. At those limits, most changes take 1 to 3 s. The slowest found, which replaces every machine of a single rack while moves are under way, takes about 8 s and 200 MB.
 
 ## The protocol
 A request is one datagram of up to 4,096 bytes: `ID COMMAND ARGUMENT…`. The ID is up to 32 printable ASCII characters, and begins the reply. **Pad each request with spaces to 500 bytes.** A reply is never more than three times the size of its request, so that a forged sender can't use the server for a flood. If no reply comes, send the request again, which is always safe.
@@ -67,11 +67,11 @@ An error is `ERR` and one of these: `bad_request`, `too_short` (pad the request)
 **Proved of everything that's saved,** for any series of layouts and confirmations (`State.rules` in src/state.stet):
 - **Racks.** Each shard's owners, which are the machines that hold it once its moves are confirmed, are different machines of the layout, one for each copy. They're in different racks if there are enough, and otherwise as evenly spread as the racks' sizes allow. A shard with no moves is read from just its owners.
 - **Reads.** A copy becomes readable only by a signed confirmation of that shard and machine, with the ticket of its current move. A later move never gets an old ticket, and any change to a shard raises its revision.
-- **Removals.** If a layout only removes machines, the other owners keep their confirmed copies, their moves keep their tickets, and a shard that lost no owner doesn't change at all.
+- **Removals.** If a layout removes machines and changes nothing else, the other owners keep their confirmed copies, their moves keep their tickets, and a shard that lost no owner doesn't change at all.
 - **Copies.** A shard's number of confirmed copies never falls while it's still moving, and afterward it's the number that the layout asks for.
 - **Keys.** The number of shards never changes, so a key keeps its shard.
 
-These hold of a data folder that began empty. They aren't checked again when one is loaded, and they take the store's word that it saves and reads back what it's given.
+These hold of a data folder that began empty, and was never lost or replaced by a backup. They aren't checked again when one is loaded, and they take the store's word that it saves and reads back what it's given.
 
 **Proved of replies** (src/replies.stet and src/server.stet):
 - An `OK` to `LOOKUP` or `SHARD`, split at its spaces and commas, has the right shard and its saved revision. It reads from exactly the confirmed copies, and writes to exactly those and the ones being made. The code that builds it refuses only a shard that doesn't exist or has no confirmed copy.
@@ -85,7 +85,7 @@ These begin after a request has been parsed. That, and that a good request gets 
 
 **Only tested:**
 - That the planner finishes, without a panic. Its proofs are about the plans that it returns. If it panicked, the layout in force would stay, or at startup the server would stop.
-- That placement follows capacity, and that other changes move few copies.
+- That placement follows capacity, and that other changes move few copies. They don't always move the fewest.
 - That the confirmed copies stay in different racks during a move.
 - Parsing, reading the layout file, and the replies to `MOVES` and `STATUS`.
 - That someone without the secret gets the same replies whatever it is.
