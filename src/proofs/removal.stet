@@ -19,6 +19,7 @@ proof fn fits_if_it_was_even(cluster: Cluster, kept: [Size], held: fn(Int) -> In
   height = cluster.layers.size
   prove every rack in 0..count { cluster.load(rack, kept) <= height } by {
     if cluster.load(rack, kept) > height {
+      // Every other rack would then have been filled to the top layer, making too many copies.
       no_slack(count, other => cluster.room_in(other, height), held)
     }
   }
