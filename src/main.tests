@@ -118,6 +118,18 @@ test "a shutdown exits with 0, and a start with a bad layout with 2" {
   })
 }
 
+test "a restart without its data is refused, and doesn't say that there's nothing to copy" {
+  with_server(layout_of(8, 2, "a1 b1"), () => {
+    change_layout(layout_of(8, 2, "a1 b1 c1"))
+    confirm_all()
+    send_sigterm()
+    since = checkpoint()
+    start(["--listen", "127.0.0.1:8090", "--layout", "layout.json", "--data", "mistyped"])
+    expect ask("LOOKUP user:42") == ""
+    expect since.exit_codes() == [2]
+  })
+}
+
 fn start_from(folder: Str) {
   start(["--listen", "127.0.0.1:8090", "--layout", "layout.json", "--data", folder, "DATA_THERE=1"])
 }
