@@ -1,4 +1,4 @@
-// CONFIRM_SECRET=… shard-lookup --listen HOST:PORT --layout FILE [--data DIR]
+// CONFIRM_SECRET=… shard-lookup --listen HOST:PORT --layout FILE [--data DIR] [--new-cluster]
 //
 // A UDP server that tells storage clients which machines own a key. README.md has the protocol.
 import cli
@@ -8,16 +8,37 @@ import serving
 import settings
 import tasks
 import server/saved_state
+import ./planner
 import ./relayout
 import ./server
 import ./shard
 import ./signatures { Verifier }
-import ./state { database }
+import ./state { database, State }
 
 // The saved state changes in two ways. A new layout confirms no copy, so a machine becomes a read
 // destination only in `State.confirm`, which needs a `SignedMove`.
 claim never uses saved_state.Database.change except [server.confirm, relayout.apply_file]
 claim never uses shard.Shard.confirm except [state.State.confirm]
+
+// **Missing data is never taken for a new cluster.** A plan starts from nothing only if this run's
+// command line says that the cluster is new.
+claim before planner.plan(_, previous, _, _) {
+  previous is not none or any cli.read<Options> returned options { options.new_cluster }
+}
+
+// A start that has to be refused makes neither kind of change, and answers nobody.
+claim before relayout.apply_file(_) { was_start_allowed() }
+claim before server.confirm(_, _) { was_start_allowed() }
+claim before Udp.reply(_, _, _) { was_start_allowed() }
+
+// The server found no placement and was given --new-cluster, or found one and wasn't.
+spec fn was_start_allowed() -> Bool {
+  any cli.read<Options> returned options {
+    any saved_state.Database<State>.state returned saved {
+      options.new_cluster == (saved.layout() is none)
+    }
+  }
+}
 
 // Nothing else sends a datagram, so the claim on `answer` covers every reply.
 claim never uses Udp.reply except [server.answer]
@@ -33,6 +54,7 @@ data Options is cli.Cli {
   listen: net.Address,  // where clients send their requests
   layout: cli.File,     // the JSON file that lists the machines
   data: cli.File?,      // the folder that holds the placement (data by default)
+  new_cluster: Bool,    // for the first start only, when no machine holds any data yet
 }
 
 fn run(options: Options, verifier: Verifier) {

@@ -15,13 +15,43 @@ with scenarios
 
 const secret = "sixteen-bytes-ok"
 
-fn with_server(first: Layout, scenario: fn()) {
+// The server hasn't been started yet, and there's no data folder.
+fn with_layout_file(contents: Str, scenario: fn()) {
   scenarios.run(
     main,
-    settings: ["--listen", "127.0.0.1:8090", "--layout", "layout.json", "CONFIRM_SECRET={secret}"],
-    files: [("layout.json", json.encode(first))],
+    autostart: false,
+    settings: ["CONFIRM_SECRET={secret}"],
+    files: [("layout.json", contents)],
     scenario,
   )
+}
+
+fn arguments(folder: Str = "data", new_cluster: Bool = false, port: Int = 8090) -> List<Text> {
+  var words: List<Text> = [
+    "--listen",
+    "127.0.0.1:{port}",
+    "--layout",
+    "layout.json",
+    "--data",
+    folder,
+  ]
+  if new_cluster { words.push("--new-cluster") }
+  words
+}
+
+fn with_server(first: Layout, scenario: fn()) {
+  with_layout_file(json.encode(first), () => {
+    start(arguments(new_cluster: true))
+    scenario()
+  })
+}
+
+// After a crash, `simulate` repeats the latest start, so that one mustn't have --new-cluster.
+fn with_restarted_server(first: Layout, scenario: fn()) {
+  with_server(first, () => {
+    start(arguments())
+    scenario()
+  })
 }
 
 // Sends a datagram as it is. Returns the reply, which is empty if there wasn't one.
@@ -43,7 +73,7 @@ fn change_layout(next: Layout) {
 fn restart_with(layout_file: Str) {
   send_sigterm()
   write_file("layout.json", layout_file)
-  start([])
+  start(arguments())
 }
 
 // Reads every page of a listing, and returns its lines.
@@ -124,15 +154,13 @@ test "a restart without its data is refused, and doesn't say that there's nothin
     confirm_all()
     send_sigterm()
     since = checkpoint()
-    start(["--listen", "127.0.0.1:8090", "--layout", "layout.json", "--data", "mistyped"])
+    start(arguments("mistyped"))
     expect ask("LOOKUP user:42") == ""
     expect since.exit_codes() == [2]
   })
 }
 
-fn start_from(folder: Str) {
-  start(["--listen", "127.0.0.1:8090", "--layout", "layout.json", "--data", folder, "DATA_THERE=1"])
-}
+fn start_from(folder: Str) { start(arguments(folder) + ["DATA_THERE=1"]) }
 
 test "with DATA_THERE set, the server starts only from a folder that has its data" {
   with_server(layout_of(1, 1, "a1"), () => {
@@ -231,7 +259,7 @@ test "the server doesn't start without a long enough secret" {
   with_server(layout_of(1, 1, "a1"), () => {
     send_sigterm()
     since = checkpoint()
-    start(["CONFIRM_SECRET={each("", secret[1..])}"])
+    start(arguments() + ["CONFIRM_SECRET={each("", secret[1..])}"])
     expect since.exit_codes() == [2] and since.was_logged("CONFIRM_SECRET")
   })
 }
@@ -258,7 +286,7 @@ test "someone without the secret gets the same replies whatever it is, and it is
 
     other = each("sixteen-bytes-no", "A much longer secret, with nothing in common")
     send_sigterm()
-    start(["CONFIRM_SECRET={other}"])
+    start(arguments() + ["CONFIRM_SECRET={other}"])
     expect requests.map(request => ask(request)) == replies
     expect confirm("1 a1 1") == "ERR bad_signature"
     expect ask("CONFIRM 1 a1 1 {signature("1 a1 1", other)}") == "OK"
@@ -402,7 +430,7 @@ test "confirmations that race each other and a new layout all count, unless it c
 // have a second reply waiting, and another client asks.
 fn expect_kept_after_power_loss(reply: Str) {
   power_loss()
-  start([])
+  start(arguments())
 
   found = ask("LOOKUP k", "another-client")
   was_saved = found == "OK shard 0 revision 2 read a1 write a1"
@@ -410,20 +438,20 @@ fn expect_kept_after_power_loss(reply: Str) {
 }
 
 test "whatever fails, a confirmation that got OK is kept" {
-  with_server(layout_of(1, 1, "a1"), () => {
+  with_restarted_server(layout_of(1, 1, "a1"), () => {
     expect_kept_after_power_loss(simulate(() => confirm("0 a1 1")))
   })
 }
 
 test "a confirmation is kept if its datagram is repeated while a write is cut short" {
-  with_server(layout_of(1, 1, "a1"), () => {
+  with_restarted_server(layout_of(1, 1, "a1"), () => {
     faults = "cut_short(file_write, 1), repeated(datagram, 1)"
     expect_kept_after_power_loss(simulate(replay: faults, () => confirm("0 a1 1")))
   })
 }
 
 test "whatever fails, a new layout is applied once and whole, and reads stay where they were" {
-  with_server(layout_of(2, 1, "a1"), () => {
+  with_restarted_server(layout_of(2, 1, "a1"), () => {
     confirm_all()
     simulate(() => change_layout(layout_of(2, 1, "b1")))
     wait(1m)
@@ -548,12 +576,12 @@ fn take_step(edit model: Model, step: Step) {
       (next, event) = edited(model.layout, change)
       stop(how)
       write_file("layout.json", json.encode(next))
-      start([])
+      start(arguments())
       observe(edit model, event)
     }
     :restart(how) => {
       stop(how)
-      start([])
+      start(arguments())
       observe(edit model, :nothing)
     }
     :finish(drawn) => if not pending.is_empty() {
@@ -589,4 +617,75 @@ test "reads go only to complete copies, and no step loses a copy or a rack" (ste
 test "the same holds before the first layout's copies are confirmed" (steps: List<Step>) {
   set_time_limit(120s)
   take_steps(steps)
+}
+
+// ## Drawn starts
+
+type Folder = data | mistyped
+type LayoutFile = original | replaced | broken
+data Start { folder: Folder, new_cluster: Bool, file: LayoutFile, confirms: Bool, end: Stop }
+
+fn LayoutFile.contents(self) -> Text {
+  match self {
+    :original => json.encode(layout_of(1, 2, "a1 b1"))
+    :replaced => json.encode(layout_of(1, 2, "a2 b1"))
+    :broken => `{`
+  }
+}
+
+// What the server last said of a folder's placement, and the file that it was running with.
+data LastSeen { file: LayoutFile, replies: List<Text> }
+
+fn placement_replies() -> List<Text> { [ask("STATUS"), ask("SHARD 0"), ask("MOVES * 0")] }
+
+fn expect_refused(words: [Text], reasons: [Str]) {
+  since = checkpoint()
+  start(words)
+  expect ask("STATUS") == "" and since.exit_codes() == [2]
+  expect since.log_lines().any(line => reasons.all(reason => line.contains(reason)))
+}
+
+fn expect_no_placement(folder: Str) {
+  expect_refused(arguments(folder), [
+    "folder {folder} ",
+    "check the path",
+    "--new-cluster only if no machine holds any data yet",
+  ])
+}
+
+fn expect_not_new(folder: Str) {
+  expect_refused(arguments(folder, new_cluster: true), ["leave --new-cluster out"])
+}
+
+fn try_start(edit placements: Map<Text, LastSeen>, drawn: Start) {
+  folder = drawn.folder.name
+  write_file("layout.json", drawn.file.contents())
+  match (placements.has(folder), drawn.new_cluster, drawn.file) {
+    (false, false, _) => expect_no_placement(folder)
+    (true, true, _) => expect_not_new(folder)
+    (_, _, :broken) => expect_refused(arguments(folder, drawn.new_cluster), ["must be JSON"])
+    else => {
+      start(arguments(folder, drawn.new_cluster))
+      expect ask("STATUS").starts_with("OK ")
+      if drawn.confirms { confirm_all() }
+      placements[folder] = LastSeen { file: drawn.file, replies: placement_replies() }
+      stop(drawn.end)
+    }
+  }
+}
+
+test "only --new-cluster makes a placement, and a refused start changes none" (
+  starts: List<Start>,
+) {
+  set_time_limit(120s)
+  with_layout_file("", () => {
+    var placements = Map<Text, LastSeen>()
+    for drawn in starts { try_start(edit placements, drawn) }
+
+    for folder, seen in placements {
+      write_file("layout.json", seen.file.contents())
+      start(arguments(folder))
+      expect placement_replies() == seen.replies
+    }
+  })
 }
