@@ -1,7 +1,6 @@
 # Notes
 
 ## Open questions
-- **Should the server start without its data?** It does, with only a warning in the log, unless `DATA_THERE=1` is set. It then plans a new placement, and machines that follow README.md would confirm empty copies and delete the real ones. The alternative is a flag that the first start has to give.
 - **How is a cluster recovered from an old backup, or a log that was cut short?** The server takes either as current, so reads can go to a machine that has given up its copy, and tickets are used again. A safe way would have the machines report what they hold, which the protocol can't do.
 - **Is a removed machine dead, or being drained?** The spec doesn't say. It's taken to be draining: it stays a read and write destination of each of its shards until the replacement is confirmed. If the shard has other moves too, it may be listed before a working copy, and outlast one. The server doesn't watch machines, so clients have to cope with one that doesn't answer.
 - **Should balance be restored after a removal?** It isn't until the next change of another kind, since only the removed copies may move. Until then a machine can be well over its share, by up to 20% in trials. For the same reason, removing a machine that was just added doesn't cancel any moves that adding it started between other machines. The alternative is a command that rebalances.
@@ -17,6 +16,8 @@
 5. A move never costs me a copy: the old one is given up only when a new one is confirmed.
 6. Removing a machine moves only the copies that it held.
 7. A layout or a confirmation that the server has acknowledged survives a crash.
+8. The server never plans a first placement unless I said, on that start, that the cluster is new.
+9. A refused start answers no request, and leaves my saved placement exactly as it was.
 
 ## Other rules
 - Racks come before capacity. With as many racks as copies, each rack holds every shard, however small it is.
@@ -29,3 +30,4 @@
 - Confirming a copy that's already confirmed gets `OK`, whatever the ticket.
 - At most 256 confirmations wait for the disk at once, and more get `ERR try_again`.
 - Lookups and confirmations go on while a layout is planned, but a bad layout file at startup stops the server with exit code 2.
+- A start that's refused for a missing or empty folder creates nothing. Any other folder is opened first, which may compact its store, or leave an empty one beside unrelated files. If it can't be opened, that's the error that's given.

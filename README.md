@@ -14,7 +14,7 @@ cat > layout.json <<'END'
 ]}
 END
 export CONFIRM_SECRET=$(openssl rand -hex 16)
-tmp/main --listen 127.0.0.1:7000 --layout layout.json --data data &
+tmp/main --listen 127.0.0.1:7000 --layout layout.json --data data --new-cluster &  # The first start
 sleep 1
 
 exec 3<> /dev/udp/127.0.0.1/7000
@@ -32,13 +32,18 @@ sed -i s/ant/elk/ layout.json; sleep 3
 ask LOOKUP user:42    # 1 OK shard 2 revision 4 read bee,ant write bee,ant,elk
 confirm_all
 ask LOOKUP user:42    # 1 OK shard 2 revision 5 read bee,elk write bee,elk
+kill %%; wait
+
+tmp/main --listen 127.0.0.1:7000 --layout layout.json --data data &  # A restart
+sleep 1
+ask LOOKUP user:42    # 1 OK shard 2 revision 5 read bee,elk write bee,elk
 kill %%
 ```
 
 The server notices a changed layout file within a few seconds, or at once on SIGHUP. It logs a bad one and keeps the layout in force.
 
 The placement is saved in the `--data` folder, and can't be worked out again from the layout, so back that up.
-- **After the first start, set `DATA_THERE=1`,** and the server won't start without its data. Otherwise it takes a missing folder for a new cluster, and the storage machines would confirm empty copies and delete the real ones.
+- **Give `--new-cluster` only on the first start, when no machine holds any data yet.** A folder has a placement once a layout has been saved in it, even if nothing is confirmed. The server exits with 2 if there's no placement and the option is left out, as with a mistyped path or an unmounted disk, or if there's a placement and the option is given. If a first start fails or is killed before the layout is saved, run the same command again. With or without the option, the server exits with 3 if the data is in use, and with 4 if it's damaged. You don't need `DATA_THERE=1`, though the first start's log suggests it.
 - **A backup is only good until the placement next changes.** An older one sends reads to machines that may have given up their copies, and gives out tickets again. If you have to restore one, change `CONFIRM_SECRET` and check it against the machines first.
 
 A layout has up to 16,384 shards, 7 copies and 4,096 machines, with at least one machine for each copy. The number of shards can never change. A capacity is from 1 to 10^12, in any unit. A name is up to 63 letters, digits and `.:-_`, so it can be an address. At those limits, most changes take 1 to 3 s. The slowest found, which replaces every machine of a single rack while moves are under way, takes about 8 s and 200 MB.
@@ -71,7 +76,13 @@ An error is `ERR` and one of these: `bad_request`, `too_short` (pad the request)
 - **Copies.** A shard's number of confirmed copies never falls while it's still moving, and afterward it's the number that the layout asks for.
 - **Keys.** The number of shards never changes, so a key keeps its shard.
 
-These hold of a data folder that began empty, and was never lost or replaced by a backup. They aren't checked again when one is loaded, and they take the store's word that it saves and reads back what it's given.
+These hold of a data folder that began empty, and was never lost, cut short or replaced by a backup. They aren't checked again when one is loaded, and they take the store's word that it saves and reads back what it's given.
+
+**Proved of every start** (src/main.stet):
+- A first placement is planned only if that start was given `--new-cluster`.
+- No layout or confirmation is saved, and no request is answered, unless the server found a placement and wasn't given the option, or found none and was.
+
+That a good start goes ahead, the exit codes and messages, and that opening the store leaves its placement as it was, are only tested.
 
 **Proved of replies** (src/replies.stet and src/server.stet):
 - An `OK` to `LOOKUP` or `SHARD`, split at its spaces and commas, has the right shard and its saved revision. It reads from exactly the confirmed copies, and writes to exactly those and the ones being made. The code that builds it refuses only a shard that doesn't exist or has no confirmed copy.
@@ -91,4 +102,4 @@ These begin after a request has been parsed. That, and that a good request gets 
 - That someone without the secret gets the same replies whatever it is.
 - That acknowledged changes survive crashes and disk faults.
 
-src/main.tests runs the whole server against a model of the storage machines, with drawn changes of machines, racks, capacities and copies, late confirmations and restarts. src/fairness.tests judges the balance without the planner's code, and test/largest.py runs the built server at its largest size.
+src/main.tests runs the whole server against a model of the storage machines, with drawn changes of machines, racks, capacities and copies, late confirmations and restarts. It also draws series of right and wrong starts. src/fairness.tests judges the balance without the planner's code, and test/largest.py runs the built server at its largest size.

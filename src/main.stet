@@ -13,6 +13,7 @@ import ./relayout
 import ./server
 import ./shard
 import ./signatures { Verifier }
+import ./startup
 import ./state { database, State }
 
 // The saved state changes in two ways. A new layout confirms no copy, so a machine becomes a read
@@ -59,7 +60,7 @@ data Options is cli.Cli {
 
 fn run(options: Options, verifier: Verifier) {
   layout_file = options.layout.path()
-  relayout.apply_file(layout_file)
+  relayout.apply_file(layout_file, may_be_first: options.new_cluster)
   socket = net.listen_udp(options.listen.host, options.listen.port)
   Console.line("listening on {options.listen}")
   tasks.race(
@@ -70,14 +71,16 @@ fn run(options: Options, verifier: Verifier) {
   if not serving.is_shutting_down() { fail error.other("the socket failed") }
 }
 
-// The exit code is 2 for a bad setting or layout, 3 if the data is in use, 4 if it's damaged, and 1
-// for any other failure.
+// The exit code is 2 for a bad setting, a bad layout or a refused start, 3 if the data is in use, 4
+// if it's damaged, and 1 for any other failure.
 fn main() {
   options = cli.read<Options>("shard-lookup")
   verifier = Verifier.from_env()
   _serving = serving.begin()
   data: Path = options.data?.path() else "data"
+  startup.check_folder(data, options.new_cluster)
   with saved_state.Store = database.open_in(data, saved_state.Options {}) {
+    startup.check_placement(database.state(), data, options.new_cluster)
     database.upkeep().run(() => run(options, verifier))
   }
 }

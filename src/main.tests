@@ -160,17 +160,14 @@ test "a restart without its data is refused, and doesn't say that there's nothin
   })
 }
 
-fn start_from(folder: Str) { start(arguments(folder) + ["DATA_THERE=1"]) }
-
 test "with DATA_THERE set, the server starts only from a folder that has its data" {
   with_server(layout_of(1, 1, "a1"), () => {
     confirm_all()
     send_sigterm()
-    since = checkpoint()
-    start_from("mistyped")
-    expect since.exit_codes() == [2] and since.was_logged("DATA_THERE")
+    expect_refused(arguments("mistyped") + ["DATA_THERE=1"], ["mistyped has no placement"])
+    expect_refused(arguments("mistyped", new_cluster: true) + ["DATA_THERE=1"], ["DATA_THERE"])
 
-    start_from("data")
+    start(arguments() + ["DATA_THERE=1"])
     expect ask("SHARD 0") == "OK shard 0 revision 2 read a1 write a1"
   })
 }

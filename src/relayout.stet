@@ -22,15 +22,19 @@ fn apply_isolated(file: Path) {
   }
 }
 
-// Plans and saves the file's layout, unless it's the one in force.
+// Plans and saves the file's layout, unless it's the one in force. `may_be_first` is for the start
+// that was given --new-cluster.
 //
 // Only one call may run at a time. Confirmations may arrive while it plans, but they don't change a
 // shard's owners, so the plan is still good when it's saved.
-pub fn apply_file(file: Path) {
+pub fn apply_file(file: Path, may_be_first: Bool = false) {
+  claim before planner.plan(_, from, _, _) { from is not none or may_be_first }
+
   // allow(mass-assignment): The operator is meant to set every field of a layout.
   layout = settings.json_file<Layout>(file).sorted()
   saved = database.state()
   previous = saved.layout()
+  if previous is none and not may_be_first { panic("only a new cluster has no placement") }
   if previous == layout { return }
   if previous is some(before) and before.shards != layout.shards {
     fail settings.invalid(

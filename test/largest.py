@@ -106,8 +106,8 @@ def change_layout(machines, number):
         time.sleep(0.01)
 
 
-def start():
-    command = [os.environ["PROGRAM"], "--listen", f"127.0.0.1:{PORT}", "--layout", "layout.json"]
+def start(*options):
+    command = [os.environ["PROGRAM"], "--listen", f"127.0.0.1:{PORT}", "--layout", "layout.json", *options]
     process = subprocess.Popen(command, env={**os.environ, "CONFIRM_SECRET": SECRET}, stdout=subprocess.PIPE)
     assert process.stdout.readline().startswith(b"listening")
     return process
@@ -115,7 +115,7 @@ def start():
 
 first = cluster("old", racks=8)
 write_layout(first)
-server = start()
+server = start("--new-cluster")
 try:
     confirm(moves())
     before = placement()
