@@ -82,7 +82,7 @@ These hold of a data folder that began empty, and was never lost, cut short or r
 - A first placement is planned only if that start was given `--new-cluster`.
 - No layout or confirmation is saved, and no request is answered, unless the server found a placement and wasn't given the option, or found none and was.
 
-That a good start goes ahead, the exit codes and messages, and that opening the store leaves its placement as it was, are only tested.
+That a good start goes ahead, the exit codes and messages, and that opening the store leaves its placement as it was, whatever fails, are only tested.
 
 **Proved of replies** (src/replies.stet and src/server.stet):
 - An `OK` to `LOOKUP` or `SHARD`, split at its spaces and commas, has the right shard and its saved revision. It reads from exactly the confirmed copies, and writes to exactly those and the ones being made. The code that builds it refuses only a shard that doesn't exist or has no confirmed copy.

@@ -4,8 +4,9 @@ import json
 import sha256
 import tasks
 import server/scenarios {
-  checkpoint, kill, power_loss, reload_config, wait, send_sigterm, set_disk_fault, start,
-  udp_connect_to, write_bytes, write_file,
+  checkpoint, kill, power_loss, program_is_running, reload_config, remove_file, run_command,
+  start_command, stored_rows, wait, send_sigterm, set_disk_fault, start, udp_connect_to,
+  write_bytes, write_file,
 }
 import ./layout { CopyCount, Layout, Machine }
 import ./model { Event, Listed, Model, View }
@@ -616,7 +617,7 @@ test "the same holds before the first layout's copies are confirmed" (steps: Lis
   take_steps(steps)
 }
 
-// ## Drawn starts
+// ## First starts, restarts and refusals
 
 type Folder = data | mistyped
 type LayoutFile = original | replaced | broken
@@ -684,5 +685,137 @@ test "only --new-cluster makes a placement, and a refused start changes none" (
       start(arguments(folder))
       expect placement_replies() == seen.replies
     }
+  })
+}
+
+const readme_layout = `{"shards": 4, "copies": 2, "machines": [`
+  + `{"name": "ant", "rack": "east", "capacity": 200},`
+  + `{"name": "bee", "rack": "west", "capacity": 100},`
+  + `{"name": "cod", "rack": "west", "capacity": 100}]}`
+
+const first_status = "OK layout 1 shards 4 copies 2 machines 3 moving 4"
+
+test "a missing or empty folder is refused each time, and nothing is created there" {
+  with_layout_file(readme_layout, () => {
+    if each(false, true) {
+      write_file("data/stray", "")
+      remove_file("data/stray")
+    }
+
+    since = checkpoint()
+    for _ in 0..2 { expect_no_placement("data") }
+
+    expect not since.was_logged("starting with no data")
+    start(arguments(new_cluster: true))
+    expect since.was_logged("starting with no data") and ask("STATUS") == first_status
+  })
+}
+
+test "a folder with only other files has no placement" {
+  with_layout_file(readme_layout, () => {
+    write_file("data/stray", "")
+    for _ in 0..2 { expect_no_placement("data") }
+  })
+}
+
+test "once a layout is saved, confirmed or not, the server starts only without --new-cluster" {
+  with_layout_file(readme_layout, () => {
+    start(arguments(new_cluster: true))
+    listed = moves("*")
+    expect ask("STATUS") == first_status
+    expect listed.size == 8 and listed.all(move => move.ends_with(" 1"))
+
+    kill()
+    expect_not_new("data")
+    start(arguments())
+    expect ask("STATUS") == first_status and moves("*") == listed
+
+    confirm_all()
+    kill()
+    start(arguments())
+    found = "OK shard 2 revision 3 read bee,ant write bee,ant"
+    expect ask("LOOKUP user:42") == found
+
+    send_sigterm()
+    saved = stored_rows()
+    write_file("layout.json", readme_layout.replace("ant", "elk"))
+    expect_not_new("data")
+    expect stored_rows() == saved and saved.any(row => row.table == "shards")
+
+    write_file("layout.json", readme_layout)
+    start(arguments())
+    expect ask("STATUS") == "OK layout 1 shards 4 copies 2 machines 3 moving 0"
+    expect ask("LOOKUP user:42") == found
+  })
+}
+
+test "a first start that fails on its layout file leaves no placement" {
+  with_layout_file(`{`, () => {
+    expect_refused(arguments(new_cluster: true), ["must be JSON"])
+    write_file("layout.json", readme_layout)
+    expect_no_placement("data")
+    refused = run_command("DATA_THERE=1 {arguments().join(" ")}")
+    expect refused.exit_code == 2 and refused.stderr.contains("has no placement")
+
+    start(arguments(new_cluster: true))
+    expect ask("STATUS") == first_status
+  })
+}
+
+test "data that's in use exits with 3, with or without --new-cluster" {
+  with_layout_file(readme_layout, () => {
+    start(arguments(new_cluster: true))
+    second = arguments(new_cluster: each(false, true), port: 8091)
+    expect run_command(second.join(" ")).exit_code == 3
+    expect ask("STATUS") == first_status
+  })
+}
+
+test "damaged data exits with 4, with or without --new-cluster" {
+  with_server(layout_of(1, 1, "a1"), () => {
+    send_sigterm()
+    for file in ["data/state.0", "data/state.1"] { write_file(file, "garbage".repeat(100)) }
+
+    since = checkpoint()
+    start(arguments(new_cluster: each(false, true)))
+    expect since.exit_codes() == [4]
+  })
+}
+
+test "whatever fails in a first start, it can be run again unless its layout was saved" {
+  with_layout_file(readme_layout, () => {
+    since = checkpoint()
+    simulate(() => {
+      first = start_command(arguments(new_cluster: true).join(" "))
+      _ = first.wait_for_exit(500ms)
+    })
+
+    kill()
+    wait(1s)  // A killed command's exit is recorded a little later.
+    was_acknowledged = since.was_logged("applied layout 1")
+    again = checkpoint()
+    start(arguments(new_cluster: true))
+
+    // A fault may come between the save and its log line.
+    if was_acknowledged or not program_is_running() {
+      expect again.exit_codes() == [2] and again.was_logged("leave --new-cluster out")
+      start(arguments())
+    }
+
+    expect ask("STATUS") == first_status
+  })
+}
+
+test "whatever fails in a refused start, the placement stays as it was" {
+  with_server(layout_of(1, 2, "a1 b1"), () => {
+    expect confirm("0 a1 1") == "OK"
+    replies = placement_replies()
+    send_sigterm()
+    write_file("layout.json", LayoutFile.replaced.contents())
+    simulate(() => { _ = run_command(arguments(new_cluster: true).join(" ")) })
+
+    write_file("layout.json", LayoutFile.original.contents())
+    start(arguments())
+    expect placement_replies() == replies
   })
 }
