@@ -1,12 +1,7 @@
 # Notes
 
 ## Open questions
-- **How is a cluster recovered from an old backup, or a log that was cut short?** The server takes either as current, so reads can go to a machine that has given up its copy, and tickets are used again. A safe way would have the machines report what they hold, which the protocol can't do.
-- **Is a removed machine dead, or being drained?** The spec doesn't say. It's taken to be draining: it stays a read and write destination of each of its shards until the replacement is confirmed. If the shard has other moves too, it may be listed before a working copy, and outlast one. The server doesn't watch machines, so clients have to cope with one that doesn't answer.
-- **Should balance be restored after a removal?** It isn't until the next change of another kind, since only the removed copies may move. Until then a machine can be well over its share, by up to 20% in trials. For the same reason, removing a machine that was just added doesn't cancel any moves that adding it started between other machines. The alternative is a command that rebalances.
-- **Do the first layout's copies need confirming?** They do, since "reads are never directed to a machine whose copy is unconfirmed" has no exception. A shard has no destinations, even for writes, until its first copy is confirmed.
-- **Who stops a client that writes by an out-of-date lookup?** The server can't, since it never sees the writes. It gives each reply a revision, and README.md says how the storage machines should use it.
-- **Who may confirm a move?** Whoever has the secret that the server was started with. Anyone who can reach the port may look things up.
+None.
 
 ## Rules that must always hold
 1. Everyone who asks about a key is told the same shard, whatever happens to the layout.
@@ -18,11 +13,16 @@
 7. A layout or a confirmation that the server has acknowledged survives a crash.
 8. The server never plans a first placement unless I said, on that start, that the cluster is new.
 9. A refused start answers no request, and leaves my saved placement exactly as it was.
+10. Only holders of the secret confirm. Anyone who can reach the port may look things up.
 
 ## Other rules
+- The first layout's copies need confirming. A shard has no destinations, even for writes, until its first copy is confirmed.
+- The storage machines enforce revisions, since the server never sees the writes.
+- The server doesn't guess whether its data is current. It takes an old backup, or a log that was cleanly cut short, as it finds it.
+- A removed machine is draining, and is taken to be working, wherever it's listed. It stays a read and write destination of each of its shards until the replacement is confirmed. If the shard has other moves too, it may be listed before another copy, and outlast one.
 - Racks come before capacity. With as many racks as copies, each rack holds every shard, however small it is.
 - With fewer racks than copies, a shard uses every rack, as evenly as their numbers of machines allow. A machine never holds a shard twice.
-- A change that only removes machines may leave the rest uneven, since a machine can't take a shard that it already has. The surplus goes to those that it overfills least for their size. Any other change brings every machine to its exact share, which may move a few copies between machines that it didn't touch.
+- A change that only removes machines may leave the rest uneven, since a machine can't take a shard that it already has. The surplus goes to those that it overfills least for their size, by up to 20% in trials. There's no rebalance command, but any other change brings every machine to its exact share, which may move a few copies between machines that it didn't touch.
 - For rule 6, a machine also "holds" a copy that was on its way to it.
 - A layout may change while moves are under way. A move that's still wanted keeps its ticket, and the others are canceled. They're planned afresh if that leaves less to copy, counting a move that's under way as half done. So undoing a change before anything is confirmed cancels its moves, unless the undoing only removes machines.
 - A machine is known by its name. One that's removed and put back keeps the confirmed copies that it hadn't yet lost, so give a wiped machine a new name.
