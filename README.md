@@ -79,7 +79,7 @@ An error is `ERR` and one of these: `bad_request`, `too_short` (pad the request)
 These hold of a data folder that began empty, and was never lost, cut short or replaced by a backup. They aren't checked again when one is loaded, and they take the store's word that it saves and reads back what it's given.
 
 **Proved of every start** (src/main.stet):
-- A first placement is planned only if that start was given `--new-cluster`.
+- A first placement is planned only if that start was given `--new-cluster`. The proof rests on a check before every plan.
 - No layout or confirmation is saved, and no request is answered, unless the server found a placement and wasn't given the option, or found none and was.
 
 That a good start goes ahead, the exit codes and messages, and that opening the store leaves its placement as it was, whatever fails, are only tested.
