@@ -6,28 +6,36 @@ None.
 ## Rules that must always hold
 1. Everyone who asks about a key is told the same shard, whatever happens to the layout.
 2. A shard's copies sit in different racks whenever there are enough racks.
-3. I'm never sent to read from a machine whose copy is unconfirmed, even if an old confirmation arrives late.
+3. I'm never sent to read from a machine whose copy is unconfirmed, even if an old confirmation arrives late. A recovered copy counts as confirmed.
 4. My writes go to every machine that's read from now, or will be once its move is confirmed.
-5. A move never costs me a copy: the old one is given up only when a new one is confirmed.
+5. A move never costs me a copy: the old one is given up only when a new one is confirmed. Declaring its machine dead is the only other way to lose one that the layout still asks for.
 6. Removing a machine moves only the copies that it held.
-7. A layout or a confirmation that the server has acknowledged survives a crash.
+7. A layout, a confirmation or a recovery that the server has acknowledged survives a crash.
 8. The server never plans a first placement unless I said, on that start, that the cluster is new.
 9. A refused start answers no request, and leaves my saved placement exactly as it was.
-10. Only holders of the secret confirm. Anyone who can reach the port may look things up.
+10. Only holders of the secret confirm or recover. Anyone who can reach the port may look things up.
+11. A dead machine is never a destination, and a copy that it had is never read again unless it's confirmed or recovered afresh.
+12. A lost shard stays lost, through any layouts, confirmations and crashes, until a holder of the secret recovers it.
+13. A shard that's short never gives up a copy on a working machine.
 
 ## Other rules
 - The first layout's copies need confirming. A shard has no destinations, even for writes, until its first copy is confirmed.
 - The storage machines enforce revisions, since the server never sees the writes.
 - The server doesn't guess whether its data is current. It takes an old backup, or a log that was cleanly cut short, as it finds it.
-- A removed machine is draining, and is taken to be working, wherever it's listed. It stays a read and write destination of each of its shards until the replacement is confirmed. If the shard has other moves too, it may be listed before another copy, and outlast one.
+- A removed machine that isn't dead is draining, and is taken to be working, wherever it's listed. It stays a read and write destination of each of its shards until the replacement is confirmed. If the shard has other moves too, it may be listed before another copy, and outlast one.
 - Racks come before capacity. With as many racks as copies, each rack holds every shard, however small it is.
 - With fewer racks than copies, a shard uses every rack, as evenly as their numbers of machines allow. A machine never holds a shard twice.
-- A change that only removes machines may leave the rest uneven, since a machine can't take a shard that it already has. The surplus goes to those that it overfills least for their size, by up to 20% in trials. There's no rebalance command, but any other change brings every machine to its exact share, which may move a few copies between machines that it didn't touch.
+- A change that only removes machines may leave the rest uneven, since a machine can't take a shard that it already has. The surplus goes to those that it overfills least for their size, by up to 20% in trials. There's no rebalance command, but any other change to the machines or the copies brings every machine to its exact share, which may move a few copies between machines that it didn't touch.
 - For rule 6, a machine also "holds" a copy that was on its way to it.
 - A layout may change while moves are under way. A move that's still wanted keeps its ticket, and the others are canceled. They're planned afresh if that leaves less to copy, counting a move that's under way as half done. So undoing a change before anything is confirmed cancels its moves, unless the undoing only removes machines.
-- A machine is known by its name. One that's removed and put back keeps the confirmed copies that it hadn't yet lost, so give a wiped machine a new name.
-- The order of the machines in the file means nothing.
+- A machine is known by its name. One that's removed and put back keeps the confirmed copies that it hadn't yet lost, so declare a wiped machine dead before it's put back, or give it a new name.
+- The order of the machines in the file means nothing, and nor does the order of the dead ones.
+- `dead` plays no part in planning. A layout that changes it is planned just as it would be without that change.
+- A layout raises a shard's revision by one at most, even if it both forgets copies and plans moves.
+- For rule 13, a shard is short by the layout that's being applied. One that asks for fewer copies may give up those that it no longer asks for.
+- A lost shard's revision goes up when a later layout changes its owners, so `RECOVER` needs the one that `SHORT` gives now.
+- While a shard is short, a draining or recovered copy stays even if it shares a rack with a new one.
 - Confirming a copy that's already confirmed gets `OK`, whatever the ticket.
-- At most 256 confirmations wait for the disk at once, and more get `ERR try_again`.
+- At most 256 confirmations and recoveries, counted together, wait for the disk at once. More get `ERR try_again`, if they're well signed.
 - Lookups and confirmations go on while a layout is planned, but a bad layout file at startup stops the server with exit code 2.
 - A start that's refused for a missing or empty folder creates nothing. Any other folder is opened first, which may compact its store, or leave an empty one beside unrelated files. If it can't be opened, that's the error that's given.
