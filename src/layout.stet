@@ -22,10 +22,18 @@ pub type CopyCount = Int where 1 <= it <= max_copies
 
 pub data Machine is Json { name: Name, rack: Name, capacity: Capacity }
 
-pub data Layout is Json { shards: ShardCount, copies: CopyCount, machines: List<Machine> }
+pub data Layout is Json {
+  shards: ShardCount,
+  copies: CopyCount,
+  machines: List<Machine>,
+  dead: List<Name> = [],
+}
   where machines.size <= max_machines, "has more than 4096 machines",
     machines.size >= copies, "has fewer machines than copies",
-    has_distinct_names(machines), "has two machines with the same name"
+    has_distinct_names(machines), "has two machines with the same name",
+    dead.size <= max_machines, "has more than 4096 dead machines",
+    Set.of(dead).size == dead.size, "names a dead machine twice",
+    has_none_of(machines, dead), "has a machine that's also dead"
 
 fn is_name(text: Str) -> Bool {
   1 <= text.size <= max_name_size
@@ -36,13 +44,23 @@ fn has_distinct_names(machines: [Machine]) -> Bool {
   Set.of(machines.map(machine => machine.name)).size == machines.size
 }
 
+fn has_none_of(machines: [Machine], names: [Name]) -> Bool {
+  excluded = Set.of(names)
+  machines.all(machine => not excluded.has(machine.name))
+}
+
 // The order of the machines in the file means nothing, so layouts are compared and planned in
 // order of name.
 pub fn Layout.sorted(self) -> Layout {
-  Layout { ..self, machines: @machines.sorted_by(machine => machine.name[..]) }
+  Layout {
+    ..self,
+    machines: @machines.sorted_by(machine => machine.name[..]),
+    dead: @dead.sorted(),
+  }
 }
 
-// Whether this layout is `before` with some machines taken out, and no other change.
+// Whether this layout is `before` with some machines taken out, and no other change that the
+// planner sees. It doesn't see which are dead.
 pub fn Layout.only_removes_from(self, before: Layout) -> Bool {
   claim result == placement.is_removal(before, self)
 

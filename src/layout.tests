@@ -52,3 +52,23 @@ test "a number that's out of range is refused" {
     expect parse(8, 1, [machine("a", "r", capacity)]) fails json.Error { .. }
   }
 }
+
+fn parse_dead(dead: [Text]) -> Layout {
+  start = `{"shards": 8, "copies": 1, "machines": [` + machine("a") + "]"
+  json.decode_strict<Layout>("{start}, \"dead\": {json.encode(dead)}}")
+}
+
+test "the dead machines' order means nothing, and leaving them out is the same as having none" {
+  expect parse_dead(["c", "b"]).sorted() == parse_dead(["b", "c"])
+  expect parse_dead([]) == parse(8, 1, [machine("a")])
+}
+
+test "a dead machine has a good name, and is listed just once" {
+  for name in ["a", "b", "", "c,d"] { expect parse_dead(["b", name]) fails json.Error { .. } }
+}
+
+test "at most 4,096 machines are dead" {
+  names = List.filled_by(4_097, i => "m{i}")
+  expect parse_dead(names[1..]).dead.size == 4_096
+  expect parse_dead(names) fails json.Error { .. }
+}

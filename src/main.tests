@@ -8,7 +8,7 @@ import server/scenarios {
   start_command, stored_rows, wait, send_sigterm, set_disk_fault, start, udp_connect_to,
   write_bytes, write_file,
 }
-import ./layout { CopyCount, Layout, Machine }
+import ./layout { CopyCount, Layout, Machine, Name }
 import ./model { Event, Listed, Model, View }
 import ./samples { layout_of }
 
@@ -817,5 +817,74 @@ test "whatever fails in a refused start, the placement stays as it was" {
     write_file("layout.json", LayoutFile.original.contents())
     start(arguments())
     expect placement_replies() == replies
+  })
+}
+
+// ## Dead machines
+
+// README.md's layout, with these machines in place of its own.
+fn animals(machines: Str, dead: Str = "") -> Layout {
+  Layout {
+    shards: 4,
+    copies: 2,
+    machines: machines.words().map(name => {
+      is_east = name == "ant" or name == "elk"
+      Machine {
+        name,
+        rack: if is_east { "east" } else { "west" },
+        capacity: if is_east { 200 } else { 100 },
+      }
+    }),
+    dead: dead.words().map(name => Name(name)),
+  }
+}
+
+// Ant and bee hold shards 0 and 2, ant and cod hold 1 and 3, and every revision is 3.
+fn with_readme_cluster(scenario: fn()) {
+  with_layout_file(readme_layout, () => {
+    start(arguments(new_cluster: true))
+    confirm_all()
+    scenario()
+  })
+}
+
+const settled_status = "OK layout 1 shards 4 copies 2 machines 3 moving 0"
+
+test "a bad list of dead machines is logged, and the layout in force stays" {
+  with_readme_cluster(() => {
+    (machines, dead, reason) = each(
+      ("ant bee cod", `["bee"]`, "also dead"),
+      ("ant cod", `["bea"]`, "no layout has had it"),
+      ("ant cod", `["bee", "bee"]`, "twice"),
+    )
+    bad = json.encode(animals(machines)).replace(`"dead":[]`, `"dead":` + dead)
+    since = checkpoint()
+    reload_config([("layout.json", bad)])
+    wait(5s)
+    expect ask("STATUS") == settled_status and since.was_logged(reason)
+
+    send_sigterm()
+    expect_refused(arguments(), [reason])
+  })
+}
+
+test "a first layout can't have a dead machine" {
+  with_layout_file(json.encode(animals("ant cod", dead: "bee")), () => {
+    expect_refused(arguments(new_cluster: true), ["bee", "no layout has had it"])
+    expect_no_placement("data")
+  })
+}
+
+test "an empty list of dead machines is no new layout, and nor is a new order" {
+  with_readme_cluster(() => {
+    since = checkpoint()
+    reload_config([("layout.json", readme_layout.trim_suffix("}") + `, "dead": []}`)])
+    wait(5s)
+    expect ask("STATUS") == settled_status and not since.was_logged("reload: failed")
+
+    for dead in ["ant bee", "bee ant"] {
+      change_layout(animals("cod elk", dead))
+      expect ask("STATUS").starts_with("OK layout 2 ")
+    }
   })
 }

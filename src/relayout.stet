@@ -43,6 +43,11 @@ pub fn apply_file(file: Path, may_be_first: Bool = false) {
     )
   }
 
+  // A misspelled name would leave the machine that died as a destination.
+  if layout.dead.first_where(name => not saved.knows(name)) is some(unknown) {
+    fail settings.invalid("--layout", "says that {unknown} is dead, but no layout has had it")
+  }
+
   number = saved.layout_number + 1
   holdings = List.filled_by(layout.shards, shard => holding_of(saved, shard))
   plan = cores.compute(() => Plan(layout, previous, holdings, seed: u64(number)))

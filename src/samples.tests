@@ -1,10 +1,15 @@
 // Layouts for the tests of several modules.
-import ./layout { CopyCount, Layout, Machine }
+import ./layout { CopyCount, Layout, Machine, Name }
 
 // Builds a layout from words such as "a1 a2 b1*3". A machine's rack is the first letter of its
 // name, and its capacity is 1 unless a star gives another.
-pub fn layout_of(shards: Int, copies: Int, machines: Str) -> Layout {
-  Layout { shards, copies, machines: machines.words().map(word => machine_of(word)) }.sorted()
+pub fn layout_of(shards: Int, copies: Int, machines: Str, dead: Str = "") -> Layout {
+  Layout {
+    shards,
+    copies,
+    machines: machines.words().map(word => machine_of(word)),
+    dead: dead.words().map(word => Name(word)),
+  }.sorted()
 }
 
 fn machine_of(word: Str) -> Machine {
