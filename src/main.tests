@@ -888,3 +888,68 @@ test "an empty list of dead machines is no new layout, and nor is a new order" {
     }
   })
 }
+
+test "a dead machine is no destination, and its copies are made again" {
+  with_readme_cluster(() => {
+    untouched = ask("SHARD 1")
+    change_layout(animals("ant cod", dead: "bee"))
+    expect ask("LOOKUP user:42") == "OK shard 2 revision 4 read ant write ant,cod"
+    expect ask("SHARD 1") == untouched
+    expect ask("MOVES * 0") == "OK end\n0 cod 4\n2 cod 4"
+    expect ask("STATUS bee") == "OK confirmed 0 arriving 0"
+
+    expect confirm("2 cod 4") == "OK"
+    expect ask("LOOKUP user:42") == "OK shard 2 revision 5 read ant,cod write ant,cod"
+  })
+}
+
+test "a dead machine that's put back is empty" {
+  with_readme_cluster(() => {
+    change_layout(animals("ant cod", dead: "bee"))
+    change_layout(animals("ant bee cod"))
+    expect ask("SHARD 2").contains(" read ant write ")
+    expect ask("STATUS bee").starts_with("OK confirmed 0 ")
+    expect confirm("2 bee 1") == "ERR stale"
+  })
+}
+
+test "a machine that's draining can be declared dead, and the moves keep their tickets" {
+  with_readme_cluster(() => {
+    change_layout(animals("bee cod elk"))
+    change_layout(animals("bee cod elk", dead: "ant"))
+    expect ask("LOOKUP user:42") == "OK shard 2 revision 5 read bee write bee,elk"
+    expect moves("*") == ["0 elk 4", "1 elk 4", "2 elk 4", "3 elk 4"]
+  })
+}
+
+// Shards 0 and 2 are lost at revision 4, and shards 1 and 3 have only cod's copies.
+fn with_lost_shards(scenario: fn()) {
+  with_readme_cluster(() => {
+    change_layout(animals("cod elk", dead: "ant bee"))
+    scenario()
+  })
+}
+
+test "a lost shard has no destinations, and its moves wait, even after a crash" {
+  with_lost_shards(() => {
+    for _ in 0..2 {
+      expect ask("LOOKUP user:42") == "ERR lost" and ask("SHARD 0") == "ERR lost"
+      for move in ["2 elk 4", "2 ant 1", "2 fox 9"] { expect confirm(move) == "ERR lost" }
+
+      expect ask("CONFIRM 2 elk 4 {signature("1 elk 4")}") == "ERR bad_signature"
+      expect ask("MOVES * 0") == "OK end\n1 elk 4\n3 elk 4" and ask("MOVES cod 0") == "OK end"
+      expect ask("STATUS") == "OK layout 2 shards 4 copies 2 machines 2 moving 4"
+      expect ask("STATUS elk") == "OK confirmed 0 arriving 4"
+      kill()
+      start(arguments())
+    }
+  })
+}
+
+test "a shard that never had a confirmed copy isn't lost" {
+  with_server(animals("ant bee cod"), () => {
+    change_layout(animals("ant cod", dead: "bee"))
+    expect ask("LOOKUP user:42") == "ERR not_ready"
+    expect confirm("2 bee 1") == "ERR stale" and confirm("2 ant 1") == "OK"
+  })
+}

@@ -14,6 +14,7 @@ pub type Rejection =
   | unknown_machine  // No layout has had that machine.
   | unknown_shard    // The number is past the last shard.
   | not_ready        // None of the shard's first copies has been confirmed yet.
+  | lost             // The shard's last confirmed copies were declared dead.
   | bad_signature    // The confirmation wasn't signed with the cluster's secret.
   | stale            // No such move is under way, and the machine has no confirmed copy.
   | try_again        // The confirmation may or may not have been saved.

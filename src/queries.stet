@@ -30,6 +30,7 @@ pub fn destinations(state: State, number: Size) -> Text fails Rejection {
   claim succeeds == is_ready(state, number)
 
   shard = state.shard(number)
+  if shard.is_lost() { fail :lost }
   readers = shard.readers()
 
   // Writes have to wait too. They'd reach only unconfirmed copies, which a new layout may cancel.

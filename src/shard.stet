@@ -1,5 +1,5 @@
-// Where one shard's copies are, and the only two ways in which that changes: the planner gives it
-// new owners, or a machine confirms its copy.
+// Where one shard's copies are, and the only two ways in which that changes: a new layout gives it
+// new owners and may say that some of its copies are dead, or a machine confirms its copy.
 import server/store
 import ./layout { Layout, Name }
 import ./placement
@@ -15,6 +15,9 @@ pub type Shard {
   pub readonly settled: List<Name> = [],  // Confirmed copies that are to stay.
   pub readonly leaving: List<Name> = [],  // Confirmed copies that are being replaced.
   pub readonly moves: List<Move> = [],
+
+  // While it's lost, the machines that it was last read from, in order of name.
+  pub readonly lost_from: List<Name> = [],
 }
   claim every move in @moves { move.ticket <= @revision }
 
@@ -81,6 +84,9 @@ pub fn Shard.new() -> Shard {
   Shard {}
 }
 
+// Whether its last confirmed copies were declared dead.
+pub fn Shard.is_lost(self) -> Bool { not @lost_from.is_empty() }
+
 // The machines whose copies are confirmed.
 pub fn Shard.readers(self) -> List<Name> {
   claim result == @confirmed()
@@ -106,8 +112,9 @@ pub fn Shard.owners(self) -> List<Name> {
   @settled + @arriving()
 }
 
-// Plans a move to each of `owners` that has no confirmed copy, and cancels any other move.
-pub fn Shard.assign(edit self, owners: [Name]) {
+// Forgets the copies on `dead` machines, plans a move to each of `owners` that has no confirmed
+// copy, and cancels any other move.
+pub fn Shard.assign(edit self, owners: [Name], dead: Set<Name> = Set()) {
   claim every machine in @owners() { owners.has(machine) }
   claim every owner in owners {
     @settled.has(owner) or any move in @moves { move.machine == owner }
@@ -132,15 +139,19 @@ pub fn Shard.assign(edit self, owners: [Name]) {
   claim @can_follow(old self)
 
   current = @owners()
-  if owners.all(owner => current.has(owner)) and current.all(owner => owners.has(owner)) { return }
+  held = @readers()
+  has_same_owners =
+    owners.all(owner => current.has(owner)) and current.all(owner => owners.has(owner))
+  if has_same_owners and not held.any(reader => dead.has(reader)) { return }
 
-  readers = @readers()
+  readers = held.filter(reader => not dead.has(reader))
   revision = @revision + 1
   moves = owners.filter(owner => not readers.has(owner)).map(owner => @move_to(owner, revision))
   @revision = revision
   @settled = readers.filter(reader => owners.has(reader))
   @leaving = if moves.is_empty() { [] } else { readers.filter(reader => not owners.has(reader)) }
   @moves = moves
+  if readers.is_empty() and not held.is_empty() { @lost_from = held.sorted() }
 
   // While any copy is on its way, the readers are only split into two lists.
   prove readers.count(reader => owners.has(reader))

@@ -72,3 +72,30 @@ test "with fewer copies than before, the extra ones go once every owner has its 
   shard.assign(names("d1"))
   expect shard.describe() == "read d1, write d1"
 }
+
+test "a draining machine's death raises the revision, and changes no ticket" {
+  var shard = settled_on("a1 b1")
+  shard.assign(names("b1 c1"))
+  shard.assign(names("b1 c1"), Set.of(names("a1")))
+  expect shard.describe() == "read b1, write b1 c1" and shard.revision == 5
+  expect shard.moves == [Move { machine: "c1", ticket: 4 }]
+}
+
+test "a shard is lost with its last copies, and remembers just those" {
+  var shard = settled_on("c1 b1 a1")
+  shard.assign(names("c1 a1 d1"), Set.of(names("b1")))
+  expect not shard.is_lost()
+  shard.assign(names("d1 e1 f1"), Set.of(names("a1 b1 c1")))
+  expect shard.lost_from == names("a1 c1")
+  shard.assign(names("a1 b1 c1"))
+  expect shard.lost_from == names("a1 c1") and shard.readers().is_empty()
+}
+
+test "a short shard keeps a draining copy until it has enough without it" {
+  var shard = settled_on("a1 b1 c1")
+  shard.assign(names("a2 b2 c1"), Set.of(names("b1")))
+  shard.finish("a2", 5)
+  expect shard.readers() == names("c1 a2 a1")
+  shard.finish("b2", 5)
+  expect shard.readers() == names("c1 a2 b2")
+}

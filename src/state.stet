@@ -14,6 +14,7 @@ import ./signatures { SignedMove }
 pub data ShardIndexes {
   reader: store.Index<Text>,
   arriving: store.Index<Text>,  // A shard with any move is also found under `any_machine`.
+  waiting: store.Index<Text>,   // The same for a lost shard, so that MOVES needn't pass over those.
 }
 
 const any_machine = "*"
@@ -21,8 +22,9 @@ const any_machine = "*"
 pub ShardIndexes is store.Indexes<Int, Shard> {
   fn add_keys(edit self, _number: Int, shard: Shard) {
     for machine in shard.readers() { @reader.add(machine) }
-    for move in shard.moves { @arriving.add(move.machine) }
-    if not shard.moves.is_empty() { @arriving.add(any_machine) }
+    edit moving = if shard.is_lost() { @waiting } else { @arriving }
+    for move in shard.moves { moving.add(move.machine) }
+    if not shard.moves.is_empty() { moving.add(any_machine) }
   }
 }
 
@@ -180,10 +182,12 @@ pub fn State.confirmed_count(self, machine: Name) -> Int {
 
 // How many shards are moving to this machine, or with none, to any machine.
 pub fn State.moving_count(self, machine: Name?) -> Int {
-  @shards.count_by(it => it.arriving, machine else any_machine)
+  key = machine else any_machine
+  @shards.count_by(it => it.arriving, key) + @shards.count_by(it => it.waiting, key)
 }
 
-// Calls `visit` on each of those shards in order, from the number `first`, until it returns false.
+// Calls `visit` on each of those shards that isn't lost, in order from the number `first`, until it
+// returns false.
 pub fn State.visit_moving(self, machine: Name?, first: Int, visit: fn(Int, Shard) -> Bool) {
   for row in @shards.all_with_key(it => it.arriving, machine else any_machine).from(first) {
     if not visit(row.key(), row.value()) { return }
@@ -291,6 +295,7 @@ pub fn State.apply_layout(edit self, layout: Layout, plan: [List<Name>]) {
   @layouts.insert(@layout_number, layout)
   for machine in layout.machines { @racks.put(machine.name, machine.rack) }
 
+  dead = Set.of(layout.dead)
   for number, owners in plan {
     invariant every other: Int {
       if 0 <= other < number {
@@ -314,7 +319,7 @@ pub fn State.apply_layout(edit self, layout: Layout, plan: [List<Name>]) {
 
     var shard = @shards.get(number) else Shard()
     revision = shard.revision
-    shard.assign(owners)
+    shard.assign(owners, dead)
     proof follows_like_its_owners(shard, layout, owners)
     if shard.revision != revision { @shards.put(number, shard) }
   }
@@ -344,6 +349,7 @@ pub fn State.confirm(edit self, signed: SignedMove) fails Rejection {
   claim if (old self).is_valid() { @is_valid() and @keeps_copies_of(old self) }
 
   var shard = @shard(signed.shard)
+  if shard.is_lost() { fail :lost }
   if shard.readers().has(signed.move.machine) { return }
   if not shard.moves.has(signed.move) { fail :stale }
   spec was = shard
