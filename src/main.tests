@@ -78,16 +78,18 @@ fn restart_with(layout_file: Str) {
 }
 
 // Reads every page of a listing, and returns its lines.
-fn moves(machine: Str) -> List<Text> {
+fn listing(request: Str) -> List<Text> {
   var lines = List<Text>(), first = "0"
   loop {
-    page = ask("MOVES {machine} {first}")
+    page = ask("{request} {first}")
     for line in page.lines()[1..] { lines.push(line) }
 
     if page.lines()[0] == "OK end" { return lines }
-    first = page.lines()[0].strip_prefix("OK next ") else panic("MOVES failed: {page}")
+    first = page.lines()[0].strip_prefix("OK next ") else panic("{request} failed: {page}")
   }
 }
+
+fn moves(machine: Str) -> List<Text> { listing("MOVES {machine}") }
 
 fn signature(move: Str, key: Str = secret) -> Text {
   codec.hex(sha256.hmac_bytes(key, "CONFIRM {move}"))
@@ -268,6 +270,8 @@ test "someone without the secret gets the same replies whatever it is, and it is
     "STATUS a1",
     "STATUS b1",
     "MOVES * 0",
+    "HEALTH",
+    "SHORT 0",
     "LOOKUP k",
     "SHARD 0",
     "SHARD 1",
@@ -891,15 +895,18 @@ test "an empty list of dead machines is no new layout, and nor is a new order" {
 
 test "a dead machine is no destination, and its copies are made again" {
   with_readme_cluster(() => {
+    expect ask("HEALTH") == "OK short 0 lost 0" and ask("SHORT 0") == "OK end"
     untouched = ask("SHARD 1")
     change_layout(animals("ant cod", dead: "bee"))
     expect ask("LOOKUP user:42") == "OK shard 2 revision 4 read ant write ant,cod"
     expect ask("SHARD 1") == untouched
     expect ask("MOVES * 0") == "OK end\n0 cod 4\n2 cod 4"
     expect ask("STATUS bee") == "OK confirmed 0 arriving 0"
+    expect ask("SHORT 0") == "OK end\n0 1\n2 1"
 
     expect confirm("2 cod 4") == "OK"
     expect ask("LOOKUP user:42") == "OK shard 2 revision 5 read ant,cod write ant,cod"
+    expect ask("HEALTH") == "OK short 1 lost 0"
   })
 }
 
@@ -916,9 +923,12 @@ test "a dead machine that's put back is empty" {
 test "a machine that's draining can be declared dead, and the moves keep their tickets" {
   with_readme_cluster(() => {
     change_layout(animals("bee cod elk"))
+    expect ask("HEALTH") == "OK short 0 lost 0"
+
     change_layout(animals("bee cod elk", dead: "ant"))
     expect ask("LOOKUP user:42") == "OK shard 2 revision 5 read bee write bee,elk"
     expect moves("*") == ["0 elk 4", "1 elk 4", "2 elk 4", "3 elk 4"]
+    expect ask("HEALTH") == "OK short 4 lost 0"
   })
 }
 
@@ -940,6 +950,8 @@ test "a lost shard has no destinations, and its moves wait, even after a crash" 
       expect ask("MOVES * 0") == "OK end\n1 elk 4\n3 elk 4" and ask("MOVES cod 0") == "OK end"
       expect ask("STATUS") == "OK layout 2 shards 4 copies 2 machines 2 moving 4"
       expect ask("STATUS elk") == "OK confirmed 0 arriving 4"
+      expect ask("HEALTH") == "OK short 4 lost 2"
+      expect ask("SHORT 0") == "OK end\n0 lost 4 ant,bee\n1 1\n2 lost 4 ant,bee\n3 1"
       kill()
       start(arguments())
     }
@@ -950,6 +962,27 @@ test "a shard that never had a confirmed copy isn't lost" {
   with_server(animals("ant bee cod"), () => {
     change_layout(animals("ant cod", dead: "bee"))
     expect ask("LOOKUP user:42") == "ERR not_ready"
+    expect ask("HEALTH") == "OK short 4 lost 0" and ask("SHORT 2") == "OK end\n2 0\n3 0"
     expect confirm("2 bee 1") == "ERR stale" and confirm("2 ant 1") == "OK"
+  })
+}
+
+test "a shard is short by the number of copies that the layout asks for now" {
+  with_server(layout_of(1, 2, "a1 b1 c1"), () => {
+    confirm_all()
+    change_layout(layout_of(1, 3, "a1 b1 c1"))
+    expect ask("HEALTH") == "OK short 1 lost 0" and ask("SHORT 0") == "OK end\n0 2"
+    change_layout(layout_of(1, 2, "d1 e1"))
+    expect ask("HEALTH") == "OK short 0 lost 0" and ask("SHORT 0") == "OK end"
+  })
+}
+
+test "the short shards come in pages, each once and in order" {
+  with_server(layout_of(400, 1, "a1"), () => {
+    expect ask("SHORT 0").starts_with("OK next ") and ask("SHORT 400") == "OK end"
+    expect listing("SHORT") == List.filled_by(400, shard => "{shard} 0")
+    for request in ["SHORT", "SHORT -1", "SHORT * 0", "HEALTH 0"] {
+      expect ask(request) == "ERR bad_request"
+    }
   })
 }

@@ -19,7 +19,7 @@ pub type Rejection =
   | stale            // No such move is under way, and the machine has no confirmed copy.
   | try_again        // The confirmation may or may not have been saved.
 
-type Verb = lookup | shard | moves | confirm | status
+type Verb = lookup | shard | moves | confirm | status | health | short
 
 pub data Confirmation { shard: Size, move: Move, signature: List<u8> }
 
@@ -30,6 +30,8 @@ pub type Command =
   | confirm(Confirmation)
   | status
   | machine_status(Name)
+  | health
+  | short(first_shard: Int)
 
 // A datagram that's meant for this server, whose arguments haven't been checked yet.
 pub type Request { id: Str, verb: Verb, arguments: List<[u8]>, pub readonly size: Size }
@@ -67,6 +69,8 @@ pub fn Request.command(self) -> Command fails Rejection {
     })
     (:status, []) => :status
     (:status, [machine]) => :machine_status(parse_name(machine))
+    (:health, []) => :health
+    (:short, [first]) => :short(parse_number(first))
     else => fail :bad_request
   }
 }

@@ -6,7 +6,7 @@ import ./replies
 import ./shard { Shard }
 import ./state { State }
 
-// This leaves room for the ID and the first line, and holds all the moves of any one shard.
+// This leaves room for the ID and the first line, and holds all the lines of any one shard.
 const max_listing_size = protocol.max_reply_size - protocol.max_id_size - " OK next 16383\n".size
 
 pub spec fn describes(reply: [u8], state: State, number: Int) -> Bool {
@@ -52,24 +52,49 @@ pub fn machine_status(state: State, machine: Name) -> Text fails Rejection {
   "OK confirmed {state.confirmed_count(machine)} arriving {state.moving_count(machine)}"
 }
 
-// Lists the moves to this machine, or with none, all of them. A page ends between two shards.
+pub fn health(state: State) -> Text { "OK short {state.short_count()} lost {state.lost_count()}" }
+
+// One reply's part of a listing. It ends between two shards.
+type Page { heading: Text = "OK end", listing: Text = "" }
+
+// Returns false if this shard's lines have to wait for the next page.
+fn Page.add(edit self, number: Int, lines: Str) -> Bool {
+  fits = @listing.size + lines.size <= max_listing_size
+  if fits { @listing += lines } else { @heading = "OK next {number}" }
+  fits
+}
+
+fn Page.reply(self) -> Text { @heading + @listing }
+
+// Lists the moves to this machine, or with none, all of them.
 pub fn moves(state: State, machine: Name?, first: Int) -> Text fails Rejection {
   if machine is some(name) { check_known(state, name) }
 
-  var heading = "OK end", listing = ""
+  var page = Page {}
   state.visit_moving(machine, first, (number, shard) => {
-    lines = move_lines(number, shard, machine)
-    fits = listing.size + lines.size <= max_listing_size
-    if fits { listing += lines } else { heading = "OK next {number}" }
-    fits
+    page.add(number, move_lines(number, shard, machine))
   })
 
-  heading + listing
+  page.reply()
 }
 
 fn move_lines(number: Int, shard: Shard, machine: Name?) -> Text {
   wanted = shard.moves.filter(move => machine is none or machine == move.machine)
   wanted.map(move => "\n{number} {move.machine} {move.ticket}").join("")
+}
+
+pub fn short(state: State, first: Int) -> Text {
+  var page = Page {}
+  state.visit_short(first, (number, shard) => page.add(number, short_line(number, shard)))
+  page.reply()
+}
+
+fn short_line(number: Int, shard: Shard) -> Text {
+  if shard.is_lost() {
+    "\n{number} lost {shard.revision} {shard.lost_from.join(",")}"
+  } else {
+    "\n{number} {shard.readers().size}"
+  }
 }
 
 // A misspelled name mustn't look like a machine that's empty, and so safe to turn off.

@@ -81,6 +81,8 @@ fn run(command: Command, verifier: Verifier) -> Text fails Rejection {
     :confirm(confirmation) => confirm(confirmation, verifier)
     :status => queries.status(database.state())
     :machine_status(machine) => queries.machine_status(database.state(), machine)
+    :health => queries.health(database.state())
+    :short(first) => queries.short(database.state(), first)
   }
 }
 

@@ -87,6 +87,10 @@ pub fn Shard.new() -> Shard {
 // Whether its last confirmed copies were declared dead.
 pub fn Shard.is_lost(self) -> Bool { not @lost_from.is_empty() }
 
+// Whether it has fewer confirmed copies than owners, of which there's one for each copy that the
+// layout asks for.
+pub fn Shard.is_short(self) -> Bool { @leaving.size < @moves.size }
+
 // The machines whose copies are confirmed.
 pub fn Shard.readers(self) -> List<Name> {
   claim result == @confirmed()

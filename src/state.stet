@@ -10,11 +10,12 @@ import ./protocol { Rejection }
 import ./shard { copies_are_kept, follows_like_its_owners, Move, only_removed_copies_move, Shard }
 import ./signatures { SignedMove }
 
-// Finds shards by the machines that are in them.
+// Finds shards by the machines that are in them, and by whether they're short.
 pub data ShardIndexes {
   reader: store.Index<Text>,
   arriving: store.Index<Text>,  // A shard with any move is also found under `any_machine`.
   waiting: store.Index<Text>,   // The same for a lost shard, so that MOVES needn't pass over those.
+  is_short: store.Index<Bool>,
 }
 
 const any_machine = "*"
@@ -25,6 +26,7 @@ pub ShardIndexes is store.Indexes<Int, Shard> {
     edit moving = if shard.is_lost() { @waiting } else { @arriving }
     for move in shard.moves { moving.add(move.machine) }
     if not shard.moves.is_empty() { moving.add(any_machine) }
+    if shard.is_short() { @is_short.add(true) }
   }
 }
 
@@ -190,6 +192,18 @@ pub fn State.moving_count(self, machine: Name?) -> Int {
 // returns false.
 pub fn State.visit_moving(self, machine: Name?, first: Int, visit: fn(Int, Shard) -> Bool) {
   for row in @shards.all_with_key(it => it.arriving, machine else any_machine).from(first) {
+    if not visit(row.key(), row.value()) { return }
+  }
+}
+
+pub fn State.short_count(self) -> Int { @shards.count_by(it => it.is_short, true) }
+
+// Every owner of a lost shard is waiting for it.
+pub fn State.lost_count(self) -> Int { @shards.count_by(it => it.waiting, any_machine) }
+
+// Like `visit_moving`, for the shards that are short.
+pub fn State.visit_short(self, first: Int, visit: fn(Int, Shard) -> Bool) {
+  for row in @shards.all_with_key(it => it.is_short, true).from(first) {
     if not visit(row.key(), row.value()) { return }
   }
 }
