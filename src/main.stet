@@ -16,10 +16,16 @@ import ./signatures { Verifier }
 import ./startup
 import ./state { database, State }
 
-// The saved state changes in two ways. A new layout confirms no copy, so a machine becomes a read
-// destination only in `State.confirm`, which needs a `SignedMove`.
-claim never uses saved_state.Database.change except [server.confirm, relayout.apply_file]
+// The saved state changes in three ways. A new layout confirms no copy, so a machine becomes a read
+// destination only in `State.confirm` or `State.recover`, each of which needs a signature.
+claim never uses saved_state.Database.change except [
+  server.confirm,
+  server.recover,
+  relayout.apply_file,
+]
+
 claim never uses shard.Shard.confirm except [state.State.confirm]
+claim never uses shard.Shard.recover except [state.State.recover]
 
 // **Missing data is never taken for a new cluster.** A plan starts from nothing only if this run's
 // command line says that the cluster is new.
@@ -27,9 +33,10 @@ claim before planner.plan(_, previous, _, _) {
   previous is not none or any cli.read<Options> returned options { options.new_cluster }
 }
 
-// A start that has to be refused makes neither kind of change, and answers nobody.
+// A start that has to be refused makes none of those changes, and answers nobody.
 claim before relayout.apply_file(_) { was_start_allowed() }
 claim before server.confirm(_, _) { was_start_allowed() }
+claim before server.recover(_, _) { was_start_allowed() }
 claim before Udp.reply(_, _, _) { was_start_allowed() }
 
 // The server found no placement and was given --new-cluster, or found one and wasn't.
@@ -49,6 +56,7 @@ claim never uses Udp.send
 claim never uses settings.Secret.expose except [
   signatures.Verifier.from_env,
   signatures.Verifier.verify,
+  signatures.Verifier.verify_recovery,
 ]
 
 data Options is cli.Cli {

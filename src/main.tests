@@ -100,6 +100,12 @@ fn confirm(move: Str, client: Str = "client") -> Text {
   ask("CONFIRM {move} {signature(move)}", client)
 }
 
+// `recovery` is a shard, a machine and a revision.
+fn recover(recovery: Str, client: Str = "client") -> Text {
+  request = "RECOVER {recovery}"
+  ask("{request} {codec.hex(sha256.hmac_bytes(secret, request))}", client)
+}
+
 fn confirm_all() {
   for move in moves("*") { expect confirm(move) == "OK" }
 }
@@ -250,6 +256,7 @@ test "while the disk is stalled, only so many confirmations wait, and lookups go
     set_disk_fault(:slow(1m))
     replies = tasks.map_index(waiting + 1, at => confirm("{at + 1} a1 1", "client-{at}"))
     expect replies.filter(reply => reply != "") == ["ERR try_again"]
+    expect recover("0 a1 2") == "ERR try_again"
     expect ask("SHARD 0") == "OK shard 0 revision 2 read a1 write a1"
     expect ask("SHARD 1") == "ERR not_ready"
   })
@@ -278,6 +285,7 @@ test "someone without the secret gets the same replies whatever it is, and it is
     "SHARD 2",
     "CONFIRM 1 a1 1",
     "CONFIRM 1 a1 1 00",
+    "RECOVER 0 a1 2 00",
     "CONFIRM 0 a1 1 {signature("0 a1 1", "a guess")}",
     "CONFIRM 1 a1 1 {signature("1 a1 1", secret[..15])}",
   ]
@@ -984,5 +992,66 @@ test "the short shards come in pages, each once and in order" {
     for request in ["SHORT", "SHORT -1", "SHORT * 0", "HEALTH 0"] {
       expect ask(request) == "ERR bad_request"
     }
+  })
+}
+
+test "a lost shard can be recovered from a machine that isn't in the layout, which then drains" {
+  with_lost_shards(() => {
+    change_layout(animals("cod elk", dead: "bee"))
+    expect ask("LOOKUP user:42") == "ERR lost"
+    expect recover("2 bee 4") == "ERR dead_machine" and recover("2 ant 3") == "ERR stale"
+    expect recover("2 ant 4") == "OK"
+    expect ask("LOOKUP user:42") == "OK shard 2 revision 5 read ant write ant,cod,elk"
+    expect ask("SHARD 0") == "ERR lost" and ask("SHARD 1").contains(" read cod write ")
+
+    expect confirm("2 elk 4") == "ERR stale" and confirm("2 elk 5") == "OK"
+    expect ask("LOOKUP user:42").contains(" read elk,ant write ")
+    expect confirm("2 cod 5") == "OK"
+    expect ask("LOOKUP user:42") == "OK shard 2 revision 7 read elk,cod write elk,cod"
+    expect recover("2 ant 4") == "ERR stale"
+  })
+}
+
+test "a recovery needs its own signature, can be repeated, and survives a crash" {
+  with_lost_shards(() => {
+    expect ask("RECOVER 2 elk 4 {signature("2 elk 4")}") == "ERR bad_signature"
+
+    // This signature comes from Python's hmac module.
+    signed = "2 elk 4 e4d00d5c5ad8589fe59f2c81cd5533e8694e80abc81938553bd9c2273ea432ae"
+    for _ in 0..2 { expect ask("RECOVER {signed}") == "OK" }
+
+    expect ask("CONFIRM {signed}") == "ERR bad_signature"
+    kill()
+    start(arguments())
+    expect ask("LOOKUP user:42") == "OK shard 2 revision 5 read elk write elk,cod"
+    expect ask("MOVES cod 0") == "OK end\n2 cod 5" and ask("HEALTH") == "OK short 4 lost 1"
+    expect recover("2 cod 5") == "ERR stale"
+  })
+}
+
+test "a recovery gets the first refusal that applies, and changes nothing" {
+  with_lost_shards(() => {
+    saved = stored_rows()
+    for request in ["9 fox 9", "9 fox 9 xy", "9 a,b 9 00", "9 fox -1 00", "9 fox 9 00 00"] {
+      expect ask("RECOVER {request}") == "ERR bad_request"
+    }
+
+    expect ask("RECOVER 9 fox 9 00") == "ERR bad_signature"
+    expect recover("4 fox 9") == "ERR unknown_shard" and recover("2 fox 9") == "ERR unknown_machine"
+    for recovery in ["1 bee 9", "2 bee 9"] { expect recover(recovery) == "ERR dead_machine" }
+
+    expect recover("1 cod 9") == "OK"
+    for recovery in ["1 elk 4", "2 elk 3", "2 elk 5"] { expect recover(recovery) == "ERR stale" }
+
+    expect stored_rows() == saved
+  })
+}
+
+test "a recovery can't be replayed when its shard is lost again" {
+  with_lost_shards(() => {
+    expect recover("2 elk 4") == "OK"
+    change_layout(animals("ant cod", dead: "elk"))
+    change_layout(animals("ant cod"))
+    expect recover("2 elk 4") == "ERR stale" and listing("SHORT").has("2 lost 6 elk")
   })
 }

@@ -13,21 +13,24 @@ pub type Rejection =
   | bad_request      // An argument is missing, extra or malformed.
   | unknown_machine  // No layout has had that machine.
   | unknown_shard    // The number is past the last shard.
+  | dead_machine     // The layout says that the machine is dead.
   | not_ready        // None of the shard's first copies has been confirmed yet.
   | lost             // The shard's last confirmed copies were declared dead.
-  | bad_signature    // The confirmation wasn't signed with the cluster's secret.
-  | stale            // No such move is under way, and the machine has no confirmed copy.
-  | try_again        // The confirmation may or may not have been saved.
+  | bad_signature    // The request wasn't signed with the cluster's secret.
+  | stale            // The machine has no confirmed copy, and no such move or loss is current.
+  | try_again        // The confirmation or recovery may or may not have been saved.
 
-type Verb = lookup | shard | moves | confirm | status | health | short
+type Verb = lookup | shard | moves | confirm | recover | status | health | short
 
 pub data Confirmation { shard: Size, move: Move, signature: List<u8> }
+pub data Recovery { shard: Size, machine: Name, revision: Size, signature: List<u8> }
 
 pub type Command =
   | lookup(key: List<u8>)
   | shard(Size)
   | moves(machine: Name?, first_shard: Int)  // With none, the moves to every machine.
   | confirm(Confirmation)
+  | recover(Recovery)
   | status
   | machine_status(Name)
   | health
@@ -65,6 +68,12 @@ pub fn Request.command(self) -> Command fails Rejection {
     (:confirm, [shard, machine, ticket, signature]) => :confirm(Confirmation {
       shard: parse_number(shard),
       move: Move { machine: parse_name(machine), ticket: parse_number(ticket) },
+      signature: codec.from_hex(signature) else fail :bad_request,
+    })
+    (:recover, [shard, machine, revision, signature]) => :recover(Recovery {
+      shard: parse_number(shard),
+      machine: parse_name(machine),
+      revision: parse_number(revision),
       signature: codec.from_hex(signature) else fail :bad_request,
     })
     (:status, []) => :status

@@ -10,6 +10,11 @@ fn owners_of(shard: Shard?) -> Set<Name> {
   Set.of(shard?.owners() else [])
 }
 
+// Nothing is written to a lost shard, so it starts again from one copy, which may be anywhere.
+fn is_recovery(was: Shard?, now: Shard) -> Bool {
+  was is some(lost) and lost.is_lost() and now.readers().size == 1
+}
+
 // Whether each shard has the right number of different owners, all from the layout, and in as many
 // racks as possible.
 fn is_spread(state: State) -> Bool {

@@ -6,12 +6,13 @@ import tasks
 import server/rules
 import server/saved_state
 import ./keys
-import ./protocol { Command, Confirmation, Rejection }
+import ./protocol { Command, Confirmation, Recovery, Rejection }
 import ./queries
 import ./signatures { Verifier }
 import ./state { database, State }
 
 // Without a limit, confirmations would pile up behind a stalled disk, and crowd out the lookups.
+// Recoveries count as confirmations.
 pub const max_unsaved_confirmations = 256
 
 shared port Saves = semaphore.Semaphore
@@ -74,11 +75,16 @@ fn run(command: Command, verifier: Verifier) -> Text fails Rejection {
     any confirm(made, _) returned _ { made == asked }
   }
 
+  claim if succeeds and command is :recover(asked) {
+    any recover(made, _) returned _ { made == asked }
+  }
+
   match command {
     :lookup(key) => queries.lookup(database.state(), key)
     :shard(number) => queries.destinations(database.state(), number)
     :moves(machine, first) => queries.moves(database.state(), machine, first)
     :confirm(confirmation) => confirm(confirmation, verifier)
+    :recover(recovery) => recover(recovery, verifier)
     :status => queries.status(database.state())
     :machine_status(machine) => queries.machine_status(database.state(), machine)
     :health => queries.health(database.state())
@@ -96,18 +102,37 @@ fn confirm(confirmation: Confirmation, verifier: Verifier) -> Text fails Rejecti
   }
 
   signed = verifier.verify(confirmation)
+  save(state => state.confirm(signed))
+  "OK"
+}
+
+// The same for a recovery.
+fn recover(recovery: Recovery, verifier: Verifier) -> Text fails Rejection {
+  claim if succeeds {
+    saved_state.Database.change returned _
+      and any State.recover(_, made) returned _ {
+        made.shard == recovery.shard
+          and made.machine == recovery.machine
+          and made.revision == recovery.revision
+      }
+  }
+
+  signed = verifier.verify_recovery(recovery)
+  save(state => state.recover(signed))
+  "OK"
+}
+
+fn save(change: fn(edit State) fails Rejection) fails Rejection {
   semaphore.with_permit(Saves, timeout: 0s, () => {
-    database.change(rules.no_caller(), (state, _) => state.confirm(signed))
+    database.change(rules.no_caller(), (state, _) => change(edit state))
   }) catch e {
     match e {
       Rejection(rejection) => fail rejection
       tasks.CancelReason(_) => fail :try_again
       error.Error(failure) => {
-        Log.line("can't save a confirmation: {failure}")
+        Log.line("can't save a confirmation or a recovery: {failure}")
         fail :try_again
       }
     }
   }
-
-  "OK"
 }

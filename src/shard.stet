@@ -1,5 +1,5 @@
-// Where one shard's copies are, and the only two ways in which that changes: a new layout gives it
-// new owners and may say that some of its copies are dead, or a machine confirms its copy.
+// Where one shard's copies are, and the only three ways in which that changes: a new layout gives
+// it owners and forgets its dead copies, a machine confirms its copy, or it's recovered once lost.
 import server/store
 import ./layout { Layout, Name }
 import ./placement
@@ -202,6 +202,19 @@ pub fn Shard.confirm(edit self, move: Move, rack_of: fn(Name) -> Name) {
   } else if @leaving.size > @moves.size {
     _ = @leaving.remove(least_needed(@leaving, @settled, rack_of))
   }
+}
+
+// Makes `machine` the only confirmed copy of a lost shard. Whatever the other owners had copied is
+// from before the loss, so their moves start again with a new ticket.
+pub fn Shard.recover(edit self, machine: Name) {
+  require @is_lost()
+
+  revision = @revision + 1
+  if @arriving().has(machine) { @settled.push(machine) } else { @leaving.push(machine) }
+  @moves =
+    @moves.filter(move => move.machine != machine).map(move => Move { ..move, ticket: revision })
+  @revision = revision
+  @lost_from.clear()
 }
 
 // Returns the position of the leaving copy whose rack has the most confirmed copies. Giving that

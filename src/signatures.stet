@@ -1,9 +1,10 @@
-// Checks that a confirmation comes from someone who has the cluster's secret. A sender's address
-// shows nothing, since it can be forged. Replaying a signed confirmation does no harm, because its
-// ticket is only ever good for one move.
+// Checks that a confirmation or a recovery comes from someone who has the cluster's secret. A
+// sender's address shows nothing, since it can be forged. Replaying one can't make it count twice,
+// because a ticket is only ever good for one move, and a revision for one recovery.
 import settings
 import sha256
-import ./protocol { Confirmation, Rejection }
+import ./layout { Name }
+import ./protocol { Confirmation, Recovery, Rejection }
 import ./shard { Move }
 
 const min_secret_size = 16
@@ -12,6 +13,9 @@ pub type Verifier { secret: settings.Secret }
 
 // Only `verify` makes one, so nothing can confirm a move without a good signature.
 pub check SignedMove { pub shard: Size, pub move: Move }
+
+// The same for `verify_recovery`.
+pub check SignedRecovery { pub shard: Size, pub machine: Name, pub revision: Size }
 
 pub fn Verifier.from_env() -> Verifier {
   secret =
@@ -40,4 +44,24 @@ pub fn Verifier.verify(self, confirmation: Confirmation) -> SignedMove fails Rej
   message = "CONFIRM {shard} {move.machine} {move.ticket}"
   if not sha256.verify(@secret.expose(), message, signature) { fail :bad_signature }
   SignedMove { shard, move }
+}
+
+spec fn Verifier.has_signed_recovery(self, recovery: Recovery) -> Bool {
+  Recovery { shard, machine, revision, signature } = recovery
+  sha256.verify(@secret.expose(), "RECOVER {shard} {machine} {revision}", signature)
+}
+
+pub fn Verifier.verify_recovery(self, recovery: Recovery) -> SignedRecovery fails Rejection {
+  claim if succeeds {
+    result.shard == recovery.shard
+      and result.machine == recovery.machine
+      and result.revision == recovery.revision
+  }
+
+  claim if @has_signed_recovery(recovery) { succeeds } else { fails Rejection.bad_signature }
+
+  Recovery { shard, machine, revision, signature } = recovery
+  message = "RECOVER {shard} {machine} {revision}"
+  if not sha256.verify(@secret.expose(), message, signature) { fail :bad_signature }
+  SignedRecovery { shard, machine, revision }
 }

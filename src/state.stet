@@ -8,7 +8,7 @@ import ./placement
 import ./planner { Plan }
 import ./protocol { Rejection }
 import ./shard { copies_are_kept, follows_like_its_owners, Move, only_removed_copies_move, Shard }
-import ./signatures { SignedMove }
+import ./signatures { SignedMove, SignedRecovery }
 
 // Finds shards by the machines that are in them, and by whether they're short.
 pub data ShardIndexes {
@@ -54,11 +54,12 @@ pub State is saved_state.Stored {
 
     readers_were_written_to = after.shards.all_changes(before.shards, (_, was, now) => {
       writers = was?.writers() else []
-      now is some(shard) and shard.readers().all(machine => writers.has(machine))
+      now is some(shard)
+        and (shard.readers().all(machine => writers.has(machine)) or is_recovery(was, shard))
     })
 
     kept_written = tx.keeps_rule(
-      "a machine is read from only if it was being written to",
+      "a machine is read from only if it was being written to, or its shard was lost",
       readers_were_written_to,
     )
     proved require kept_written
@@ -177,6 +178,10 @@ fn State.rack_of(self, machine: Name) -> Name {
 }
 
 pub fn State.knows(self, machine: Name) -> Bool { @racks.has(machine) }
+
+fn State.is_dead(self, machine: Name) -> Bool {
+  @layouts.read(@layout_number, layout => layout.dead.has(machine)) == true
+}
 
 pub fn State.confirmed_count(self, machine: Name) -> Int {
   @shards.count_by(it => it.reader, machine)
@@ -373,5 +378,16 @@ pub fn State.confirm(edit self, signed: SignedMove) fails Rejection {
     copies_are_kept(was, shard, layout)
   }
 
+  @shards.put(signed.shard, shard)
+}
+
+// Like `confirm`, this succeeds if the machine's copy is confirmed afterward.
+pub fn State.recover(edit self, signed: SignedRecovery) fails Rejection {
+  var shard = @shard(signed.shard)
+  if not @knows(signed.machine) { fail :unknown_machine }
+  if @is_dead(signed.machine) { fail :dead_machine }
+  if shard.readers().has(signed.machine) { return }
+  if not shard.is_lost() or signed.revision != shard.revision { fail :stale }
+  shard.recover(signed.machine)
   @shards.put(signed.shard, shard)
 }

@@ -91,3 +91,19 @@ test "a plan is still good after a confirmation, but not after another layout" {
   state.apply_layout(layout_of(1, 2, machines), [names(owners)])
   expect not state.is_start_of(plan)
 }
+
+test "a new layout can't recover a lost shard" {
+  var before = State {}
+  before.apply_layout(layout_of(1, 1, "a1"), [names("a1")])
+  _ = before.shards.update(
+    0,
+    shard => shard.confirm(Move { machine: "a1", ticket: 1 }, name => name),
+  )
+  before.apply_layout(layout_of(1, 1, "b1", dead: "a1"), [names("b1")])
+
+  var after = copy before, tx = saved_state.fake_tx("", Moment.epoch())
+  after.apply_layout(layout_of(1, 1, "b1"), [names("b1")])
+  _ = after.shards.update(0, shard => shard.recover("a1"))
+  saved_state.run_rules(before, after, edit tx)
+  expect tx.broken_rule is some(e) and "{e}".contains("confirms no copy")
+}
