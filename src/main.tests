@@ -487,6 +487,8 @@ type Edit =
   | set_rack(machine: u8, rack: u8)
   | set_capacity(machine: u8, capacity: u8)
   | set_copies(CopyCount)
+  | toggle_dead(machine: u8)  // Declares it dead, or takes it off the list.
+  | lose(shard: u8)  // Declares all its readers dead, and adds machines if too few are left.
 
 type Step =
   | change(Edit)
@@ -495,8 +497,11 @@ type Step =
   | finish(move: u8)  // A machine finishes copying, and confirms.
   | finish_all
   | replay(move: u8)  // A confirmation arrives for a move that was canceled or has ended.
+  | recover(shard: u8, machine: u8, is_late: Bool)  // If it's late, its revision is the one before.
 
 fn number_of(word: Str) -> Int { word.to_int() else panic("not a number: {word}") }
+
+fn names_in(word: Str) -> List<Text> { word.split(',').map(name => Text(name)) }
 
 fn views() -> List<View> {
   listed = moves("*").map(line => {
@@ -510,12 +515,18 @@ fn views() -> List<View> {
 fn view_of(shard: Int, listed: [Listed]) -> View {
   reply = ask("SHARD {shard}")
   if reply == "ERR not_ready" { return View { moves: listed } }
+  if reply == "ERR lost" {
+    [_, "lost", revision, machines] =
+      ask("SHORT {shard}").lines()[1].words().list()[..] else panic("SHORT doesn't say it's lost")
+    return View { revision: number_of(revision), lost_from: names_in(machines), moves: listed }
+  }
+
   [_, _, _, "revision", revision, "read", readers, "write", writers] =
     reply.words().list()[..] else panic("SHARD failed: {reply}")
   View {
     revision: number_of(revision),
-    readers: readers.split(',').map(name => Text(name)),
-    writers: writers.split(',').map(name => Text(name)),
+    readers: names_in(readers),
+    writers: names_in(writers),
     moves: listed,
   }
 }
@@ -527,12 +538,40 @@ fn observe(edit model: Model, event: Event) {
   expect ask("STATUS")
     == "OK layout {model.layout_count} shards {model_shards} copies {model.layout.copies}"
       + " machines {model.layout.machines.size}"
-      + " moving {model.views.count(view => not view.moves.is_empty())}"
+      + " moving {model.views.count(view => view.is_moving())}"
 
   confirmed = model.views.count(view => view.readers.has("a1"))
   arriving = model.pending().filter(move => move.machine == "a1")
-  expect ask("STATUS a1") == "OK confirmed {confirmed} arriving {arriving.size}"
+  waiting = waiting_for_a1(model)
+  expect ask("STATUS a1") == "OK confirmed {confirmed} arriving {arriving.size + waiting}"
   expect moves("a1") == arriving.map(move => line_of(move))
+  expect_damage(model)
+}
+
+// The lost shards' moves aren't listed, but there's one for each copy. So those that the other
+// machines don't count are a1's.
+fn waiting_for_a1(model: Model) -> Int {
+  lost = model.views.count(view => view.is_lost())
+  if lost == 0 { return 0 }
+  others = model.layout.machines.filter(machine => machine.name != "a1")
+  lost * model.layout.copies - others.sum(other => {
+    counted = number_of(ask("STATUS {other.name}").words().list()[4])
+    counted - model.pending().count(move => move.machine == other.name)
+  })
+}
+
+fn expect_damage(model: Model) {
+  var lines = List<Text>()
+  for shard, view in model.views {
+    if view.is_lost() {
+      lines.push("{shard} lost {view.revision else 0} {view.lost_from.join(",")}")
+    } else if view.readers.size < model.layout.copies {
+      lines.push("{shard} {view.readers.size}")
+    }
+  }
+
+  expect listing("SHORT") == lines
+  expect ask("HEALTH") == "OK short {lines.size} lost {model.views.count(view => view.is_lost())}"
 }
 
 fn line_of(move: Listed) -> Text { "{move.shard} {move.machine} {move.ticket}" }
@@ -540,6 +579,24 @@ fn line_of(move: Listed) -> Text { "{move.shard} {move.machine} {move.ticket}" }
 fn finish(edit model: Model, move: Listed) {
   expect confirm(line_of(move)) == "OK"
   observe(edit model, :finished(move))
+}
+
+fn try_recovery(edit model: Model, shard: Int, machine: Text, is_late: Bool) {
+  view = model.views[shard]
+  revision = (view.revision else 1) - if is_late { 1 } else { 0 }
+  expected = if not model.knows(machine) {
+    "ERR unknown_machine"
+  } else if model.is_dead(machine) {
+    "ERR dead_machine"
+  } else if view.is_lost() {
+    if is_late { "ERR stale" } else { "OK" }
+  } else {
+    if view.readers.has(machine) { "OK" } else { "ERR stale" }
+  }
+
+  expect recover("{shard} {machine} {revision}") == expected
+  has_recovered = view.is_lost() and expected == "OK"
+  observe(edit model, if has_recovered { :recovered(shard, machine) } else { :nothing })
 }
 
 fn stop(how: Stop) {
@@ -552,38 +609,58 @@ fn stop(how: Stop) {
 
 // Returns the next layout, and the kind of change that it is. An edit that would leave too few
 // machines isn't made.
-fn edited(layout: Layout, change: Edit) -> (Layout, Event) {
+fn edited(model: Model, change: Edit) -> (Layout, Event) {
+  layout = model.layout
   known = layout_of(model_shards, 1, model_machines).machines
-  var machines = copy layout.machines, copies = layout.copies
+  var machines = copy layout.machines, copies = layout.copies, dead = copy layout.dead
   match change {
     :toggle(drawn) => {
       chosen = known[drawn % known.size]
       machines.retain(machine => machine.name != chosen.name)
       if machines == layout.machines { machines.push(chosen) }
+      dead.retain(name => name != chosen.name)
     }
     :remove_rack(drawn) =>
       machines.retain(machine => machine.rack != known[drawn % known.size].rack)
     :set_rack(drawn, rack) => machines[drawn % machines.size].rack = known[rack % known.size].rack
     :set_capacity(drawn, capacity) => machines[drawn % machines.size].capacity = 1 + Int(capacity)
     :set_copies(count) => copies = count
+    :toggle_dead(drawn) => {
+      chosen = known[drawn % known.size].name
+      dead.retain(name => name != chosen)
+      if dead == layout.dead and model.knows(chosen) { dead.push(chosen) }
+    }
+    :lose(drawn) => {
+      for reader in model.views[drawn % model_shards].readers { dead.push(Name(reader)) }
+
+      for spare in known {
+        if machines.count(machine => not dead.has(machine.name)) >= copies { break }
+        if machines.all(machine => machine.name != spare.name) { machines.push(spare) }
+      }
+    }
   }
 
+  machines.retain(machine => not dead.has(machine.name))
   if machines.size < copies { return (layout, :nothing) }
-  next = Layout { shards: model_shards, copies, machines }
+  next = Layout { shards: model_shards, copies, machines, dead }
   if next == layout { return (layout, :nothing) }
-  (next, if machines.size < layout.machines.size { :removed(next) } else { :rearranged(next) })
+  if copies != layout.copies or not machines.all(machine => layout.machines.has(machine)) {
+    return (next, :rearranged(next))
+  }
+
+  (next, if machines.size < layout.machines.size { :removed(next) } else { :declared(next) })
 }
 
 fn take_step(edit model: Model, step: Step) {
   pending = model.pending()
   match step {
     :change(change) => {
-      (next, event) = edited(model.layout, change)
+      (next, event) = edited(model, change)
       change_layout(next)
       observe(edit model, event)
     }
     :change_while_down(change, how) => {
-      (next, event) = edited(model.layout, change)
+      (next, event) = edited(model, change)
       stop(how)
       write_file("layout.json", json.encode(next))
       start(arguments())
@@ -602,9 +679,14 @@ fn take_step(edit model: Model, step: Step) {
       past = model.ever_listed.filter(move => not pending.has(move))
       if past.is_empty() { return }
       late = past[drawn % past.size]
-      is_confirmed = model.views[late.shard].readers.has(late.machine)
-      expect confirm(line_of(late)) == if is_confirmed { "OK" } else { "ERR stale" }
+      view = model.views[late.shard]
+      refusal = if view.is_lost() { "ERR lost" } else { "ERR stale" }
+      expect confirm(line_of(late)) == if view.readers.has(late.machine) { "OK" } else { refusal }
       observe(edit model, :nothing)
+    }
+    :recover(shard, drawn, is_late) => {
+      names = model_machines.words().map(word => word[..2])
+      try_recovery(edit model, Int(shard % model_shards), names[drawn % names.size], is_late)
     }
   }
 }
@@ -627,6 +709,16 @@ test "reads go only to complete copies, and no step loses a copy or a rack" (ste
 test "the same holds before the first layout's copies are confirmed" (steps: List<Step>) {
   set_time_limit(120s)
   take_steps(steps)
+}
+
+test "the same holds after a shard is lost, and after it's recovered" (
+  before: List<Step>,
+  machine: u8,
+  after: List<Step>,
+) {
+  set_time_limit(120s)
+  loss = [Step.finish_all, Step.change(:lose(0))]
+  take_steps(loss + before.first_items(5) + [Step.recover(0, machine, false)] + after)
 }
 
 // ## First starts, restarts and refusals
@@ -1053,5 +1145,62 @@ test "a recovery can't be replayed when its shard is lost again" {
     change_layout(animals("ant cod", dead: "elk"))
     change_layout(animals("ant cod"))
     expect recover("2 elk 4") == "ERR stale" and listing("SHORT").has("2 lost 6 elk")
+  })
+}
+
+test "whatever fails, a death is applied once and whole" {
+  with_restarted_server(layout_of(2, 1, "a1"), () => {
+    confirm_all()
+    simulate(() => change_layout(layout_of(2, 1, "b1", dead: "a1")))
+    wait(1m)
+
+    expect ask("STATUS") == "OK layout 2 shards 2 copies 1 machines 1 moving 2"
+    expect ask("SHORT 0") == "OK end\n0 lost 3 a1\n1 lost 3 a1" and moves("*") == []
+  })
+}
+
+test "whatever fails, a recovery that got OK is kept, and otherwise the shard may still be lost" {
+  with_restarted_server(layout_of(1, 1, "a1"), () => {
+    confirm_all()
+    change_layout(layout_of(1, 1, "b1", dead: "a1"))
+    reply = simulate(() => recover("0 b1 3"))
+    power_loss()
+    start(arguments())
+
+    found = ask("LOOKUP k", "another-client")
+    was_saved = found == "OK shard 0 revision 4 read b1 write b1"
+    expect was_saved or (found == "ERR lost" and reply != "OK")
+  })
+}
+
+test "of two recoveries at the same time, just one counts" {
+  with_lost_shards(() => {
+    replies = simulate(
+      only: [],
+      () => tasks.map(["cod", "elk"], machine => recover("2 {machine} 4", machine)),
+    )
+
+    expect replies.sorted() == ["ERR stale", "OK"]
+    (first, second) = if replies[0] == "OK" { ("cod", "elk") } else { ("elk", "cod") }
+    expect ask("SHARD 2") == "OK shard 2 revision 5 read {first} write {first},{second}"
+  })
+}
+
+test "a confirmation or a recovery that races its machine's death leaves no copy there" {
+  with_lost_shards(() => {
+    (confirmed, recovered, _) = simulate(
+      only: [],
+      () => tasks.all(
+        () => confirm("1 elk 4", "elk"),
+        () => recover("2 elk 4", "operator"),
+        () => change_layout(animals("ant cod", dead: "bee elk")),
+      ),
+    )
+
+    expect confirmed == "OK" or confirmed == "ERR stale"
+    expect recovered == "OK" or recovered == "ERR dead_machine"
+    expect ask("STATUS elk") == "OK confirmed 0 arriving 0"
+    expect ask("SHARD 1").ends_with(" read cod write cod,ant")
+    expect listing("SHORT").has(if recovered == "OK" { "2 lost 6 elk" } else { "2 lost 5 ant,bee" })
   })
 }

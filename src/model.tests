@@ -6,19 +6,26 @@ import ./layout { Layout }
 // A line from MOVES.
 pub data Listed { shard: Int, machine: Text, ticket: Int }
 
-// All that the replies say about one shard. It has no revision while it's not ready.
+// All that the replies say about one shard. It has no revision while it's not ready, and shows no
+// moves while it's lost.
 pub data View {
   revision: Int? = none,
   readers: List<Text> = [],
   writers: List<Text> = [],
   moves: List<Listed> = [],
+  lost_from: List<Text> = [],
 }
+
+pub fn View.is_lost(self) -> Bool { not @lost_from.is_empty() }
+pub fn View.is_moving(self) -> Bool { @is_lost() or not @moves.is_empty() }
 
 // What has happened since the last look at the server.
 pub type Event =
-  | nothing             // Nothing that should show, such as a restart or a late confirmation.
-  | finished(Listed)    // A machine finished copying, and its confirmation got OK.
-  | removed(Layout)     // A new layout that only takes machines out.
+  | nothing           // Nothing that should show, such as a restart or a late confirmation.
+  | finished(Listed)  // A machine finished copying, and its confirmation got OK.
+  | recovered(shard: Int, machine: Text)
+  | declared(Layout)    // A new layout that only changes which machines are dead.
+  | removed(Layout)     // A new layout that only takes machines out, dead or alive.
   | rearranged(Layout)  // Any other new layout.
 
 pub type Model {
@@ -27,7 +34,7 @@ pub type Model {
   pub readonly views: List<View>,
   pub readonly ever_listed: List<Listed> = [],
 
-  // A copy is complete if it was finished, and has been sent every write since.
+  // A copy is complete if it was finished or recovered, and has been sent every write since.
   complete: Set<(Int, Text)> = Set(),
 
   racks: Map<Text, Text> = Map(),  // A removed machine stays in the rack that it was in.
@@ -42,12 +49,15 @@ pub fn Model.new(first: Layout, views: [View]) -> Model {
 
 pub fn Model.pending(self) -> List<Listed> { @views.flat_map(view => view.moves) }
 
+pub fn Model.knows(self, machine: Str) -> Bool { @racks.has(machine) }
+
 // Checks what the server says after an event against what it said before.
 pub fn Model.observe(edit self, event: Event, views: [View]) {
   match event {
     :nothing => {}
     :finished(move) => _ = @complete.add((move.shard, move.machine))
-    :removed(layout) | :rearranged(layout) => {
+    :recovered(shard, machine) => _ = @complete.add((shard, machine))
+    :declared(layout) | :removed(layout) | :rearranged(layout) => {
       @layout = layout
       @layout_count += 1
       for machine in layout.machines { @racks[machine.name] = machine.rack }
@@ -55,12 +65,15 @@ pub fn Model.observe(edit self, event: Event, views: [View]) {
   }
 
   @complete.retain(((shard, machine)) => views[shard].writers.has(machine))
+  dead = copy @layout.dead
+  @complete.retain(((_, machine)) => dead.all(name => name != machine))
   for shard, now in views {
     was = @views[shard]
     expect now.readers.all(machine => @complete.has((shard, machine)))
     expect_writers(now)
     @expect_revisions(was, now)
     @expect_copies(was, now)
+    if not (event is :recovered(number, _) and number == shard) { @expect_losses(was, now) }
     match event {
       :nothing => expect now == was
       :finished(move) if move.shard != shard => expect now == was
@@ -68,6 +81,12 @@ pub fn Model.observe(edit self, event: Event, views: [View]) {
         expect now.readers.has(move.machine)
         expect now.moves == was.moves.filter(other => other != move)
       }
+      :recovered(number, _) if number != shard => expect now == was
+      :recovered(_, machine) => {
+        expect now.readers == [machine] and now.revision == was.revision.map(last => last + 1)
+        expect now.moves.all(move => now.revision == move.ticket)
+      }
+      :declared(_) => @expect_only_dead_copies_go(was, now)
       :removed(_) => @expect_only_removed_copies_move(was, now)
       :rearranged(_) => {}
     }
@@ -75,7 +94,7 @@ pub fn Model.observe(edit self, event: Event, views: [View]) {
 
   // With nothing left to move, the replies show the whole plan.
   if event is :removed(_) or event is :rearranged(_) { @is_balanced = event is :rearranged(_) }
-  if @is_balanced and views.all(view => view.moves.is_empty()) {
+  if @is_balanced and not views.any(view => view.is_moving()) {
     loads: List<Size> =
       @layout.machines.map(machine => views.count(view => view.readers.has(machine.name)))
     expect_fair(@layout, loads)
@@ -108,25 +127,50 @@ fn Model.expect_revisions(self, was: View, now: View) {
   }
 }
 
-// No copy or rack is lost unless the layout has fewer, and a shard ends up where the layout says.
+// A shard is lost when its last copies die, and stays so.
+fn Model.expect_losses(self, was: View, now: View) {
+  has_died = not was.readers.is_empty() and @surviving(was).is_empty()
+  expect now.lost_from == if has_died { was.readers.sorted() } else { was.lost_from }
+}
+
+// No working copy or its rack is lost unless the layout has fewer, and a shard ends up where the
+// layout says.
 fn Model.expect_copies(self, was: View, now: View) {
+  surviving = @surviving(was)
+  if min(surviving.size, now.readers.size) < @layout.copies {
+    expect surviving.all(machine => now.readers.has(machine))
+  }
+
   span = min(@layout.copies, Set.of(@layout.machines.map(machine => machine.rack)).size)
-  if now.moves.is_empty() {
+  if not now.is_moving() {
     expect now.readers.size == @layout.copies and @rack_count(now.readers) == span
     expect now.readers.all(machine => @is_in_layout(machine))
   } else {
-    expect was.readers.size <= now.readers.size <= max(was.readers.size, @layout.copies)
-    expect @rack_count(now.readers) >= min(@rack_count(was.readers), span)
+    expect surviving.size <= now.readers.size <= max(surviving.size, @layout.copies)
+    expect @rack_count(now.readers) >= min(@rack_count(surviving), span)
     expect now.moves.all(move => @is_in_layout(move.machine))
   }
 }
 
+fn Model.expect_only_dead_copies_go(self, was: View, now: View) {
+  expect now.readers == @surviving(was)
+  if now.readers == was.readers { expect now == was }
+  if not now.is_lost() { expect now.moves == was.moves }
+}
+
 fn Model.expect_only_removed_copies_move(self, was: View, now: View) {
+  if now.is_lost() { return }  // Its moves can't be seen.
   holders = was.readers + was.moves.map(move => move.machine)
   lost = holders.count(machine => not @is_in_layout(machine))
   if lost == 0 { expect now == was }
   expect was.moves.all(move => now.moves.has(move) or not @is_in_layout(move.machine))
   expect now.moves.count(move => not was.moves.has(move)) <= lost
+}
+
+pub fn Model.is_dead(self, name: Str) -> Bool { @layout.dead.any(dead => dead == name) }
+
+fn Model.surviving(self, view: View) -> List<Text> {
+  view.readers.filter(machine => not @is_dead(machine))
 }
 
 fn Model.is_in_layout(self, name: Str) -> Bool {
