@@ -51,20 +51,28 @@ def ask(request):
     return ask_all([request])[0]
 
 
-def moves():
+def listing(request):
     lines, first = [], "0"
     while first != "end":
-        heading, *page = ask(f"MOVES * {first}").split("\n")
+        heading, *page = ask(f"{request} {first}").split("\n")
         assert heading.startswith("OK "), heading
         lines += page
         first = heading.split()[-1]
     return lines
 
 
-def confirm(lines):
-    requests = [f"CONFIRM {line}" for line in lines]
+def moves():
+    return listing("MOVES *")
+
+
+def ask_signed(verb, lines):
+    requests = [f"{verb} {line}" for line in lines]
     signed = [f"{r} {hmac.digest(SECRET.encode(), r.encode(), 'sha256').hex()}" for r in requests]
-    assert set(ask_all(signed)) == {"OK"}
+    return set(ask_all(signed))
+
+
+def confirm(lines):
+    assert ask_signed("CONFIRM", lines) == {"OK"}
 
 
 def placement():
@@ -84,6 +92,15 @@ def costs(requests):
     return best
 
 
+def check_costs(requests):
+    """Anyone may send these. So that a few can't crowd out the lookups, each may cost only about as
+    much as a lookup for each line of its reply."""
+    cost = costs(["LOOKUP k", *requests])
+    for request, seconds in cost.items():
+        lookups = seconds / cost["LOOKUP k"]
+        assert lookups < 4 + len(ask(request).split("\n")), f"{request} costs {lookups:.0f} lookups"
+
+
 def cluster(prefix, racks):
     return [
         {"name": f"{prefix}{n}".ljust(63, "x"), "rack": f"r{n % racks}".ljust(63, "x"), "capacity": 1 + n % 5}
@@ -91,14 +108,14 @@ def cluster(prefix, racks):
     ]
 
 
-def write_layout(machines):
+def write_layout(machines, dead=()):
     with open("layout.new", "w") as file:
-        json.dump({"shards": SHARDS, "copies": COPIES, "machines": machines}, file)
+        json.dump({"shards": SHARDS, "copies": COPIES, "machines": machines, "dead": dead}, file)
     os.rename("layout.new", "layout.json")
 
 
-def change_layout(machines, number):
-    write_layout(machines)
+def change_layout(machines, number, dead=()):
+    write_layout(machines, dead)
     server.send_signal(signal.SIGHUP)
     deadline = time.monotonic() + 60
     while not ask("STATUS").startswith(f"OK layout {number} "):
@@ -135,22 +152,40 @@ try:
     before = placement()
 
     # Replacing every machine makes the largest change, and the longest replies.
-    change_layout(cluster("new", racks=MACHINES), 3)
+    second = cluster("new", racks=MACHINES)
+    change_layout(second, 3)
     during = placement()
     assert all(now[0] == was[0] and len(now[1]) == 2 * COPIES for was, now in zip(before, during))
 
-    # Anyone may send these. So that a few can't crowd out the lookups, each may cost only about as
-    # much as a lookup for each line of its reply.
     arriving = moves()[0].split()[1]
-    cost = costs(["LOOKUP k", "STATUS", f"STATUS {arriving}", "MOVES * 0", f"MOVES {arriving} 0", "CONFIRM 0 a 1 00"])
-    for request, seconds in cost.items():
-        lookups = seconds / cost["LOOKUP k"]
-        assert lookups < 4 + len(ask(request).split("\n")), f"{request} costs {lookups:.0f} lookups"
+    public = ["STATUS", f"STATUS {arriving}", "MOVES * 0", f"MOVES {arriving} 0", "HEALTH", "SHORT 0"]
+    public += ["CONFIRM 0 a 1 00", "RECOVER 0 a 1 00"]
+    check_costs(public)
 
     server.kill()
     server.wait()
     server = start()
     assert placement() == during
+
+    # The longest list of dead machines loses every shard, and makes the longest lines for SHORT.
+    revisions = [int(reply.split()[4]) + 1 for reply in ask_all([f"SHARD {n}" for n in range(SHARDS)])]
+    change_layout(second, 4, dead=[machine["name"] for machine in first])
+    lost = [f"{n} lost {revisions[n]} {','.join(sorted(during[n][0]))}" for n in range(SHARDS)]
+    assert listing("SHORT") == lost and moves() == []
+    assert ask("HEALTH") == f"OK short {SHARDS} lost {SHARDS}"
+    check_costs(public)
+
+    server.kill()
+    server.wait()
+    server = start()
+    assert listing("SHORT") == lost
+
+    assert ask_signed("RECOVER", [f"{n} {removed} {revisions[n]}" for n in range(SHARDS)]) == {"ERR dead_machine"}
+    assert ask_signed("RECOVER", [f"{n} {arriving} {revisions[n]}" for n in range(SHARDS)]) == {"OK"}
+    assert placement() == [({arriving}, write - read | {arriving}) for read, write in during]
+    assert listing("SHORT") == [f"{n} 1" for n in range(SHARDS)]
+    assert ask("HEALTH") == f"OK short {SHARDS} lost 0"
+    check_costs(public)
 
     server.terminate()
     assert server.wait(30) == 0
