@@ -43,6 +43,10 @@ pub proof fn names_are_distinct(layout: Layout) {
   claim every machine in layout.machines { rack_of(layout, machine.name) == machine.rack }
 }
 
+pub proof fn dead_machines_are_out(layout: Layout) {
+  claim every name in layout.dead { not has_machine(layout, name) }
+}
+
 // **Copies sit in different racks whenever there are enough racks.** `racks` shows that there are.
 pub proof fn racks_differ_if_there_are_enough(layout: Layout, owners: [Name], racks: [Name]) {
   require is_even(layout, owners), racks.size >= layout.copies, racks.all_distinct(rack => rack)

@@ -17,10 +17,15 @@ spec fn is_ready(state: State, number: Int) -> Bool {
   state.shards.row(number) is some(shard) and shard.confirmed().size > 0
 }
 
+spec fn is_lost(state: State, number: Int) -> Bool {
+  state.shards.row(number) is some(shard) and shard.lost_from.size > 0
+}
+
 pub fn lookup(state: State, key: [u8]) -> Text fails Rejection {
   spec number = keys.shard_of(key, state.shards.size())
   claim if succeeds { describes(result, state, number) }
   claim succeeds == is_ready(state, number)
+  claim (fails Rejection.lost) == is_lost(state, number)
 
   destinations(state, keys.shard_of(key, state.shards.size()))
 }
@@ -28,6 +33,7 @@ pub fn lookup(state: State, key: [u8]) -> Text fails Rejection {
 pub fn destinations(state: State, number: Size) -> Text fails Rejection {
   claim if succeeds { describes(result, state, number) }
   claim succeeds == is_ready(state, number)
+  claim (fails Rejection.lost) == is_lost(state, number)
 
   shard = state.shard(number)
   if shard.is_lost() { fail :lost }

@@ -1,5 +1,6 @@
 // How a client reads the reply to LOOKUP or SHARD, as README.md describes it. Only claims use this.
 import ./layout { Layout, Name }
+import ./placement
 import ./shard { Shard }
 
 // The reply has this shard's number and revision. It sends reads to just the confirmed copies, and
@@ -37,6 +38,18 @@ pub proof fn moves_are_written_but_not_read(
   claim words.size == 9 and every move in shard.moves {
     not words[6].parts(',').has(move.machine.bytes) and words[8].parts(',').has(move.machine.bytes)
   }
+}
+
+// **A dead machine is never a destination.**
+pub proof fn dead_machines_are_not_listed(reply: [u8], number: Int, shard: Shard, layout: Layout) {
+  require shows(reply, number, shard), shard.follows(layout)
+
+  spec words = reply.parts(' ')
+  claim words.size == 9 and every name in layout.dead {
+    not words[6].parts(',').has(name.bytes) and not words[8].parts(',').has(name.bytes)
+  }
+
+  placement.dead_machines_are_out(layout)
 }
 
 proof fn list_reads_back(machines: [Name]) {

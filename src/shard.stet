@@ -20,6 +20,7 @@ pub type Shard {
   pub readonly lost_from: List<Name> = [],
 }
   claim every move in @moves { move.ticket <= @revision }
+  claim @lost_from.is_empty() or (@settled.is_empty() and @leaving.is_empty())
 
 pub Shard is store.Row
 
@@ -27,6 +28,11 @@ pub Shard is store.Row
 pub spec fn Shard.confirmed(self) -> [Name] { @settled + @leaving }
 pub spec fn Shard.unconfirmed(self) -> [Name] { @moves.map(move => move.machine) }
 pub spec fn Shard.planned(self) -> [Name] { @settled + @unconfirmed() }
+
+// The confirmed copies that are on working machines.
+pub spec fn Shard.surviving(self, dead: [Name]) -> [Name] {
+  @confirmed().filter(machine => not dead.has(machine))
+}
 
 // No machine is listed twice, so none is both confirmed and unconfirmed. No old copy outlasts the
 // moves that replace it.
@@ -41,31 +47,48 @@ pub spec fn Shard.is_owned_by(self, owners: [Name]) -> Bool {
 
 pub spec fn Shard.follows(self, layout: Layout) -> Bool {
   opaque
-  @is_consistent() and placement.is_even(layout, @planned())
+  @is_consistent()
+    and placement.is_even(layout, @planned())
+    and every machine in @confirmed() { not layout.dead.has(machine) }
 }
 
 // What any change to a shard keeps to. A client can tell it by the revision, no ticket is used
-// again, and while the shard is moving it has as many confirmed copies as it had.
-pub spec fn Shard.can_follow(self, before: Shard) -> Bool {
+// again, and while the shard is moving it has as many confirmed copies as it had on working
+// machines. It gives one of those up only if it's short neither before nor after.
+pub spec fn Shard.can_follow(self, before: Shard, dead: [Name]) -> Bool {
   opaque
   (self == before or @revision > before.revision)
     and (every move in @moves { before.moves.has(move) or move.ticket > before.revision })
-    and (@moves.is_empty() or @confirmed().size >= before.confirmed().size)
+    and (@moves.is_empty() or @confirmed().size >= before.surviving(dead).size)
+    and (min(before.surviving(dead).size, @confirmed().size) >= @planned().size
+      or every machine in before.confirmed() { @confirmed().has(machine) or dead.has(machine) })
+}
+
+// **A shard is lost just when its last copies die, and then it stays lost.**
+pub spec fn Shard.records_loss_of(self, before: Shard, dead: [Name]) -> Bool {
+  opaque
+  if before.confirmed().size > 0 and every machine in before.confirmed() { dead.has(machine) } {
+    is_permutation(@lost_from, before.confirmed())
+  } else {
+    @lost_from == before.lost_from
+  }
 }
 
 // It has just these owners. Those that it had before are undisturbed, and if that's all of them,
-// nothing has changed.
-pub spec fn Shard.is_reassigned(self, before: Shard, owners: [Name]) -> Bool {
+// there's no new move, and nothing has changed unless it had a copy on a dead machine.
+pub spec fn Shard.is_reassigned(self, before: Shard, owners: [Name], dead: [Name]) -> Bool {
   opaque
   @is_owned_by(owners)
     and (every machine in before.settled { @settled.has(machine) or not owners.has(machine) })
     and (every move in before.moves { @moves.has(move) or not owners.has(move.machine) })
-    and (self == before or not before.is_owned_by(owners))
+    and (not before.is_owned_by(owners)
+      or ((every move in @moves { before.moves.has(move) })
+        and (self == before or any machine in before.confirmed() { dead.has(machine) })))
 }
 
 // **Removing a machine moves only the copies that it held.** On the machines that are still in the
 // layout, each confirmed copy stays, and each move goes on with its ticket. A shard that lost no
-// owner doesn't change at all.
+// owner gets no new move, and doesn't change at all unless it had a copy on a dead machine.
 pub spec fn Shard.spares_the_rest_of(self, before: Shard, layout: Layout) -> Bool {
   opaque
   (every machine in before.settled {
@@ -74,8 +97,26 @@ pub spec fn Shard.spares_the_rest_of(self, before: Shard, layout: Layout) -> Boo
     and (every move in before.moves {
       @moves.has(move) or not placement.has_machine(layout, move.machine)
     })
-    and (self == before
-      or any owner in before.planned() { not placement.has_machine(layout, owner) })
+    and ((any owner in before.planned() { not placement.has_machine(layout, owner) })
+      or ((every move in @moves { before.moves.has(move) })
+        and (self == before or any machine in before.confirmed() { layout.dead.has(machine) })))
+}
+
+// **A move never costs a copy, and a short shard gives up none on a working machine.**
+pub spec fn Shard.keeps_copies_of(self, before: Shard, dead: [Name], copies: Int) -> Bool {
+  opaque
+  @confirmed().size >= min(before.surviving(dead).size, copies)
+    and (min(before.surviving(dead).size, @confirmed().size) >= copies
+      or every machine in before.confirmed() { @confirmed().has(machine) or dead.has(machine) })
+}
+
+// All that a new layout does to a shard, if `owners` is its plan.
+pub spec fn Shard.has_taken_up(self, before: Shard, layout: Layout, owners: [Name]) -> Bool {
+  @is_reassigned(before, owners, layout.dead)
+    and @can_follow(before, layout.dead)
+    and @keeps_copies_of(before, layout.dead, layout.copies)
+    and @records_loss_of(before, layout.dead)
+    and @follows(layout)
 }
 
 pub fn Shard.new() -> Shard {
@@ -89,7 +130,13 @@ pub fn Shard.is_lost(self) -> Bool { not @lost_from.is_empty() }
 
 // Whether it has fewer confirmed copies than owners, of which there's one for each copy that the
 // layout asks for.
-pub fn Shard.is_short(self) -> Bool { @leaving.size < @moves.size }
+pub fn Shard.is_short(self) -> Bool {
+  claim every layout: Layout {
+    if @follows(layout) { result == (@confirmed().size < layout.copies) }
+  }
+
+  @leaving.size < @moves.size
+}
 
 // The machines whose copies are confirmed.
 pub fn Shard.readers(self) -> List<Name> {
@@ -119,28 +166,37 @@ pub fn Shard.owners(self) -> List<Name> {
 // Forgets the copies on `dead` machines, plans a move to each of `owners` that has no confirmed
 // copy, and cancels any other move.
 pub fn Shard.assign(edit self, owners: [Name], dead: Set<Name> = Set()) {
+  spec are_working = every owner in owners { not dead.has(owner) }
+
   claim every machine in @owners() { owners.has(machine) }
   claim every owner in owners {
     @settled.has(owner) or any move in @moves { move.machine == owner }
   }
 
   claim @is_owned_by(owners)
-  claim if (old self).is_consistent() { @is_reassigned(old self, owners) }
+  claim if (old self).is_consistent() and are_working {
+    @is_reassigned(old self, owners, dead.keys())
+  }
+
   claim if (old self).is_consistent() and owners.all_distinct(owner => owner) { @is_consistent() }
 
   // **No reads without a confirmation.**
-  claim every machine in @readers() { (old self).readers().has(machine) }
+  claim every machine in @readers() { (old self).readers().has(machine) and not dead.has(machine) }
 
   // **No copy is given up early.**
   claim every machine in (old self).readers() {
-    @readers().has(machine) or every owner in owners { @readers().has(owner) }
+    @readers().has(machine) or dead.has(machine) or every owner in owners { @readers().has(owner) }
   }
 
   // **A ticket is never used again.** Each move is one that was under way, or has a later ticket
   // than any that was ever given out.
   claim every move in @moves { (old @moves).has(move) or move.ticket > old @revision }
   claim self == old self or @revision > old @revision
-  claim @can_follow(old self)
+  claim if owners.all_distinct(owner => owner) and (old self).is_consistent() {
+    @can_follow(old self, dead.keys())
+  }
+
+  claim @records_loss_of(old self, dead.keys())
 
   current = @owners()
   held = @readers()
@@ -149,13 +205,65 @@ pub fn Shard.assign(edit self, owners: [Name], dead: Set<Name> = Set()) {
   if has_same_owners and not held.any(reader => dead.has(reader)) { return }
 
   readers = held.filter(reader => not dead.has(reader))
+  prove readers == @surviving(dead.keys())
+  prove readers.is_empty() == every machine in held { dead.has(machine) }
+  prove if @is_consistent() { held.all_distinct(machine => machine) }
+  prove if @is_consistent() { readers.all_distinct(machine => machine) }
+  prove if @is_consistent() {
+    every move in @moves { not readers.has(move.machine) }
+  }
+
+  prove if @is_consistent() { @unconfirmed().all_distinct(machine => machine) }
+  prove if are_working {
+    every machine in @settled { readers.has(machine) or not owners.has(machine) }
+  }
+
+  // If the owners are the same, each one that lacks a copy had a move already.
+  prove if are_working and @is_owned_by(owners) {
+    every owner in owners { readers.has(owner) or @unconfirmed().has(owner) }
+  }
+
+  @replan(readers, owners)
+  if readers.is_empty() and not held.is_empty() { @lost_from = held.sorted() }
+}
+
+// Starts the next revision, from just the confirmed copies in `readers`.
+fn Shard.replan(edit self, readers: [Name], owners: [Name]) {
+  proved require @lost_from.is_empty() or readers.is_empty()
+  claim @revision == old @revision + 1 and @lost_from == old @lost_from
+  claim every machine: Name {
+    @settled.has(machine) == (readers.has(machine) and owners.has(machine))
+  }
+
+  claim every machine: Name {
+    @unconfirmed().has(machine) == (owners.has(machine) and not readers.has(machine))
+  }
+
+  claim every machine in @confirmed() { readers.has(machine) }
+  claim if @moves.is_empty() {
+    @confirmed().size == @planned().size <= readers.size
+  } else {
+    @confirmed().size == readers.size and every machine in readers { @confirmed().has(machine) }
+  }
+
+  claim every move in @moves {
+    if (old self).unconfirmed().has(move.machine) {
+      (old @moves).has(move)
+    } else {
+      move.ticket == @revision
+    }
+  }
+
+  claim if readers.all_distinct(reader => reader) and owners.all_distinct(owner => owner) {
+    @is_consistent()
+  }
+
   revision = @revision + 1
   moves = owners.filter(owner => not readers.has(owner)).map(owner => @move_to(owner, revision))
   @revision = revision
   @settled = readers.filter(reader => owners.has(reader))
   @leaving = if moves.is_empty() { [] } else { readers.filter(reader => not owners.has(reader)) }
   @moves = moves
-  if readers.is_empty() and not held.is_empty() { @lost_from = held.sorted() }
 
   // While any copy is on its way, the readers are only split into two lists.
   prove readers.count(reader => owners.has(reader))
@@ -163,13 +271,13 @@ pub fn Shard.assign(edit self, owners: [Name], dead: Set<Name> = Set()) {
     == readers.size
   prove @moves.is_empty() or @confirmed().size == readers.size
   prove @unconfirmed() == owners.filter(owner => not readers.has(owner))
-  prove if (old self).is_consistent() { readers.all_distinct(machine => machine) }
-  prove if (old self).is_consistent() { @confirmed().all_distinct(machine => machine) }
+  prove if readers.all_distinct(reader => reader) { @confirmed().all_distinct(machine => machine) }
 }
 
 // A move that's under way keeps its ticket, since its machine hasn't missed any writes.
 fn Shard.move_to(self, machine: Name, new_ticket: Size) -> Move {
   claim result.machine == machine
+  claim if @unconfirmed().has(machine) { @moves.has(result) } else { result.ticket == new_ticket }
 
   @moves.first_where(move => move.machine == machine) else Move { machine, ticket: new_ticket }
 }
@@ -179,13 +287,15 @@ fn Shard.move_to(self, machine: Name, new_ticket: Size) -> Move {
 pub fn Shard.confirm(edit self, move: Move, rack_of: fn(Name) -> Name) {
   spec is_under_way = (old @moves).has(move)
 
+  require not @is_lost()
   claim if not is_under_way { self == old self }
   claim if is_under_way { @readers().has(move.machine) and @revision > old @revision }
   claim every machine: Name { @owners().has(machine) == (old self).owners().has(machine) }
   claim every other in @moves { (old @moves).has(other) }
   claim @is_owned_by((old self).planned())
   claim if (old self).is_consistent() { @is_consistent() }
-  claim @can_follow(old self)
+  claim @can_follow(old self, [])
+  claim @lost_from == old @lost_from
 
   // **No reads without a confirmation.**
   claim every machine in @readers() { (old self).readers().has(machine) or machine == move.machine }
@@ -208,9 +318,17 @@ pub fn Shard.confirm(edit self, move: Move, rack_of: fn(Name) -> Name) {
 // from before the loss, so their moves start again with a new ticket.
 pub fn Shard.recover(edit self, machine: Name) {
   require @is_lost()
+  claim not @is_lost() and @revision == old @revision + 1
+  claim every move in @moves { move.ticket == @revision }
+  claim @confirmed() == [machine]
+  claim @is_owned_by((old self).planned())
+  claim if (old self).is_consistent() and not (old @moves).is_empty() { @is_consistent() }
+  claim @can_follow(old self, [])
 
   revision = @revision + 1
-  if @arriving().has(machine) { @settled.push(machine) } else { @leaving.push(machine) }
+  is_owner = @arriving().has(machine)
+  @settled = if is_owner { [machine] } else { [] }
+  @leaving = if is_owner { [] } else { [machine] }
   @moves =
     @moves.filter(move => move.machine != machine).map(move => Move { ..move, ticket: revision })
   @revision = revision
@@ -228,10 +346,11 @@ fn least_needed(leaving: [Name], settled: [Name], rack_of: fn(Name) -> Name) -> 
 }
 
 // A shard follows a layout if its owners do, in whatever order it lists them.
-pub proof fn follows_like_its_owners(shard: Shard, layout: Layout, owners: [Name]) {
+proof fn follows_like_its_owners(shard: Shard, layout: Layout, owners: [Name]) {
   claim if shard.is_consistent()
       and placement.is_even(layout, owners)
-      and shard.is_owned_by(owners) {
+      and shard.is_owned_by(owners)
+      and (every machine in shard.confirmed() { not layout.dead.has(machine) }) {
     shard.follows(layout)
   } by {
     placement.order_is_ignored(layout, owners, shard.planned())
@@ -247,7 +366,8 @@ pub proof fn only_removed_copies_move(
   held: [Name],
   owners: [Name],
 ) {
-  require was.follows(previous), is_permutation(was.planned(), held), now.is_reassigned(was, owners)
+  require was.follows(previous), is_permutation(was.planned(), held)
+  require now.is_reassigned(was, owners, layout.dead)
   require layout.copies == previous.copies, placement.is_even(layout, owners)
   require if placement.is_even(previous, held) { placement.keeps_the_rest(layout, held, owners) }
   claim now.spares_the_rest_of(was, layout)
@@ -259,10 +379,45 @@ pub proof fn only_removed_copies_move(
 }
 
 // A shard that has stopped moving has a confirmed copy on each of its owners.
-pub proof fn copies_are_kept(was: Shard, now: Shard, layout: Layout) {
-  claim if now.can_follow(was) and now.follows(layout) {
-    now.confirmed().size >= min(was.confirmed().size, layout.copies)
+proof fn copies_are_kept(was: Shard, now: Shard, dead: [Name], layout: Layout) {
+  claim if now.can_follow(was, dead) and now.follows(layout) {
+    now.keeps_copies_of(was, dead, layout.copies)
   }
+}
+
+// From what `assign` claims. `dead` is the layout's list, in any order.
+pub proof fn takes_up(was: Shard, now: Shard, layout: Layout, owners: [Name], dead: [Name]) {
+  require every name: Name { dead.has(name) == layout.dead.has(name) }
+  claim if now.is_consistent()
+      and placement.is_even(layout, owners)
+      and now.is_reassigned(was, owners, dead)
+      and now.can_follow(was, dead)
+      and now.records_loss_of(was, dead)
+      and (every machine in now.confirmed() { not dead.has(machine) }) {
+    now.has_taken_up(was, layout, owners)
+  }
+
+  filter_same(was.confirmed(), name => not dead.has(name), name => not layout.dead.has(name))
+
+  follows_like_its_owners(now, layout, owners)
+  copies_are_kept(was, now, layout.dead, layout)
+}
+
+// From what `confirm` and `recover` claim. The new copy is on a machine that isn't dead.
+pub proof fn gains_a_copy(was: Shard, now: Shard, layout: Layout) {
+  claim if was.follows(layout)
+      and now.is_consistent()
+      and now.is_owned_by(was.planned())
+      and now.can_follow(was, [])
+      and (every machine in now.confirmed() {
+        was.confirmed().has(machine) or was.planned().has(machine) or not layout.dead.has(machine)
+      }) {
+    now.follows(layout) and now.keeps_copies_of(was, [], layout.copies)
+  }
+
+  placement.dead_machines_are_out(layout)
+  follows_like_its_owners(now, layout, was.planned())
+  copies_are_kept(was, now, [], layout)
 }
 
 // Once a shard has stopped moving, it's the copies that are read from that are evenly spread.

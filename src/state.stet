@@ -7,7 +7,7 @@ import ./layout { Layout, Name }
 import ./placement
 import ./planner { Plan }
 import ./protocol { Rejection }
-import ./shard { copies_are_kept, follows_like_its_owners, Move, only_removed_copies_move, Shard }
+import ./shard { gains_a_copy, Move, only_removed_copies_move, Shard, takes_up }
 import ./signatures { SignedMove, SignedRecovery }
 
 // Finds shards by the machines that are in them, and by whether they're short.
@@ -93,6 +93,7 @@ pub State is saved_state.Stored {
       proved require if before.is_valid() { after.is_valid() }
       proved require if before.is_valid() { after.moves_only_removed_copies(before) }
       proved require if before.is_valid() { after.keeps_copies_of(before) }
+      proved require if before.is_valid() { after.records_losses_since(before) }
       proof counts_its_shards(before)
       proof counts_its_shards(after)
       proved require if before.is_valid() { same_count }
@@ -101,7 +102,7 @@ pub State is saved_state.Stored {
 }
 
 // What's true of every state that's saved: it has each of its layout's shards and no others, and
-// each is evenly spread over that layout's racks.
+// each is evenly spread over that layout's racks, with no copy on a dead machine.
 pub spec fn State.is_valid(self) -> Bool {
   every number: Int {
     if @layouts.row(@layout_number) is some(layout) and 0 <= number < layout.shards {
@@ -144,15 +145,39 @@ pub spec fn State.moves_only_removed_copies(self, before: State) -> Bool {
   }
 }
 
-// **A move never costs a copy.** No shard's confirmed copies fall in number, except to the number
-// that the layout asks for. Nor does a revision go back, or a ticket return.
+// The machines whose copies a change may forget. Only a new layout has any.
+spec fn State.dead_since(self, before: State) -> [Name] {
+  if @layout_number != before.layout_number and @layouts.row(@layout_number) is some(layout) {
+    layout.dead
+  } else {
+    []
+  }
+}
+
+// **A move never costs a copy.** No shard's confirmed copies on working machines fall in number,
+// except to the number that the layout asks for, and a short shard keeps every one. Nor does a
+// revision go back, or a ticket return.
 pub spec fn State.keeps_copies_of(self, before: State) -> Bool {
   every number: Int {
     if before.shards.row(number) is some(was) {
       @shards.row(number) is some(now)
-        and now.can_follow(was)
+        and now.can_follow(was, @dead_since(before))
         and @layouts.row(@layout_number) is some(layout)
-        and now.confirmed().size >= min(was.confirmed().size, layout.copies)
+        and now.keeps_copies_of(was, @dead_since(before), layout.copies)
+    }
+  }
+}
+
+// A shard is lost just when its last copies die, and no layout ends that. What's left is the change
+// that `recover` makes, since `confirm` claims to leave every loss as it is.
+pub spec fn State.records_losses_since(self, before: State) -> Bool {
+  every number: Int {
+    if @shards.row(number) is some(now) {
+      was = before.shards.row(number) else Shard()
+      now.records_loss_of(was, @dead_since(before))
+        or (@layout_number == before.layout_number
+          and was.lost_from.size > 0
+          and now.confirmed().size == 1)
     }
   }
 }
@@ -221,8 +246,12 @@ spec fn State.planned(self, number: Int) -> [Name] {
   if @shards.row(number) is some(shard) { shard.planned() } else { [] }
 }
 
+spec fn State.lost_from(self, number: Int) -> [Name] {
+  if @shards.row(number) is some(shard) { shard.lost_from } else { [] }
+}
+
 spec fn State.is_under_way(self, number: Int, move: Move) -> Bool {
-  @shards.row(number) is some(shard) and shard.moves.has(move)
+  @shards.row(number) is some(shard) and shard.moves.has(move) and shard.lost_from.is_empty()
 }
 
 // Puts a plan's layout in force.
@@ -234,6 +263,7 @@ pub fn State.adopt(edit self, plan: Plan) {
   }
 
   claim if (old self).is_valid() { @moves_only_removed_copies(old self) }
+  claim if (old self).is_valid() { @records_losses_since(old self) }
 
   if not @is_start_of(plan) { panic("only one layout is planned at a time") }
 
@@ -254,7 +284,7 @@ pub fn State.adopt(edit self, plan: Plan) {
       prove identical(plan.previous, some(previous))
       prove was.follows(previous)
       prove is_permutation(was.planned(), plan.previous_owners[number])
-      prove now.is_reassigned(was, plan.owners[number])
+      prove now.is_reassigned(was, plan.owners[number], plan.layout.dead)
       only_removed_copies_move(
         was,
         now,
@@ -296,9 +326,7 @@ pub fn State.apply_layout(edit self, layout: Layout, plan: [List<Name>]) {
   claim every number: Int {
     if 0 <= number < plan.size {
       (@shards.row(number) is some(shard)
-          and shard.is_reassigned((old @shards).row(number) else Shard(), plan[number])
-          and shard.can_follow((old @shards).row(number) else Shard())
-          and shard.follows(layout))
+          and shard.has_taken_up((old @shards).row(number) else Shard(), layout, plan[number]))
         or not is_good
     } else {
       @shards.row(number) == (old @shards).row(number)
@@ -319,9 +347,7 @@ pub fn State.apply_layout(edit self, layout: Layout, plan: [List<Name>]) {
     invariant every other: Int {
       if 0 <= other < number {
         (@shards.row(other) is some(done)
-            and done.is_reassigned((old @shards).row(other) else Shard(), plan[other])
-            and done.can_follow((old @shards).row(other) else Shard())
-            and done.follows(layout))
+            and done.has_taken_up((old @shards).row(other) else Shard(), layout, plan[other]))
           or not is_good
       } else {
         @shards.row(other) == (old @shards).row(other)
@@ -338,8 +364,15 @@ pub fn State.apply_layout(edit self, layout: Layout, plan: [List<Name>]) {
 
     var shard = @shards.get(number) else Shard()
     revision = shard.revision
+    spec was = shard
+    proof placement.dead_machines_are_out(layout)
     shard.assign(owners, dead)
-    proof follows_like_its_owners(shard, layout, owners)
+    prove every machine in shard.confirmed() {
+      was.confirmed().has(machine) and not dead.has(machine)
+    }
+
+    prove every machine in shard.confirmed() { not dead.keys().has(machine) }
+    proof takes_up(was, shard, layout, owners, dead.keys())
     if shard.revision != revision { @shards.put(number, shard) }
   }
 }
@@ -356,6 +389,8 @@ pub fn State.confirm(edit self, signed: SignedMove) fails Rejection {
     }
   }
 
+  claim (fails Rejection.lost) == ((old self).lost_from(signed.shard).size > 0)
+  claim every number: Int { @lost_from(number) == (old self).lost_from(number) }
   claim succeeds == (is_under_way or (old self).confirmed(signed.shard).has(signed.move.machine))
   claim if succeeds { @confirmed(signed.shard).has(signed.move.machine) }
   claim if not is_under_way { identical(self, old self) }
@@ -366,6 +401,7 @@ pub fn State.confirm(edit self, signed: SignedMove) fails Rejection {
   }
 
   claim if (old self).is_valid() { @is_valid() and @keeps_copies_of(old self) }
+  claim if (old self).is_valid() { @records_losses_since(old self) }
 
   var shard = @shard(signed.shard)
   if shard.is_lost() { fail :lost }
@@ -373,21 +409,51 @@ pub fn State.confirm(edit self, signed: SignedMove) fails Rejection {
   if not shard.moves.has(signed.move) { fail :stale }
   spec was = shard
   shard.confirm(signed.move, machine => @rack_of(machine))
-  proof if @layouts.row(@layout_number) is some(layout) {
-    follows_like_its_owners(shard, layout, was.planned())
-    copies_are_kept(was, shard, layout)
-  }
+  proof if @layouts.row(@layout_number) is some(layout) { gains_a_copy(was, shard, layout) }
 
   @shards.put(signed.shard, shard)
 }
 
 // Like `confirm`, this succeeds if the machine's copy is confirmed afterward.
 pub fn State.recover(edit self, signed: SignedRecovery) fails Rejection {
+  spec is_working = (old @racks).row(signed.machine) is not none
+    and not ((old @layouts).row(old @layout_number) is some(layout)
+      and layout.dead.has(signed.machine))
+  spec is_confirmed = (old self).confirmed(signed.shard).has(signed.machine)
+  spec is_due = is_working
+    and (old self).lost_from(signed.shard).size > 0
+    and (old @shards).row(signed.shard)?.revision == signed.revision
+
+  // **Only the shard that was signed for is recovered,** and only at its present revision.
+  claim succeeds == (is_due or (is_working and is_confirmed))
+  claim if not is_due { identical(self, old self) }
+  claim every number: Int {
+    number == signed.shard or @shards.row(number) == (old @shards).row(number)
+  }
+
+  claim if is_due {
+    @shards.row(signed.shard) is some(now)
+      and now.confirmed() == [signed.machine]
+      and now.lost_from.is_empty()
+      and now.revision == signed.revision + 1
+      and every move in now.moves { move.ticket == now.revision }
+  }
+
+  claim every machine: Name {
+    @planned(signed.shard).has(machine) == (old self).planned(signed.shard).has(machine)
+  }
+
+  claim if (old self).is_valid() { @is_valid() and @keeps_copies_of(old self) }
+  claim if (old self).is_valid() { @records_losses_since(old self) }
+
   var shard = @shard(signed.shard)
   if not @knows(signed.machine) { fail :unknown_machine }
   if @is_dead(signed.machine) { fail :dead_machine }
   if shard.readers().has(signed.machine) { return }
   if not shard.is_lost() or signed.revision != shard.revision { fail :stale }
+  spec was = shard
   shard.recover(signed.machine)
+  proof if @layouts.row(@layout_number) is some(layout) { gains_a_copy(was, shard, layout) }
+
   @shards.put(signed.shard, shard)
 }
