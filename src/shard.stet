@@ -378,13 +378,6 @@ pub proof fn only_removed_copies_move(
   }
 }
 
-// A shard that has stopped moving has a confirmed copy on each of its owners.
-proof fn copies_are_kept(was: Shard, now: Shard, dead: [Name], layout: Layout) {
-  claim if now.can_follow(was, dead) and now.follows(layout) {
-    now.keeps_copies_of(was, dead, layout.copies)
-  }
-}
-
 // From what `assign` claims. `dead` is the layout's list, in any order.
 pub proof fn takes_up(was: Shard, now: Shard, layout: Layout, owners: [Name], dead: [Name]) {
   require every name: Name { dead.has(name) == layout.dead.has(name) }
@@ -400,7 +393,6 @@ pub proof fn takes_up(was: Shard, now: Shard, layout: Layout, owners: [Name], de
   filter_same(was.confirmed(), name => not dead.has(name), name => not layout.dead.has(name))
 
   follows_like_its_owners(now, layout, owners)
-  copies_are_kept(was, now, layout.dead, layout)
 }
 
 // From what `confirm` and `recover` claim. The new copy is on a machine that isn't dead.
@@ -415,9 +407,7 @@ pub proof fn gains_a_copy(was: Shard, now: Shard, layout: Layout) {
     now.follows(layout) and now.keeps_copies_of(was, [], layout.copies)
   }
 
-  placement.dead_machines_are_out(layout)
   follows_like_its_owners(now, layout, was.planned())
-  copies_are_kept(was, now, [], layout)
 }
 
 // Once a shard has stopped moving, it's the copies that are read from that are evenly spread.
