@@ -37,6 +37,29 @@ kill %%; wait
 tmp/main --listen 127.0.0.1:7000 --layout layout.json --data data &  # A restart
 sleep 1
 ask LOOKUP user:42    # 1 OK shard 2 revision 5 read bee,elk write bee,elk
+
+cat > layout.json <<'END'
+{"shards": 4, "copies": 2, "dead": ["bee"], "machines": [
+  {"name": "elk", "rack": "east", "capacity": 200},
+  {"name": "cod", "rack": "west", "capacity": 100}
+]}
+END
+sleep 3               # Bee has died
+ask LOOKUP user:42    # 1 OK shard 2 revision 6 read elk write elk,cod
+ask HEALTH            # 1 OK short 2 lost 0
+
+sed -i 's/elk/fox/; s/"bee"/"bee", "elk"/' layout.json
+sleep 3               # So has elk, before cod could copy from it
+ask LOOKUP user:42    # 1 ERR lost
+ask SHORT 2           # 1 OK end, then the lines "2 lost 7 elk" and "3 1"
+
+sed -i 's/, "elk"//' layout.json
+sleep 3               # Elk is back, and its disk has shard 2
+ask RECOVER 2 elk 7 $(sign RECOVER 2 elk 7)
+ask LOOKUP user:42    # 1 OK shard 2 revision 8 read elk write elk,cod,fox
+confirm_all
+ask LOOKUP user:42    # 1 OK shard 2 revision 10 read cod,fox write cod,fox
+ask HEALTH            # 1 OK short 1 lost 1, until shard 0 is recovered too
 kill %%
 ```
 
@@ -46,7 +69,16 @@ The placement is saved in the `--data` folder, and can't be worked out again fro
 - **Give `--new-cluster` only on the first start, when no machine holds any data yet.** A folder has a placement once a layout has been saved in it, even if nothing is confirmed. The server exits with 2 if there's no placement and the option is left out, as with a mistyped path or an unmounted disk, or if there's a placement and the option is given. If a first start fails or is killed before the layout is saved, run the same command again. With or without the option, the server exits with 3 if the data is in use, and with 4 if it's damaged. You don't need `DATA_THERE=1`, though the first start's log suggests it.
 - **A backup is only good until the placement next changes.** The server can't tell an older one, or a log that was cleanly cut short, from current data. With either, it sends reads to machines that may have given up their copies, and gives out tickets again. If you have to start from one, change `CONFIRM_SECRET` and check it against the machines first.
 
-A layout has up to 16,384 shards, 7 copies and 4,096 machines, with at least one machine for each copy. The number of shards can never change. A capacity is from 1 to 10^12, in any unit. A name is up to 63 letters, digits and `.:-_`, so it can be an address. At those limits, most changes take 1 to 3 s. The slowest found, which replaces every machine of a single rack while moves are under way, takes about 8 s and 200 MB.
+A layout has up to 16,384 shards, 7 copies and 4,096 machines, with at least one machine for each copy. The number of shards can never change. A capacity is from 1 to 10^12, in any unit. A name is up to 63 letters, digits and `.:-_`, so it can be an address. At those limits, most changes take 1 to 3 s. The slowest found, which replaces every machine of a single rack while moves are under way, takes about 8 s and 200 MB. Losing every shard at once takes about 4 s and 220 MB.
+
+## Dead machines and lost shards
+A machine that's only taken out of `machines` is taken to be working, and drains. If it has died, put its name in the optional list `dead` too. That has up to 4,096 names, each once, none in `machines`, and all from layouts that were applied earlier.
+- **Once the layout is applied, a dead machine's copies are forgotten,** and it's no destination of any shard. A change to `dead` alone plans no moves, and changes no tickets.
+- **Taking a name off the list brings no copy back,** since the machine has missed writes. Put back in `machines`, it's an empty machine, so a wiped one can keep its name. See in `STATUS` that the layout with its death was applied before you take it off.
+- **A shard is short** if it has fewer confirmed copies than the layout asks for, and **lost** if its last ones were declared dead. A lost shard has no destinations. Its moves wait, so `MOVES` leaves them out, though `STATUS` counts them.
+- **Only `RECOVER` ends a loss.** It says that a machine now has the shard's data, from its old disk, from a backup, or empty by your choice. That can be any machine that has been in a layout and isn't on the list. It becomes the only confirmed copy, and drains if it isn't an owner. The revision goes up by one, and is the new ticket of every remaining move.
+
+A data folder from before `dead` existed opens as it is. An older build refuses one in which a machine is dead or a shard is lost.
 
 ## The protocol
 A request is one datagram of up to 4,096 bytes: `ID COMMAND ARGUMENT…`. The ID is up to 32 printable ASCII characters, and begins the reply. **Pad each request with spaces to 500 bytes.** A reply is never more than three times the size of its request, so that a forged sender can't use the server for a flood. If no reply comes, send the request again, which is always safe.
@@ -57,49 +89,56 @@ A request is one datagram of up to 4,096 bytes: `ID COMMAND ARGUMENT…`. The ID
 | `SHARD n` | The same, for a shard's number |
 | `MOVES machine n` | `OK end` or `OK next N`, and then a line `SHARD MACHINE TICKET` for each move to that machine, from shard `n` on. `*` is every machine. After `next`, ask again from `N` |
 | `CONFIRM shard machine ticket signature` | `OK`, once it's on disk |
+| `RECOVER shard machine revision signature` | `OK`, once it's on disk, or if the shard isn't lost and that machine's copy is confirmed |
 | `STATUS` | `OK layout L shards S copies C machines M moving N`, where `N` counts shards |
 | `STATUS machine` | `OK confirmed N arriving N`. A removed machine can be turned off once both are 0 |
+| `HEALTH` | `OK short N lost N`. The short shards include the lost and `not_ready` ones. It costs about as much as a lookup |
+| `SHORT n` | The short shards from `n` on, in pages like those of `MOVES`. A line is `SHARD COPIES`, counting confirmed copies, or `SHARD lost REVISION a,b`, naming the machines that it was last read from |
 
-A key is percent-encoded, so write a space as `%20`, `%` as `%25`, and likewise any control byte. Its shard is the first 8 bytes of its SHA-256, as a big-endian number, modulo the number of shards. A signature is the HMAC-SHA-256, in hex, of `CONFIRM shard machine ticket` under `CONFIRM_SECRET`, which needs at least 16 bytes and should differ for each cluster.
+A key is percent-encoded, so write a space as `%20`, `%` as `%25`, and likewise any control byte. Its shard is the first 8 bytes of its SHA-256, as a big-endian number, modulo the number of shards. A signature is the HMAC-SHA-256, in hex, of `CONFIRM shard machine ticket` or `RECOVER shard machine revision` under `CONFIRM_SECRET`, which needs at least 16 bytes and should differ for each cluster.
 
-An error is `ERR` and one of these: `bad_request`, `too_short` (pad the request), `unknown_shard`, `unknown_machine`, `not_ready` (the shard has no confirmed copy yet), `bad_signature`, `stale` (that move was canceled) or `try_again` (the confirmation may not have been saved). A datagram without an ID and a command gets no reply.
+An error is `ERR` and one of these: `bad_request`, `too_short` (pad the request), `unknown_shard`, `unknown_machine`, `dead_machine`, `not_ready` (the shard has no confirmed copy yet), `lost` (to `LOOKUP`, `SHARD` or `CONFIRM`), `bad_signature`, `stale` (that move was canceled, or the shard isn't lost at that revision) or `try_again` (the confirmation or recovery may not have been saved). A datagram without an ID and a command gets no reply.
 
 **A client** reads from any read destination, and writes to every write destination. A shard's revision goes up whenever either list changes.
 
 **A storage machine** polls `MOVES` for its name. For each move it copies the shard from a read destination, and then confirms. If the shard is `not_ready`, there's nothing to copy. Before it copies, it should have the sources refuse writes that carry a revision below the ticket, since those clients don't know about the new copy. It can delete a shard once it's no longer a write destination.
 
+**But a storage machine must keep whatever it has of a lost shard,** even part of a copy, and even if it was declared dead, since that may be all there is to recover from. So it should delete only after an `OK` to `SHARD` that leaves it out, and never because a move has gone from `MOVES`. A move with a new ticket has to be copied afresh, whatever the machine still has.
+
 ## How sure this is
-**Proved of everything that's saved,** for any series of layouts and confirmations (`State.rules` in src/state.stet):
+**Proved of everything that's saved,** for any series of layouts, confirmations and recoveries (`State.rules` in src/state.stet):
 - **Racks.** Each shard's owners, which are the machines that hold it once its moves are confirmed, are different machines of the layout, one for each copy. They're in different racks if there are enough, and otherwise as evenly spread as the racks' sizes allow. A shard with no moves is read from just its owners.
-- **Reads.** A copy becomes readable only by a signed confirmation of that shard and machine, with the ticket of its current move. A later move never gets an old ticket, and any change to a shard raises its revision.
-- **Removals.** If a layout removes machines and changes nothing else, the other owners keep their confirmed copies, their moves keep their tickets, and a shard that lost no owner doesn't change at all.
-- **Copies.** A shard's number of confirmed copies never falls while it's still moving, and afterward it's the number that the layout asks for.
+- **Reads.** A copy becomes readable only by a signed confirmation of that shard and machine, with the ticket of its current move, or by a signed recovery of that shard and machine, at the revision that it has while it's lost. A later move never gets an old ticket, and any change to a shard raises its revision.
+- **Removals.** If a layout removes machines and changes nothing else but `dead`, the other owners keep their confirmed copies, and their moves keep their tickets. A shard that lost no owner gets no new move, and doesn't change at all unless it had a copy on a dead machine.
+- **Copies.** A shard's number of confirmed copies on working machines never falls while it's still moving, and afterward it's the number that the layout asks for. A short shard gives up none of them.
+- **Deaths.** No shard has a confirmed copy on a dead machine, or a move to one.
+- **Losses.** A shard becomes lost exactly when all its confirmed copies are declared dead, and it records those machines. No layout or confirmation ends that. A recovery leaves just one confirmed copy, and gives every remaining move the new revision as its ticket.
 - **Keys.** The number of shards never changes, so a key keeps its shard.
 
 These hold of a data folder that began empty, and was never lost, cut short or replaced by a backup. They aren't checked again when one is loaded, and they take the store's word that it saves and reads back what it's given.
 
 **Proved of every start** (src/main.stet):
 - A first placement is planned only if that start was given `--new-cluster`. The proof rests on a check before every plan.
-- No layout or confirmation is saved, and no request is answered, unless the server found a placement and wasn't given the option, or found none and was.
+- No layout, confirmation or recovery is saved, and no request is answered, unless the server found a placement and wasn't given the option, or found none and was.
 
 That a good start goes ahead, the exit codes and messages, and that opening the store leaves its placement as it was, whatever fails, are only tested.
 
 **Proved of replies** (src/replies.stet and src/server.stet):
-- An `OK` to `LOOKUP` or `SHARD`, split at its spaces and commas, has the right shard and its saved revision. It reads from exactly the confirmed copies, and writes to exactly those and the ones being made. The code that builds it refuses only a shard that doesn't exist or has no confirmed copy.
-- `CONFIRM` gets `OK` only after the store has reported that the change is saved.
+- An `OK` to `LOOKUP` or `SHARD`, split at its spaces and commas, has the right shard and its saved revision. It reads from exactly the confirmed copies, and writes to exactly those and the ones being made. The code that builds it refuses only a shard that doesn't exist or has no confirmed copy, and as `lost` just when it's lost.
+- `CONFIRM` and `RECOVER` get `OK` only after the store has reported that the change is saved.
 - A reply is at most three times its request's size, and goes only to the sender.
 - The secret is read only to check its length and to check a signature.
 
 These begin after a request has been parsed. That, and that a good request gets its `OK` and not an error or silence, are only tested.
 
-**Checked before every save,** which is refused if one fails: the racks, removals, the number of shards, that owners change only with the layout, that a new layout confirms no copy, and that a new reader was being written to. It's proved that none of those checks ever fails. It's also checked that the layout and the owners are the ones that a plan started from, and only tested that they always are.
+**Checked before every save,** which is refused if one fails: the racks, removals, the number of shards, that owners change only with the layout, that a new layout confirms no copy, and that a new reader was being written to or is a lost shard's one recovered copy. It's proved that none of those checks ever fails. It's also checked that the layout and the owners are the ones that a plan started from, and only tested that they always are.
 
 **Only tested:**
 - That the planner finishes, without a panic. Its proofs are about the plans that it returns. If it panicked, the layout in force would stay, or at startup the server would stop.
 - That placement follows capacity, and that other changes move few copies. They don't always move the fewest.
 - That the confirmed copies stay in different racks during a move.
-- Parsing, reading the layout file, and the replies to `MOVES` and `STATUS`.
+- Parsing, reading the layout file, the replies to `MOVES`, `STATUS`, `HEALTH` and `SHORT`, and which error a refused `RECOVER` gets.
 - That someone without the secret gets the same replies whatever it is.
 - That acknowledged changes survive crashes and disk faults.
 
-src/main.tests runs the whole server against a model of the storage machines, with drawn changes of machines, racks, capacities and copies, late confirmations and restarts. It also draws series of right and wrong starts. src/fairness.tests judges the balance without the planner's code, and test/largest.py runs the built server at its largest size.
+src/main.tests runs the whole server against a model of the storage machines, with drawn changes of machines, racks, capacities and copies, deaths, recoveries, late confirmations and restarts. It also draws series of right and wrong starts. src/fairness.tests judges the balance without the planner's code, and test/largest.py runs the built server at its largest size.
