@@ -192,10 +192,7 @@ pub fn Shard.assign(edit self, owners: [Name], dead: Set<Name> = Set()) {
   // than any that was ever given out.
   claim every move in @moves { (old @moves).has(move) or move.ticket > old @revision }
   claim self == old self or @revision > old @revision
-  claim if owners.all_distinct(owner => owner) and (old self).is_consistent() {
-    @can_follow(old self, dead.keys())
-  }
-
+  claim @can_follow(old self, dead.keys())
   claim @records_loss_of(old self, dead.keys())
 
   current = @owners()
