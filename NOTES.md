@@ -1,7 +1,8 @@
 # Notes
 
 ## Open questions
-None.
+- Should one layout be able to free a name and use it again, as when two machines swap addresses? For now that's a bad layout, and takes a layout for each step. The file that swaps them back would have the same `was` fields as the one that swapped them, so it couldn't be told from that one being read again.
+- A move keeps its ticket through a rename, and a confirmation has only a name and a ticket. So if the new name was another machine's, that one's late confirmation could count for a copy that isn't made. Rule 3 wins, and such a rename is refused until the moves are done. Would you rather that it went ahead, with new tickets?
 
 ## Rules that must always hold
 1. Everyone who asks about a key is told the same shard, whatever happens to the layout.
@@ -17,6 +18,8 @@ None.
 11. A dead machine is never a destination, and a copy that it had is never read again unless it's confirmed or recovered afresh.
 12. A lost shard stays lost, through any layouts, confirmations and crashes, until a holder of the secret recovers it.
 13. A shard that's short never gives up a copy on a working machine.
+14. Renaming a machine moves no data, and costs me no copy. For the other rules, it's the same machine as before.
+15. A rename happens once, however often the file is read or the server is restarted.
 
 ## Other rules
 - The first layout's copies need confirming. A shard has no destinations, even for writes, until its first copy is confirmed.
@@ -25,13 +28,18 @@ None.
 - A removed machine that isn't dead is draining, and is taken to be working, wherever it's listed. It stays a read and write destination of each of its shards until the replacement is confirmed. If the shard has other moves too, it may be listed before another copy, and outlast one.
 - Racks come before capacity. With as many racks as copies, each rack holds every shard, however small it is.
 - With fewer racks than copies, a shard uses every rack, as evenly as their numbers of machines allow. A machine never holds a shard twice.
-- A change that only removes machines may leave the rest uneven, since a machine can't take a shard that it already has. The surplus goes to those that it overfills least for their size, by up to 20% in trials. There's no rebalance command, but any other change to the machines or the copies brings every machine to its exact share, which may move a few copies between machines that it didn't touch.
+- A change that only removes machines may leave the rest uneven, since a machine can't take a shard that it already has. The surplus goes to those that it overfills least for their size, by up to 20% in trials. There's no rebalance command, but any other change to the machines or the copies, apart from a rename, brings every machine to its exact share, which may move a few copies between machines that it didn't touch.
 - For rule 6, a machine also "holds" a copy that was on its way to it.
 - A layout may change while moves are under way. A move that's still wanted keeps its ticket, and the others are canceled. They're planned afresh if that leaves less to copy, counting a move that's under way as half done. So undoing a change before anything is confirmed cancels its moves, unless the undoing only removes machines.
-- A machine is known by its name. One that's removed and put back keeps the confirmed copies that it hadn't yet lost, so declare a wiped machine dead before it's put back, or give it a new name.
+- Unless it has `was`, a machine is known by its name. One that's removed and put back keeps the confirmed copies that it hadn't yet lost, so declare a wiped machine dead before it's put back, or give it a new name without `was`.
 - The order of the machines in the file means nothing, and nor does the order of the dead ones.
 - `dead` plays no part in planning. A layout that changes it is planned just as it would be without that change.
-- A layout raises a shard's revision by one at most, even if it both forgets copies and plans moves.
+- A layout raises a shard's revision by one at most, even if it renames machines, forgets copies and plans moves.
+- A layout's renames come first, and the rest is planned as if the machines had always had their new names. So one that only renames and removes machines comes under rule 6.
+- A removed machine can be renamed, which puts it back with the copies that it still has.
+- A lost shard's line in `SHORT` has the new name, in name order, and once. If that's all that a rename changes in the shard, its revision stays.
+- A `was` that has been applied does nothing more, even if the old name is given to a new machine or declared dead, or the renamed machine is removed and put back. It's a new rename only if the new name has become free again, and replaces the old one in `machines` again.
+- Two machines can't have the same `was`, even if one of those renames was applied long ago.
 - For rule 13, a shard is short by the layout that's being applied. One that asks for fewer copies may give up those that it no longer asks for.
 - A lost shard's revision goes up when a later layout changes its owners, so `RECOVER` needs the one that `SHORT` gives now.
 - While a shard is short, a draining or recovered copy stays even if it shares a rack with a new one.
