@@ -1,5 +1,6 @@
 // Layouts for the tests of several modules.
 import ./layout { CopyCount, Layout, Machine, Name }
+import ./renames { Renames }
 
 // Builds a layout from words such as "a1 a2 b1*3". A machine's rack is the first letter of its
 // name, and its capacity is 1 unless a star gives another.
@@ -36,4 +37,15 @@ pub fn generated_layout(shards: FewShards, copies: CopyCount, drawn: [AnyMachine
 
 pub fn without(layout: Layout, name: Str) -> Layout {
   Layout { ..layout, machines: layout.machines.filter(machine => machine.name != name) }
+}
+
+// Builds renames from words such as "a1>a9", in which the old name comes first.
+pub fn renames_of(pairs: Str) -> Renames {
+  var renames = Renames {}
+  for word in pairs.words() {
+    (old_name, new_name) = word.cut('>')
+    renames.new_names[old_name] = new_name else panic("a rename has two names")
+  }
+
+  renames
 }

@@ -1,8 +1,10 @@
-// Where one shard's copies are, and the only three ways in which that changes: a new layout gives
-// it owners and forgets its dead copies, a machine confirms its copy, or it's recovered once lost.
+// Where one shard's copies are, and the only three ways in which that changes: a new layout renames
+// its machines, gives it owners and forgets its dead copies, a machine confirms its copy, or it's
+// recovered once lost.
 import server/store
 import ./layout { Layout, Name }
 import ./placement
+import ./renames { Renames }
 
 // A copy that a machine has yet to make. The ticket is the revision that planned it, so if the
 // machine loses the shard and gets it back, a confirmation of the earlier move doesn't count.
@@ -163,9 +165,24 @@ pub fn Shard.owners(self) -> List<Name> {
   @settled + @arriving()
 }
 
+// Gives its machines their new names, and returns whether that changed a destination. A layout
+// raises the revision just once, so that's left to `assign`.
+pub fn Shard.rename(edit self, renames: Renames) -> Bool {
+  if @lost_from.any(machine => renames.has(machine)) {
+    // A machine may take the name of another that the shard was lost from.
+    @lost_from = Set.of(@lost_from.map(machine => renames.name_of(machine))).keys().sorted()
+  }
+
+  if not @writers().any(machine => renames.has(machine)) { return false }
+  @settled = @settled.map(machine => renames.name_of(machine))
+  @leaving = @leaving.map(machine => renames.name_of(machine))
+  @moves = @moves.map(move => Move { ..move, machine: renames.name_of(move.machine) })
+  true
+}
+
 // Forgets the copies on `dead` machines, plans a move to each of `owners` that has no confirmed
-// copy, and cancels any other move.
-pub fn Shard.assign(edit self, owners: [Name], dead: Set<Name> = Set()) {
+// copy, and cancels any other move. `is_renamed` is what `rename` returned for the same layout.
+pub fn Shard.assign(edit self, owners: [Name], dead: Set<Name> = Set(), is_renamed: Bool = false) {
   spec are_working = every owner in owners { not dead.has(owner) }
 
   claim every machine in @owners() { owners.has(machine) }
@@ -199,7 +216,10 @@ pub fn Shard.assign(edit self, owners: [Name], dead: Set<Name> = Set()) {
   held = @readers()
   has_same_owners =
     owners.all(owner => current.has(owner)) and current.all(owner => owners.has(owner))
-  if has_same_owners and not held.any(reader => dead.has(reader)) { return }
+  if has_same_owners and not held.any(reader => dead.has(reader)) {
+    if is_renamed { @revision += 1 }
+    return
+  }
 
   readers = held.filter(reader => not dead.has(reader))
   prove readers == @surviving(dead.keys())

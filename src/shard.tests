@@ -1,3 +1,5 @@
+import ./samples { renames_of }
+
 fn names(text: Str) -> List<Name> { text.words().map(word => Name(word)) }
 
 // As in the sample layouts, a machine's rack is the first letter of its name.
@@ -98,4 +100,34 @@ test "a short shard keeps a draining copy until it has enough without it" {
   expect shard.readers() == names("c1 a2 a1")
   shard.finish("b2", 5)
   expect shard.readers() == names("c1 a2 b2")
+}
+
+fn Shard.take_up(edit self, renames: Str, owners: Str, dead: Str = "") {
+  is_renamed = @rename(renames_of(renames))
+  @assign(names(owners), Set.of(names(dead)), is_renamed)
+}
+
+test "renamed machines keep their places and their tickets" {
+  var shard = settled_on("a1 b1")
+  shard.assign(names("b1 c1"))
+  shard.take_up("a1>z1 b1>y1 c1>x1", "x1 y1")
+  expect shard.describe() == "read y1 z1, write y1 z1 x1" and shard.revision == 5
+  expect shard.moves == [Move { machine: "x1", ticket: 4 }]
+}
+
+test "a rename raises the revision once with other changes, and not at all in other shards" {
+  var shard = settled_on("a1 b1")
+  shard.take_up("c1>c9", "a1 b1")
+  expect shard == settled_on("a1 b1")
+  shard.take_up("a1>a9", "a9 c9", dead: "b1")
+  expect shard.describe() == "read a9, write a9 c9" and shard.revision == 4
+}
+
+test "a lost shard remembers its machines by their new names, in order and once each" {
+  var shard = settled_on("a1 b1")
+  shard.assign(names("c1 d1"), Set.of(names("a1 b1")))
+  shard.take_up("a1>z1", "c1 d1")
+  expect shard.lost_from == names("b1 z1") and shard.revision == 4
+  shard.take_up("z1>b1", "c1 d1")
+  expect shard.lost_from == names("b1")
 }
