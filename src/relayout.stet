@@ -6,6 +6,7 @@ import tasks
 import server/rules
 import ./layout { Layout }
 import ./planner { Holding, Plan }
+import ./renames { Renames }
 import ./state { database, State }
 
 // Applies the file whenever it changes, or on SIGHUP, until it's canceled. After a failure, the
@@ -48,15 +49,17 @@ pub fn apply_file(file: Path, may_be_first: Bool = false) {
     fail settings.invalid("--layout", "says that {unknown} is dead, but no layout has had it")
   }
 
+  renames = Renames {}
   number = saved.layout_number + 1
-  holdings = List.filled_by(layout.shards, shard => holding_of(saved, shard))
-  plan = cores.compute(() => Plan(layout, previous, holdings, seed: u64(number)))
+  start = previous.map(before => renames.applied_to(before))
+  holdings = List.filled_by(layout.shards, shard => holding_of(saved, shard, renames))
+  plan = cores.compute(() => Plan(layout, start, holdings, seed: u64(number)))
     else fail error.other("the planning was interrupted")
-  database.change(rules.no_caller(), (state, _) => state.adopt(plan))
+  database.change(rules.no_caller(), (state, _) => state.adopt(plan, renames))
   Log.line("applied layout {number}, and {database.state().moving_count(none)} shards are moving")
 }
 
-fn holding_of(state: State, number: Int) -> Holding {
+fn holding_of(state: State, number: Int, renames: Renames) -> Holding {
   shard = state.shards.get(number) else return Holding {}
-  Holding { owners: shard.owners(), confirmed: shard.readers() }
+  Holding { owners: renames.names_of(shard.owners()), confirmed: renames.names_of(shard.readers()) }
 }

@@ -66,7 +66,8 @@ fn spans_racks(
     and used.size == min(layout.copies, all_racks.size)
 }
 
-// If the new layout only removes machines, whether all the others still own what they did.
+// If the new layout only renames or removes machines, whether all that remain still own what they
+// did.
 fn spares_the_rest(before: State, after: State) -> Bool {
   claim if before.is_valid()
       and after.layout_number != before.layout_number
@@ -75,14 +76,18 @@ fn spares_the_rest(before: State, after: State) -> Bool {
   }
 
   (some(previous), some(layout)) = (before.layout(), after.layout()) else return true
-  if not layout.only_removes_from(previous) { return true }
+  renames = after.renames_since(before)
+  if not layout.only_removes_from(renames.applied_to(previous)) { return true }
 
   remaining = Set.of(layout.machines.map(machine => machine.name))
   prove every name: Name { remaining.has(name) == placement.has_machine(layout, name) }
-  after.shards.all_changes(before.shards, (_, was, now) => keeps_owners(was, now, remaining))
+  after.shards.all_changes(
+    before.shards,
+    (_, was, now) => keeps_owners(was, now, renames, remaining),
+  )
 }
 
-fn keeps_owners(was: Shard?, now: Shard?, remaining: Set<Name>) -> Bool {
+fn keeps_owners(was: Shard?, now: Shard?, renames: Renames, remaining: Set<Name>) -> Bool {
   claim if was is none { result }
   claim every layout: Layout {
     if was is some(earlier)
@@ -93,5 +98,6 @@ fn keeps_owners(was: Shard?, now: Shard?, remaining: Set<Name>) -> Bool {
     }
   }
 
-  owners_of(now).has_all(owners_of(was).intersection(remaining))
+  owners = Set.of(renames.names_of(was?.owners() else []))
+  owners_of(now).has_all(owners.intersection(remaining))
 }

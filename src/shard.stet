@@ -170,12 +170,12 @@ pub fn Shard.owners(self) -> List<Name> {
 pub fn Shard.rename(edit self, renames: Renames) -> Bool {
   if @lost_from.any(machine => renames.has(machine)) {
     // A machine may take the name of another that the shard was lost from.
-    @lost_from = Set.of(@lost_from.map(machine => renames.name_of(machine))).keys().sorted()
+    @lost_from = Set.of(renames.names_of(@lost_from)).keys().sorted()
   }
 
   if not @writers().any(machine => renames.has(machine)) { return false }
-  @settled = @settled.map(machine => renames.name_of(machine))
-  @leaving = @leaving.map(machine => renames.name_of(machine))
+  @settled = renames.names_of(@settled)
+  @leaving = renames.names_of(@leaving)
   @moves = @moves.map(move => Move { ..move, machine: renames.name_of(move.machine) })
   true
 }

@@ -7,6 +7,7 @@ import ./layout { Layout, Name }
 import ./placement
 import ./planner { Plan }
 import ./protocol { Rejection }
+import ./renames { Renames }
 import ./shard { gains_a_copy, Move, only_removed_copies_move, Shard, takes_up }
 import ./signatures { SignedMove, SignedRecovery }
 
@@ -34,6 +35,7 @@ pub type State {
   // Every layout that has been applied is counted, but only the last is kept, under its number.
   pub readonly layout_number: Size = 0,
   layouts: store.Table<Int, Layout> = store.Table(),
+  renames: store.Table<Int, Renames> = store.Table(),  // That layout's, if it had any.
 
   // The rack of every machine that has been in a layout, since a removed one may still hold copies.
   racks: store.Table<Name, Name> = store.Table(),
@@ -52,8 +54,9 @@ pub State is saved_state.Stored {
     same_count = before.shards.size() == 0 or after.shards.size() == before.shards.size()
     tx.guard_rule("the number of shards never changes", same_count)
 
+    renames = after.renames_since(before)
     readers_were_written_to = after.shards.all_changes(before.shards, (_, was, now) => {
-      writers = was?.writers() else []
+      writers = renames.names_of(was?.writers() else [])
       now is some(shard)
         and (shard.readers().all(machine => writers.has(machine)) or is_recovery(was, shard))
     })
@@ -71,7 +74,7 @@ pub State is saved_state.Stored {
       proved require kept_owners
     } else {
       no_new_readers = after.shards.all_changes(before.shards, (_, was, now) => {
-        readers = was?.readers() else []
+        readers = renames.names_of(was?.readers() else [])
         now is some(shard) and shard.readers().all(machine => readers.has(machine))
       })
 
@@ -185,6 +188,12 @@ pub spec fn State.records_losses_since(self, before: State) -> Bool {
 // Returns none only until the first layout is applied, which is before any request is answered.
 pub fn State.layout(self) -> Layout? { @layouts.get(@layout_number) }
 
+// The renames that one change made. Only a new layout has any.
+fn State.renames_since(self, before: State) -> Renames {
+  if @layout_number == before.layout_number { return Renames {} }
+  @renames.get(@layout_number) else Renames {}
+}
+
 pub data LayoutSizes { shards: Int, copies: Int, machines: Int }
 
 // Unlike `layout`, this doesn't copy every machine, so it's cheap enough for a request.
@@ -254,8 +263,8 @@ spec fn State.is_under_way(self, number: Int, move: Move) -> Bool {
   @shards.row(number) is some(shard) and shard.moves.has(move) and shard.lost_from.is_empty()
 }
 
-// Puts a plan's layout in force.
-pub fn State.adopt(edit self, plan: Plan) {
+// Puts a plan's layout in force. The plan has only the new names, even in what it started from.
+pub fn State.adopt(edit self, plan: Plan, renames: Renames) {
   claim @layout_number == old @layout_number + 1 and @layouts.row(@layout_number) == plan.layout
   claim if (old self).is_valid() { @is_valid() and @keeps_copies_of(old self) }
   claim if (old @layouts).row(old @layout_number) is some(previous) {
@@ -265,10 +274,10 @@ pub fn State.adopt(edit self, plan: Plan) {
   claim if (old self).is_valid() { @moves_only_removed_copies(old self) }
   claim if (old self).is_valid() { @records_losses_since(old self) }
 
-  if not @is_start_of(plan) { panic("only one layout is planned at a time") }
+  if not @is_start_of(plan, renames) { panic("only one layout is planned at a time") }
 
   spec before = self
-  @apply_layout(plan.layout, plan.owners)
+  @apply_layout(plan.layout, plan.owners, renames)
   prove every number in 0..plan.layout.shards {
     if before.is_valid()
         and before.layouts.row(before.layout_number) is some(previous)
@@ -299,26 +308,31 @@ pub fn State.adopt(edit self, plan: Plan) {
 
 // Whether the layout and the owners are still the ones that the plan started from. A confirmation
 // may have put a shard's owners in another order.
-fn State.is_start_of(self, plan: Plan) -> Bool {
+fn State.is_start_of(self, plan: Plan, renames: Renames = Renames {}) -> Bool {
   claim if result { @layouts.row(@layout_number) == plan.previous }
   claim if result and plan.previous is some(previous) { previous.shards == plan.layout.shards }
   claim if result {
     every number, owners in plan.previous_owners { is_permutation(@planned(number), owners) }
   }
 
-  @layout() == plan.previous
+  @layout().map(layout => renames.applied_to(layout)) == plan.previous
     and (plan.previous is none or plan.previous?.shards == plan.layout.shards)
-    and every number, owners in plan.previous_owners { @has_owners(number, owners) }
+    and every number, owners in plan.previous_owners { @has_owners(number, owners, renames) }
 }
 
-fn State.has_owners(self, number: Int, owners: [Name]) -> Bool {
+fn State.has_owners(self, number: Int, owners: [Name], renames: Renames) -> Bool {
   claim if result { is_permutation(@planned(number), owners) }
 
-  (@shards.get(number)?.owners() else []).sorted() == owners.sorted()
+  renames.names_of(@shards.get(number)?.owners() else []).sorted() == owners.sorted()
 }
 
 // `plan` has each shard's owners under the new layout.
-pub fn State.apply_layout(edit self, layout: Layout, plan: [List<Name>]) {
+pub fn State.apply_layout(
+  edit self,
+  layout: Layout,
+  plan: [List<Name>],
+  renames: Renames = Renames {},
+) {
   spec is_good = (old self).is_valid()
     and every owners in plan { placement.is_even(layout, owners) }
 
@@ -338,8 +352,10 @@ pub fn State.apply_layout(edit self, layout: Layout, plan: [List<Name>]) {
   }
 
   @layouts.remove(@layout_number)
+  @renames.remove(@layout_number)
   @layout_number += 1
   @layouts.insert(@layout_number, layout)
+  if not renames.new_names.is_empty() { @renames.insert(@layout_number, renames) }
   for machine in layout.machines { @racks.put(machine.name, machine.rack) }
 
   dead = Set.of(layout.dead)
@@ -363,17 +379,18 @@ pub fn State.apply_layout(edit self, layout: Layout, plan: [List<Name>]) {
     }
 
     var shard = @shards.get(number) else Shard()
-    revision = shard.revision
+    saved = shard
+    is_renamed = shard.rename(renames)
     spec was = shard
     proof placement.dead_machines_are_out(layout)
-    shard.assign(owners, dead)
+    shard.assign(owners, dead, is_renamed)
     prove every machine in shard.confirmed() {
       was.confirmed().has(machine) and not dead.has(machine)
     }
 
     prove every machine in shard.confirmed() { not dead.keys().has(machine) }
     proof takes_up(was, shard, layout, owners, dead.keys())
-    if shard.revision != revision { @shards.put(number, shard) }
+    if shard != saved { @shards.put(number, shard) }
   }
 }
 

@@ -1,6 +1,6 @@
 // These tests break each rule in `State.rules` on purpose, which the commands never do.
 import ./planner { Holding }
-import ./samples { layout_of }
+import ./samples { layout_of, renames_of }
 import ./shard { Move }
 
 const first_machines = "a1 a2 b1 c1"
@@ -19,8 +19,10 @@ fn broken_rule(make_edit: fn(edit State)) -> Text {
   if tx.broken_rule is some(e) { "{e}" } else { "" }
 }
 
-fn broken_by_plan(machines: Str, owners: Str) -> Text {
-  broken_rule(state => state.apply_layout(layout_of(1, 2, machines), [names(owners)]))
+fn broken_by_plan(machines: Str, owners: Str, renames: Str = "") -> Text {
+  broken_rule(state => {
+    state.apply_layout(layout_of(1, 2, machines), [names(owners)], renames_of(renames))
+  })
 }
 
 test "a plan has to use different racks, if there are enough" {
@@ -34,6 +36,16 @@ test "a plan has to use different racks, if there are enough" {
 test "a plan for a removal has to leave the other copies alone" {
   expect broken_by_plan("a1 a2 c1", "a1 c1") == ""
   expect broken_by_plan("a1 a2 c1", "a2 c1").contains("removal")
+}
+
+test "a plan for a rename has to leave every copy alone, apart from those that are removed" {
+  expect broken_by_plan("a9 a2 b1 c1", "a9 b1", "a1>a9") == ""
+  for owners in ["a2 b1", "a9 c1"] {
+    expect broken_by_plan("a9 a2 b1 c1", owners, "a1>a9").contains("removal")
+  }
+
+  expect broken_by_plan("a9 a2 c1", "a9 c1", "a1>a9") == ""
+  expect broken_by_plan("a9 a2 c1", "a2 c1", "a1>a9").contains("removal")
 }
 
 test "shards can't be added" {
@@ -64,6 +76,16 @@ test "a new layout can't confirm a copy that was already being written to" {
     _ = state.shards.update(
       0,
       shard => shard.confirm(Move { machine: "b1", ticket: 1 }, name => name),
+    )
+  }).contains("confirms no copy")
+}
+
+test "nor can it confirm one under a new name" {
+  expect broken_rule(state => {
+    state.apply_layout(layout_of(1, 2, "a1 b9"), [names("a1 b9")], renames_of("b1>b9"))
+    _ = state.shards.update(
+      0,
+      shard => shard.confirm(Move { machine: "b9", ticket: 1 }, name => name),
     )
   }).contains("confirms no copy")
 }
