@@ -1,4 +1,4 @@
-// The operator's description of the cluster, as it's written in the layout file.
+// The operator's description of the cluster, and the layout file that it's written in.
 import json { Json }
 import ./placement
 
@@ -34,6 +34,33 @@ pub data Layout is Json {
     dead.size <= max_machines, "has more than 4096 dead machines",
     Set.of(dead).size == dead.size, "names a dead machine twice",
     has_none_of(machines, dead), "has a machine that's also dead"
+
+// `was` is the machine's name until now. Anything is read there, so that renaming.stet can say
+// which machine's is wrong.
+pub data Entry { name: Name, rack: Name, capacity: Capacity, was: json.RawJson? = none }
+
+// A layout with its renames. Those describe a change and not the cluster, so layouts are compared
+// and saved without them.
+pub data Written is Json {
+  shards: ShardCount,
+  copies: CopyCount,
+  machines: List<Entry>,
+  dead: List<Name> = [],
+}
+  where machines.size <= max_machines, "has more than 4096 machines",
+    machines.size >= copies, "has fewer machines than copies",
+    has_distinct_names(machines_of(machines)), "has two machines with the same name",
+    dead.size <= max_machines, "has more than 4096 dead machines",
+    Set.of(dead).size == dead.size, "names a dead machine twice",
+    has_none_of(machines_of(machines), dead), "has a machine that's also dead"
+
+pub fn Written.layout(self) -> Layout {
+  Layout { shards: @shards, copies: @copies, machines: machines_of(@machines), dead: @dead }
+}
+
+fn machines_of(entries: [Entry]) -> List<Machine> {
+  entries.map(entry => Machine { name: entry.name, rack: entry.rack, capacity: entry.capacity })
+}
 
 fn is_name(text: Str) -> Bool {
   1 <= text.size <= max_name_size

@@ -2,7 +2,7 @@ import ./samples { layout_of }
 
 fn parse(shards: Int, copies: Int, machines: [Text]) -> Layout {
   text = "\{\"shards\": {shards}, \"copies\": {copies}, \"machines\": [{machines.join(",")}]}"
-  json.decode_strict<Layout>(text)
+  json.decode_strict<Written>(text).layout()
 }
 
 fn machine(name: Str, rack: Str = "r", capacity: Int = 1) -> Text {
@@ -55,7 +55,7 @@ test "a number that's out of range is refused" {
 
 fn parse_dead(dead: [Text]) -> Layout {
   start = `{"shards": 8, "copies": 1, "machines": [` + machine("a") + "]"
-  json.decode_strict<Layout>("{start}, \"dead\": {json.encode(dead)}}")
+  json.decode_strict<Written>("{start}, \"dead\": {json.encode(dead)}}").layout()
 }
 
 test "the dead machines' order means nothing, and leaving them out is the same as having none" {

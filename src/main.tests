@@ -8,7 +8,7 @@ import server/scenarios {
   start_command, stored_rows, wait, send_sigterm, set_disk_fault, start, udp_connect_to,
   write_bytes, write_file,
 }
-import ./layout { CopyCount, Layout, Machine, Name }
+import ./layout { CopyCount, Entry, Layout, Machine, Name, Written }
 import ./model { Event, Listed, Model, View }
 import ./samples { layout_of }
 
@@ -66,10 +66,12 @@ fn ask(request: Str, client: Str = "client") -> Text {
   send("7 {request}".pad_end(500), client).trim_prefix("7 ").trim_suffix("\n")
 }
 
-fn change_layout(next: Layout) {
-  reload_config([("layout.json", json.encode(next))])
+fn change_file(contents: Str) {
+  reload_config([("layout.json", contents)])
   wait(1s)
 }
+
+fn change_layout(next: Layout) { change_file(json.encode(next)) }
 
 fn restart_with(layout_file: Str) {
   send_sigterm()
@@ -926,19 +928,21 @@ test "whatever fails in a refused start, the placement stays as it was" {
 
 // ## Dead machines
 
+fn animal(name: Str, like: Str) -> Machine {
+  is_east = like == "ant" or like == "elk"
+  Machine {
+    name,
+    rack: if is_east { "east" } else { "west" },
+    capacity: if is_east { 200 } else { 100 },
+  }
+}
+
 // README.md's layout, with these machines in place of its own.
 fn animals(machines: Str, dead: Str = "") -> Layout {
   Layout {
     shards: 4,
     copies: 2,
-    machines: machines.words().map(name => {
-      is_east = name == "ant" or name == "elk"
-      Machine {
-        name,
-        rack: if is_east { "east" } else { "west" },
-        capacity: if is_east { 200 } else { 100 },
-      }
-    }),
+    machines: machines.words().map(name => animal(name, like: name)),
     dead: dead.words().map(name => Name(name)),
   }
 }
@@ -1202,5 +1206,151 @@ test "a confirmation or a recovery that races its machine's death leaves no copy
     expect ask("STATUS elk") == "OK confirmed 0 arriving 0"
     expect ask("SHARD 1").ends_with(" read cod write cod,ant")
     expect listing("SHORT").has(if recovered == "OK" { "2 lost 6 elk" } else { "2 lost 5 ant,bee" })
+  })
+}
+
+// ## Renames
+
+// The layout's file, with a `was` for each machine that has an old name.
+fn file_of(layout: Layout, old_names: Map<Text, Text>) -> Text {
+  machines = layout.machines.map(machine => {
+    was = old_names.get(machine.name).map(name => json.encode_raw(name))
+    Entry { name: machine.name, rack: machine.rack, capacity: machine.capacity, was }
+  })
+
+  json.encode(Written { shards: layout.shards, copies: layout.copies, machines, dead: layout.dead })
+}
+
+// Like `animals`. In "bee>fox", fox was bee, and has bee's rack and capacity.
+fn animals_file(machines: Str, dead: Str = "") -> Text {
+  var old_names = Map<Text, Text>(), listed = List<Machine>()
+  for word in machines.words() {
+    (first, renamed) = word.cut('>')
+    if renamed is some(name) { old_names[name] = first }
+    listed.push(animal(renamed else first, like: first))
+  }
+
+  layout = Layout {
+    shards: 4,
+    copies: 2,
+    machines: listed,
+    dead: dead.words().map(name => Name(name)),
+  }
+
+  file_of(layout, old_names)
+}
+
+fn change_animals(machines: Str, dead: Str = "") { change_file(animals_file(machines, dead)) }
+
+test "a renamed machine takes the old one's place, once, whether or not its `was` stays" {
+  with_readme_cluster(() => {
+    since = checkpoint()
+    for machines in ["ant bee>fox cod", "ant bee>fox cod", "ant fox cod", "ant bee>fox cod"] {
+      change_animals(machines)
+      for _ in 0..2 {
+        expect ask("LOOKUP user:42") == "OK shard 2 revision 4 read fox,ant write fox,ant"
+        expect ask("SHARD 0") == "OK shard 0 revision 4 read ant,fox write ant,fox"
+        expect ask("SHARD 1") == "OK shard 1 revision 3 read cod,ant write cod,ant"
+        expect ask("MOVES * 0") == "OK end" and ask("HEALTH") == "OK short 0 lost 0"
+        expect ask("STATUS") == "OK layout 2 shards 4 copies 2 machines 3 moving 0"
+        expect ask("STATUS fox") == "OK confirmed 2 arriving 0"
+        expect ask("STATUS bee") == "OK confirmed 0 arriving 0"
+        kill()
+        start(arguments())
+      }
+    }
+
+    expect not since.was_logged("reload: failed")
+  })
+}
+
+test "one layout may rename several machines" {
+  with_readme_cluster(() => {
+    change_animals("ant>elk bee>fox cod")
+    expect ask("LOOKUP user:42") == "OK shard 2 revision 4 read fox,elk write fox,elk"
+    expect ask("SHARD 1") == "OK shard 1 revision 4 read cod,elk write cod,elk"
+    expect ask("MOVES * 0") == "OK end"
+  })
+}
+
+test "a renamed machine's moves go on with their tickets, under the new name alone" {
+  with_readme_cluster(() => {
+    change_animals("elk bee cod")
+    change_animals("elk>gnu bee cod")
+    expect ask("LOOKUP user:42") == "OK shard 2 revision 5 read bee,ant write bee,ant,gnu"
+    expect ask("MOVES * 0") == "OK end\n0 gnu 4\n1 gnu 4\n2 gnu 4\n3 gnu 4"
+    expect confirm("2 elk 4") == "ERR stale" and confirm("2 gnu 4") == "OK"
+    expect ask("LOOKUP user:42") == "OK shard 2 revision 6 read bee,gnu write bee,gnu"
+  })
+}
+
+test "one layout may rename a machine and declare another dead" {
+  with_readme_cluster(() => {
+    change_animals("ant bee>fox", dead: "cod")
+    expect ask("LOOKUP user:42") == "OK shard 2 revision 4 read fox,ant write fox,ant"
+    expect ask("SHARD 1") == "OK shard 1 revision 4 read ant write ant,fox"
+    expect ask("MOVES * 0") == "OK end\n1 fox 4\n3 fox 4" and ask("HEALTH") == "OK short 2 lost 0"
+  })
+}
+
+test "a rename plans no moves, even if the machines are unevenly filled" {
+  racks = [("ant", "east"), ("bee", "west"), ("cod", "north"), ("doe", "north")]
+  machines = racks.map(((name, rack)) => Machine { name, rack, capacity: 100 })
+  first = Layout { shards: 4, copies: 2, machines }
+  with_server(first, () => {
+    confirm_all()
+    change_layout(samples.without(first, "cod"))
+    confirm_all()
+
+    fox = Machine { ..machines[3], name: "fox" }
+    renamed = Layout { ..first, machines: machines[..2] + [fox] }
+    change_file(file_of(renamed, Map.of_pairs([("fox", "doe")])))
+    expect ask("MOVES * 0") == "OK end"
+    expect ask("STATUS ant") == "OK confirmed 4 arriving 0"
+    expect ask("STATUS fox") == "OK confirmed 2 arriving 0"
+  })
+}
+
+// Both a reload and a start refuse this file. The server is left stopped.
+fn expect_bad_file(contents: Str, reasons: [Str]) {
+  (since, saved) = (checkpoint(), stored_rows())
+  reload_config([("layout.json", contents)])
+  wait(5s)
+  expect since.log_lines().any(line => reasons.all(reason => line.contains(reason)))
+
+  send_sigterm()
+  expect_refused(arguments(), reasons)
+  expect stored_rows() == saved
+}
+
+test "a rename that can't be carried out is logged with its machine, and changes nothing" {
+  with_readme_cluster(() => {
+    (machines, dead, machine, reason) = each(
+      ("ant bea>fox cod", "", "fox", "no layout has had bea"),
+      ("ant bee bea>cod", "", "cod", "no layout has had bea"),
+      ("ant >fox cod", "", "fox", "isn't a name"),
+      ("ant b,e>fox cod", "", "fox", "isn't a name"),
+      ("ant bee>bee cod", "", "bee", "its own name"),
+      ("ant bee>fox bee>gnu cod", "", "gnu", "both it and fox"),
+      ("ant bee>cod", "", "cod", "other than bee has that name"),
+      ("ant bee bee>fox cod", "", "fox", "bee is still in"),
+      ("ant bee>fox cod", "bee", "fox", "bee is still in"),
+      ("ant bee>cod cod>bee", "", "cod", "bee is still in"),
+    )
+    expect_bad_file(animals_file(machines, dead), ["to {machine},", reason])
+  })
+}
+
+test "a `was` that isn't a string is refused, and not taken for a replacement" {
+  with_readme_cluster(() => {
+    bad = readme_layout.replace(`"bee"`, `"fox", "was": ` + each("null", "7", `["bee"]`))
+    expect_bad_file(bad, ["to fox,", "isn't a name"])
+  })
+}
+
+test "a first layout can't rename a machine" {
+  with_layout_file(animals_file("ant bee>fox cod"), () => {
+    expect_refused(arguments(new_cluster: true), ["fox", "no layout has had bee"])
+    expect_no_placement("data")
   })
 }

@@ -4,9 +4,10 @@ import error
 import settings
 import tasks
 import server/rules
-import ./layout { Layout }
+import ./layout { Written }
 import ./planner { Holding, Plan }
 import ./renames { Renames }
+import ./renaming
 import ./state { database, State }
 
 // Applies the file whenever it changes, or on SIGHUP, until it's canceled. After a failure, the
@@ -32,10 +33,15 @@ pub fn apply_file(file: Path, may_be_first: Bool = false) {
   claim before planner.plan(_, from, _, _) { from is not none or may_be_first }
 
   // allow(mass-assignment): The operator is meant to set every field of a layout.
-  layout = settings.json_file<Layout>(file).sorted()
+  written = settings.json_file<Written>(file)
+  layout = written.layout().sorted()
   saved = database.state()
   previous = saved.layout()
   if previous is none and not may_be_first { panic("only a new cluster has no placement") }
+  renames = renaming.pending(written, saved) catch bad {
+    fail settings.invalid("--layout", "can't rename a machine to {bad.machine}, since {bad.reason}")
+  }
+
   if previous == layout { return }
   if previous is some(before) and before.shards != layout.shards {
     fail settings.invalid(
@@ -49,7 +55,6 @@ pub fn apply_file(file: Path, may_be_first: Bool = false) {
     fail settings.invalid("--layout", "says that {unknown} is dead, but no layout has had it")
   }
 
-  renames = Renames {}
   number = saved.layout_number + 1
   start = previous.map(before => renames.applied_to(before))
   holdings = List.filled_by(layout.shards, shard => holding_of(saved, shard, renames))

@@ -40,6 +40,9 @@ pub type State {
   // The rack of every machine that has been in a layout, since a removed one may still hold copies.
   racks: store.Table<Name, Name> = store.Table(),
 
+  // What each renamed machine was last called, so that its `was` isn't carried out again.
+  old_names: store.Table<Name, Name> = store.Table(),
+
   pub readonly shards: store.Table<Int, Shard, store.InMemory, ShardIndexes> = store.Table(),
 }
 
@@ -213,6 +216,8 @@ fn State.rack_of(self, machine: Name) -> Name {
 
 pub fn State.knows(self, machine: Name) -> Bool { @racks.has(machine) }
 
+pub fn State.old_name_of(self, machine: Name) -> Name? { @old_names.get(machine) }
+
 fn State.is_dead(self, machine: Name) -> Bool {
   @layouts.read(@layout_number, layout => layout.dead.has(machine)) == true
 }
@@ -357,6 +362,11 @@ pub fn State.apply_layout(
   @layouts.insert(@layout_number, layout)
   if not renames.new_names.is_empty() { @renames.insert(@layout_number, renames) }
   for machine in layout.machines { @racks.put(machine.name, machine.rack) }
+
+  for old_name, new_name in renames.new_names {
+    @old_names.remove(old_name)
+    @old_names.put(new_name, old_name)
+  }
 
   dead = Set.of(layout.dead)
   for number, owners in plan {
