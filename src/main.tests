@@ -1354,3 +1354,136 @@ test "a first layout can't rename a machine" {
     expect_no_placement("data")
   })
 }
+
+test "a `was` that's left in the file doesn't rename the next machine to have the old name" {
+  with_readme_cluster(() => {
+    change_animals("ant bee>fox cod")
+    change_animals("ant bee>fox bee")
+    confirm_all()
+    kill()
+    start(arguments())
+    expect ask("SHARD 0") == "OK shard 0 revision 4 read ant,fox write ant,fox"
+    expect ask("SHARD 1") == "OK shard 1 revision 5 read ant,bee write ant,bee"
+
+    change_animals("ant bee>fox", dead: each("", "bee"))
+    expect ask("SHARD 0") == "OK shard 0 revision 4 read ant,fox write ant,fox"
+    expect moves("*") == ["1 fox 6", "3 fox 6"]
+  })
+}
+
+test "a renamed machine that died is put back empty, with its `was` still there" {
+  with_readme_cluster(() => {
+    others = each("ant cod", "ant bee cod")
+    change_animals("ant bee>fox cod")
+    change_animals(others, dead: "fox")
+    confirm_all()
+    change_animals("{others} bee>fox")
+    expect ask("STATUS").starts_with("OK layout 4 ")
+    expect ask("STATUS fox").starts_with("OK confirmed 0 ")
+  })
+}
+
+test "a machine can be renamed back and forth, even while it has moves" {
+  with_readme_cluster(() => {
+    for machine in ["elk", "elk>gnu", "gnu>elk", "elk>gnu"] { change_animals("{machine} cod") }
+
+    expect ask("SHARD 1") == "OK shard 1 revision 7 read cod,ant write cod,ant,gnu"
+    expect moves("gnu") == ["0 gnu 4", "1 gnu 4", "2 gnu 4", "3 gnu 4"]
+  })
+}
+
+test "the same rename can be made of a later machine, once the new name is free again" {
+  with_readme_cluster(() => {
+    change_animals("ant bee>fox cod")
+    change_animals("ant bee cod")
+    confirm_all()
+    change_animals("ant bee>fox cod")
+    expect ask("SHARD 0") == "OK shard 0 revision 7 read ant,fox write ant,fox"
+  })
+}
+
+test "a second rename has to give the machine's present name" {
+  with_readme_cluster(() => {
+    change_animals("ant bee>fox cod")
+    expect_bad_file(animals_file("ant bee>gnu cod"), ["to gnu,", "already been changed to fox"])
+  })
+}
+
+test "a draining machine can be renamed, but its name can't be taken" {
+  with_readme_cluster(() => {
+    change_animals("ant cod")
+    change_animals("ant bee>fox cod")
+    expect ask("SHARD 0") == "OK shard 0 revision 5 read ant,fox write ant,fox" and moves("*") == []
+
+    change_animals("ant cod")
+    expect_bad_file(animals_file("ant cod>fox"), ["to fox,", "other than cod has that name"])
+  })
+}
+
+test "a replacement that should have been a rename can be undone, and then made as one" {
+  with_readme_cluster(() => {
+    for machine in ["fox", "bee>fox"] { change_animals("ant {machine} cod") }
+    expect ask("STATUS").starts_with("OK layout 2 ")
+
+    for machine in ["bee", "bee>fox"] { change_animals("ant {machine} cod") }
+    expect ask("STATUS fox") == "OK confirmed 2 arriving 0" and moves("*") == []
+  })
+}
+
+test "a late confirmation doesn't count for the next machine to have its name" {
+  with_readme_cluster(() => {
+    change_animals("elk fox")
+    expect moves("*").has("2 elk 4") and moves("*").has("2 fox 4")
+    change_animals(each("elk>gnu fox", "gnu fox"))
+    since = checkpoint()
+    change_animals("gnu fox>elk")
+    expect confirm("2 elk 4") == "ERR stale" and since.was_logged("Confirm those first")
+
+    confirm_all()
+    wait(1m)
+    expect ask("STATUS elk") == "OK confirmed 4 arriving 0"
+  })
+}
+
+test "a machine whose moves have just been planned may take a name that has been used" {
+  with_readme_cluster(() => {
+    for machine in ["fox", "gnu", "gnu>fox"] { change_animals("ant {machine} cod") }
+
+    expect moves("*") == ["0 fox 5", "2 fox 5"] and confirm("2 fox 4") == "ERR stale"
+  })
+}
+
+test "a lost shard stays lost through a rename, and is recovered under the new name" {
+  with_lost_shards(() => {
+    change_animals("cod elk>gnu", dead: "ant bee")
+    expect ask("SHORT 2") == "OK end\n2 lost 5 ant,bee\n3 1"
+    change_animals("cod ant>hen", dead: "bee")
+    expect ask("SHORT 2") == "OK end\n2 lost 6 bee,hen\n3 1"
+    expect recover("2 hen 6") == "OK"
+    expect ask("SHARD 2") == "OK shard 2 revision 7 read hen write hen,cod"
+  })
+}
+
+test "a machine may take a dead one's name, and brings none of its copies back" {
+  with_lost_shards(() => {
+    change_animals("cod>bee elk", dead: "ant")
+    expect ask("SHARD 1") == "OK shard 1 revision 5 read bee write bee,elk"
+    expect ask("SHARD 2") == "ERR lost"
+  })
+}
+
+test "of a rename and a recovery that race for one name, just one counts" {
+  with_lost_shards(() => {
+    change_animals("cod elk")
+    (reply, _) = simulate(
+      only: [],
+      () => tasks.all(() => recover("2 bee 4", "operator"), () => change_animals("cod>bee elk")),
+    )
+
+    expect (reply, ask("STATUS bee"), ask("STATUS cod")) is (
+      "OK",
+      "OK confirmed 1 arriving 0",
+      "OK confirmed 2 arriving 2",
+    ) | ("ERR stale", "OK confirmed 2 arriving 2", "OK confirmed 0 arriving 0")
+  })
+}

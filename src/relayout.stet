@@ -38,10 +38,7 @@ pub fn apply_file(file: Path, may_be_first: Bool = false) {
   saved = database.state()
   previous = saved.layout()
   if previous is none and not may_be_first { panic("only a new cluster has no placement") }
-  renames = renaming.pending(written, saved) catch bad {
-    fail settings.invalid("--layout", "can't rename a machine to {bad.machine}, since {bad.reason}")
-  }
-
+  renames = renaming.pending(written, saved)
   if previous == layout { return }
   if previous is some(before) and before.shards != layout.shards {
     fail settings.invalid(
@@ -60,7 +57,12 @@ pub fn apply_file(file: Path, may_be_first: Bool = false) {
   holdings = List.filled_by(layout.shards, shard => holding_of(saved, shard, renames))
   plan = cores.compute(() => Plan(layout, start, holdings, seed: u64(number)))
     else fail error.other("the planning was interrupted")
-  database.change(rules.no_caller(), (state, _) => state.adopt(plan, renames))
+  database.change(rules.no_caller(), (state, _) => {
+    // A recovery or a confirmation may have got in a rename's way during the planning.
+    if renaming.pending(written, state) != renames { fail error.other("the renames have changed") }
+    state.adopt(plan, renames)
+  })
+
   Log.line("applied layout {number}, and {database.state().moving_count(none)} shards are moving")
 }
 

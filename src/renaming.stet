@@ -1,42 +1,83 @@
 // Decides what each `was` in the layout file means: a rename to carry out, one that has been
 // carried out already, or a mistake.
 import json
+import settings
 import ./layout { Name, Written }
 import ./renames { Renames }
 import ./state { State }
 
-pub data BadRename { machine: Name, reason: LogLine }
-
 // Returns the renames that are still to be carried out.
-pub fn pending(file: Written, saved: State) -> Renames fails BadRename {
+pub fn pending(file: Written, saved: State) -> Renames fails settings.Invalid {
   listed = Set.of(file.machines.map(machine => machine.name) + file.dead)
+  in_force = Set.of((saved.layout()?.machines else []).map(machine => machine.name))
   var renames = Renames {}, claimed_by = Map<Name, Name>()
   for machine in file.machines {
     name = machine.name
     written = machine.was else continue
-    was = json.try_decode<Name>(written.text())
-      else fail BadRename { machine: name, reason: "its `was` isn't a name" }
+    was = json.try_decode<Name>(written.text()) else fail refusal(name, "its `was` isn't a name")
     if claimed_by.get(was) is some(other) {
-      fail BadRename { machine: name, reason: "both it and {other} say that they were {was}" }
+      fail refusal(name, "both it and {other} say that they were {was}")
     }
 
     claimed_by[was] = name
-    if saved.old_name_of(name) == was { continue }
-    if obstacle(was, name, listed, saved) is some(reason) {
-      fail BadRename { machine: name, reason }
-    }
-
+    request = Request { was, name, listed, in_force, saved }
+    if request.is_done() { continue }
+    if request.obstacle() is some(reason) { fail refusal(name, reason) }
     renames.new_names[was] = name
   }
 
   renames
 }
 
-// Says why `was` can't be renamed to `name`. `listed` has the file's machines, dead or alive.
-fn obstacle(was: Name, name: Name, listed: Set<Name>, saved: State) -> LogLine? {
-  if was == name { return "its `was` is its own name" }
-  if not saved.knows(was) { return "no layout has had {was}" }
-  if listed.has(was) { return "its old name {was} is still in `machines` or `dead`" }
-  if saved.knows(name) { return "a machine other than {was} has that name" }
+fn refusal(name: Name, reason: LogLine) -> settings.Invalid {
+  settings.invalid("--layout", "can't rename a machine to {name}, since {reason}")
+}
+
+// One machine's `was`, and what it's judged by.
+type Request {
+  was: Name,
+  name: Name,
+  listed: read Set<Name>,    // The file's machines, dead or alive.
+  in_force: read Set<Name>,  // The machines of the layout in force.
+  saved: read State,
+}
+
+// A `was` may be left in the file, even after its old name has gone to another machine. But if that
+// one is giving way to the new name, and the name is free, then it's being renamed in its turn.
+fn Request.is_done(self) -> Bool {
+  @saved.old_name_of(@name) == @was
+    and (@is_in_use(@name) or @listed.has(@was) or not @in_force.has(@was))
+}
+
+fn Request.obstacle(self) -> LogLine? {
+  if @was == @name { return "its `was` is its own name" }
+  if not @saved.knows(@was) { return "no layout has had {@was}" }
+  if @listed.has(@was) {
+    return "its old name {@was} is still in `machines` or `dead`"
+  }
+
+  if @is_in_use(@name) { return "a machine other than {@was} has that name" }
+
+  // The operator probably means that machine, which would be drained and not renamed.
+  if @saved.new_name_of(@was) is some(later) and not @is_in_use(@was) {
+    return "the name {@was} has already been changed to {later}"
+  }
+
+  if @may_revive_a_ticket() {
+    return "a late confirmation from the last {@name} could count for a move to {@was}. Confirm those first"
+  }
+
   none
+}
+
+fn Request.is_in_use(self, name: Name) -> Bool {
+  @in_force.has(name) or @saved.confirmed_count(name) > 0
+}
+
+// Whether another machine may have had one of this one's tickets, under the new name. The moves
+// that one revision plans share a ticket, and once the shard has changed again, it no longer says
+// which machines those were.
+fn Request.may_revive_a_ticket(self) -> Bool {
+  is_undoing = @saved.new_name_of(@name) == @was and @saved.old_name_of(@was) == @name
+  @saved.knows(@name) and not is_undoing and @saved.has_older_ticket(@was)
 }

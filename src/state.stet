@@ -43,6 +43,9 @@ pub type State {
   // What each renamed machine was last called, so that its `was` isn't carried out again.
   old_names: store.Table<Name, Name> = store.Table(),
 
+  // What each old name was changed to, until a layout has it again.
+  new_names: store.Table<Name, Name> = store.Table(),
+
   pub readonly shards: store.Table<Int, Shard, store.InMemory, ShardIndexes> = store.Table(),
 }
 
@@ -217,6 +220,7 @@ fn State.rack_of(self, machine: Name) -> Name {
 pub fn State.knows(self, machine: Name) -> Bool { @racks.has(machine) }
 
 pub fn State.old_name_of(self, machine: Name) -> Name? { @old_names.get(machine) }
+pub fn State.new_name_of(self, old_name: Name) -> Name? { @new_names.get(old_name) }
 
 fn State.is_dead(self, machine: Name) -> Bool {
   @layouts.read(@layout_number, layout => layout.dead.has(machine)) == true
@@ -238,6 +242,18 @@ pub fn State.visit_moving(self, machine: Name?, first: Int, visit: fn(Int, Shard
   for row in @shards.all_with_key(it => it.arriving, machine else any_machine).from(first) {
     if not visit(row.key(), row.value()) { return }
   }
+}
+
+// Whether any shard has changed since its move to this machine got its ticket. Lost shards don't
+// count, since their moves get new tickets before any can be confirmed.
+pub fn State.has_older_ticket(self, machine: Name) -> Bool {
+  var is_found = false
+  @visit_moving(machine, 0, (_, shard) => {
+    is_found = shard.moves.any(move => move.machine == machine and move.ticket < shard.revision)
+    not is_found
+  })
+
+  is_found
 }
 
 pub fn State.short_count(self) -> Int { @shards.count_by(it => it.is_short, true) }
@@ -361,11 +377,15 @@ pub fn State.apply_layout(
   @layout_number += 1
   @layouts.insert(@layout_number, layout)
   if not renames.new_names.is_empty() { @renames.insert(@layout_number, renames) }
-  for machine in layout.machines { @racks.put(machine.name, machine.rack) }
+  for machine in layout.machines {
+    @racks.put(machine.name, machine.rack)
+    @new_names.remove(machine.name)
+  }
 
   for old_name, new_name in renames.new_names {
     @old_names.remove(old_name)
     @old_names.put(new_name, old_name)
+    @new_names.put(old_name, new_name)
   }
 
   dead = Set.of(layout.dead)
