@@ -495,6 +495,7 @@ type Edit =
 type Step =
   | change(Edit)
   | change_while_down(Edit, Stop)
+  | rename(machine: u8, name: u8, also: Edit?)
   | restart(Stop)
   | finish(move: u8)  // A machine finishes copying, and confirms.
   | finish_all
@@ -653,21 +654,63 @@ fn edited(model: Model, change: Edit) -> (Layout, Event) {
   (next, if machines.size < layout.machines.size { :removed(next) } else { :declared(next) })
 }
 
+// Gives a machine a name that isn't in use, in a layout that may make another edit.
+fn try_rename(edit model: Model, drawn_machine: u8, drawn_name: u8, also: Edit?) {
+  was = model.layout.machines[drawn_machine % model.layout.machines.size].name
+  free = model_machines.words().map(word => Name(word[..2])).filter(name => {
+    not has_machine(model.layout, name) and model.views.all(view => not view.readers.has(name))
+  })
+
+  if free.is_empty() { return }
+  name = free[drawn_name % free.size]
+  var renamed = copy model
+  renamed.rename(was, name)
+  var next = renamed.layout, event = Event.declared(renamed.layout)
+  if also is some(change) {
+    (layout, kind) = edited(renamed, change)
+    keeps_rename =
+      has_machine(layout, name) and not has_machine(layout, was) and not layout.dead.has(was)
+    if keeps_rename and kind is not :nothing {
+      next = layout
+      event = kind
+    }
+  }
+
+  arriving = model.pending().count(move => move.machine == was)
+  waiting = number_of(ask("STATUS {was}").words().list()[4]) - arriving
+  since = checkpoint()
+  change_file(file_of(next, renamed.old_names))
+  if since.was_logged("a late confirmation") {
+    expect model.knows(name) and arriving > 0
+    change_file(file_of(model.layout, model.old_names))
+    return observe(edit model, :nothing)
+  }
+
+  model = renamed
+  if event is :declared(_) { model.observe_lost_renames(waiting, views()) }
+  observe(edit model, event)
+}
+
+fn has_machine(layout: Layout, name: Str) -> Bool {
+  layout.machines.any(machine => machine.name == name)
+}
+
 fn take_step(edit model: Model, step: Step) {
   pending = model.pending()
   match step {
     :change(change) => {
       (next, event) = edited(model, change)
-      change_layout(next)
+      change_file(file_of(next, model.old_names))
       observe(edit model, event)
     }
     :change_while_down(change, how) => {
       (next, event) = edited(model, change)
       stop(how)
-      write_file("layout.json", json.encode(next))
+      write_file("layout.json", file_of(next, model.old_names))
       start(arguments())
       observe(edit model, event)
     }
+    :rename(machine, name, also) => try_rename(edit model, machine, name, also)
     :restart(how) => {
       stop(how)
       start(arguments())
@@ -721,6 +764,16 @@ test "the same holds after a shard is lost, and after it's recovered" (
   set_time_limit(120s)
   loss = [Step.finish_all, Step.change(:lose(0))]
   take_steps(loss + before.first_items(5) + [Step.recover(0, machine, false)] + after)
+}
+
+test "the same holds through renames while machines share tickets" (
+  renames: List<(u8, u8, Edit?)>,
+  after: List<Step>,
+) {
+  set_time_limit(120s)
+  moving = [Step.finish_all, Step.change(:set_copies(5))]
+  renaming = renames.first_items(8).map(((machine, name, also)) => Step.rename(machine, name, also))
+  take_steps(moving + renaming + after.first_items(5))
 }
 
 // ## First starts, restarts and refusals
@@ -1485,5 +1538,31 @@ test "of a rename and a recovery that race for one name, just one counts" {
       "OK confirmed 1 arriving 0",
       "OK confirmed 2 arriving 2",
     ) | ("ERR stale", "OK confirmed 2 arriving 2", "OK confirmed 0 arriving 0")
+  })
+}
+
+test "a confirmation that races its machine's rename counts under one name or the other" {
+  with_readme_cluster(() => {
+    change_animals("elk bee cod")
+    (reply, _) = simulate(
+      only: [],
+      () => tasks.all(() => confirm("2 elk 4", "elk"), () => change_animals("elk>gnu bee cod")),
+    )
+
+    expect reply == if moves("gnu").has("2 gnu 4") { "ERR stale" } else { "OK" }
+    expect confirm("2 gnu 4") == "OK"
+    expect ask("SHARD 2") == "OK shard 2 revision 6 read bee,gnu write bee,gnu"
+  })
+}
+
+test "whatever fails, a rename is applied once and whole" {
+  with_restarted_server(animals("ant bee cod"), () => {
+    confirm_all()
+    simulate(() => change_animals("ant bee>fox cod"))
+    wait(1m)
+
+    expect ask("STATUS") == "OK layout 2 shards 4 copies 2 machines 3 moving 0"
+    expect ask("SHARD 0") == "OK shard 0 revision 4 read ant,fox write ant,fox"
+    expect ask("SHARD 2") == "OK shard 2 revision 4 read fox,ant write fox,ant"
   })
 }

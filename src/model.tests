@@ -1,7 +1,7 @@
 // A model of the storage machines, for the tests of the whole server. It knows only the operator's
 // layouts and what the replies say, and works out from those which machines have all the data.
 import ./fairness { expect_fair }
-import ./layout { Layout }
+import ./layout { Layout, Machine, Name }
 
 // A line from MOVES.
 pub data Listed { shard: Int, machine: Text, ticket: Int }
@@ -24,7 +24,7 @@ pub type Event =
   | nothing           // Nothing that should show, such as a restart or a late confirmation.
   | finished(Listed)  // A machine finished copying, and its confirmation got OK.
   | recovered(shard: Int, machine: Text)
-  | declared(Layout)    // A new layout that only changes which machines are dead.
+  | declared(Layout)    // A new layout that only renames machines, or changes which are dead.
   | removed(Layout)     // A new layout that only takes machines out, dead or alive.
   | rearranged(Layout)  // Any other new layout.
 
@@ -39,6 +39,13 @@ pub type Model {
 
   racks: Map<Text, Text> = Map(),  // A removed machine stays in the rack that it was in.
   is_balanced: Bool = true,        // A removal may leave the machines uneven.
+
+  // The operator leaves a `was` in the file for as long as its machine is there.
+  pub readonly old_names: Map<Text, Text> = Map(),
+
+  serial_numbers: Map<Text, Text> = Map(),  // These tell machines apart, whatever they're called.
+  listed_for: Map<Listed, Text> = Map(),    // The serial number that each move was given to.
+  renamed_shards: Set<Int> = Set(),         // Those with a destination renamed since the last look.
 }
 
 pub fn Model.new(first: Layout, views: [View]) -> Model {
@@ -51,6 +58,54 @@ pub fn Model.pending(self) -> List<Listed> { @views.flat_map(view => view.moves)
 
 pub fn Model.knows(self, machine: Str) -> Bool { @racks.has(machine) }
 
+// From here on, it's as if the machine had always had the new name. Observe the layout next.
+pub fn Model.rename(edit self, old_name: Name, new_name: Name) {
+  machines = @layout.machines.map(machine => {
+    Machine { ..machine, name: replaced(machine.name, old_name, new_name) }
+  })
+
+  @layout = Layout { ..@layout, machines, dead: @layout.dead.filter(name => name != new_name) }
+  @racks[new_name] = @racks[old_name]
+  @serial_numbers[new_name] = @serial_numbers.swap_remove(old_name) else panic("it's in the layout")
+  @old_names.retain((_, was) => was != old_name)
+  @old_names[new_name] = old_name
+  for shard in 0..@views.size {
+    if @complete.has((shard, old_name)) { _ = @complete.add((shard, new_name)) }
+    view = @views[shard]
+    if view.writers.has(old_name) { _ = @renamed_shards.add(shard) }
+    @views[shard] = View {
+      revision: view.revision,
+      readers: view.readers.map(name => replaced(name, old_name, new_name)),
+      writers: view.writers.map(name => replaced(name, old_name, new_name)),
+      moves: view.moves.map(move => Listed {
+        ..move,
+        machine: replaced(move.machine, old_name, new_name),
+      }),
+      lost_from: Set.of(view.lost_from.map(name => replaced(name, old_name, new_name)))
+        .keys()
+        .sorted(),
+    }
+  }
+}
+
+fn replaced(name: Str, old_name: Str, new_name: Str) -> Text {
+  if name == old_name { new_name } else { name }
+}
+
+// A lost shard's owners can't be seen, only how many of those shards wait for a machine. So as many
+// as waited for the renamed one have to have a new revision.
+pub fn Model.observe_lost_renames(edit self, waiting: Int, views: [View]) {
+  var raised = 0
+  for shard, now in views {
+    if @views[shard].is_lost() and now.revision != @views[shard].revision {
+      _ = @renamed_shards.add(shard)
+      raised += 1
+    }
+  }
+
+  expect raised == waiting
+}
+
 // Checks what the server says after an event against what it said before.
 pub fn Model.observe(edit self, event: Event, views: [View]) {
   match event {
@@ -60,7 +115,12 @@ pub fn Model.observe(edit self, event: Event, views: [View]) {
     :declared(layout) | :removed(layout) | :rearranged(layout) => {
       @layout = layout
       @layout_count += 1
-      for machine in layout.machines { @racks[machine.name] = machine.rack }
+      for machine in layout.machines {
+        @racks[machine.name] = machine.rack
+        _ = @serial_numbers.get_or_insert(machine.name, "{machine.name} of layout {@layout_count}")
+      }
+
+      @old_names.retain((name, _) => layout.machines.any(machine => machine.name == name))
     }
   }
 
@@ -68,10 +128,15 @@ pub fn Model.observe(edit self, event: Event, views: [View]) {
   dead = copy @layout.dead
   @complete.retain(((_, machine)) => dead.all(name => name != machine))
   for shard, now in views {
-    was = @views[shard]
+    var was = copy @views[shard]
     expect now.readers.all(machine => @complete.has((shard, machine)))
     expect_writers(now)
     @expect_revisions(was, now)
+    if @renamed_shards.has(shard) {
+      was.revision = was.revision.map(last => last + 1)
+      expect now.revision == was.revision
+    }
+
     @expect_copies(was, now)
     if not (event is :recovered(number, _) and number == shard) { @expect_losses(was, now) }
     match event {
@@ -101,7 +166,15 @@ pub fn Model.observe(edit self, event: Event, views: [View]) {
   }
 
   @views = views
-  for move in @pending() { @ever_listed.push_unique(move) }
+  @renamed_shards.clear()
+  for move in @pending() {
+    @ever_listed.push_unique(move)
+
+    // If two machines were given the same line, one's confirmation would count for the other.
+    serial_number = @serial_numbers[move.machine]
+    _ = @listed_for.get_or_insert(move, serial_number)
+    expect @listed_for[move] == serial_number
+  }
 }
 
 // Writes go once to each machine that's read from or has a listed move, and to no other.

@@ -167,9 +167,24 @@ try:
     server = start()
     assert placement() == during
 
+    # Renaming every machine changes every shard, and no ticket. The restart finds each `was` again.
+    renamed = cluster("renamed", racks=MACHINES)
+    new_names = {was["name"]: now["name"] for was, now in zip(second, renamed)}
+    lines = [f"{n} {new_names[name]} {ticket}" for n, name, ticket in map(str.split, moves())]
+    second = [{**now, "was": was["name"]} for was, now in zip(second, renamed)]
+    change_layout(second, 4)
+    server.kill()
+    server.wait()
+    server = start()
+    during = [(read, {new_names.get(name, name) for name in write}) for read, write in during]
+    assert placement() == during and moves() == lines
+    assert ask("STATUS").startswith("OK layout 4 ")
+    public = [request.replace(arriving, new_names[arriving]) for request in public]
+    arriving = new_names[arriving]
+
     # The longest list of dead machines loses every shard, and makes the longest lines for SHORT.
     revisions = [int(reply.split()[4]) + 1 for reply in ask_all([f"SHARD {n}" for n in range(SHARDS)])]
-    change_layout(second, 4, dead=[machine["name"] for machine in first])
+    change_layout(second, 5, dead=[machine["name"] for machine in first])
     lost = [f"{n} lost {revisions[n]} {','.join(sorted(during[n][0]))}" for n in range(SHARDS)]
     assert listing("SHORT") == lost and moves() == []
     assert ask("HEALTH") == f"OK short {SHARDS} lost {SHARDS}"
