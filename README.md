@@ -60,6 +60,10 @@ ask LOOKUP user:42    # 1 OK shard 2 revision 8 read elk write elk,cod,fox
 confirm_all
 ask LOOKUP user:42    # 1 OK shard 2 revision 10 read cod,fox write cod,fox
 ask HEALTH            # 1 OK short 1 lost 1, until shard 0 is recovered too
+
+sed -i 's/"cod"/"gnu", "was": "cod"/' layout.json
+sleep 3               # Cod has a new address, and nothing has to move
+ask LOOKUP user:42    # 1 OK shard 2 revision 11 read gnu,fox write gnu,fox
 kill %%
 ```
 
@@ -79,6 +83,22 @@ A machine that's only taken out of `machines` is taken to be working, and drains
 - **Only `RECOVER` ends a loss.** It says that a machine now has the shard's data, from its old disk, from a backup, or empty by your choice. That can be any machine that has been in a layout and isn't on the list. It becomes the only confirmed copy, and drains if it isn't an owner. The revision goes up by one, and is the new ticket of every remaining move.
 
 A data folder from before `dead` existed opens as it is. An older build refuses one in which a machine is dead or a shard is lost.
+
+## Renaming a machine
+Give the machine its new name, and its name until now as `was`: `{"name": "fox", "was": "bee", "rack": "west", "capacity": 100}`. The server takes your word that it's the same machine, with the same data.
+- **Fox takes bee's place in every reply,** with its confirmed copies, its moves and their tickets. The revision of each shard that it holds, or is to hold, goes up by one. From then on it has to poll and confirm as fox.
+- **A layout that only renames machines plans no moves.** It may rename any number of them. Its other changes are planned as if they had always had their new names.
+- **You may leave `was` in the file or take it out.** Neither makes a new layout. To undo a rename, write `"name": "bee", "was": "fox"`, since going back to the old file would replace fox with an empty bee.
+- **The old name is like that of a machine that has finished draining,** so a later layout may give it to another.
+
+A rename makes a bad layout in these cases, and the log says which machine and why:
+- `was` isn't a name, is the machine's own name, has never been in an applied layout, or is the same for two machines.
+- The old name is still in `machines` or `dead`. So swapping two names takes three layouts and a spare name.
+- The new name is in the layout in force, or still has a copy. If you replaced a machine by mistake, put it back and let any moves finish, and then rename it.
+- The old name has already been changed, and no machine has had it since. To rename fox again, write `"was": "fox"`.
+- The new name has been used before, and one of the machine's moves has a ticket below its shard's revision. A late confirmation from that name's last machine could count for such a move, so confirm those under the old name first. Undoing a machine's last rename needn't wait, unless a layout has had the name since.
+
+A data folder from before `was` existed opens as it is. An older build refuses one in which a machine has been renamed.
 
 ## The protocol
 A request is one datagram of up to 4,096 bytes: `ID COMMAND ARGUMENT…`. The ID is up to 32 printable ASCII characters, and begins the reply. **Pad each request with spaces to 500 bytes.** A reply is never more than three times the size of its request, so that a forged sender can't use the server for a flood. If no reply comes, send the request again, which is always safe.
@@ -106,10 +126,11 @@ An error is `ERR` and one of these: `bad_request`, `too_short` (pad the request)
 **But a storage machine must keep whatever it has of a lost shard,** even part of a copy, and even if it was declared dead, since that may be all there is to recover from. So it should delete only after an `OK` to `SHARD` that leaves it out, and never because a move has gone from `MOVES`. A move with a new ticket has to be copied afresh, whatever the machine still has.
 
 ## How sure this is
-**Proved of everything that's saved,** for any series of layouts, confirmations and recoveries (`State.rules` in src/state.stet):
+**Proved of everything that's saved,** for any series of layouts, confirmations and recoveries (`State.rules` in src/state.stet). A renamed machine counts as the same machine:
 - **Racks.** Each shard's owners, which are the machines that hold it once its moves are confirmed, are different machines of the layout, one for each copy. They're in different racks if there are enough, and otherwise as evenly spread as the racks' sizes allow. A shard with no moves is read from just its owners.
-- **Reads.** A copy becomes readable only by a signed confirmation of that shard and machine, with the ticket of its current move, or by a signed recovery of that shard and machine, at the revision that it has while it's lost. A later move never gets an old ticket, and any change to a shard raises its revision.
+- **Reads.** A copy becomes readable only by a signed confirmation of that shard and machine, with the ticket of its current move, or by a signed recovery of that shard and machine, at the revision that it has while it's lost. A later move never gets an old ticket, and any change to a shard raises its revision, except a new name for a machine that it was lost from.
 - **Removals.** If a layout removes machines and changes nothing else but `dead`, the other owners keep their confirmed copies, and their moves keep their tickets. A shard that lost no owner gets no new move, and doesn't change at all unless it had a copy on a dead machine.
+- **Renames.** If a layout only renames machines, every shard keeps each confirmed copy and each move in its place, with its ticket, and gets no new move. Whatever else a layout does, a shard with a renamed copy or move has its revision raised by just one. A machine is renamed only to a name that's in the file and not in the layout in force, so a file that has been applied renames nothing (src/renaming.stet).
 - **Copies.** A shard's number of confirmed copies on working machines never falls while it's still moving, and afterward it's the number that the layout asks for. A short shard gives up none of them.
 - **Deaths.** No shard has a confirmed copy on a dead machine, or a move to one.
 - **Losses.** A shard becomes lost exactly when all its confirmed copies are declared dead, and it records those machines. No layout or confirmation ends that. A recovery leaves just one confirmed copy, and gives every remaining move the new revision as its ticket.
@@ -131,14 +152,15 @@ That a good start goes ahead, the exit codes and messages, and that opening the 
 
 These begin after a request has been parsed. That, and that a good request gets its `OK` and not an error or silence, are only tested.
 
-**Checked before every save,** which is refused if one fails: the racks, removals, the number of shards, that owners change only with the layout, that a new layout confirms no copy, and that a new reader was being written to or is a lost shard's one recovered copy. It's proved that none of those checks ever fails. It's also checked that the layout and the owners are the ones that a plan started from, and only tested that they always are.
+**Checked before every save,** which is refused if one fails: the racks, removals, the number of shards, that owners change only with the layout, that a new layout confirms no copy, and that a new reader was being written to or is a lost shard's one recovered copy. It's proved that none of those checks ever fails. It's also checked that the layout and the owners are the ones that a plan started from, and that a rename gives no shard the same machine twice. That those two always pass is only tested.
 
 **Only tested:**
 - That the planner finishes, without a panic. Its proofs are about the plans that it returns. If it panicked, the layout in force would stay, or at startup the server would stop.
 - That placement follows capacity, and that other changes move few copies. They don't always move the fewest.
 - That the confirmed copies stay in different racks during a move.
+- That each `was` is rightly carried out, passed over or refused. That includes never giving a move the name and ticket that another machine had.
 - Parsing, reading the layout file, the replies to `MOVES`, `STATUS`, `HEALTH` and `SHORT`, and which error a refused `RECOVER` gets.
 - That someone without the secret gets the same replies whatever it is.
 - That acknowledged changes survive crashes and disk faults.
 
-src/main.tests runs the whole server against a model of the storage machines, with drawn changes of machines, racks, capacities and copies, deaths, recoveries, late confirmations and restarts. It also draws series of right and wrong starts. src/fairness.tests judges the balance without the planner's code, and test/largest.py runs the built server at its largest size.
+src/main.tests runs the whole server against a model of the storage machines, with drawn changes of machines, racks, capacities and copies, renames, deaths, recoveries, late confirmations and restarts. It also draws series of right and wrong starts. src/fairness.tests judges the balance without the planner's code, and test/largest.py runs the built server at its largest size.

@@ -3,11 +3,21 @@
 import json
 import settings
 import ./layout { Name, Written }
+import ./placement
 import ./renames { Renames }
 import ./state { State }
 
 // Returns the renames that are still to be carried out.
 pub fn pending(file: Written, saved: State) -> Renames fails settings.Invalid {
+  // **A rename happens once.** Each new name is in the file and not yet in force, so once the file
+  // has been applied, it has no renames left.
+  claim if succeeds {
+    every _, name in result.new_names {
+      (any machine in file.machines { machine.name == name })
+        and not (saved.layout() is some(layout) and placement.has_machine(layout, name))
+    }
+  }
+
   listed = Set.of(file.machines.map(machine => machine.name) + file.dead)
   in_force = Set.of((saved.layout()?.machines else []).map(machine => machine.name))
   var renames = Renames {}, claimed_by = Map<Name, Name>()
@@ -64,7 +74,8 @@ fn Request.obstacle(self) -> LogLine? {
   }
 
   if @may_revive_a_ticket() {
-    return "a late confirmation from the last {@name} could count for a move to {@was}. Confirm those first"
+    advice: LogLine = "Confirm those first"
+    return "a late confirmation from the last {@name} could count for moves to {@was}. {advice}"
   }
 
   none

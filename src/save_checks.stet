@@ -10,6 +10,16 @@ fn owners_of(shard: Shard?) -> Set<Name> {
   Set.of(shard?.owners() else [])
 }
 
+fn is_read_only_from(now: Shard, machines: [Name], renames: Renames) -> Bool {
+  claim result == now.is_read_only_from(machines, renames)
+  claim if renames.new_names.is_empty() {
+    result == every reader in now.confirmed() { machines.has(reader) }
+  }
+
+  allowed = renames.names_of(machines)
+  now.readers().all(machine => allowed.has(machine))
+}
+
 // Nothing is written to a lost shard, so it starts again from one copy, which may be anywhere.
 fn is_recovery(was: Shard?, now: Shard) -> Bool {
   was is some(lost) and lost.is_lost() and now.readers().size == 1
@@ -92,12 +102,26 @@ fn keeps_owners(was: Shard?, now: Shard?, renames: Renames, remaining: Set<Name>
   claim every layout: Layout {
     if was is some(earlier)
         and now is some(later)
-        and later.spares_the_rest_of(earlier, layout)
+        and later.spares_the_rest_of(
+          earlier.renamed(renames),
+          layout,
+          earlier.is_renamed_by(renames),
+        )
         and (every name: Name { remaining.has(name) == placement.has_machine(layout, name) }) {
       result
     }
   }
 
   owners = Set.of(renames.names_of(was?.owners() else []))
+  prove if was is some(earlier) {
+    every name: Name {
+      owners.has(name) == earlier.renamed(renames).planned().has(name)
+    }
+  }
+
+  proof if was is some(earlier) and now is some(later) {
+    spared_owners_stay(earlier.renamed(renames), later, earlier.is_renamed_by(renames))
+  }
+
   owners_of(now).has_all(owners.intersection(remaining))
 }

@@ -54,6 +54,50 @@ pub spec fn Shard.follows(self, layout: Layout) -> Bool {
     and every machine in @confirmed() { not layout.dead.has(machine) }
 }
 
+// **A rename moves no data, and costs no copy.** This is the same shard under its machines' new
+// names, with each copy and move in its place. The rules below compare a shard with what it was, as
+// renamed.
+pub spec fn Shard.renamed(self, renames: Renames) -> Shard {
+  opaque
+
+  claim if renames.new_names.is_empty() { result == self }
+  claim result.revision == @revision
+  claim result.confirmed() == @confirmed().map(machine => renames.after(machine))
+  claim result.planned() == @planned().map(machine => renames.after(machine))
+
+  Shard {
+    revision: @revision,
+    settled: @settled.map(machine => renames.after(machine)),
+    leaving: @leaving.map(machine => renames.after(machine)),
+    moves: @moves.map(move => Move { ..move, machine: renames.after(move.machine) }),
+    lost_from: if any machine in @lost_from { renames.new_names.has(machine) } {
+      distinct = @lost_from.filter(machine => not renames.merges(machine, @lost_from))
+      distinct.map(machine => renames.after(machine)).sorted()
+    } else {
+      @lost_from
+    },
+  }
+}
+
+pub spec fn Shard.is_renamed_by(self, renames: Renames) -> Bool {
+  any machine in @confirmed() + @unconfirmed() { renames.new_names.has(machine) }
+}
+
+// Each confirmed copy is on one of these machines, as renamed.
+pub spec fn Shard.is_read_only_from(self, machines: [Name], renames: Renames) -> Bool {
+  opaque
+  every reader in @confirmed() { machines.map(machine => renames.after(machine)).has(reader) }
+}
+
+// Nothing has changed, except that a rename has raised the revision by one.
+pub spec fn Shard.is_unchanged(self, before: Shard, is_renamed: Bool) -> Bool {
+  @revision == before.revision + Int(is_renamed)
+    and @settled == before.settled
+    and @leaving == before.leaving
+    and @moves == before.moves
+    and @lost_from == before.lost_from
+}
+
 // What any change to a shard keeps to. A client can tell it by the revision, no ticket is used
 // again, and while the shard is moving it has as many confirmed copies as it had on working
 // machines. It gives one of those up only if it's short neither before nor after.
@@ -78,20 +122,32 @@ pub spec fn Shard.records_loss_of(self, before: Shard, dead: [Name]) -> Bool {
 
 // It has just these owners. Those that it had before are undisturbed, and if that's all of them,
 // there's no new move, and nothing has changed unless it had a copy on a dead machine.
-pub spec fn Shard.is_reassigned(self, before: Shard, owners: [Name], dead: [Name]) -> Bool {
+pub spec fn Shard.is_reassigned(
+  self,
+  before: Shard,
+  owners: [Name],
+  dead: [Name],
+  is_renamed: Bool,
+) -> Bool {
   opaque
   @is_owned_by(owners)
     and (every machine in before.settled { @settled.has(machine) or not owners.has(machine) })
     and (every move in before.moves { @moves.has(move) or not owners.has(move.machine) })
     and (not before.is_owned_by(owners)
       or ((every move in @moves { before.moves.has(move) })
-        and (self == before or any machine in before.confirmed() { dead.has(machine) })))
+        and (@is_unchanged(before, is_renamed)
+          or any machine in before.confirmed() { dead.has(machine) })))
 }
 
 // **Removing a machine moves only the copies that it held.** On the machines that are still in the
 // layout, each confirmed copy stays, and each move goes on with its ticket. A shard that lost no
 // owner gets no new move, and doesn't change at all unless it had a copy on a dead machine.
-pub spec fn Shard.spares_the_rest_of(self, before: Shard, layout: Layout) -> Bool {
+pub spec fn Shard.spares_the_rest_of(
+  self,
+  before: Shard,
+  layout: Layout,
+  is_renamed: Bool,
+) -> Bool {
   opaque
   (every machine in before.settled {
     @settled.has(machine) or not placement.has_machine(layout, machine)
@@ -101,7 +157,8 @@ pub spec fn Shard.spares_the_rest_of(self, before: Shard, layout: Layout) -> Boo
     })
     and ((any owner in before.planned() { not placement.has_machine(layout, owner) })
       or ((every move in @moves { before.moves.has(move) })
-        and (self == before or any machine in before.confirmed() { layout.dead.has(machine) })))
+        and (@is_unchanged(before, is_renamed)
+          or any machine in before.confirmed() { layout.dead.has(machine) })))
 }
 
 // **A move never costs a copy, and a short shard gives up none on a working machine.**
@@ -113,8 +170,15 @@ pub spec fn Shard.keeps_copies_of(self, before: Shard, dead: [Name], copies: Int
 }
 
 // All that a new layout does to a shard, if `owners` is its plan.
-pub spec fn Shard.has_taken_up(self, before: Shard, layout: Layout, owners: [Name]) -> Bool {
-  @is_reassigned(before, owners, layout.dead)
+pub spec fn Shard.has_taken_up(
+  self,
+  before: Shard,
+  layout: Layout,
+  owners: [Name],
+  is_renamed: Bool,
+) -> Bool {
+  @is_reassigned(before, owners, layout.dead, is_renamed)
+    and before.revision + Int(is_renamed) <= @revision <= before.revision + 1
     and @can_follow(before, layout.dead)
     and @keeps_copies_of(before, layout.dead, layout.copies)
     and @records_loss_of(before, layout.dead)
@@ -168,15 +232,26 @@ pub fn Shard.owners(self) -> List<Name> {
 // Gives its machines their new names, and returns whether that changed a destination. A layout
 // raises the revision just once, so that's left to `assign`.
 pub fn Shard.rename(edit self, renames: Renames) -> Bool {
+  claim self == (old self).renamed(renames) and result == (old self).is_renamed_by(renames)
+  claim if (old self).is_consistent() { @is_consistent() }
+  claim @is_lost() == (old self).is_lost()
+
   if @lost_from.any(machine => renames.has(machine)) {
     // A machine may take the name of another that the shard was lost from.
-    @lost_from = Set.of(renames.names_of(@lost_from)).keys().sorted()
+    distinct = @lost_from.filter(machine => {
+      name = renames.name_of(machine)
+      not renames.has(machine) or not @lost_from.has(name) or renames.has(name)
+    })
+
+    @lost_from = renames.names_of(distinct).sorted()
   }
 
   if not @writers().any(machine => renames.has(machine)) { return false }
   @settled = renames.names_of(@settled)
   @leaving = renames.names_of(@leaving)
   @moves = @moves.map(move => Move { ..move, machine: renames.name_of(move.machine) })
+  writers = @writers()
+  if Set.of(writers).size != writers.size { panic("a machine's new name isn't in use") }
   true
 }
 
@@ -192,13 +267,15 @@ pub fn Shard.assign(edit self, owners: [Name], dead: Set<Name> = Set(), is_renam
 
   claim @is_owned_by(owners)
   claim if (old self).is_consistent() and are_working {
-    @is_reassigned(old self, owners, dead.keys())
+    @is_reassigned(old self, owners, dead.keys(), is_renamed)
   }
 
   claim if (old self).is_consistent() and owners.all_distinct(owner => owner) { @is_consistent() }
 
   // **No reads without a confirmation.**
-  claim every machine in @readers() { (old self).readers().has(machine) and not dead.has(machine) }
+  claim every machine in @confirmed() {
+    (old self).confirmed().has(machine) and not dead.has(machine)
+  }
 
   // **No copy is given up early.**
   claim every machine in (old self).readers() {
@@ -209,6 +286,7 @@ pub fn Shard.assign(edit self, owners: [Name], dead: Set<Name> = Set(), is_renam
   // than any that was ever given out.
   claim every move in @moves { (old @moves).has(move) or move.ticket > old @revision }
   claim self == old self or @revision > old @revision
+  claim old @revision + Int(is_renamed) <= @revision <= old @revision + 1
   claim @can_follow(old self, dead.keys())
   claim @records_loss_of(old self, dead.keys())
 
@@ -240,7 +318,13 @@ pub fn Shard.assign(edit self, owners: [Name], dead: Set<Name> = Set(), is_renam
     every owner in owners { readers.has(owner) or @unconfirmed().has(owner) }
   }
 
+  spec before = self
   @replan(readers, owners)
+  prove every move in @moves { @unconfirmed().has(move.machine) }
+  prove if are_working and before.is_owned_by(owners) {
+    every move in @moves { before.moves.has(move) }
+  }
+
   if readers.is_empty() and not held.is_empty() { @lost_from = held.sorted() }
 }
 
@@ -382,12 +466,13 @@ pub proof fn only_removed_copies_move(
   layout: Layout,
   held: [Name],
   owners: [Name],
+  is_renamed: Bool,
 ) {
-  require was.follows(previous), is_permutation(was.planned(), held)
-  require now.is_reassigned(was, owners, layout.dead)
+  require placement.is_even(previous, was.planned()), is_permutation(was.planned(), held)
+  require now.is_reassigned(was, owners, layout.dead, is_renamed)
   require layout.copies == previous.copies, placement.is_even(layout, owners)
   require if placement.is_even(previous, held) { placement.keeps_the_rest(layout, held, owners) }
-  claim now.spares_the_rest_of(was, layout)
+  claim now.spares_the_rest_of(was, layout, is_renamed)
 
   placement.order_is_ignored(previous, was.planned(), held)
   if every owner in was.planned() { placement.has_machine(layout, owner) } {
@@ -395,16 +480,34 @@ pub proof fn only_removed_copies_move(
   }
 }
 
+pub proof fn spared_owners_stay(was: Shard, now: Shard, is_renamed: Bool) {
+  claim every layout: Layout {
+    if now.spares_the_rest_of(was, layout, is_renamed) {
+      placement.keeps_the_rest(layout, was.planned(), now.planned())
+    }
+  }
+
+  prove every move in now.moves { now.planned().has(move.machine) }
+}
+
 // From what `assign` claims. `dead` is the layout's list, in any order.
-pub proof fn takes_up(was: Shard, now: Shard, layout: Layout, owners: [Name], dead: [Name]) {
+pub proof fn takes_up(
+  was: Shard,
+  now: Shard,
+  layout: Layout,
+  owners: [Name],
+  dead: [Name],
+  is_renamed: Bool,
+) {
   require every name: Name { dead.has(name) == layout.dead.has(name) }
   claim if now.is_consistent()
       and placement.is_even(layout, owners)
-      and now.is_reassigned(was, owners, dead)
+      and now.is_reassigned(was, owners, dead, is_renamed)
+      and was.revision + Int(is_renamed) <= now.revision <= was.revision + 1
       and now.can_follow(was, dead)
       and now.records_loss_of(was, dead)
       and (every machine in now.confirmed() { not dead.has(machine) }) {
-    now.has_taken_up(was, layout, owners)
+    now.has_taken_up(was, layout, owners, is_renamed)
   }
 
   filter_same(was.confirmed(), name => not dead.has(name), name => not layout.dead.has(name))

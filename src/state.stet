@@ -7,8 +7,8 @@ import ./layout { Layout, Name }
 import ./placement
 import ./planner { Plan }
 import ./protocol { Rejection }
-import ./renames { Renames }
-import ./shard { gains_a_copy, Move, only_removed_copies_move, Shard, takes_up }
+import ./renames { no_renames, Renames, renaming_keeps_even }
+import ./shard { gains_a_copy, Move, only_removed_copies_move, Shard, spared_owners_stay, takes_up }
 import ./signatures { SignedMove, SignedRecovery }
 
 // Finds shards by the machines that are in them, and by whether they're short.
@@ -62,9 +62,8 @@ pub State is saved_state.Stored {
 
     renames = after.renames_since(before)
     readers_were_written_to = after.shards.all_changes(before.shards, (_, was, now) => {
-      writers = renames.names_of(was?.writers() else [])
       now is some(shard)
-        and (shard.readers().all(machine => writers.has(machine)) or is_recovery(was, shard))
+        and (is_read_only_from(shard, was?.writers() else [], renames) or is_recovery(was, shard))
     })
 
     kept_written = tx.keeps_rule(
@@ -80,8 +79,7 @@ pub State is saved_state.Stored {
       proved require kept_owners
     } else {
       no_new_readers = after.shards.all_changes(before.shards, (_, was, now) => {
-        readers = renames.names_of(was?.readers() else [])
-        now is some(shard) and shard.readers().all(machine => readers.has(machine))
+        now is some(shard) and is_read_only_from(shard, was?.readers() else [], renames)
       })
 
       kept_readers = tx.keeps_rule("a new layout confirms no copy", no_new_readers)
@@ -138,16 +136,18 @@ proof fn counts_its_shards(state: State) {
   pigeonhole(range_list(0, count), number => number, rows.map(row => row.0))
 }
 
-// If a new layout has only removed machines, the copies on the others are as they were.
+// If a new layout has only renamed or removed machines, the copies on those that remain are as they
+// were.
 pub spec fn State.moves_only_removed_copies(self, before: State) -> Bool {
+  renames = @renamed_since(before)
   if @layout_number != before.layout_number
       and before.layouts.row(before.layout_number) is some(previous)
       and @layouts.row(@layout_number) is some(layout)
-      and placement.is_removal(previous, layout) {
+      and renames.is_removal(previous, layout) {
     every number in 0..previous.shards {
       before.shards.row(number) is some(was)
         and @shards.row(number) is some(now)
-        and now.spares_the_rest_of(was, layout)
+        and now.spares_the_rest_of(was.renamed(renames), layout, was.is_renamed_by(renames))
     }
   } else {
     true
@@ -163,16 +163,27 @@ spec fn State.dead_since(self, before: State) -> [Name] {
   }
 }
 
+// The same for the machines that it renames.
+spec fn State.renamed_since(self, before: State) -> Renames {
+  if @layout_number != before.layout_number and @renames.row(@layout_number) is some(renames) {
+    renames
+  } else {
+    no_renames
+  }
+}
+
 // **A move never costs a copy.** No shard's confirmed copies on working machines fall in number,
 // except to the number that the layout asks for, and a short shard keeps every one. Nor does a
-// revision go back, or a ticket return.
+// revision go back, or a ticket return, and renaming a destination raises the revision by just one.
 pub spec fn State.keeps_copies_of(self, before: State) -> Bool {
+  renames = @renamed_since(before)
   every number: Int {
     if before.shards.row(number) is some(was) {
       @shards.row(number) is some(now)
-        and now.can_follow(was, @dead_since(before))
+        and now.can_follow(was.renamed(renames), @dead_since(before))
+        and (now.revision == was.revision + 1 or not was.is_renamed_by(renames))
         and @layouts.row(@layout_number) is some(layout)
-        and now.keeps_copies_of(was, @dead_since(before), layout.copies)
+        and now.keeps_copies_of(was.renamed(renames), @dead_since(before), layout.copies)
     }
   }
 }
@@ -182,7 +193,7 @@ pub spec fn State.keeps_copies_of(self, before: State) -> Bool {
 pub spec fn State.records_losses_since(self, before: State) -> Bool {
   every number: Int {
     if @shards.row(number) is some(now) {
-      was = before.shards.row(number) else Shard()
+      was = (before.shards.row(number) else Shard()).renamed(@renamed_since(before))
       now.records_loss_of(was, @dead_since(before))
         or (@layout_number == before.layout_number
           and was.lost_from.size > 0
@@ -196,8 +207,10 @@ pub fn State.layout(self) -> Layout? { @layouts.get(@layout_number) }
 
 // The renames that one change made. Only a new layout has any.
 fn State.renames_since(self, before: State) -> Renames {
-  if @layout_number == before.layout_number { return Renames {} }
-  @renames.get(@layout_number) else Renames {}
+  claim identical(result, @renamed_since(before))
+
+  if @layout_number == before.layout_number { return no_renames }
+  @renames.get(@layout_number) else no_renames
 }
 
 pub data LayoutSizes { shards: Int, copies: Int, machines: Int }
@@ -285,7 +298,7 @@ spec fn State.is_under_way(self, number: Int, move: Move) -> Bool {
 }
 
 // Puts a plan's layout in force. The plan has only the new names, even in what it started from.
-pub fn State.adopt(edit self, plan: Plan, renames: Renames) {
+pub fn State.adopt(edit self, plan: Plan, asked: Renames) {
   claim @layout_number == old @layout_number + 1 and @layouts.row(@layout_number) == plan.layout
   claim if (old self).is_valid() { @is_valid() and @keeps_copies_of(old self) }
   claim if (old @layouts).row(old @layout_number) is some(previous) {
@@ -294,7 +307,16 @@ pub fn State.adopt(edit self, plan: Plan, renames: Renames) {
 
   claim if (old self).is_valid() { @moves_only_removed_copies(old self) }
   claim if (old self).is_valid() { @records_losses_since(old self) }
+  claim @renamed_since(old self) == asked
 
+  // **A layout confirms no copy,** under an old name or a new one.
+  claim every number: Int {
+    @shards.row(number) == (old @shards).row(number)
+      or (@shards.row(number) is some(now)
+        and now.is_read_only_from((old self).confirmed(number), @renamed_since(old self)))
+  }
+
+  renames = asked.as_saved()
   if not @is_start_of(plan, renames) { panic("only one layout is planned at a time") }
 
   spec before = self
@@ -302,26 +324,34 @@ pub fn State.adopt(edit self, plan: Plan, renames: Renames) {
   prove every number in 0..plan.layout.shards {
     if before.is_valid()
         and before.layouts.row(before.layout_number) is some(previous)
-        and placement.is_removal(previous, plan.layout) {
+        and renames.is_removal(previous, plan.layout) {
       before.shards.row(number) is some(was)
         and @shards.row(number) is some(now)
-        and now.spares_the_rest_of(was, plan.layout)
+        and now.spares_the_rest_of(was.renamed(renames), plan.layout, was.is_renamed_by(renames))
     }
   } by {
     if before.layouts.row(before.layout_number) is some(previous)
         and before.shards.row(number) is some(was)
-        and @shards.row(number) is some(now) {
-      prove identical(plan.previous, some(previous))
+        and @shards.row(number) is some(now)
+        and plan.previous is some(start) {
       prove was.follows(previous)
-      prove is_permutation(was.planned(), plan.previous_owners[number])
-      prove now.is_reassigned(was, plan.owners[number], plan.layout.dead)
+      prove placement.is_removal(start, plan.layout)
+      renaming_keeps_even(renames, previous, start, was.planned())
+      prove is_permutation(was.renamed(renames).planned(), plan.previous_owners[number])
+      prove now.is_reassigned(
+        was.renamed(renames),
+        plan.owners[number],
+        plan.layout.dead,
+        was.is_renamed_by(renames),
+      )
       only_removed_copies_move(
-        was,
+        was.renamed(renames),
         now,
-        previous,
+        start,
         plan.layout,
         plan.previous_owners[number],
         plan.owners[number],
+        was.is_renamed_by(renames),
       )
     }
   }
@@ -329,11 +359,22 @@ pub fn State.adopt(edit self, plan: Plan, renames: Renames) {
 
 // Whether the layout and the owners are still the ones that the plan started from. A confirmation
 // may have put a shard's owners in another order.
-fn State.is_start_of(self, plan: Plan, renames: Renames = Renames {}) -> Bool {
-  claim if result { @layouts.row(@layout_number) == plan.previous }
+fn State.is_start_of(self, plan: Plan, renames: Renames = no_renames) -> Bool {
+  claim if result {
+    (@layouts.row(@layout_number) is none) == (plan.previous is none)
+  }
+
+  claim if result
+      and @layouts.row(@layout_number) is some(layout)
+      and plan.previous is some(start) {
+    renames.turns_into(layout, start)
+  }
+
   claim if result and plan.previous is some(previous) { previous.shards == plan.layout.shards }
   claim if result {
-    every number, owners in plan.previous_owners { is_permutation(@planned(number), owners) }
+    every number, owners in plan.previous_owners {
+      is_permutation(@planned(number).map(owner => renames.after(owner)), owners)
+    }
   }
 
   @layout().map(layout => renames.applied_to(layout)) == plan.previous
@@ -342,9 +383,22 @@ fn State.is_start_of(self, plan: Plan, renames: Renames = Renames {}) -> Bool {
 }
 
 fn State.has_owners(self, number: Int, owners: [Name], renames: Renames) -> Bool {
-  claim if result { is_permutation(@planned(number), owners) }
+  claim if result {
+    is_permutation(@planned(number).map(owner => renames.after(owner)), owners)
+  }
 
   renames.names_of(@shards.get(number)?.owners() else []).sorted() == owners.sorted()
+}
+
+spec fn is_applied(
+  saved: Shard?,
+  now: Shard,
+  layout: Layout,
+  owners: [Name],
+  renames: Renames,
+) -> Bool {
+  was = saved else Shard()
+  now.has_taken_up(was.renamed(renames), layout, owners, was.is_renamed_by(renames))
 }
 
 // `plan` has each shard's owners under the new layout.
@@ -352,16 +406,17 @@ pub fn State.apply_layout(
   edit self,
   layout: Layout,
   plan: [List<Name>],
-  renames: Renames = Renames {},
+  renames: Renames = no_renames,
 ) {
   spec is_good = (old self).is_valid()
     and every owners in plan { placement.is_even(layout, owners) }
 
   claim @layout_number == old @layout_number + 1 and @layouts.row(@layout_number) == layout
+  claim identical(@renamed_since(old self), renames.as_saved())
   claim every number: Int {
     if 0 <= number < plan.size {
       (@shards.row(number) is some(shard)
-          and shard.has_taken_up((old @shards).row(number) else Shard(), layout, plan[number]))
+          and is_applied((old @shards).row(number), shard, layout, plan[number], renames))
         or not is_good
     } else {
       @shards.row(number) == (old @shards).row(number)
@@ -369,39 +424,38 @@ pub fn State.apply_layout(
   }
 
   claim every number: Int {
-    every machine in @confirmed(number) { (old self).confirmed(number).has(machine) }
+    @shards.row(number) is not none or (old @shards).row(number) is none
+  }
+
+  claim every number in 0..plan.size {
+    every machine in @confirmed(number) {
+      (old self).confirmed(number).map(name => renames.after(name)).has(machine)
+    }
   }
 
   @layouts.remove(@layout_number)
-  @renames.remove(@layout_number)
+  @renames.clear()
   @layout_number += 1
   @layouts.insert(@layout_number, layout)
   if not renames.new_names.is_empty() { @renames.insert(@layout_number, renames) }
-  for machine in layout.machines {
-    @racks.put(machine.name, machine.rack)
-    @new_names.remove(machine.name)
-  }
-
-  for old_name, new_name in renames.new_names {
-    @old_names.remove(old_name)
-    @old_names.put(new_name, old_name)
-    @new_names.put(old_name, new_name)
-  }
+  @record_names(layout, renames)
 
   dead = Set.of(layout.dead)
   for number, owners in plan {
     invariant every other: Int {
       if 0 <= other < number {
         (@shards.row(other) is some(done)
-            and done.has_taken_up((old @shards).row(other) else Shard(), layout, plan[other]))
+            and is_applied((old @shards).row(other), done, layout, plan[other], renames))
           or not is_good
       } else {
         @shards.row(other) == (old @shards).row(other)
       }
     }
 
-    invariant every other: Int {
-      every machine in @confirmed(other) { (old self).confirmed(other).has(machine) }
+    invariant every other in 0..number {
+      every machine in @confirmed(other) {
+        (old self).confirmed(other).map(name => renames.after(name)).has(machine)
+      }
     }
 
     invariant every other: Int {
@@ -419,8 +473,21 @@ pub fn State.apply_layout(
     }
 
     prove every machine in shard.confirmed() { not dead.keys().has(machine) }
-    proof takes_up(was, shard, layout, owners, dead.keys())
+    proof takes_up(was, shard, layout, owners, dead.keys(), is_renamed)
     if shard != saved { @shards.put(number, shard) }
+  }
+}
+
+fn State.record_names(edit self, layout: Layout, renames: Renames) {
+  for machine in layout.machines {
+    @racks.put(machine.name, machine.rack)
+    @new_names.remove(machine.name)
+  }
+
+  for old_name, new_name in renames.new_names {
+    @old_names.remove(old_name)
+    @old_names.put(new_name, old_name)
+    @new_names.put(old_name, new_name)
   }
 }
 
@@ -449,6 +516,7 @@ pub fn State.confirm(edit self, signed: SignedMove) fails Rejection {
 
   claim if (old self).is_valid() { @is_valid() and @keeps_copies_of(old self) }
   claim if (old self).is_valid() { @records_losses_since(old self) }
+  claim @layout_number == old @layout_number
 
   var shard = @shard(signed.shard)
   if shard.is_lost() { fail :lost }
@@ -492,6 +560,7 @@ pub fn State.recover(edit self, signed: SignedRecovery) fails Rejection {
 
   claim if (old self).is_valid() { @is_valid() and @keeps_copies_of(old self) }
   claim if (old self).is_valid() { @records_losses_since(old self) }
+  claim @layout_number == old @layout_number
 
   var shard = @shard(signed.shard)
   if not @knows(signed.machine) { fail :unknown_machine }
