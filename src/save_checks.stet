@@ -113,11 +113,6 @@ fn keeps_owners(was: Shard?, now: Shard?, renames: Renames, remaining: Set<Name>
   }
 
   owners = Set.of(renames.names_of(was?.owners() else []))
-  prove if was is some(earlier) {
-    every name: Name {
-      owners.has(name) == earlier.renamed(renames).planned().has(name)
-    }
-  }
 
   proof if was is some(earlier) and now is some(later) {
     spared_owners_stay(earlier.renamed(renames), later, earlier.is_renamed_by(renames))

@@ -486,8 +486,6 @@ pub proof fn spared_owners_stay(was: Shard, now: Shard, is_renamed: Bool) {
       placement.keeps_the_rest(layout, was.planned(), now.planned())
     }
   }
-
-  prove every move in now.moves { now.planned().has(move.machine) }
 }
 
 // From what `assign` claims. `dead` is the layout's list, in any order.

@@ -334,7 +334,6 @@ pub fn State.adopt(edit self, plan: Plan, asked: Renames) {
         and before.shards.row(number) is some(was)
         and @shards.row(number) is some(now)
         and plan.previous is some(start) {
-      prove was.follows(previous)
       prove placement.is_removal(start, plan.layout)
       renaming_keeps_even(renames, previous, start, was.planned())
       prove is_permutation(was.renamed(renames).planned(), plan.previous_owners[number])

@@ -48,6 +48,7 @@ proof fn held_once(cluster: Cluster, before: Layout, owners: [Name], count: Int)
       == cluster.held_in(rack, before, rest) + Int(found == rack)
   }
 
+  // The last owner adds one to its own rack, and so one to the total.
   if found is some(at) {
     sum_differs_at(
       range_list(0, count),
