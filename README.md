@@ -126,17 +126,20 @@ An error is `ERR` and one of these: `bad_request`, `too_short` (pad the request)
 **But a storage machine must keep whatever it has of a lost shard,** even part of a copy, and even if it was declared dead, since that may be all there is to recover from. So it should delete only after an `OK` to `SHARD` that leaves it out, and never because a move has gone from `MOVES`. A move with a new ticket has to be copied afresh, whatever the machine still has.
 
 ## How sure this is
-**Proved of everything that's saved,** for any series of layouts, confirmations and recoveries (`State.rules` in src/state.stet). A renamed machine counts as the same machine:
-- **Racks.** Each shard's owners, which are the machines that hold it once its moves are confirmed, are different machines of the layout, one for each copy. They're in different racks if there are enough, and otherwise as evenly spread as the racks' sizes allow. A shard with no moves is read from just its owners.
-- **Reads.** A copy becomes readable only by a signed confirmation of that shard and machine, with the ticket of its current move, or by a signed recovery of that shard and machine, at the revision that it has while it's lost. A later move never gets an old ticket, and any change to a shard raises its revision, except a new name for a machine that it was lost from.
+**Proved of everything that's saved,** for any series of layouts, confirmations and recoveries (`State.rules` in src/state.stet). A shard's owners are the machines that hold it once its moves are confirmed.
+- **Racks.** Each shard's owners are different machines of the layout, one for each copy. They're in different racks if there are enough, and otherwise as evenly spread as the racks' sizes allow. A shard with no moves is read from just its owners.
+- **Reads.** A copy becomes readable only by a signed confirmation or recovery of that shard and machine. A confirmation needs the ticket of the current move, and a recovery needs the lost shard's current revision.
+- **Revisions.** A shard's revision goes up whenever its destinations change, and a new move never gets an old ticket.
 - **Removals.** If a layout removes machines and changes nothing else but `dead`, the other owners keep their confirmed copies, and their moves keep their tickets. A shard that lost no owner gets no new move, and doesn't change at all unless it had a copy on a dead machine.
-- **Renames.** If a layout only renames machines, every shard keeps each confirmed copy and each move in its place, with its ticket, and gets no new move. Whatever else a layout does, a shard with a renamed copy or move has its revision raised by just one. A machine is renamed only to a name that's in the file and not in the layout in force, so a file that has been applied renames nothing (src/renaming.stet).
-- **Copies.** A shard's number of confirmed copies on working machines never falls while it's still moving, and afterward it's the number that the layout asks for. A short shard gives up none of them.
-- **Deaths.** No shard has a confirmed copy on a dead machine, or a move to one.
-- **Losses.** A shard becomes lost exactly when all its confirmed copies are declared dead, and it records those machines. No layout or confirmation ends that. A recovery leaves just one confirmed copy, and gives every remaining move the new revision as its ticket.
+- **Renames.** If a layout only renames machines of the layout in force, every shard keeps each confirmed copy and each move in its place, with its ticket, and gets no new move. Whatever else a layout does, a shard with a renamed copy or move has its revision raised by just one. Reading the file that's in force again renames nothing (src/renaming.stet).
+- **Copies.** While a shard is moving, only a declared death lowers its number of confirmed copies. Once it has stopped, it has the number that the layout asks for. A short shard gives up no copy, except on a dead machine.
+- **Deaths.** No shard has a confirmed copy on a machine that's listed as dead, or a move to one.
+- **Losses.** A shard becomes lost exactly when all its confirmed copies are declared dead, and it records those machines' names. No layout or confirmation ends the loss. A recovery leaves just one confirmed copy, and gives every remaining move the new revision as its ticket.
 - **Keys.** The number of shards never changes, so a key keeps its shard.
 
-These hold of a data folder that began empty, and was never lost, cut short or replaced by a backup. They aren't checked again when one is loaded, and they take the store's word that it saves and reads back what it's given.
+These rules have two gaps:
+- **They trust each rename.** A renamed machine counts as the same machine, so its new name is read from without a confirmation. Whether a `was` should be carried out is only tested, and it isn't proved that one is carried out only once. An older file can apply its `was` again, to the machine that has the old name by then. A later rename can also change a lost shard's record to name the wrong machine. REVIEWS.md shows both.
+- **They trust the data folder.** It has to have begun empty, and never been lost, cut short or replaced by a backup. The rules aren't checked again when it's loaded, and it isn't proved that the store reads back what it saved.
 
 **Proved of every start** (src/main.stet):
 - A first placement is planned only if that start was given `--new-cluster`. The proof rests on a check before every plan.
@@ -148,18 +151,20 @@ That a good start goes ahead, the exit codes and messages, and that opening the 
 - An `OK` to `LOOKUP` or `SHARD`, split at its spaces and commas, has the right shard and its saved revision. It reads from exactly the confirmed copies, and writes to exactly those and the ones being made. The code that builds it refuses only a shard that doesn't exist or has no confirmed copy, and as `lost` just when it's lost.
 - `CONFIRM` and `RECOVER` get `OK` only after the store has reported that the change is saved.
 - A reply is at most three times its request's size, and goes only to the sender.
-- The secret is read only to check its length and to check a signature.
+- No code can read the secret, except the code that checks its length or a signature.
 
-These begin after a request has been parsed. That, and that a good request gets its `OK` and not an error or silence, are only tested.
+These proofs begin after a request has been parsed. Parsing is only tested, and so is that a good request gets its `OK` and not an error or silence.
 
-**Checked before every save,** which is refused if one fails: the racks, removals, the number of shards, that owners change only with the layout, that a new layout confirms no copy, and that a new reader was being written to or is a lost shard's one recovered copy. It's proved that none of those checks ever fails. It's also checked that the layout and the owners are the ones that a plan started from, and that a rename gives no shard the same machine twice. That those two always pass is only tested.
+**Checked before a change is saved.** If a check fails, the change is refused.
+- These checks are proved never to fail: the racks, removals, the number of shards, that owners change only with the layout, that a new layout confirms no copy, and that a new reader was being written to or is a lost shard's one recovered copy.
+- These two are only tested never to fail, and the proofs above rest on them: that the layout and the owners are still the ones that a plan started from, and that a rename gives no shard the same machine twice.
 
 **Only tested:**
-- That the planner finishes, without a panic. Its proofs are about the plans that it returns. If it panicked, the layout in force would stay, or at startup the server would stop.
+- That a good layout gets applied, and that the planner finishes without a panic. Its proofs are about the plans that it returns. If it panicked, the layout in force would stay, or at startup the server would stop.
 - That placement follows capacity, and that other changes move few copies. They don't always move the fewest.
 - That the confirmed copies stay in different racks during a move.
 - That each `was` is rightly carried out, passed over or refused. That includes never giving a move the name and ticket that another machine had.
-- Parsing, reading the layout file, the replies to `MOVES`, `STATUS`, `HEALTH` and `SHORT`, and which error a refused `RECOVER` gets.
+- Reading the layout file, the replies to `MOVES`, `STATUS`, `HEALTH` and `SHORT`, and which error a refused `RECOVER` gets.
 - That someone without the secret gets the same replies whatever it is.
 - That acknowledged changes survive crashes and disk faults.
 
