@@ -1566,3 +1566,22 @@ test "whatever fails, a rename is applied once and whole" {
     expect ask("SHARD 2") == "OK shard 2 revision 4 read fox,ant write fox,ant"
   })
 }
+
+// ## Retired names
+
+test "a name that was renamed away gets no answer about its copies, until a layout has it again" {
+  with_readme_cluster(() => {
+    change_animals("ant bee>fox cod")
+    for _ in 0..2 {
+      for request in ["STATUS bee", "MOVES bee 0"] { expect ask(request) == "ERR renamed" }
+
+      expect ask("STATUS fox") == "OK confirmed 2 arriving 0"
+      kill()
+      start(arguments())
+    }
+
+    change_animals("ant fox bee cod")
+    expect ask("STATUS bee") == "OK confirmed 0 arriving 1"
+    expect ask("MOVES bee 0") == "OK end\n2 bee 5"
+  })
+}
