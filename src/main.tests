@@ -480,6 +480,8 @@ test "whatever fails, a new layout is applied once and whole, and reads stay whe
 const model_shards = 3
 const model_machines = "a1 a2 a3 b1 b2*3 c1 c2 d1*2 e1"
 
+fn model_names() -> List<Name> { model_machines.words().map(word => Name(word[..2])) }
+
 type Stop = shutdown | crash | power_cut
 
 // Each number picks from a list, modulo its size.
@@ -543,12 +545,21 @@ fn observe(edit model: Model, event: Event) {
       + " machines {model.layout.machines.size}"
       + " moving {model.views.count(view => view.is_moving())}"
 
+  // A machine that hasn't heard of its rename is in no reply. An OK would let it delete everything.
+  for name in model_names().filter(name => model.is_retired(name)) {
+    expect ask("STATUS {name}") == "ERR renamed" and ask("MOVES {name} 0") == "ERR renamed"
+  }
+
+  if not model.is_retired("a1") { expect_copies_of_a1(model) }
+  expect_damage(model)
+}
+
+fn expect_copies_of_a1(model: Model) {
   confirmed = model.views.count(view => view.readers.has("a1"))
   arriving = model.pending().filter(move => move.machine == "a1")
   waiting = waiting_for_a1(model)
   expect ask("STATUS a1") == "OK confirmed {confirmed} arriving {arriving.size + waiting}"
   expect moves("a1") == arriving.map(move => line_of(move))
-  expect_damage(model)
 }
 
 // The lost shards' moves aren't listed, but there's one for each copy. So those that the other
@@ -657,7 +668,7 @@ fn edited(model: Model, change: Edit) -> (Layout, Event) {
 // Gives a machine a name that isn't in use, in a layout that may make another edit.
 fn try_rename(edit model: Model, drawn_machine: u8, drawn_name: u8, also: Edit?) {
   was = model.layout.machines[drawn_machine % model.layout.machines.size].name
-  free = model_machines.words().map(word => Name(word[..2])).filter(name => {
+  free = model_names().filter(name => {
     not has_machine(model.layout, name) and model.views.all(view => not view.readers.has(name))
   })
 
@@ -730,7 +741,7 @@ fn take_step(edit model: Model, step: Step) {
       observe(edit model, :nothing)
     }
     :recover(shard, drawn, is_late) => {
-      names = model_machines.words().map(word => word[..2])
+      names = model_names()
       try_recovery(edit model, Int(shard % model_shards), names[drawn % names.size], is_late)
     }
   }

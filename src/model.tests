@@ -58,6 +58,9 @@ pub fn Model.pending(self) -> List<Listed> { @views.flat_map(view => view.moves)
 
 pub fn Model.knows(self, machine: Str) -> Bool { @racks.has(machine) }
 
+// A machine had this name and has another now, and no machine has had it since.
+pub fn Model.is_retired(self, name: Str) -> Bool { @knows(name) and not @serial_numbers.has(name) }
+
 // From here on, it's as if the machine had always had the new name. Observe the layout next.
 pub fn Model.rename(edit self, old_name: Name, new_name: Name) {
   machines = @layout.machines.map(machine => {
