@@ -24,6 +24,7 @@
 ## Other rules
 - The first layout's copies need confirming. A shard has no destinations, even for writes, until its first copy is confirmed.
 - The storage machines enforce revisions, since the server never sees the writes.
+- `CONFIRM` has no `ERR renamed`. Under a retired name it's `stale`, like any other move that isn't under way.
 - The server doesn't guess whether its data is current. It takes an old backup, or a log that was cleanly cut short, as it finds it.
 - A removed machine that isn't dead is draining, and is taken to be working, wherever it's listed. It stays a read and write destination of each of its shards until the replacement is confirmed. If the shard has other moves too, it may be listed before another copy, and outlast one.
 - Racks come before capacity. With as many racks as copies, each rack holds every shard, however small it is.

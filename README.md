@@ -86,10 +86,11 @@ A data folder from before `dead` existed opens as it is. An older build refuses 
 
 ## Renaming a machine
 Give the machine its new name, and its name until now as `was`: `{"name": "fox", "was": "bee", "rack": "west", "capacity": 100}`. The server takes your word that it's the same machine, with the same data.
+- **Stop the machine's deletions first, and keep them stopped until both it and the server use the new name.** While they disagree, every `SHARD` reply leaves it out, and the server can't know what a machine calls itself. Afterward, it mustn't act on a reply from before.
 - **Fox takes bee's place in every reply,** with its confirmed copies, its moves and their tickets. The revision of each shard that it holds, or is to hold, goes up by one. From then on it has to poll and confirm as fox.
 - **A layout that only renames machines plans no moves.** It may rename any number of them. Its other changes are planned as if they had always had their new names.
 - **You may leave `was` in the file or take it out.** Neither makes a new layout. To undo a rename, write `"name": "bee", "was": "fox"`, since going back to the old file would replace fox with an empty bee.
-- **The old name is like that of a machine that has finished draining,** so a later layout may give it to another.
+- **The old name is retired** until a later layout has it in `machines` again, which may give it to another machine. Until then, `MOVES` and `STATUS` for it get `ERR renamed`.
 
 A rename makes a bad layout in these cases, and the log says which machine and why:
 - `was` isn't a name, is the machine's own name, has never been in an applied layout, or is the same for two machines.
@@ -117,13 +118,15 @@ A request is one datagram of up to 4,096 bytes: `ID COMMAND ARGUMENT…`. The ID
 
 A key is percent-encoded, so write a space as `%20`, `%` as `%25`, and likewise any control byte. Its shard is the first 8 bytes of its SHA-256, as a big-endian number, modulo the number of shards. A signature is the HMAC-SHA-256, in hex, of `CONFIRM shard machine ticket` or `RECOVER shard machine revision` under `CONFIRM_SECRET`, which needs at least 16 bytes and should differ for each cluster.
 
-An error is `ERR` and one of these: `bad_request`, `too_short` (pad the request), `unknown_shard`, `unknown_machine`, `dead_machine`, `not_ready` (the shard has no confirmed copy yet), `lost` (to `LOOKUP`, `SHARD` or `CONFIRM`), `bad_signature`, `stale` (that move was canceled, or the shard isn't lost at that revision) or `try_again` (the confirmation or recovery may not have been saved). A datagram without an ID and a command gets no reply.
+An error is `ERR` and one of these: `bad_request`, `too_short` (pad the request), `unknown_shard`, `unknown_machine`, `renamed` (the name is retired), `dead_machine`, `not_ready` (the shard has no confirmed copy yet), `lost` (to `LOOKUP`, `SHARD` or `CONFIRM`), `bad_signature`, `stale` (that move was canceled, or the shard isn't lost at that revision) or `try_again` (the confirmation or recovery may not have been saved). A datagram without an ID and a command gets no reply.
 
 **A client** reads from any read destination, and writes to every write destination. A shard's revision goes up whenever either list changes.
 
-**A storage machine** polls `MOVES` for its name. For each move it copies the shard from a read destination, and then confirms. If the shard is `not_ready`, there's nothing to copy. Before it copies, it should have the sources refuse writes that carry a revision below the ticket, since those clients don't know about the new copy. It can delete a shard once it's no longer a write destination.
+**A storage machine** polls `MOVES` for its name. For each move it copies the shard from a read destination, and then confirms. If the shard is `not_ready`, there's nothing to copy. Before it copies, it should have the sources refuse writes that carry a revision below the ticket, since those clients don't know about the new copy.
 
-**But a storage machine must keep whatever it has of a lost shard,** even part of a copy, and even if it was declared dead, since that may be all there is to recover from. So it should delete only after an `OK` to `SHARD` that leaves it out, and never because a move has gone from `MOVES`. A move with a new ticket has to be copied afresh, whatever the machine still has.
+**It may delete a shard only if** `SHARD` gets an `OK` that leaves it out, and after that, `STATUS` for its own name gets `OK` too. It mustn't delete anything while it's being renamed.
+
+**But a storage machine must keep whatever it has of a lost shard,** even part of a copy, and even if it was declared dead, since that may be all there is to recover from. So it should never delete because a move has gone from `MOVES`. A move with a new ticket has to be copied afresh, whatever the machine still has.
 
 ## How sure this is
 **Proved of everything that's saved,** for any series of layouts, confirmations and recoveries (`State.rules` in src/state.stet). A shard's owners are the machines that hold it once its moves are confirmed.

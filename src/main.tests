@@ -1318,7 +1318,7 @@ test "a renamed machine takes the old one's place, once, whether or not its `was
         expect ask("MOVES * 0") == "OK end" and ask("HEALTH") == "OK short 0 lost 0"
         expect ask("STATUS") == "OK layout 2 shards 4 copies 2 machines 3 moving 0"
         expect ask("STATUS fox") == "OK confirmed 2 arriving 0"
-        expect ask("STATUS bee") == "OK confirmed 0 arriving 0"
+        expect ask("STATUS bee") == "ERR renamed"
         kill()
         start(arguments())
       }
@@ -1548,7 +1548,7 @@ test "of a rename and a recovery that race for one name, just one counts" {
       "OK",
       "OK confirmed 1 arriving 0",
       "OK confirmed 2 arriving 2",
-    ) | ("ERR stale", "OK confirmed 2 arriving 2", "OK confirmed 0 arriving 0")
+    ) | ("ERR stale", "OK confirmed 2 arriving 2", "ERR renamed")
   })
 }
 

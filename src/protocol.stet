@@ -13,6 +13,7 @@ pub type Rejection =
   | bad_request      // An argument is missing, extra or malformed.
   | unknown_machine  // No layout has had that machine.
   | unknown_shard    // The number is past the last shard.
+  | renamed          // The name was changed to another, and no layout has had it since.
   | dead_machine     // The layout says that the machine is dead.
   | not_ready        // None of the shard's first copies has been confirmed yet.
   | lost             // The shard's last confirmed copies were declared dead.

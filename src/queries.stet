@@ -54,7 +54,7 @@ pub fn status(state: State) -> Text {
 }
 
 pub fn machine_status(state: State, machine: Name) -> Text fails Rejection {
-  check_known(state, machine)
+  state.check_name(machine)
   "OK confirmed {state.confirmed_count(machine)} arriving {state.moving_count(machine)}"
 }
 
@@ -74,7 +74,7 @@ fn Page.reply(self) -> Text { @heading + @listing }
 
 // Lists the moves to this machine, or with none, all of them.
 pub fn moves(state: State, machine: Name?, first: Int) -> Text fails Rejection {
-  if machine is some(name) { check_known(state, name) }
+  if machine is some(name) { state.check_name(name) }
 
   var page = Page {}
   state.visit_moving(machine, first, (number, shard) => {
@@ -101,9 +101,4 @@ fn short_line(number: Int, shard: Shard) -> Text {
   } else {
     "\n{number} {shard.readers().size}"
   }
-}
-
-// A misspelled name mustn't look like a machine that's empty, and so safe to turn off.
-fn check_known(state: State, machine: Name) fails Rejection {
-  if not state.knows(machine) { fail :unknown_machine }
 }

@@ -43,7 +43,7 @@ pub type State {
   // What each renamed machine was last called, so that its `was` isn't carried out again.
   old_names: store.Table<Name, Name> = store.Table(),
 
-  // What each old name was changed to, until a layout has it again.
+  // What each retired name was changed to. It's retired until a layout has it in `machines` again.
   new_names: store.Table<Name, Name> = store.Table(),
 
   pub readonly shards: store.Table<Int, Shard, store.InMemory, ShardIndexes> = store.Table(),
@@ -231,6 +231,13 @@ fn State.rack_of(self, machine: Name) -> Name {
 }
 
 pub fn State.knows(self, machine: Name) -> Bool { @racks.has(machine) }
+
+// A misspelled or retired name mustn't look like a machine that's empty, and so free to delete what
+// it has, or safe to turn off.
+pub fn State.check_name(self, machine: Name) fails Rejection {
+  if not @knows(machine) { fail :unknown_machine }
+  if @new_names.has(machine) { fail :renamed }
+}
 
 pub fn State.old_name_of(self, machine: Name) -> Name? { @old_names.get(machine) }
 pub fn State.new_name_of(self, old_name: Name) -> Name? { @new_names.get(old_name) }
