@@ -4,9 +4,9 @@ import json
 import sha256
 import tasks
 import server/scenarios {
-  checkpoint, kill, power_loss, program_is_running, reload_config, remove_file, run_command,
-  start_command, stored_rows, wait, send_sigterm, set_disk_fault, start, udp_connect_to,
-  write_bytes, write_file,
+  checkpoint, kill, power_loss, program_is_running, read_file, reload_config, remove_file,
+  run_command, start_command, stored_rows, wait, send_sigterm, set_disk_fault, start,
+  udp_connect_to, write_bytes, write_file,
 }
 import ./layout { CopyCount, Entry, Layout, Machine, Name, Written }
 import ./model { Event, Listed, Model, View }
@@ -1594,5 +1594,112 @@ test "a name that was renamed away gets no answer about its copies, until a layo
     change_animals("ant fox bee cod")
     expect ask("STATUS bee") == "OK confirmed 0 arriving 1"
     expect ask("MOVES bee 0") == "OK end\n2 bee 5"
+  })
+}
+
+// ## A `was` that has been used before
+
+const repeat_refusal: List<Str> = ["bee", "to fox,", "Take `was` out", "by way of a spare name"]
+
+// Refuses this file, and starts the server again with the one in force.
+fn expect_bad_animals(machines: Str, reasons: [Str], dead: Str = "") {
+  in_force = read_file("layout.json") else panic("there's a layout file")
+  expect_bad_file(animals_file(machines, dead), reasons)
+  write_file("layout.json", in_force)
+  start(arguments())
+}
+
+test "a leftover `was` doesn't rename the spare that has the old name" {
+  with_readme_cluster(() => {
+    change_animals("ant bee>fox cod")
+    change_animals("ant bee cod", dead: "fox")
+    confirm_all()
+    expect_bad_animals("ant bee>fox cod", repeat_refusal)
+    expect ask("SHARD 0") == "OK shard 0 revision 6 read ant,bee write ant,bee"
+
+    if each(false, true) {
+      change_animals("ant fox cod")
+      expect ask("SHARD 0") == "OK shard 0 revision 7 read ant,bee write ant,bee,fox"
+    } else {
+      for machine in ["bee>gnu", "gnu>fox"] { change_animals("ant {machine} cod") }
+
+      expect ask("SHARD 0") == "OK shard 0 revision 8 read ant,fox write ant,fox"
+      expect moves("*") == []
+    }
+  })
+}
+
+test "nor is it passed over in silence while either machine drains" {
+  with_readme_cluster(() => {
+    (both, drained) = each(("ant bee cod", "ant cod"), ("ant fox bee cod", "ant bee cod"))
+    change_animals("ant bee>fox cod")
+    change_animals(both)
+    confirm_all()
+    change_animals(drained)
+    expect_bad_animals("ant bee>fox cod", repeat_refusal)
+    expect ask("STATUS").starts_with("OK layout 4 ")
+  })
+}
+
+test "a rename counts however long ago it was, and whatever its names have been used for since" {
+  with_readme_cluster(() => {
+    for machines in ["bee>fox cod", "fox>gnu cod", "gnu cod>fox", "gnu fox>hen", "bee hen"] {
+      change_animals("ant {machines}")
+      confirm_all()
+    }
+
+    expect ask("STATUS").starts_with("OK layout 6 ")
+    expect_bad_animals("ant bee>fox hen", repeat_refusal)
+  })
+}
+
+test "undoing a machine's last rename works again and again, even while it drains" {
+  with_readme_cluster(() => {
+    for machine in ["bee>fox", "fox>bee", "bee>fox"] { change_animals("ant {machine} cod") }
+
+    expect ask("SHARD 0") == "OK shard 0 revision 6 read ant,fox write ant,fox" and moves("*") == []
+
+    for machine in ["", "fox", "", "fox>bee"] { change_animals("ant {machine} cod") }
+
+    expect ask("STATUS bee") == "OK confirmed 2 arriving 0" and moves("*") == []
+  })
+}
+
+test "a spare can't undo the rename of the machine whose name it took" {
+  with_readme_cluster(() => {
+    for machine in ["bee>fox", "fox>bee"] { change_animals("ant {machine} cod") }
+
+    change_animals("ant cod", dead: each("bee", ""))
+    confirm_all()
+    change_animals("ant bee cod")
+    confirm_all()
+    expect_bad_animals("ant bee>fox cod", repeat_refusal)
+  })
+}
+
+test "a leftover `was` is passed over if no machine has the old name" {
+  with_readme_cluster(() => {
+    change_animals("ant bee>fox cod")
+    change_animals("ant cod", dead: "fox")
+    confirm_all()
+    change_animals("ant bee>fox cod")
+    expect ask("STATUS fox") == "OK confirmed 0 arriving 2"
+  })
+}
+
+test "it doesn't rename a spare that has died, and it can stay in the file after that" {
+  with_readme_cluster(() => {
+    for machine in ["bee>fox", "fox>gnu", "bee"] { change_animals("ant {machine} cod") }
+
+    confirm_all()
+    change_animals("cod elk", dead: "ant bee")
+    change_animals("cod elk bee>fox", dead: "ant")
+    expect ask("STATUS").starts_with("OK layout 6 ")
+    expect ask("SHORT 0").lines()[1].ends_with(" ant,bee")
+
+    expect recover("0 bee {ask("SHORT 0").lines()[1].words().list()[2]}") == "OK"
+    kill()
+    start(arguments())
+    expect ask("SHARD 0").contains(" read bee write ")
   })
 }
