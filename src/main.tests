@@ -1703,3 +1703,85 @@ test "it doesn't rename a spare that has died, and it can stay in the file after
     expect ask("SHARD 0").contains(" read bee write ")
   })
 }
+
+// There are few names, so that the same two often meet again.
+type Animal = bee | fox | gnu
+type Succession = rename | replacement | death | addition
+data Turnover { leaves: Animal, arrives: Animal, how: Succession, confirms: Bool }
+
+// What the operator knows of the machines, apart from ant and cod, which always stay.
+type Roster {
+  in_force: Set<Text> = Set.of([Text("bee")]),
+  old_names: Map<Text, Text> = Map(),   // The `was` fields, which are left in the file.
+  last_names: Map<Text, Text> = Map(),  // What each machine was called before its own last rename.
+  renames: Set<(Text, Text)> = Set(),
+}
+
+fn Roster.is_in_use(self, name: Str) -> Bool {
+  status = ask("STATUS {name}")
+  @in_force.has(name) or (status.starts_with("OK ") and not status.starts_with("OK confirmed 0 "))
+}
+
+// Returns false if the file was refused, and then puts the one in force back.
+fn Roster.try_file(edit self, turnover: Turnover) -> Bool {
+  (leaves, arrives) = (turnover.leaves.name, turnover.arrives.name)
+  var next = copy self
+  if turnover.how is not :addition { _ = next.in_force.swap_remove(leaves) }
+  _ = next.in_force.add(arrives)
+  if turnover.how is :rename {
+    next.old_names.retain((_, was) => was != leaves)
+    next.old_names[arrives] = leaves
+  } else if not @in_force.has(arrives) {
+    _ = next.old_names.swap_remove(arrives)
+  }
+
+  in_force = read_file("layout.json") else panic("there's a layout file")
+  dead = if turnover.how is :death and leaves != arrives { leaves } else { "" }
+  since = checkpoint()
+  change_file(file_of(animals("ant cod {next.in_force.keys().join(" ")}", dead), next.old_names))
+  is_good = not since.was_logged("reload: failed")
+  if is_good { self = next } else { change_file(in_force) }
+  is_good
+}
+
+fn Roster.take_turn(edit self, turnover: Turnover) {
+  (leaves, arrives) = (Text(turnover.leaves.name), Text(turnover.arrives.name))
+  (has_holder, is_free) = (@is_in_use(leaves), not @is_in_use(arrives))
+  is_arriving = not @in_force.has(arrives)
+  is_allowed = not @renames.has((leaves, arrives)) or @last_names.get(leaves) == arrives
+  is_settled = moves("*").is_empty()
+  was_retired = ask("STATUS {leaves}") == "ERR renamed"
+
+  is_good = @try_file(turnover)
+  is_renamed = not was_retired and ask("STATUS {leaves}") == "ERR renamed"
+  if is_renamed {
+    expect is_allowed
+    _ = @renames.add((leaves, arrives))
+    _ = @last_names.swap_remove(leaves)
+    @last_names[arrives] = leaves
+  } else if is_good and is_free {
+    _ = @last_names.swap_remove(arrives)  // This may be another machine.
+  }
+
+  // A rename that may be meant is carried out or refused, and refused only for a reason.
+  if turnover.how is :rename and has_holder and is_arriving {
+    expect is_renamed or not is_good
+    if is_allowed and is_free and is_settled { expect is_renamed }
+  }
+
+  if turnover.confirms { confirm_all() }
+}
+
+test "apart from an undoing, a `was` never renames a second machine" (turnovers: List<Turnover>) {
+  set_time_limit(120s)
+  with_readme_cluster(() => {
+    var roster = Roster {}
+    roster.take_turn(Turnover { leaves: :bee, arrives: :fox, how: :rename, confirms: false })
+    for turnover in turnovers { roster.take_turn(turnover) }
+
+    replies = placement_replies()
+    kill()
+    start(arguments())
+    expect placement_replies() == replies
+  })
+}
