@@ -3,6 +3,7 @@
 ## Open questions
 - Should one layout be able to free a name and use it again, as when two machines swap addresses? For now that's a bad layout, and takes a layout for each step. The file that swaps them back would have the same `was` fields as the one that swapped them, so it couldn't be told from that one being read again.
 - A move keeps its ticket through a rename, and a confirmation has only a name and a ticket. So if the new name was another machine's, that one's late confirmation could count for a copy that isn't made. Rule 3 wins, and such a rename is refused until the moves are done. Would you rather that it went ahead, with new tickets?
+- Is a machine that's put back, after it died or finished draining, still the one that was last renamed to that name? It could be a spare, so rule 16 wins: it can't undo that rename by repeating an earlier one, and has to go by way of a spare name.
 
 ## Rules that must always hold
 1. Everyone who asks about a key is told the same shard, whatever happens to the layout.
@@ -20,6 +21,7 @@
 13. A shard that's short never gives up a copy on a working machine.
 14. Renaming a machine moves no data, and costs me no copy. For the other rules, it's the same machine as before.
 15. A rename happens once, however often the file is read or the server is restarted.
+16. Apart from an undoing, a `was` never renames a second machine.
 
 ## Other rules
 - The first layout's copies need confirming. A shard has no destinations, even for writes, until its first copy is confirmed.
@@ -39,7 +41,7 @@
 - A layout's renames come first, and the rest is planned as if the machines had always had their new names. So one that only renames and removes machines comes under rule 6.
 - A removed machine can be renamed, which puts it back with the copies that it still has.
 - A lost shard's line in `SHORT` has the new name, in name order, and once. If that's all that a rename changes in the shard, its revision stays.
-- A `was` that has been applied does nothing more, even if the old name is given to a new machine or declared dead, or the renamed machine is removed and put back. It's a new rename only if the new name has become free again, and replaces the old one in `machines` again.
+- A `was` that has been applied does nothing more, even if the old name is given to a new machine or declared dead, or the renamed machine is removed and put back. README.md gives the cases in which it's refused. A repeated one doesn't rename a later machine that has died or finished draining either.
 - Two machines can't have the same `was`, even if one of those renames was applied long ago.
 - For rule 13, a shard is short by the layout that's being applied. One that asks for fewer copies may give up those that it no longer asks for.
 - A lost shard's revision goes up when a later layout changes its owners, so `RECOVER` needs the one that `SHORT` gives now.

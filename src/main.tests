@@ -668,10 +668,7 @@ fn edited(model: Model, change: Edit) -> (Layout, Event) {
 // Gives a machine a name that isn't in use, in a layout that may make another edit.
 fn try_rename(edit model: Model, drawn_machine: u8, drawn_name: u8, also: Edit?) {
   was = model.layout.machines[drawn_machine % model.layout.machines.size].name
-  free = model_names().filter(name => {
-    not has_machine(model.layout, name) and model.views.all(view => not view.readers.has(name))
-  })
-
+  free = model_names().filter(name => not model.is_in_use(name))
   if free.is_empty() { return }
   name = free[drawn_name % free.size]
   var renamed = copy model
@@ -691,8 +688,10 @@ fn try_rename(edit model: Model, drawn_machine: u8, drawn_name: u8, also: Edit?)
   waiting = number_of(ask("STATUS {was}").words().list()[4]) - arriving
   since = checkpoint()
   change_file(file_of(next, renamed.old_names))
-  if since.was_logged("a late confirmation") {
-    expect model.knows(name) and arriving > 0
+  is_too_soon = since.was_logged("a late confirmation")
+  if is_too_soon { expect model.knows(name) and arriving > 0 }
+  expect since.was_logged("by way of a spare name") == model.is_repeat(was, name)
+  if is_too_soon or model.is_repeat(was, name) {
     change_file(file_of(model.layout, model.old_names))
     return observe(edit model, :nothing)
   }
@@ -1453,16 +1452,6 @@ test "a machine can be renamed back and forth, even while it has moves" {
 
     expect ask("SHARD 1") == "OK shard 1 revision 7 read cod,ant write cod,ant,gnu"
     expect moves("gnu") == ["0 gnu 4", "1 gnu 4", "2 gnu 4", "3 gnu 4"]
-  })
-}
-
-test "the same rename can be made of a later machine, once the new name is free again" {
-  with_readme_cluster(() => {
-    change_animals("ant bee>fox cod")
-    change_animals("ant bee cod")
-    confirm_all()
-    change_animals("ant bee>fox cod")
-    expect ask("SHARD 0") == "OK shard 0 revision 7 read ant,fox write ant,fox"
   })
 }
 

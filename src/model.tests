@@ -43,6 +43,9 @@ pub type Model {
   // The operator leaves a `was` in the file for as long as its machine is there.
   pub readonly old_names: Map<Text, Text> = Map(),
 
+  renames: Set<(Text, Text)> = Set(),   // Every one that has been carried out.
+  last_names: Map<Text, Text> = Map(),  // What each machine was called before its own last rename.
+
   serial_numbers: Map<Text, Text> = Map(),  // These tell machines apart, whatever they're called.
   listed_for: Map<Listed, Text> = Map(),    // The serial number that each move was given to.
   renamed_shards: Set<Int> = Set(),         // Those with a destination renamed since the last look.
@@ -61,6 +64,11 @@ pub fn Model.knows(self, machine: Str) -> Bool { @racks.has(machine) }
 // A machine had this name and has another now, and no machine has had it since.
 pub fn Model.is_retired(self, name: Str) -> Bool { @knows(name) and not @serial_numbers.has(name) }
 
+// That rename has been carried out before, and wouldn't undo the machine's last one.
+pub fn Model.is_repeat(self, old_name: Text, new_name: Text) -> Bool {
+  @renames.has((old_name, new_name)) and @last_names.get(old_name) != new_name
+}
+
 // From here on, it's as if the machine had always had the new name. Observe the layout next.
 pub fn Model.rename(edit self, old_name: Name, new_name: Name) {
   machines = @layout.machines.map(machine => {
@@ -72,6 +80,9 @@ pub fn Model.rename(edit self, old_name: Name, new_name: Name) {
   @serial_numbers[new_name] = @serial_numbers.swap_remove(old_name) else panic("it's in the layout")
   @old_names.retain((_, was) => was != old_name)
   @old_names[new_name] = old_name
+  _ = @renames.add((old_name, new_name))
+  _ = @last_names.swap_remove(old_name)
+  @last_names[new_name] = old_name
   for shard in 0..@views.size {
     if @complete.has((shard, old_name)) { _ = @complete.add((shard, new_name)) }
     view = @views[shard]
@@ -116,6 +127,10 @@ pub fn Model.observe(edit self, event: Event, views: [View]) {
     :finished(move) => _ = @complete.add((move.shard, move.machine))
     :recovered(shard, machine) => _ = @complete.add((shard, machine))
     :declared(layout) | :removed(layout) | :rearranged(layout) => {
+      for machine in layout.machines {
+        if not @is_in_use(machine.name) { _ = @last_names.swap_remove(machine.name) }
+      }
+
       @layout = layout
       @layout_count += 1
       for machine in layout.machines {
@@ -251,6 +266,10 @@ fn Model.surviving(self, view: View) -> List<Text> {
 
 fn Model.is_in_layout(self, name: Str) -> Bool {
   @layout.machines.any(machine => machine.name == name)
+}
+
+pub fn Model.is_in_use(self, name: Str) -> Bool {
+  @is_in_layout(name) or @views.any(view => view.readers.has(name))
 }
 
 fn Model.rack_count(self, machines: [Text]) -> Int {

@@ -38,7 +38,8 @@ pub fn apply_file(file: Path, may_be_first: Bool = false) {
   saved = database.state()
   previous = saved.layout()
   if previous is none and not may_be_first { panic("only a new cluster has no placement") }
-  renames = renaming.pending(written, saved)
+  pending = renaming.pending(written, saved)
+  renames = pending.renames
   if previous == layout { return }
   if previous is some(before) and before.shards != layout.shards {
     fail settings.invalid(
@@ -59,8 +60,8 @@ pub fn apply_file(file: Path, may_be_first: Bool = false) {
     else fail error.other("the planning was interrupted")
   database.change(rules.no_caller(), (state, _) => {
     // A recovery or a confirmation may have got in a rename's way during the planning.
-    if renaming.pending(written, state) != renames { fail error.other("the renames have changed") }
-    state.adopt(plan, renames)
+    if renaming.pending(written, state) != pending { fail error.other("the renames have changed") }
+    state.adopt(plan, renames, pending.leftovers)
   })
 
   Log.line("applied layout {number}, and {database.state().moving_count(none)} shards are moving")

@@ -7,20 +7,28 @@ import ./placement
 import ./renames { Renames }
 import ./state { State }
 
-// Returns the renames that are still to be carried out.
-pub fn pending(file: Written, saved: State) -> Renames fails settings.Invalid {
+pub data Pending {
+  renames: Renames = Renames {},
+
+  // Renames that were carried out before, and whose old name no machine has now. They do nothing,
+  // but have to be recorded so that they can stay in the file.
+  leftovers: Renames = Renames {},
+}
+
+// Returns what's still to be done for the file's `was` fields.
+pub fn pending(file: Written, saved: State) -> Pending fails settings.Invalid {
   // **A rename happens once.** Each new name is in the file and not yet in force, so once the file
   // has been applied, it has no renames left.
   claim if succeeds {
-    every _, name in result.new_names {
+    every _, name in result.renames.new_names {
       (any machine in file.machines { machine.name == name })
         and not (saved.layout() is some(layout) and placement.has_machine(layout, name))
     }
   }
 
   listed = Set.of(file.machines.map(machine => machine.name) + file.dead)
-  in_force = Set.of((saved.layout()?.machines else []).map(machine => machine.name))
-  var renames = Renames {}, claimed_by = Map<Name, Name>()
+  in_force = saved.names_in_force()
+  var found = Pending {}, claimed_by = Map<Name, Name>()
   for machine in file.machines {
     name = machine.name
     written = machine.was else continue
@@ -31,12 +39,19 @@ pub fn pending(file: Written, saved: State) -> Renames fails settings.Invalid {
 
     claimed_by[was] = name
     request = Request { was, name, listed, in_force, saved }
-    if request.is_done() { continue }
+    if request.is_ambiguous() {
+      advice: LogLine = "Take `was` out, or if you mean it, go by way of a spare name"
+      fail refusal(name, "{was} has been renamed to {name} before. {advice}")
+    }
+
+    // A `was` may be left in the file, even after its old name has gone to another machine.
+    if saved.old_name_of(name) == was { continue }
     if request.obstacle() is some(reason) { fail refusal(name, reason) }
-    renames.new_names[was] = name
+    edit kind = if request.is_repeat() { found.leftovers } else { found.renames }
+    kind.new_names[was] = name
   }
 
-  renames
+  found
 }
 
 fn refusal(name: Name, reason: LogLine) -> settings.Invalid {
@@ -52,11 +67,15 @@ type Request {
   saved: read State,
 }
 
-// A `was` may be left in the file, even after its old name has gone to another machine. But if that
-// one is giving way to the new name, and the name is free, then it's being renamed in its turn.
-fn Request.is_done(self) -> Bool {
-  @saved.old_name_of(@name) == @was
-    and (@is_in_use(@name) or @listed.has(@was) or not @in_force.has(@was))
+// It has been carried out before, and doesn't undo its machine's last rename.
+fn Request.is_repeat(self) -> Bool {
+  @saved.has_renamed(@was, @name) and not @saved.was_last_called(@was, @name)
+}
+
+// A machine with the old name is giving way to the new one. The file can't show whether it's being
+// renamed in its turn, or replaced by a machine whose `was` is left over.
+fn Request.is_ambiguous(self) -> Bool {
+  @is_repeat() and not @in_force.has(@name) and not @listed.has(@was) and @is_in_use(@was)
 }
 
 fn Request.obstacle(self) -> LogLine? {
@@ -81,9 +100,7 @@ fn Request.obstacle(self) -> LogLine? {
   none
 }
 
-fn Request.is_in_use(self, name: Name) -> Bool {
-  @in_force.has(name) or @saved.confirmed_count(name) > 0
-}
+fn Request.is_in_use(self, name: Name) -> Bool { @saved.is_in_use(name, @in_force) }
 
 // Whether another machine may have had one of this one's tickets, under the new name. The moves
 // that one revision plans share a ticket, and once the shard has changed again, it no longer says

@@ -40,11 +40,17 @@ pub type State {
   // The rack of every machine that has been in a layout, since a removed one may still hold copies.
   racks: store.Table<Name, Name> = store.Table(),
 
-  // What each renamed machine was last called, so that its `was` isn't carried out again.
+  // The `was` that each name last came with, which may stay in the file.
   old_names: store.Table<Name, Name> = store.Table(),
+
+  // Those names that have come back since from being out of use, and may be another machine's.
+  reused_names: store.Table<Name, Bool> = store.Table(),
 
   // What each retired name was changed to. It's retired until a layout has it in `machines` again.
   new_names: store.Table<Name, Name> = store.Table(),
+
+  // The old and new names of the renames before the last layout's, which those tables may forget.
+  past_renames: store.Table<(Name, Name), Bool> = store.Table(),
 
   pub readonly shards: store.Table<Int, Shard, store.InMemory, ShardIndexes> = store.Table(),
 }
@@ -242,12 +248,33 @@ pub fn State.check_name(self, machine: Name) fails Rejection {
 pub fn State.old_name_of(self, machine: Name) -> Name? { @old_names.get(machine) }
 pub fn State.new_name_of(self, old_name: Name) -> Name? { @new_names.get(old_name) }
 
+// Whether that rename has ever been carried out.
+pub fn State.has_renamed(self, old_name: Name, new_name: Name) -> Bool {
+  @past_renames.has((old_name, new_name))
+    or @old_names.get(new_name) == old_name
+    or @new_names.get(old_name) == new_name
+}
+
+// Whether the machine that has this name now is known to have had `earlier` before its last rename.
+pub fn State.was_last_called(self, machine: Name, earlier: Name) -> Bool {
+  @old_names.get(machine) == earlier and not @reused_names.has(machine)
+}
+
 fn State.is_dead(self, machine: Name) -> Bool {
   @layouts.read(@layout_number, layout => layout.dead.has(machine)) == true
 }
 
 pub fn State.confirmed_count(self, machine: Name) -> Int {
   @shards.count_by(it => it.reader, machine)
+}
+
+pub fn State.names_in_force(self) -> Set<Name> {
+  Set.of((@layout()?.machines else []).map(machine => machine.name))
+}
+
+// `in_force` is what `names_in_force` returned.
+pub fn State.is_in_use(self, name: Name, in_force: Set<Name>) -> Bool {
+  in_force.has(name) or @confirmed_count(name) > 0
 }
 
 // How many shards are moving to this machine, or with none, to any machine.
@@ -305,7 +332,8 @@ spec fn State.is_under_way(self, number: Int, move: Move) -> Bool {
 }
 
 // Puts a plan's layout in force. The plan has only the new names, even in what it started from.
-pub fn State.adopt(edit self, plan: Plan, asked: Renames) {
+// `leftovers` are the renames that its file repeats, and that are passed over from now on.
+pub fn State.adopt(edit self, plan: Plan, asked: Renames, leftovers: Renames) {
   claim @layout_number == old @layout_number + 1 and @layouts.row(@layout_number) == plan.layout
   claim if (old self).is_valid() { @is_valid() and @keeps_copies_of(old self) }
   claim if (old @layouts).row(old @layout_number) is some(previous) {
@@ -327,7 +355,7 @@ pub fn State.adopt(edit self, plan: Plan, asked: Renames) {
   if not @is_start_of(plan, renames) { panic("only one layout is planned at a time") }
 
   spec before = self
-  @apply_layout(plan.layout, plan.owners, renames)
+  @apply_layout(plan.layout, plan.owners, renames, leftovers)
   prove every number in 0..plan.layout.shards {
     if before.is_valid()
         and before.layouts.row(before.layout_number) is some(previous)
@@ -413,6 +441,7 @@ pub fn State.apply_layout(
   layout: Layout,
   plan: [List<Name>],
   renames: Renames = no_renames,
+  leftovers: Renames = no_renames,
 ) {
   spec is_good = (old self).is_valid()
     and every owners in plan { placement.is_even(layout, owners) }
@@ -439,12 +468,12 @@ pub fn State.apply_layout(
     }
   }
 
+  @record_names(layout, renames, leftovers)
   @layouts.remove(@layout_number)
   @renames.clear()
   @layout_number += 1
   @layouts.insert(@layout_number, layout)
   if not renames.new_names.is_empty() { @renames.insert(@layout_number, renames) }
-  @record_names(layout, renames)
 
   dead = Set.of(layout.dead)
   for number, owners in plan {
@@ -484,15 +513,28 @@ pub fn State.apply_layout(
   }
 }
 
-fn State.record_names(edit self, layout: Layout, renames: Renames) {
+// Call this while the previous layout is still in force.
+fn State.record_names(edit self, layout: Layout, renames: Renames, leftovers: Renames) {
+  recent = @new_names.all().to_list() + @old_names.all().to_list().map(((name, was)) => (was, name))
+  for rename in recent {
+    if not @past_renames.has(rename) { @past_renames.put(rename, true) }
+  }
+
+  for old_name, new_name in leftovers.new_names { @old_names.put(new_name, old_name) }
+
+  in_force = @names_in_force()
   for machine in layout.machines {
-    @racks.put(machine.name, machine.rack)
-    @new_names.remove(machine.name)
+    name = machine.name
+    @racks.put(name, machine.rack)
+    @new_names.remove(name)
+    if @old_names.has(name) and not @is_in_use(name, in_force) { @reused_names.put(name, true) }
   }
 
   for old_name, new_name in renames.new_names {
     @old_names.remove(old_name)
     @old_names.put(new_name, old_name)
+    @reused_names.remove(old_name)
+    @reused_names.remove(new_name)
     @new_names.put(old_name, new_name)
   }
 }
