@@ -992,7 +992,7 @@ test "whatever fails in a refused start, the placement stays as it was" {
 // ## Dead machines
 
 fn animal(name: Str, like: Str) -> Machine {
-  is_east = like == "ant" or like == "elk"
+  is_east = like == "ant" or like == "doe" or like == "elk"
   Machine {
     name,
     rack: if is_east { "east" } else { "west" },
@@ -1583,6 +1583,39 @@ test "a name that was renamed away gets no answer about its copies, until a layo
     change_animals("ant fox bee cod")
     expect ask("STATUS bee") == "OK confirmed 0 arriving 1"
     expect ask("MOVES bee 0") == "OK end\n2 bee 5"
+  })
+}
+
+test "a machine can't be declared dead under a name that was renamed away" {
+  with_readme_cluster(() => {
+    change_animals("ant bee>fox cod")
+    machines = each("ant cod", "ant bee>fox cod")
+    expect_bad_animals(machines, ["bee is dead", "changed to fox"], dead: "bee")
+
+    change_animals("ant cod", dead: "fox")
+    expect ask("HEALTH") == "OK short 2 lost 0"
+  })
+}
+
+// Shards 0 and 2 are lost from ant and bee, at revision 4.
+fn with_doe_and_cod(scenario: fn()) {
+  with_readme_cluster(() => {
+    change_animals("doe cod", dead: "ant bee")
+    scenario()
+  })
+}
+
+test "a shard can't be recovered to a name that was renamed away" {
+  with_doe_and_cod(() => {
+    change_animals("doe cod bee>fox", dead: "ant")
+    saved = stored_rows()
+    for recovery in ["0 bee 5", "0 bee 4", "1 bee 9"] { expect recover(recovery) == "ERR renamed" }
+
+    expect ask("RECOVER 0 bee 5 00") == "ERR bad_signature"
+    expect recover("4 bee 5") == "ERR unknown_shard" and stored_rows() == saved
+
+    expect recover("0 fox 5") == "OK"
+    expect ask("SHARD 0") == "OK shard 0 revision 6 read fox write fox,doe"
   })
 }
 
