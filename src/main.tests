@@ -600,6 +600,8 @@ fn try_recovery(edit model: Model, shard: Int, machine: Text, is_late: Bool) {
   revision = (view.revision else 1) - if is_late { 1 } else { 0 }
   expected = if not model.knows(machine) {
     "ERR unknown_machine"
+  } else if model.is_retired(machine) {
+    "ERR renamed"
   } else if model.is_dead(machine) {
     "ERR dead_machine"
   } else if view.is_lost() {
@@ -676,8 +678,9 @@ fn try_rename(edit model: Model, drawn_machine: u8, drawn_name: u8, also: Edit?)
   var next = renamed.layout, event = Event.declared(renamed.layout)
   if also is some(change) {
     (layout, kind) = edited(renamed, change)
-    keeps_rename =
-      has_machine(layout, name) and not has_machine(layout, was) and not layout.dead.has(was)
+    keeps_rename = has_machine(layout, name)
+      and not has_machine(layout, was)
+      and not renamed.has_retired_dead(layout)
     if keeps_rename and kind is not :nothing {
       next = layout
       event = kind
@@ -705,16 +708,23 @@ fn has_machine(layout: Layout, name: Str) -> Bool {
   layout.machines.any(machine => machine.name == name)
 }
 
+fn try_retired_dead(edit model: Model, layout: Layout) {
+  expect_refusal(file_of(layout, model.old_names), ["is dead", "changed to"])
+  observe(edit model, :nothing)
+}
+
 fn take_step(edit model: Model, step: Step) {
   pending = model.pending()
   match step {
     :change(change) => {
       (next, event) = edited(model, change)
+      if model.has_retired_dead(next) { return try_retired_dead(edit model, next) }
       change_file(file_of(next, model.old_names))
       observe(edit model, event)
     }
     :change_while_down(change, how) => {
       (next, event) = edited(model, change)
+      if model.has_retired_dead(next) { return try_retired_dead(edit model, next) }
       stop(how)
       write_file("layout.json", file_of(next, model.old_names))
       start(arguments())
@@ -784,6 +794,20 @@ test "the same holds through renames while machines share tickets" (
   moving = [Step.finish_all, Step.change(:set_copies(5))]
   renaming = renames.first_items(8).map(((machine, name, also)) => Step.rename(machine, name, also))
   take_steps(moving + renaming + after.first_items(5))
+}
+
+test "the same holds if machines are renamed while a shard is lost, whatever name is given next" (
+  renames: List<(u8, u8, Edit?)>,
+  is_dead: Bool,
+) {
+  set_time_limit(120s)
+  loss = [Step.finish_all, Step.change(:lose(0))]
+  renaming = renames.first_items(4).map(((machine, to, also)) => Step.rename(machine, to, also))
+  naming = List.filled_by(model_names().size, name => {
+    if is_dead { Step.change(:toggle_dead(u8(name))) } else { Step.recover(0, u8(name), false) }
+  })
+
+  take_steps(loss + renaming + naming)
 }
 
 // ## First starts, restarts and refusals
@@ -1386,6 +1410,18 @@ fn expect_bad_file(contents: Str, reasons: [Str]) {
   expect stored_rows() == saved
 }
 
+// The same, and then the server is started again with the file that's in force.
+fn expect_refusal(contents: Str, reasons: [Str]) {
+  in_force = read_file("layout.json") else panic("there's a layout file")
+  expect_bad_file(contents, reasons)
+  write_file("layout.json", in_force)
+  start(arguments())
+}
+
+fn expect_bad_animals(machines: Str, reasons: [Str], dead: Str = "") {
+  expect_refusal(animals_file(machines, dead), reasons)
+}
+
 test "a rename that can't be carried out is logged with its machine, and changes nothing" {
   with_readme_cluster(() => {
     (machines, dead, machine, reason) = each(
@@ -1622,14 +1658,6 @@ test "a shard can't be recovered to a name that was renamed away" {
 // ## A `was` that has been used before
 
 const repeat_refusal: List<Str> = ["bee", "to fox,", "Take `was` out", "by way of a spare name"]
-
-// Refuses this file, and starts the server again with the one in force.
-fn expect_bad_animals(machines: Str, reasons: [Str], dead: Str = "") {
-  in_force = read_file("layout.json") else panic("there's a layout file")
-  expect_bad_file(animals_file(machines, dead), reasons)
-  write_file("layout.json", in_force)
-  start(arguments())
-}
 
 test "a leftover `was` doesn't rename the spare that has the old name" {
   with_readme_cluster(() => {

@@ -64,6 +64,10 @@ pub fn Model.knows(self, machine: Str) -> Bool { @racks.has(machine) }
 // A machine had this name and has another now, and no machine has had it since.
 pub fn Model.is_retired(self, name: Str) -> Bool { @knows(name) and not @serial_numbers.has(name) }
 
+pub fn Model.has_retired_dead(self, layout: Layout) -> Bool {
+  layout.dead.any(name => @is_retired(name))
+}
+
 // That rename has been carried out before, and wouldn't undo the machine's last one.
 pub fn Model.is_repeat(self, old_name: Text, new_name: Text) -> Bool {
   @renames.has((old_name, new_name)) and @last_names.get(old_name) != new_name
@@ -141,6 +145,10 @@ pub fn Model.observe(edit self, event: Event, views: [View]) {
       @old_names.retain((name, _) => layout.machines.any(machine => machine.name == name))
     }
   }
+
+  // Each name that's dead or a destination is what some machine is called now.
+  expect not @has_retired_dead(@layout)
+  expect views.all(view => view.writers.all(name => not @is_retired(name)))
 
   @complete.retain(((shard, machine)) => views[shard].writers.has(machine))
   dead = copy @layout.dead

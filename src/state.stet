@@ -580,6 +580,7 @@ pub fn State.confirm(edit self, signed: SignedMove) fails Rejection {
 // Like `confirm`, this succeeds if the machine's copy is confirmed afterward.
 pub fn State.recover(edit self, signed: SignedRecovery) fails Rejection {
   spec is_working = (old @racks).row(signed.machine) is not none
+    and (old @new_names).row(signed.machine) is none
     and not ((old @layouts).row(old @layout_number) is some(layout)
       and layout.dead.has(signed.machine))
   spec is_confirmed = (old self).confirmed(signed.shard).has(signed.machine)
