@@ -26,7 +26,7 @@
 ## Other rules
 - The first layout's copies need confirming. A shard has no destinations, even for writes, until its first copy is confirmed.
 - The storage machines enforce revisions, since the server never sees the writes.
-- `CONFIRM` has no `ERR renamed`. Under a retired name it's `stale`, like any other move that isn't under way.
+- `RECOVER` checks the signature and the shard's number before it says `ERR renamed`. `CONFIRM` has no such error. Under a retired name it's `stale`, like any other move that isn't under way.
 - The server doesn't guess whether its data is current. It takes an old backup, or a log that was cleanly cut short, as it finds it.
 - A removed machine that isn't dead is draining, and is taken to be working, wherever it's listed. It stays a read and write destination of each of its shards until the replacement is confirmed. If the shard has other moves too, it may be listed before another copy, and outlast one.
 - Racks come before capacity. With as many racks as copies, each rack holds every shard, however small it is.
@@ -41,7 +41,7 @@
 - A layout's renames come first, and the rest is planned as if the machines had always had their new names. So one that only renames and removes machines comes under rule 6.
 - A removed machine can be renamed, which puts it back with the copies that it still has.
 - A lost shard's line in `SHORT` has the new name, in name order, and once. If that's all that a rename changes in the shard, its revision stays.
-- A `was` that has been applied does nothing more, even if the old name is given to a new machine or declared dead, or the renamed machine is removed and put back. README.md gives the cases in which it's refused. A repeated one doesn't rename a later machine that has died or finished draining either.
+- A `was` that has been applied does nothing more, even if the old name is given to a new machine, or that one is declared dead, or the renamed machine is removed and put back. README.md gives the cases in which it's refused. A repeated one doesn't rename a later machine that has died or finished draining either.
 - Two machines can't have the same `was`, even if one of those renames was applied long ago.
 - For rule 13, a shard is short by the layout that's being applied. One that asks for fewer copies may give up those that it no longer asks for.
 - A lost shard's revision goes up when a later layout changes its owners, so `RECOVER` needs the one that `SHORT` gives now.

@@ -76,11 +76,11 @@ The placement is saved in the `--data` folder, and can't be worked out again fro
 A layout has up to 16,384 shards, 7 copies and 4,096 machines, with at least one machine for each copy. The number of shards can never change. A capacity is from 1 to 10^12, in any unit. A name is up to 63 letters, digits and `.:-_`, so it can be an address. At those limits, most changes take 1 to 3 s. The slowest found, which replaces every machine of a single rack while moves are under way, takes about 8 s and 200 MB. Losing every shard at once takes about 4 s and 220 MB.
 
 ## Dead machines and lost shards
-A machine that's only taken out of `machines` is taken to be working, and drains. If it has died, put its name in the optional list `dead` too. That has up to 4,096 names, each once, none in `machines`, and all from layouts that were applied earlier.
+A machine that's only taken out of `machines` is taken to be working, and drains. If it has died, put its name in the optional list `dead` too. That has up to 4,096 names, each once, none in `machines`, and all from layouts that were applied earlier. Adding a name that has been renamed away makes a bad layout, and the log gives the name that it was changed to.
 - **Once the layout is applied, a dead machine's copies are forgotten,** and it's no destination of any shard. A change to `dead` alone plans no moves, and changes no tickets.
 - **Taking a name off the list brings no copy back,** since the machine has missed writes. Put back in `machines`, it's an empty machine, so a wiped one can keep its name. See in `STATUS` that the layout with its death was applied before you take it off.
 - **A shard is short** if it has fewer confirmed copies than the layout asks for, and **lost** if its last ones were declared dead. A lost shard has no destinations. Its moves wait, so `MOVES` leaves them out, though `STATUS` counts them.
-- **Only `RECOVER` ends a loss.** It says that a machine now has the shard's data, from its old disk, from a backup, or empty by your choice. That can be any machine that has been in a layout and isn't on the list. It becomes the only confirmed copy, and drains if it isn't an owner. The revision goes up by one, and is the new ticket of every remaining move.
+- **Only `RECOVER` ends a loss.** It says that a machine now has the shard's data, from its old disk, from a backup, or empty by your choice. That can be any machine that has been in a layout and isn't on the list, under its present name. It becomes the only confirmed copy, and drains if it isn't an owner. The revision goes up by one, and is the new ticket of every remaining move.
 
 A data folder from before `dead` existed opens as it is. An older build refuses one in which a machine is dead or a shard is lost.
 
@@ -90,7 +90,7 @@ Give the machine its new name, and its name until now as `was`: `{"name": "fox",
 - **Fox takes bee's place in every reply,** with its confirmed copies, its moves and their tickets. The revision of each shard that it holds, or is to hold, goes up by one. From then on it has to poll and confirm as fox.
 - **A layout that only renames machines plans no moves.** It may rename any number of them. Its other changes are planned as if they had always had their new names.
 - **You may leave `was` in the file or take it out.** Neither makes a new layout. But it renames only one machine, so an earlier file may be refused, as below. To undo a rename, write `"name": "bee", "was": "fox"`, since going back to the old file would replace fox with an empty bee.
-- **The old name is retired** until a later layout has it in `machines` again, which may give it to another machine. Until then, `MOVES` and `STATUS` for it get `ERR renamed`.
+- **The old name is retired** until a later layout has it in `machines` again, which may give it to another machine. Until then, `MOVES`, `STATUS` and a well-signed `RECOVER` for it get `ERR renamed`, and it can't be added to `dead`. If an older build let it onto that list, it may stay.
 
 A rename makes a bad layout in these cases, and the log says which machine and why:
 - `was` isn't a name, is the machine's own name, has never been in an applied layout, or is the same for two machines.

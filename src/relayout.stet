@@ -4,7 +4,7 @@ import error
 import settings
 import tasks
 import server/rules
-import ./layout { Written }
+import ./layout { Name, Written }
 import ./planner { Holding, Plan }
 import ./renames { Renames }
 import ./renaming
@@ -48,10 +48,7 @@ pub fn apply_file(file: Path, may_be_first: Bool = false) {
     )
   }
 
-  // A misspelled name would leave the machine that died as a destination.
-  if layout.dead.first_where(name => not saved.knows(name)) is some(unknown) {
-    fail settings.invalid("--layout", "says that {unknown} is dead, but no layout has had it")
-  }
+  check_dead(layout.dead, saved)
 
   number = saved.layout_number + 1
   start = previous.map(before => renames.applied_to(before))
@@ -65,6 +62,24 @@ pub fn apply_file(file: Path, may_be_first: Bool = false) {
   })
 
   Log.line("applied layout {number}, and {database.state().moving_count(none)} shards are moving")
+}
+
+// A misspelled or retired name would leave the machine that died as a destination.
+pub fn check_dead(dead: [Name], saved: State) fails settings.Invalid {
+  already_dead = Set.of(saved.layout()?.dead else [])
+  for name in dead {
+    if not saved.knows(name) {
+      fail settings.invalid("--layout", "says that {name} is dead, but no layout has had it")
+    }
+
+    // Older builds let a retired name onto the list.
+    if saved.new_name_of(name) is some(later) and not already_dead.has(name) {
+      fail settings.invalid(
+        "--layout",
+        "says that {name} is dead, but that name was changed to {later}",
+      )
+    }
+  }
 }
 
 fn holding_of(state: State, number: Int, renames: Renames) -> Holding {

@@ -238,8 +238,8 @@ fn State.rack_of(self, machine: Name) -> Name {
 
 pub fn State.knows(self, machine: Name) -> Bool { @racks.has(machine) }
 
-// A misspelled or retired name mustn't look like a machine that's empty, and so free to delete what
-// it has, or safe to turn off.
+// A misspelled or retired name is no machine's. It mustn't be read from, or look like a machine
+// that's empty, and so free to delete what it has or safe to turn off.
 pub fn State.check_name(self, machine: Name) fails Rejection {
   if not @knows(machine) { fail :unknown_machine }
   if @new_names.has(machine) { fail :renamed }
@@ -612,7 +612,7 @@ pub fn State.recover(edit self, signed: SignedRecovery) fails Rejection {
   claim @layout_number == old @layout_number
 
   var shard = @shard(signed.shard)
-  if not @knows(signed.machine) { fail :unknown_machine }
+  @check_name(signed.machine)
   if @is_dead(signed.machine) { fail :dead_machine }
   if shard.readers().has(signed.machine) { return }
   if not shard.is_lost() or signed.revision != shard.revision { fail :stale }

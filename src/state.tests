@@ -1,5 +1,7 @@
 // These tests break each rule in `State.rules` on purpose, which the commands never do.
+import settings
 import ./planner { Holding }
+import ./relayout
 import ./samples { layout_of, renames_of }
 import ./shard { Move }
 
@@ -128,4 +130,14 @@ test "a new layout can't recover a lost shard" {
   _ = after.shards.update(0, shard => shard.recover("a1"))
   saved_state.run_rules(before, after, edit tx)
   expect tx.broken_rule is some(e) and "{e}".contains("confirms no copy")
+}
+
+test "a retired name that an older build let onto the list of dead machines may stay there" {
+  var state = State {}
+  state.apply_layout(layout_of(1, 1, "a1 b1"), [["a1"]])
+  state.apply_layout(layout_of(1, 1, "a9 b9"), [["a9"]], renames_of("a1>a9 b1>b9"))
+  state.apply_layout(layout_of(1, 1, "a9 b9", dead: "a1"), [["a9"]])
+
+  relayout.check_dead(["a1", "b9"], state)
+  expect relayout.check_dead(["a1", "b1"], state) fails settings.Invalid { .. }
 }
