@@ -1016,7 +1016,7 @@ test "whatever fails in a refused start, the placement stays as it was" {
 // ## Dead machines
 
 fn animal(name: Str, like: Str) -> Machine {
-  is_east = like == "ant" or like == "doe" or like == "elk"
+  is_east = like == "ant" or like == "elk"
   Machine {
     name,
     rack: if is_east { "east" } else { "west" },
@@ -1633,17 +1633,9 @@ test "a machine can't be declared dead under a name that was renamed away" {
   })
 }
 
-// Shards 0 and 2 are lost from ant and bee, at revision 4.
-fn with_doe_and_cod(scenario: fn()) {
-  with_readme_cluster(() => {
-    change_animals("doe cod", dead: "ant bee")
-    scenario()
-  })
-}
-
 test "a shard can't be recovered to a name that was renamed away" {
-  with_doe_and_cod(() => {
-    change_animals("doe cod bee>fox", dead: "ant")
+  with_lost_shards(() => {
+    change_animals("elk cod bee>fox", dead: "ant")
     saved = stored_rows()
     for recovery in ["0 bee 5", "0 bee 4", "1 bee 9"] { expect recover(recovery) == "ERR renamed" }
 
@@ -1651,7 +1643,7 @@ test "a shard can't be recovered to a name that was renamed away" {
     expect recover("4 bee 5") == "ERR unknown_shard" and stored_rows() == saved
 
     expect recover("0 fox 5") == "OK"
-    expect ask("SHARD 0") == "OK shard 0 revision 6 read fox write fox,doe"
+    expect ask("SHARD 0") == "OK shard 0 revision 6 read fox write fox,elk"
   })
 }
 
@@ -1833,5 +1825,38 @@ test "apart from an undoing, a `was` never renames a second machine" (turnovers:
     kill()
     start(arguments())
     expect placement_replies() == replies
+  })
+}
+
+// ## Renames while shards are lost
+
+const loss_refusal: List<Str> = ["shard 0 was lost from"]
+
+test "a rename can't take the name of a machine that a shard was lost from" {
+  with_lost_shards(() => {
+    expect_bad_animals("elk cod>bee", loss_refusal + ["to bee,"], dead: "ant")
+    expect ask("SHORT 0") == "OK end\n0 lost 4 ant,bee\n1 1\n2 lost 4 ant,bee\n3 1"
+  })
+}
+
+test "so a recovery that was signed for that machine doesn't count for another" {
+  with_readme_cluster(() => {
+    for dead in ["ant bee", "bee"] { change_animals("cod doe elk", dead) }
+
+    expect_bad_animals("cod>ant doe elk", loss_refusal + ["to ant,"], dead: "bee")
+    expect ask("SHARD 2") == "ERR lost" and ask("STATUS ant") == "OK confirmed 0 arriving 0"
+  })
+}
+
+test "a recovery that was signed before a rename doesn't count for the name's next machine" {
+  with_readme_cluster(() => {
+    change_animals("cod doe elk", dead: "ant bee")
+    change_animals("cod>gnu doe elk", dead: "ant bee")
+    expect ask("SHORT 0") == "OK end\n0 lost 5 ant,bee\n1 1\n2 lost 5 ant,bee\n3 1"
+
+    renamed = animals("gnu doe elk", dead: "ant bee")
+    cod = Machine { name: "cod", rack: "west", capacity: 1 }
+    change_layout(Layout { ..renamed, machines: renamed.machines + [cod] })
+    expect recover("2 cod 4") == "ERR stale" and ask("SHARD 2") == "ERR lost"
   })
 }
