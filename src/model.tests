@@ -48,7 +48,10 @@ pub type Model {
 
   serial_numbers: Map<Text, Text> = Map(),  // These tell machines apart, whatever they're called.
   listed_for: Map<Listed, Text> = Map(),    // The serial number that each move was given to.
-  renamed_shards: Set<Int> = Set(),         // Those with a destination renamed since the last look.
+  lost_by: Map<Int, Set<Text>> = Map(),     // The serial numbers that each shard was lost from.
+  // The serial number that each possible recovery is meant for.
+  signed_for: Map<Text, Text> = Map(),
+  renamed_shards: Set<Int> = Set(),  // Those with a destination renamed since the last look.
 }
 
 pub fn Model.new(first: Layout, views: [View]) -> Model {
@@ -165,6 +168,7 @@ pub fn Model.observe(edit self, event: Event, views: [View]) {
 
     @expect_copies(was, now)
     if not (event is :recovered(number, _) and number == shard) { @expect_losses(was, now) }
+    if now.is_lost() { @expect_same_machines(shard, now) } else { _ = @lost_by.swap_remove(shard) }
     match event {
       :nothing => expect now == was
       :finished(move) if move.shard != shard => expect now == was
@@ -230,6 +234,20 @@ fn Model.expect_revisions(self, was: View, now: View) {
 fn Model.expect_losses(self, was: View, now: View) {
   has_died = not was.readers.is_empty() and @surviving(was).is_empty()
   expect now.lost_from == if has_died { was.readers.sorted() } else { was.lost_from }
+}
+
+// Whatever they're called, a lost shard's line names the machines that it was lost from, and a
+// recovery counts only for the machine that it was signed for.
+fn Model.expect_same_machines(edit self, shard: Int, lost: View) {
+  blamed = Set.of(lost.lost_from.map(name => @serial_numbers[name]))
+  _ = @lost_by.get_or_insert(shard, blamed)
+  expect @lost_by[shard] == blamed
+
+  for name, serial_number in @serial_numbers {
+    recovery = "{shard} {name} {lost.revision else 0}"
+    _ = @signed_for.get_or_insert(recovery, serial_number)
+    expect @signed_for[recovery] == serial_number
+  }
 }
 
 // No working copy or its rack is lost unless the layout has fewer, and a shard ends up where the

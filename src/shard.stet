@@ -79,8 +79,11 @@ pub spec fn Shard.renamed(self, renames: Renames) -> Shard {
   }
 }
 
+// The renames change what a name means for this shard, so its revision has to go up. A lost shard
+// can be recovered to any machine, so that's true of any rename.
 pub spec fn Shard.is_renamed_by(self, renames: Renames) -> Bool {
-  any machine in @confirmed() + @unconfirmed() { renames.new_names.has(machine) }
+  (any machine in @confirmed() + @unconfirmed() { renames.new_names.has(machine) })
+    or (@lost_from.size > 0 and not renames.new_names.is_empty())
 }
 
 // Each confirmed copy is on one of these machines, as renamed.
