@@ -22,6 +22,7 @@
 14. Renaming a machine moves no data, and costs me no copy. For the other rules, it's the same machine as before.
 15. A rename happens once, however often the file is read or the server is restarted.
 16. Apart from an undoing, a `was` never renames a second machine.
+17. A rename never makes a recovery count for another machine, or blames a loss on one.
 
 ## Other rules
 - The first layout's copies need confirming. A shard has no destinations, even for writes, until its first copy is confirmed.
@@ -40,11 +41,11 @@
 - A layout raises a shard's revision by one at most, even if it renames machines, forgets copies and plans moves.
 - A layout's renames come first, and the rest is planned as if the machines had always had their new names. So one that only renames and removes machines comes under rule 6.
 - A removed machine can be renamed, which puts it back with the copies that it still has.
-- A lost shard's line in `SHORT` has the new name, in name order, and once. If that's all that a rename changes in the shard, its revision stays.
+- A lost shard's line in `SHORT` has the new name, in name order. That goes for a machine that was put back under a name in the line too, so give a spare a name of its own.
 - A `was` that has been applied does nothing more, even if the old name is given to a new machine, or that one is declared dead, or the renamed machine is removed and put back. README.md gives the cases in which it's refused. A repeated one doesn't rename a later machine that has died or finished draining either.
 - Two machines can't have the same `was`, even if one of those renames was applied long ago.
 - For rule 13, a shard is short by the layout that's being applied. One that asks for fewer copies may give up those that it no longer asks for.
-- A lost shard's revision goes up when a later layout changes its owners, so `RECOVER` needs the one that `SHORT` gives now.
+- A lost shard's revision goes up when a later layout changes its owners or renames any machine, so `RECOVER` needs the one that `SHORT` gives now.
 - While a shard is short, a draining or recovered copy stays even if it shares a rack with a new one.
 - Confirming a copy that's already confirmed gets `OK`, whatever the ticket.
 - At most 256 confirmations and recoveries, counted together, wait for the disk at once. More get `ERR try_again`, if they're well signed.

@@ -87,7 +87,7 @@ A data folder from before `dead` existed opens as it is. An older build refuses 
 ## Renaming a machine
 Give the machine its new name, and its name until now as `was`: `{"name": "fox", "was": "bee", "rack": "west", "capacity": 100}`. The server takes your word that it's the same machine, with the same data.
 - **Stop the machine's deletions first, and keep them stopped until both it and the server use the new name.** While they disagree, every `SHARD` reply leaves it out, and the server can't know what a machine calls itself. Afterward, it mustn't act on a reply from before.
-- **Fox takes bee's place in every reply,** with its confirmed copies, its moves and their tickets. The revision of each shard that it holds, or is to hold, goes up by one. From then on it has to poll and confirm as fox.
+- **Fox takes bee's place in every reply,** with its confirmed copies, its moves and their tickets. The revision of each shard that it holds, or is to hold, goes up by one, and so does that of every lost shard, so a `RECOVER` that was signed earlier is stale. From then on it has to poll and confirm as fox.
 - **A layout that only renames machines plans no moves.** It may rename any number of them. Its other changes are planned as if they had always had their new names.
 - **You may leave `was` in the file or take it out.** Neither makes a new layout. But it renames only one machine, so an earlier file may be refused, as below. To undo a rename, write `"name": "bee", "was": "fox"`, since going back to the old file would replace fox with an empty bee.
 - **The old name is retired** until a later layout has it in `machines` again, which may give it to another machine. Until then, `MOVES`, `STATUS` and a well-signed `RECOVER` for it get `ERR renamed`, and it can't be added to `dead`. If an older build let it onto that list, it may stay.
@@ -96,6 +96,7 @@ A rename makes a bad layout in these cases, and the log says which machine and w
 - `was` isn't a name, is the machine's own name, has never been in an applied layout, or is the same for two machines.
 - The old name is still in `machines` or `dead`. So swapping two names takes three layouts and a spare name.
 - The new name is in the layout in force, or still has a copy. If you replaced a machine by mistake, put it back and let any moves finish, and then rename it.
+- The new name is in a lost shard's line in `SHORT`. The log gives one such shard, and the name is free once they've all been recovered.
 - The old name has already been changed, and no machine has had it since. To rename fox again, write `"was": "fox"`.
 - That rename has been carried out before, however long ago, the new name isn't in `machines` of the layout in force, and the old name is in neither list of the file, but is in force or still has a copy. The file can't show whether the `was` is meant or left over. Take it out, or if you mean it, go by way of a spare name: bee to gnu, and then gnu to fox. Undoing a machine's last rename is still allowed, unless the machine was put back after it had died or finished draining, since it could then be a spare.
 - The new name has been used before, and one of the machine's moves has a ticket below its shard's revision. A late confirmation from that name's last machine could count for such a move, so confirm those under the old name first. Undoing a machine's last rename needn't wait, unless a layout has had the name since.

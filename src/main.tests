@@ -688,19 +688,20 @@ fn try_rename(edit model: Model, drawn_machine: u8, drawn_name: u8, also: Edit?)
   }
 
   arriving = model.pending().count(move => move.machine == was)
-  waiting = number_of(ask("STATUS {was}").words().list()[4]) - arriving
   since = checkpoint()
   change_file(file_of(next, renamed.old_names))
   is_too_soon = since.was_logged("a late confirmation")
   if is_too_soon { expect model.knows(name) and arriving > 0 }
-  expect since.was_logged("by way of a spare name") == model.is_repeat(was, name)
-  if is_too_soon or model.is_repeat(was, name) {
+  is_repeat = model.is_repeat(was, name)
+  is_blamed = model.views.any(view => view.lost_from.has(name))
+  expect since.was_logged("by way of a spare name") == is_repeat
+  expect since.was_logged("was lost from") == (is_blamed and not is_repeat)
+  if is_too_soon or is_repeat or is_blamed {
     change_file(file_of(model.layout, model.old_names))
     return observe(edit model, :nothing)
   }
 
   model = renamed
-  if event is :declared(_) { model.observe_lost_renames(waiting, views()) }
   observe(edit model, event)
 }
 
@@ -1554,22 +1555,30 @@ test "a lost shard stays lost through a rename, and is recovered under the new n
 }
 
 test "a machine may take a dead one's name, and brings none of its copies back" {
-  with_lost_shards(() => {
-    change_animals("cod>bee elk", dead: "ant")
-    expect ask("SHARD 1") == "OK shard 1 revision 5 read bee write bee,elk"
-    expect ask("SHARD 2") == "ERR lost"
+  with_readme_cluster(() => {
+    change_animals("ant cod", dead: "bee")
+    change_animals("ant cod>bee")
+    expect ask("SHARD 1") == "OK shard 1 revision 4 read bee,ant write bee,ant"
+    expect ask("SHARD 2") == "OK shard 2 revision 5 read ant write ant,bee"
   })
 }
 
+fn revision_of_loss(shard: Int) -> Text { ask("SHORT {shard}").lines()[1].words().list()[2] }
+
 test "of a rename and a recovery that race for one name, just one counts" {
   with_lost_shards(() => {
-    change_animals("cod elk")
+    for machines in ["fox cod elk", "cod elk"] { change_animals(machines) }
+
+    revision = revision_of_loss(2)
     (reply, _) = simulate(
       only: [],
-      () => tasks.all(() => recover("2 bee 4", "operator"), () => change_animals("cod>bee elk")),
+      () => tasks.all(
+        () => recover("2 fox {revision}", "operator"),
+        () => change_animals("cod>fox elk"),
+      ),
     )
 
-    expect (reply, ask("STATUS bee"), ask("STATUS cod")) is (
+    expect (reply, ask("STATUS fox"), ask("STATUS cod")) is (
       "OK",
       "OK confirmed 1 arriving 0",
       "OK confirmed 2 arriving 2",
@@ -1739,7 +1748,7 @@ test "it doesn't rename a spare that has died, and it can stay in the file after
     expect ask("STATUS").starts_with("OK layout 6 ")
     expect ask("SHORT 0").lines()[1].ends_with(" ant,bee")
 
-    expect recover("0 bee {ask("SHORT 0").lines()[1].words().list()[2]}") == "OK"
+    expect recover("0 bee {revision_of_loss(0)}") == "OK"
     kill()
     start(arguments())
     expect ask("SHARD 0").contains(" read bee write ")
@@ -1858,5 +1867,37 @@ test "a recovery that was signed before a rename doesn't count for the name's ne
     cod = Machine { name: "cod", rack: "west", capacity: 1 }
     change_layout(Layout { ..renamed, machines: renamed.machines + [cod] })
     expect recover("2 cod 4") == "ERR stale" and ask("SHARD 2") == "ERR lost"
+  })
+}
+
+test "a rename raises a lost shard's revision by one in all, and its machines may keep their `was`" {
+  with_lost_shards(() => {
+    change_animals("cod elk bee>fox", dead: "ant")
+    expect ask("SHORT 2").starts_with("OK end\n2 lost 5 ant,fox\n")
+
+    for (machines, dead) in [("cod elk", "ant fox"), ("cod elk bee>fox", "ant")] {
+      change_animals(machines, dead)
+    }
+
+    expect ask("STATUS").starts_with("OK layout 5 ") and ask("SHORT 2").contains(" ant,fox\n")
+  })
+}
+
+test "a recovery that races a rename counts before it, or not at all" {
+  with_readme_cluster(() => {
+    change_animals("cod doe elk", dead: "ant bee")
+    (reply, _) = simulate(
+      only: [],
+      () => tasks.all(
+        () => recover("2 cod 4", "operator"),
+        () => change_animals("cod>gnu doe elk", dead: "ant bee"),
+      ),
+    )
+
+    if reply == "OK" {
+      expect ask("SHARD 2").starts_with("OK shard 2 revision 6 read gnu write ")
+    } else {
+      expect reply == "ERR renamed" and revision_of_loss(2) == "5"
+    }
   })
 }

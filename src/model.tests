@@ -51,7 +51,7 @@ pub type Model {
   lost_by: Map<Int, Set<Text>> = Map(),     // The serial numbers that each shard was lost from.
   // The serial number that each possible recovery is meant for.
   signed_for: Map<Text, Text> = Map(),
-  renamed_shards: Set<Int> = Set(),  // Those with a destination renamed since the last look.
+  renamed_shards: Set<Int> = Set(),  // Those whose revision a rename has just raised.
 }
 
 pub fn Model.new(first: Layout, views: [View]) -> Model {
@@ -93,7 +93,7 @@ pub fn Model.rename(edit self, old_name: Name, new_name: Name) {
   for shard in 0..@views.size {
     if @complete.has((shard, old_name)) { _ = @complete.add((shard, new_name)) }
     view = @views[shard]
-    if view.writers.has(old_name) { _ = @renamed_shards.add(shard) }
+    if view.writers.has(old_name) or view.is_lost() { _ = @renamed_shards.add(shard) }
     @views[shard] = View {
       revision: view.revision,
       readers: view.readers.map(name => replaced(name, old_name, new_name)),
@@ -102,29 +102,13 @@ pub fn Model.rename(edit self, old_name: Name, new_name: Name) {
         ..move,
         machine: replaced(move.machine, old_name, new_name),
       }),
-      lost_from: Set.of(view.lost_from.map(name => replaced(name, old_name, new_name)))
-        .keys()
-        .sorted(),
+      lost_from: view.lost_from.map(name => replaced(name, old_name, new_name)).sorted(),
     }
   }
 }
 
 fn replaced(name: Str, old_name: Str, new_name: Str) -> Text {
   if name == old_name { new_name } else { name }
-}
-
-// A lost shard's owners can't be seen, only how many of those shards wait for a machine. So as many
-// as waited for the renamed one have to have a new revision.
-pub fn Model.observe_lost_renames(edit self, waiting: Int, views: [View]) {
-  var raised = 0
-  for shard, now in views {
-    if @views[shard].is_lost() and now.revision != @views[shard].revision {
-      _ = @renamed_shards.add(shard)
-      raised += 1
-    }
-  }
-
-  expect raised == waiting
 }
 
 // Checks what the server says after an event against what it said before.

@@ -14,11 +14,6 @@ pub spec fn Renames.after(self, machine: Name) -> Name {
   if @new_names.get(machine) is some(new_name) { new_name } else { machine }
 }
 
-// The machine takes a name that one of `others` has, and keeps.
-pub spec fn Renames.merges(self, machine: Name, others: [Name]) -> Bool {
-  @new_names.get(machine) is some(name) and others.has(name) and not @new_names.has(name)
-}
-
 // The new layout renames some machines and takes some out, or none, and changes nothing else that
 // affects a shard.
 pub spec fn Renames.is_removal(self, previous: Layout, layout: Layout) -> Bool {

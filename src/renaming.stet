@@ -28,6 +28,7 @@ pub fn pending(file: Written, saved: State) -> Pending fails settings.Invalid {
 
   listed = Set.of(file.machines.map(machine => machine.name) + file.dead)
   in_force = saved.names_in_force()
+  losses = saved.losses()
   var found = Pending {}, claimed_by = Map<Name, Name>()
   for machine in file.machines {
     name = machine.name
@@ -38,7 +39,7 @@ pub fn pending(file: Written, saved: State) -> Pending fails settings.Invalid {
     }
 
     claimed_by[was] = name
-    request = Request { was, name, listed, in_force, saved }
+    request = Request { was, name, listed, in_force, losses, saved }
     if request.is_ambiguous() {
       advice: LogLine = "Take `was` out, or if you mean it, go by way of a spare name"
       fail refusal(name, "{was} has been renamed to {name} before. {advice}")
@@ -64,6 +65,7 @@ type Request {
   name: Name,
   listed: read Set<Name>,    // The file's machines, dead or alive.
   in_force: read Set<Name>,  // The machines of the layout in force.
+  losses: read Map<Name, Int>,
   saved: read State,
 }
 
@@ -83,6 +85,11 @@ fn Request.obstacle(self) -> LogLine? {
   if not @saved.knows(@was) { return "no layout has had {@was}" }
   if @listed.has(@was) {
     return "its old name {@was} is still in `machines` or `dead`"
+  }
+
+  // The two would be mixed up in SHORT and in RECOVER. A repeat renames nothing.
+  if @losses.get(@name) is some(shard) and not @is_repeat() {
+    return "shard {shard} was lost from a machine with that name"
   }
 
   if @is_in_use(@name) { return "a machine other than {@was} has that name" }

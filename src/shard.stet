@@ -11,7 +11,7 @@ import ./renames { Renames }
 pub data Move { machine: Name, ticket: Size }
 
 pub type Shard {
-  // It goes up whenever the read or write destinations change.
+  // It goes up whenever the read or write destinations change, and at any rename while it's lost.
   pub readonly revision: Size = 0,
 
   pub readonly settled: List<Name> = [],  // Confirmed copies that are to stay.
@@ -71,8 +71,7 @@ pub spec fn Shard.renamed(self, renames: Renames) -> Shard {
     leaving: @leaving.map(machine => renames.after(machine)),
     moves: @moves.map(move => Move { ..move, machine: renames.after(move.machine) }),
     lost_from: if any machine in @lost_from { renames.new_names.has(machine) } {
-      distinct = @lost_from.filter(machine => not renames.merges(machine, @lost_from))
-      distinct.map(machine => renames.after(machine)).sorted()
+      @lost_from.map(machine => renames.after(machine)).sorted()
     } else {
       @lost_from
     },
@@ -232,24 +231,21 @@ pub fn Shard.owners(self) -> List<Name> {
   @settled + @arriving()
 }
 
-// Gives its machines their new names, and returns whether that changed a destination. A layout
-// raises the revision just once, so that's left to `assign`.
+// Gives its machines their new names, and returns whether its revision has to go up. A layout
+// raises that just once, so it's left to `assign`.
 pub fn Shard.rename(edit self, renames: Renames) -> Bool {
   claim self == (old self).renamed(renames) and result == (old self).is_renamed_by(renames)
   claim if (old self).is_consistent() { @is_consistent() }
   claim @is_lost() == (old self).is_lost()
 
   if @lost_from.any(machine => renames.has(machine)) {
-    // A machine may take the name of another that the shard was lost from.
-    distinct = @lost_from.filter(machine => {
-      name = renames.name_of(machine)
-      not renames.has(machine) or not @lost_from.has(name) or renames.has(name)
-    })
-
-    @lost_from = renames.names_of(distinct).sorted()
+    @lost_from = renames.names_of(@lost_from).sorted()
   }
 
-  if not @writers().any(machine => renames.has(machine)) { return false }
+  if not @writers().any(machine => renames.has(machine)) {
+    return @is_lost() and not renames.new_names.is_empty()
+  }
+
   @settled = renames.names_of(@settled)
   @leaving = renames.names_of(@leaving)
   @moves = @moves.map(move => Move { ..move, machine: renames.name_of(move.machine) })

@@ -123,11 +123,17 @@ test "a rename raises the revision once with other changes, and not at all in ot
   expect shard.describe() == "read a9, write a9 c9" and shard.revision == 4
 }
 
-test "a lost shard remembers its machines by their new names, in order and once each" {
+test "a lost shard remembers its machines by their new names, in order" {
   var shard = settled_on("a1 b1")
   shard.assign(names("c1 d1"), Set.of(names("a1 b1")))
   shard.take_up("a1>z1", "c1 d1")
-  expect shard.lost_from == names("b1 z1") and shard.revision == 4
-  shard.take_up("z1>b1", "c1 d1")
-  expect shard.lost_from == names("b1")
+  expect shard.lost_from == names("b1 z1") and shard.revision == 5
+}
+
+test "any rename raises a lost shard's revision, and changes no ticket" {
+  var shard = settled_on("a1 b1")
+  shard.assign(names("c1 d1"), Set.of(names("a1 b1")))
+  moves = copy shard.moves
+  shard.take_up("e1>e9", "c1 d1")
+  expect shard.revision == 5 and shard.moves == moves
 }

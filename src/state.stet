@@ -180,7 +180,8 @@ spec fn State.renamed_since(self, before: State) -> Renames {
 
 // **A move never costs a copy.** No shard's confirmed copies on working machines fall in number,
 // except to the number that the layout asks for, and a short shard keeps every one. Nor does a
-// revision go back, or a ticket return, and renaming a destination raises the revision by just one.
+// revision go back, or a ticket return. Renaming a destination raises the revision by just one, and
+// so does any rename while the shard is lost.
 pub spec fn State.keeps_copies_of(self, before: State) -> Bool {
   renames = @renamed_since(before)
   every number: Int {
@@ -307,6 +308,16 @@ pub fn State.short_count(self) -> Int { @shards.count_by(it => it.is_short, true
 
 // Every owner of a lost shard is waiting for it.
 pub fn State.lost_count(self) -> Int { @shards.count_by(it => it.waiting, any_machine) }
+
+// For each machine that any shard was lost from, the first such shard.
+pub fn State.losses(self) -> Map<Name, Int> {
+  var losses = Map<Name, Int>()
+  for row in @shards.all_with_key(it => it.waiting, any_machine) {
+    for machine in row.value().lost_from { _ = losses.get_or_insert(machine, row.key()) }
+  }
+
+  losses
+}
 
 // Like `visit_moving`, for the shards that are short.
 pub fn State.visit_short(self, first: Int, visit: fn(Int, Shard) -> Bool) {
