@@ -4,8 +4,8 @@ import json
 import sha256
 import tasks
 import server/scenarios {
-  checkpoint, kill, power_loss, program_is_running, read_file, reload_config, remove_file,
-  run_command, start_command, stored_rows, wait, send_sigterm, set_disk_fault, start,
+  checkpoint, close, kill, power_loss, program_is_running, read_file, reload_config, remove_file,
+  run_command, start_command, stored_rows, udp_listen_at, wait, send_sigterm, set_disk_fault, start,
   udp_connect_to, write_bytes, write_file,
 }
 import ./layout { CopyCount, Entry, Layout, Machine, Name, Written }
@@ -1899,5 +1899,43 @@ test "a recovery that races a rename counts before it, or not at all" {
     } else {
       expect reply == "ERR renamed" and revision_of_loss(2) == "5"
     }
+  })
+}
+
+// ## A port that's taken
+
+fn expect_exit_with_port_taken(words: [Text], code: Int) {
+  udp_listen_at("another-program", 8090)
+  since = checkpoint()
+  start(words)
+  expect since.exit_codes() == [code]
+  close("another-program")
+}
+
+test "a start that can't listen leaves the placement as it was" {
+  with_readme_cluster(() => {
+    send_sigterm()
+    write_file("layout.json", readme_layout.replace(`"copies": 2`, `"copies": 1`))
+    expect_exit_with_port_taken(arguments(), 1)
+
+    write_file("layout.json", readme_layout)
+    start(arguments())
+    expect ask("STATUS") == settled_status and ask("HEALTH") == "OK short 0 lost 0"
+  })
+}
+
+test "a first start that can't listen can be run again" {
+  with_layout_file(readme_layout, () => {
+    expect_exit_with_port_taken(arguments(new_cluster: true), 1)
+    start(arguments(new_cluster: true))
+    expect ask("STATUS") == first_status
+  })
+}
+
+test "a bad layout exits with 2, even if the port is taken" {
+  with_readme_cluster(() => {
+    send_sigterm()
+    write_file("layout.json", each(`{`, animals_file("ant cod", dead: "bea")))
+    expect_exit_with_port_taken(arguments(), 2)
   })
 }
