@@ -39,6 +39,9 @@ claim before server.confirm(_, _) { was_start_allowed() }
 claim before server.recover(_, _) { was_start_allowed() }
 claim before Udp.reply(_, _, _) { was_start_allowed() }
 
+// **A start that can't listen changes no placement.**
+claim before saved_state.Database.change(_, _, _) { net.listen_udp returned _ }
+
 // The server found no placement and was given --new-cluster, or found one and wasn't.
 spec fn was_start_allowed() -> Bool {
   any cli.read<Options> returned options {
