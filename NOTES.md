@@ -23,6 +23,7 @@
 15. A rename happens once, however often the file is read or the server is restarted.
 16. Apart from an undoing, a `was` never renames a second machine.
 17. A rename never makes a recovery count for another machine, or blames a loss on one.
+18. A start that can't listen changes no placement.
 
 ## Other rules
 - The first layout's copies need confirming. A shard has no destinations, even for writes, until its first copy is confirmed.
@@ -49,5 +50,5 @@
 - While a shard is short, a draining or recovered copy stays even if it shares a rack with a new one.
 - Confirming a copy that's already confirmed gets `OK`, whatever the ticket.
 - At most 256 confirmations and recoveries, counted together, wait for the disk at once. More get `ERR try_again`, if they're well signed.
-- Lookups and confirmations go on while a layout is planned, but a bad layout file at startup stops the server with exit code 2.
+- Lookups and confirmations go on while a layout is planned, but a bad layout file at startup stops the server with exit code 2, even if its port is taken too.
 - A start that's refused for a missing or empty folder creates nothing. Any other folder is opened first, which may compact its store, or leave an empty one beside unrelated files. If it can't be opened, that's the error that's given.

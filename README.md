@@ -70,7 +70,7 @@ kill %%
 The server notices a changed layout file within a few seconds, or at once on SIGHUP. It logs a bad one and keeps the layout in force.
 
 The placement is saved in the `--data` folder, and can't be worked out again from the layout, so back that up.
-- **Give `--new-cluster` only on the first start, when no machine holds any data yet.** A folder has a placement once a layout has been saved in it, even if nothing is confirmed. The server exits with 2 if there's no placement and the option is left out, as with a mistyped path or an unmounted disk, or if there's a placement and the option is given. If a first start fails or is killed before the layout is saved, run the same command again. With or without the option, the server exits with 3 if the data is in use, and with 4 if it's damaged. You don't need `DATA_THERE=1`, though the first start's log suggests it.
+- **Give `--new-cluster` only on the first start, when no machine holds any data yet.** A folder has a placement once a layout has been saved in it, even if nothing is confirmed. The server exits with 2 if there's no placement and the option is left out, as with a mistyped path or an unmounted disk, or if there's a placement and the option is given. If a first start fails or is killed before the layout is saved, run the same command again. With or without the option, the server exits with 3 if the data is in use, and with 4 if it's damaged. If it can't listen, it exits with 1, and saves no layout. You don't need `DATA_THERE=1`, though the first start's log suggests it.
 - **A backup is only good until the placement next changes.** The server can't tell an older one, or a log that was cleanly cut short, from current data. With either, it sends reads to machines that may have given up their copies, and gives out tickets again. If you have to start from one, change `CONFIRM_SECRET` and check it against the machines first.
 
 A layout has up to 16,384 shards, 7 copies and 4,096 machines, with at least one machine for each copy. The number of shards can never change. A capacity is from 1 to 10^12, in any unit. A name is up to 63 letters, digits and `.:-_`, so it can be an address. At those limits, most changes take 1 to 3 s. The slowest found, which replaces every machine of a single rack while moves are under way, takes about 8 s and 200 MB. Losing every shard at once takes about 4 s and 220 MB.

@@ -18,11 +18,7 @@ import ./state { database, State }
 
 // The saved state changes in three ways. A new layout confirms no copy, so a machine becomes a read
 // destination only in `State.confirm` or `State.recover`, each of which needs a signature.
-claim never uses saved_state.Database.change except [
-  server.confirm,
-  server.recover,
-  relayout.apply_file,
-]
+claim never uses saved_state.Database.change except [server.confirm, server.recover, relayout.apply]
 
 claim never uses shard.Shard.confirm except [state.State.confirm]
 claim never uses shard.Shard.recover except [state.State.recover]
@@ -34,7 +30,7 @@ claim before planner.plan(_, previous, _, _) {
 }
 
 // A start that has to be refused makes none of those changes, and answers nobody.
-claim before relayout.apply_file(_) { was_start_allowed() }
+claim before relayout.apply(_) { was_start_allowed() }
 claim before server.confirm(_, _) { was_start_allowed() }
 claim before server.recover(_, _) { was_start_allowed() }
 claim before Udp.reply(_, _, _) { was_start_allowed() }
@@ -71,8 +67,11 @@ data Options is cli.Cli {
 
 fn run(options: Options, verifier: Verifier) {
   layout_file = options.layout.path()
-  relayout.apply_file(layout_file, may_be_first: options.new_cluster)
+  change = relayout.read_change(layout_file)
   socket = net.listen_udp(options.listen.host, options.listen.port)
+
+  // Requests wait in the socket until the layout is in force.
+  if change is some(next) { relayout.apply(next, may_be_first: options.new_cluster) }
   Console.line("listening on {options.listen}")
   tasks.race(
     () => server.serve(socket, verifier),

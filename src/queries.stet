@@ -48,7 +48,7 @@ pub fn destinations(state: State, number: Size) -> Text fails Rejection {
 }
 
 pub fn status(state: State) -> Text {
-  sizes = state.layout_sizes() else panic("a layout is applied before the server listens")
+  sizes = state.layout_sizes() else panic("a layout is applied before any request is answered")
   "OK layout {state.layout_number} shards {sizes.shards} copies {sizes.copies}"
     + " machines {sizes.machines} moving {state.moving_count(none)}"
 }

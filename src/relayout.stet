@@ -4,10 +4,10 @@ import error
 import settings
 import tasks
 import server/rules
-import ./layout { Name, Written }
+import ./layout { Layout, Name, Written }
 import ./planner { Holding, Plan }
 import ./renames { Renames }
-import ./renaming
+import ./renaming { Pending }
 import ./state { database, State }
 
 // Applies the file whenever it changes, or on SIGHUP, until it's canceled. After a failure, the
@@ -19,28 +19,25 @@ pub fn follow_file(file: Path) {
 
 // A panic in the planner mustn't stop the lookups.
 fn apply_isolated(file: Path) {
-  tasks.isolated(count_frozen: false, () => apply_file(file)) catch tasks.StopReport(report) {
+  tasks.isolated(count_frozen: false, () => {
+    if read_change(file) is some(change) { apply(change) }
+  }) catch tasks.StopReport(report) {
     fail error.other("the planning stopped: {report}")
   }
 }
 
-// Plans and saves the file's layout, unless it's the one in force. `may_be_first` is for the start
-// that was given --new-cluster.
-//
-// Only one call may run at a time. Confirmations may arrive while it plans, but they don't change a
-// shard's owners, so the plan is still good when it's saved.
-pub fn apply_file(file: Path, may_be_first: Bool = false) {
-  claim before planner.plan(_, from, _, _) { from is not none or may_be_first }
+// A good layout that isn't the one in force.
+pub type Change { written: Written, layout: Layout, pending: Pending }
 
+// Fails if the file is bad, and returns none if its layout is in force. It saves nothing.
+pub fn read_change(file: Path) -> Change? {
   // allow(mass-assignment): The operator is meant to set every field of a layout.
   written = settings.json_file<Written>(file)
   layout = written.layout().sorted()
   saved = database.state()
   previous = saved.layout()
-  if previous is none and not may_be_first { panic("only a new cluster has no placement") }
   pending = renaming.pending(written, saved)
-  renames = pending.renames
-  if previous == layout { return }
+  if previous == layout { return none }
   if previous is some(before) and before.shards != layout.shards {
     fail settings.invalid(
       "--layout",
@@ -49,6 +46,21 @@ pub fn apply_file(file: Path, may_be_first: Bool = false) {
   }
 
   check_dead(layout.dead, saved)
+  Change { written, layout, pending }
+}
+
+// Plans and saves the layout. `may_be_first` is for the start that was given --new-cluster.
+//
+// Only one change may be read and applied at a time. Confirmations may arrive while it plans, but
+// they don't change a shard's owners, so the plan is still good when it's saved.
+pub fn apply(change: Change, may_be_first: Bool = false) {
+  claim before planner.plan(_, from, _, _) { from is not none or may_be_first }
+
+  Change { written, layout, pending } = change
+  renames = pending.renames
+  saved = database.state()
+  previous = saved.layout()
+  if previous is none and not may_be_first { panic("only a new cluster has no placement") }
 
   number = saved.layout_number + 1
   start = previous.map(before => renames.applied_to(before))
