@@ -133,27 +133,29 @@ An error is `ERR` and one of these: `bad_request`, `too_short` (pad the request)
 ## How sure this is
 **Proved of everything that's saved,** for any series of layouts, confirmations and recoveries (`State.rules` in src/state.stet). A shard's owners are the machines that hold it once its moves are confirmed.
 - **Racks.** Each shard's owners are different machines of the layout, one for each copy. They're in different racks if there are enough, and otherwise as evenly spread as the racks' sizes allow. A shard with no moves is read from just its owners.
-- **Reads.** A copy becomes readable only by a signed confirmation or recovery of that shard and machine. A confirmation needs the ticket of the current move, and a recovery needs the lost shard's current revision.
+- **Reads.** A copy becomes readable only by a signed confirmation or recovery of that shard and machine. A confirmation needs the ticket of the current move, and a recovery needs the lost shard's current revision and a name that isn't retired.
 - **Revisions.** A shard's revision goes up whenever its destinations change, and a new move never gets an old ticket.
 - **Removals.** If a layout removes machines and changes nothing else but `dead`, the other owners keep their confirmed copies, and their moves keep their tickets. A shard that lost no owner gets no new move, and doesn't change at all unless it had a copy on a dead machine.
-- **Renames.** If a layout only renames machines of the layout in force, every shard keeps each confirmed copy and each move in its place, with its ticket, and gets no new move. Whatever else a layout does, a shard with a renamed copy or move has its revision raised by just one. Reading the file that's in force again renames nothing (src/renaming.stet).
+- **Renames.** If a layout only renames machines of the layout in force, every shard keeps each confirmed copy and each move in its place, with its ticket, and gets no new move. Whatever else a layout does, a shard with a renamed copy or move has its revision raised by just one, and so has every lost shard if any machine is renamed. Reading the file that's in force again renames nothing. A rename is never forgotten, and is carried out again only if the server takes it for an undoing (src/renaming.stet).
 - **Copies.** While a shard is moving, only a declared death lowers its number of confirmed copies. Once it has stopped, it has the number that the layout asks for. A short shard gives up no copy, except on a dead machine.
 - **Deaths.** No shard has a confirmed copy on a machine that's listed as dead, or a move to one.
 - **Losses.** A shard becomes lost exactly when all its confirmed copies are declared dead, and it records those machines' names. No layout or confirmation ends the loss. A recovery leaves just one confirmed copy, and gives every remaining move the new revision as its ticket.
 - **Keys.** The number of shards never changes, so a key keeps its shard.
 
 These rules have two gaps:
-- **They trust each rename.** A renamed machine counts as the same machine, so its new name is read from without a confirmation. Whether a `was` should be carried out is only tested, and it isn't proved that one is carried out only once. An older file can apply its `was` again, to the machine that has the old name by then. A later rename can also change a lost shard's record to name the wrong machine. REVIEWS.md shows both.
+- **They trust each rename.** A renamed machine counts as the same machine, so its new name is read from without a confirmation. Whether a `was` should be carried out is otherwise only tested, and so is telling an undoing from the rename of a second machine.
 - **They trust the data folder.** It has to have begun empty, and never been lost, cut short or replaced by a backup. The rules aren't checked again when it's loaded, and it isn't proved that the store reads back what it saved.
 
 **Proved of every start** (src/main.stet):
 - A first placement is planned only if that start was given `--new-cluster`. The proof rests on a check before every plan.
 - No layout, confirmation or recovery is saved, and no request is answered, unless the server found a placement and wasn't given the option, or found none and was.
+- No layout, confirmation or recovery is saved until the server has its port.
 
 That a good start goes ahead, the exit codes and messages, and that opening the store leaves its placement as it was, whatever fails, are only tested.
 
 **Proved of replies** (src/replies.stet and src/server.stet):
 - An `OK` to `LOOKUP` or `SHARD`, split at its spaces and commas, has the right shard and its saved revision. It reads from exactly the confirmed copies, and writes to exactly those and the ones being made. The code that builds it refuses only a shard that doesn't exist or has no confirmed copy, and as `lost` just when it's lost.
+- The code that builds the replies to `MOVES` and `STATUS` refuses a retired name.
 - `CONFIRM` and `RECOVER` get `OK` only after the store has reported that the change is saved.
 - A reply is at most three times its request's size, and goes only to the sender.
 - No code can read the secret, except the code that checks its length or a signature.
@@ -168,9 +170,10 @@ These proofs begin after a request has been parsed. Parsing is only tested, and 
 - That a good layout gets applied, and that the planner finishes without a panic. Its proofs are about the plans that it returns. If it panicked, the layout in force would stay, or at startup the server would stop.
 - That placement follows capacity, and that other changes move few copies. They don't always move the fewest.
 - That the confirmed copies stay in different racks during a move.
-- That each `was` is rightly carried out, passed over or refused. That includes never giving a move the name and ticket that another machine had.
-- Reading the layout file, the replies to `MOVES`, `STATUS`, `HEALTH` and `SHORT`, and which error a refused `RECOVER` gets.
+- That each `was` is rightly carried out, passed over or refused. That includes never giving a move the name and ticket that another machine had, and never renaming a machine to a name in a lost shard's line.
+- That a retired name can't be added to `dead`.
+- Reading the layout file, the rest of the replies to `MOVES`, `STATUS`, `HEALTH` and `SHORT`, and which error a refused `RECOVER` gets.
 - That someone without the secret gets the same replies whatever it is.
 - That acknowledged changes survive crashes and disk faults.
 
-src/main.tests runs the whole server against a model of the storage machines, with drawn changes of machines, racks, capacities and copies, renames, deaths, recoveries, late confirmations and restarts. It also draws series of right and wrong starts. src/fairness.tests judges the balance without the planner's code, and test/largest.py runs the built server at its largest size.
+src/main.tests runs the whole server against a model of the storage machines, with drawn changes of machines, racks, capacities and copies, renames, deaths, recoveries, late confirmations and restarts. It also draws series of right and wrong starts, and of machines that keep taking each other's names. src/fairness.tests judges the balance without the planner's code, and test/largest.py runs the built server at its largest size.

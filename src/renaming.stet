@@ -26,6 +26,13 @@ pub fn pending(file: Written, saved: State) -> Pending fails settings.Invalid {
     }
   }
 
+  // **Apart from an undoing, a `was` never renames a second machine.**
+  claim if succeeds {
+    every was, name in result.renames.new_names {
+      not saved.has_renamed(was, name) or saved.was_last_called(was, name)
+    }
+  }
+
   listed = Set.of(file.machines.map(machine => machine.name) + file.dead)
   in_force = saved.names_in_force()
   losses = saved.losses()

@@ -239,6 +239,8 @@ fn State.rack_of(self, machine: Name) -> Name {
 
 pub fn State.knows(self, machine: Name) -> Bool { @racks.has(machine) }
 
+pub spec fn State.is_retired(self, name: Name) -> Bool { @new_names.row(name) is not none }
+
 // A misspelled or retired name is no machine's. It mustn't be read from, or look like a machine
 // that's empty, and so free to delete what it has or safe to turn off.
 pub fn State.check_name(self, machine: Name) fails Rejection {
@@ -526,11 +528,22 @@ pub fn State.apply_layout(
 
 // Call this while the previous layout is still in force.
 fn State.record_names(edit self, layout: Layout, renames: Renames, leftovers: Renames) {
-  recent = @new_names.all().to_list() + @old_names.all().to_list().map(((name, was)) => (was, name))
-  for rename in recent {
-    if not @past_renames.has(rename) { @past_renames.put(rename, true) }
+  // A name is retired from its rename until a layout has it again.
+  claim every name: Name {
+    @is_retired(name)
+      == (renames.new_names.has(name)
+        or ((old self).is_retired(name) and not placement.has_machine(layout, name)))
   }
 
+  // **No rename is ever forgotten.**
+  claim every was, name in renames.new_names { @has_renamed(was, name) }
+  claim every was: Name {
+    every name: Name {
+      @has_renamed(was, name) or not (old self).has_renamed(was, name)
+    }
+  }
+
+  @remember_renames()
   for old_name, new_name in leftovers.new_names { @old_names.put(new_name, old_name) }
 
   in_force = @names_in_force()
@@ -542,11 +555,34 @@ fn State.record_names(edit self, layout: Layout, renames: Renames, leftovers: Re
   }
 
   for old_name, new_name in renames.new_names {
+    invariant every was, name in renames.new_names { _rest.has(was) or @new_names.row(was) == name }
+
     @old_names.remove(old_name)
     @old_names.put(new_name, old_name)
     @reused_names.remove(old_name)
     @reused_names.remove(new_name)
     @new_names.put(old_name, new_name)
+  }
+}
+
+// Copies the renames that `old_names` and `new_names` have, before those are written over. A folder
+// from an older build has them nowhere else.
+fn State.remember_renames(edit self) {
+  claim every was: Name {
+    every name: Name {
+      @past_renames.has((was, name)) or not (old self).has_renamed(was, name)
+    }
+  }
+
+  by_new_name = @old_names.all().to_list().map(((name, was)) => (was, name))
+  recent = @new_names.all().to_list() + by_new_name
+  for done, rename in recent {
+    invariant every earlier in recent[..done] { @past_renames.has(earlier) }
+    invariant every other: (Name, Name) {
+      @past_renames.has(other) or not (old @past_renames).has(other)
+    }
+
+    if not @past_renames.has(rename) { @past_renames.put(rename, true) }
   }
 }
 
@@ -591,7 +627,7 @@ pub fn State.confirm(edit self, signed: SignedMove) fails Rejection {
 // Like `confirm`, this succeeds if the machine's copy is confirmed afterward.
 pub fn State.recover(edit self, signed: SignedRecovery) fails Rejection {
   spec is_working = (old @racks).row(signed.machine) is not none
-    and (old @new_names).row(signed.machine) is none
+    and not (old self).is_retired(signed.machine)
     and not ((old @layouts).row(old @layout_number) is some(layout)
       and layout.dead.has(signed.machine))
   spec is_confirmed = (old self).confirmed(signed.shard).has(signed.machine)
