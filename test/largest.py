@@ -190,6 +190,18 @@ try:
     assert ask("HEALTH") == f"OK short {SHARDS} lost {SHARDS}"
     check_costs(public)
 
+    # Undoing every rename retires those names, and raises each lost shard's revision.
+    old_names = {now: was for was, now in new_names.items()}
+    second = [{**machine, "name": machine["was"], "was": machine["name"]} for machine in second]
+    change_layout(second, 6, dead=[machine["name"] for machine in first])
+    assert set(ask_all([f"STATUS {name}" for name in old_names])) == {"ERR renamed"}
+    revisions = [revision + 1 for revision in revisions]
+    assert ask_signed("RECOVER", [f"{n} {arriving} {revisions[n]}" for n in range(SHARDS)]) == {"ERR renamed"}
+    during = [(read, {old_names.get(name, name) for name in write}) for read, write in during]
+    lost = [f"{n} lost {revisions[n]} {','.join(sorted(during[n][0]))}" for n in range(SHARDS)]
+    public = [request.replace(arriving, old_names[arriving]) for request in public]
+    arriving = old_names[arriving]
+
     server.kill()
     server.wait()
     server = start()
