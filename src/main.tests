@@ -1658,7 +1658,11 @@ test "a shard can't be recovered to a name that was renamed away" {
 
 // ## A `was` that has been used before
 
-const repeat_refusal: List<Str> = ["bee", "to fox,", "Take `was` out", "by way of a spare name"]
+const repeat_refusal: List<Str> = [
+  "bee has been renamed to fox",
+  "Take `was` out",
+  "by way of a spare name",
+]
 
 test "a leftover `was` doesn't rename the spare that has the old name" {
   with_readme_cluster(() => {

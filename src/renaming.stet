@@ -47,10 +47,7 @@ pub fn pending(file: Written, saved: State) -> Pending fails settings.Invalid {
 
     claimed_by[was] = name
     request = Request { was, name, listed, in_force, losses, saved }
-    if request.is_ambiguous() {
-      advice: LogLine = "Take `was` out, or if you mean it, go by way of a spare name"
-      fail refusal(name, "{was} has been renamed to {name} before. {advice}")
-    }
+    if request.ambiguity() is some(reason) { fail refusal(name, reason) }
 
     // A `was` may be left in the file, even after its old name has gone to another machine.
     if saved.old_name_of(name) == was { continue }
@@ -83,8 +80,11 @@ fn Request.is_repeat(self) -> Bool {
 
 // A machine with the old name is giving way to the new one. The file can't show whether it's being
 // renamed in its turn, or replaced by a machine whose `was` is left over.
-fn Request.is_ambiguous(self) -> Bool {
-  @is_repeat() and not @in_force.has(@name) and not @listed.has(@was) and @is_in_use(@was)
+fn Request.ambiguity(self) -> LogLine? {
+  is_giving_way = @is_in_use(@was) and not @listed.has(@was) and not @in_force.has(@name)
+  if not (is_giving_way and @is_repeat()) { return none }
+  advice: LogLine = "Take `was` out, or if you mean it, go by way of a spare name"
+  "a machine called {@was} has been renamed to {@name} before. {advice}"
 }
 
 fn Request.obstacle(self) -> LogLine? {
