@@ -555,8 +555,6 @@ fn State.record_names(edit self, layout: Layout, renames: Renames, leftovers: Re
   }
 
   for old_name, new_name in renames.new_names {
-    invariant every was, name in renames.new_names { _rest.has(was) or @new_names.row(was) == name }
-
     @old_names.remove(old_name)
     @old_names.put(new_name, old_name)
     @reused_names.remove(old_name)

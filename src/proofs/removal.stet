@@ -43,6 +43,8 @@ proof fn held_once(cluster: Cluster, before: Layout, owners: [Name], count: Int)
   rest = owners[..owners.size - 1]
   held_once(cluster, before, rest, count)
   found = cluster.racks[..count].find_where(rack => placement.rack_of(before, last) == rack.name)
+
+  // The last owner counts in its own rack, and in no other.
   prove every rack in 0..count {
     cluster.held_in(rack, before, owners)
       == cluster.held_in(rack, before, rest) + Int(found == rack)
