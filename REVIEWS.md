@@ -1,4 +1,5 @@
 # Reviews
+The first review's bug and its questions 1 to 3, and the second review's questions 1 to 3, have since been mended. The other questions are still open.
 
 ## 2027-01-07, of a971aec
 One bug was found, and it's small. The first question for the owner matters more, since it can lose data.
