@@ -130,6 +130,15 @@ An error is `ERR` and one of these: `bad_request`, `too_short` (pad the request)
 
 **But a storage machine must keep whatever it has of a lost shard,** even part of a copy, and even if it was declared dead, since that may be all there is to recover from. So it should never delete because a move has gone from `MOVES`. A move with a new ticket has to be copied afresh, whatever the machine still has.
 
+## Limits
+- **A log that's cut in mid-line can start the server from an older placement,** just as a backup or a log that's cleanly cut short can. The server only logs that it removed some bytes.
+- **A refused layout is tried again,** at most a minute apart, and takes effect by itself once its obstacle has gone. If you no longer want it, put the earlier file back.
+- **An edit that keeps the layout file's size and time needs SIGHUP.** `cp -p` can make such an edit.
+- **A removal can overfill small machines by over 40%,** since only the removed copies move, and a machine can't take a shard that it already has. There's no rebalance command. The next change to the machines or the copies that isn't just a removal or a rename brings every machine to its exact share, which may move copies between machines that it didn't touch. Undoing that change doesn't cancel those moves.
+- **A removed machine that's wiped and put back is read from, unless it was declared dead.** The server knows a machine by its name, and still counts the copies that it hadn't yet given up. So declare it dead first, or give it a new name without `was`.
+- **A spare under a name in a lost shard's line counts as that machine.** If the spare is renamed, the line in `SHORT` follows it. So give a spare a name of its own.
+- **Lowering `copies` can give up copies at once,** with no move to confirm. If you raise it again, they have to be made again.
+
 ## How sure this is
 **Proved of everything that's saved,** for any series of layouts, confirmations and recoveries (`State.rules` in src/state.stet). A shard's owners are the machines that hold it once its moves are confirmed.
 - **Racks.** Each shard's owners are different machines of the layout, one for each copy. They're in different racks if there are enough, and otherwise as evenly spread as the racks' sizes allow. A shard with no moves is read from just its owners.
