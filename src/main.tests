@@ -112,6 +112,49 @@ fn confirm_all() {
   for move in moves("*") { expect confirm(move) == "OK" }
 }
 
+// README.md's layout file, with these machines in place of its own.
+fn animals_file(machines: Str = "ant bee cod", dead: Str = "") -> Text {
+  listed = machines.words().map(word => animal(word)).join(", ")
+  dead_names = dead.words().map(name => Text(name))
+  dead_field = if dead.is_empty() { "" } else { `, "dead": ` + json.encode(dead_names) }
+  `{"shards": 4, "copies": 2, "machines": [` + listed + "]" + dead_field + "}"
+}
+
+// Ant and elk are in east with a capacity of 200, and the others are in west with 100, unless a
+// star gives another, as in "cod*1". In "bee>fox", fox was bee, and has bee's rack and capacity.
+fn animal(word: Str) -> Text {
+  (names, starred) = word.cut('*')
+  (first, renamed) = names.cut('>')
+  is_east = first == "ant" or first == "elk"
+  (rack, usual) = if is_east { ("east", "200") } else { ("west", "100") }
+  was_field = if renamed is none { "" } else { ", \"was\": \"{first}\"" }
+  "\{\"name\": \"{renamed else first}\"{was_field},"
+    + " \"rack\": \"{rack}\", \"capacity\": {starred else usual}}"
+}
+
+const first_status = "OK layout 1 shards 4 copies 2 machines 3 moving 4"
+
+const settled_status = "OK layout 1 shards 4 copies 2 machines 3 moving 0"
+
+fn change_animals(machines: Str, dead: Str = "") { change_file(animals_file(machines, dead)) }
+
+// Ant and bee hold shards 0 and 2, ant and cod hold 1 and 3, and every revision is 3.
+fn with_readme_cluster(scenario: fn()) {
+  with_layout_file(animals_file(), () => {
+    start(arguments(new_cluster: true))
+    confirm_all()
+    scenario()
+  })
+}
+
+// Shards 0 and 2 are lost at revision 4, and shards 1 and 3 have only cod's copies.
+fn with_lost_shards(scenario: fn()) {
+  with_readme_cluster(() => {
+    change_animals("cod elk", dead: "ant bee")
+    scenario()
+  })
+}
+
 test "a reply begins with its request's ID" {
   with_server(layout_of(8, 2, "a1 b1 c1"), () => {
     expect send("x-1 STATUS\n".pad_end(20))
@@ -882,15 +925,8 @@ test "only --new-cluster makes a placement, and a refused start changes none" (
   })
 }
 
-const readme_layout = `{"shards": 4, "copies": 2, "machines": [`
-  + `{"name": "ant", "rack": "east", "capacity": 200},`
-  + `{"name": "bee", "rack": "west", "capacity": 100},`
-  + `{"name": "cod", "rack": "west", "capacity": 100}]}`
-
-const first_status = "OK layout 1 shards 4 copies 2 machines 3 moving 4"
-
 test "a missing or empty folder is refused each time, and nothing is created there" {
-  with_layout_file(readme_layout, () => {
+  with_layout_file(animals_file(), () => {
     if each(false, true) {
       write_file("data/stray", "")
       remove_file("data/stray")
@@ -906,14 +942,14 @@ test "a missing or empty folder is refused each time, and nothing is created the
 }
 
 test "a folder with only other files has no placement" {
-  with_layout_file(readme_layout, () => {
+  with_layout_file(animals_file(), () => {
     write_file("data/stray", "")
     for _ in 0..2 { expect_no_placement("data") }
   })
 }
 
 test "once a layout is saved, confirmed or not, the server starts only without --new-cluster" {
-  with_layout_file(readme_layout, () => {
+  with_layout_file(animals_file(), () => {
     start(arguments(new_cluster: true))
     listed = moves("*")
     expect ask("STATUS") == first_status
@@ -932,11 +968,11 @@ test "once a layout is saved, confirmed or not, the server starts only without -
 
     send_sigterm()
     saved = stored_rows()
-    write_file("layout.json", readme_layout.replace("ant", "elk"))
+    write_file("layout.json", animals_file("elk bee cod"))
     expect_not_new("data")
     expect stored_rows() == saved and saved.any(row => row.table == "shards")
 
-    write_file("layout.json", readme_layout)
+    write_file("layout.json", animals_file())
     start(arguments())
     expect ask("STATUS") == "OK layout 1 shards 4 copies 2 machines 3 moving 0"
     expect ask("LOOKUP user:42") == found
@@ -946,7 +982,7 @@ test "once a layout is saved, confirmed or not, the server starts only without -
 test "a first start that fails on its layout file leaves no placement" {
   with_layout_file(`{`, () => {
     expect_refused(arguments(new_cluster: true), ["must be JSON"])
-    write_file("layout.json", readme_layout)
+    write_file("layout.json", animals_file())
     expect_no_placement("data")
     refused = run_command("DATA_THERE=1 {arguments().join(" ")}")
     expect refused.exit_code == 2 and refused.stderr.contains("has no placement")
@@ -957,7 +993,7 @@ test "a first start that fails on its layout file leaves no placement" {
 }
 
 test "data that's in use exits with 3, with or without --new-cluster" {
-  with_layout_file(readme_layout, () => {
+  with_layout_file(animals_file(), () => {
     start(arguments(new_cluster: true))
     second = arguments(new_cluster: each(false, true), port: 8091)
     expect run_command(second.join(" ")).exit_code == 3
@@ -977,7 +1013,7 @@ test "damaged data exits with 4, with or without --new-cluster" {
 }
 
 test "whatever fails in a first start, it can be run again unless its layout was saved" {
-  with_layout_file(readme_layout, () => {
+  with_layout_file(animals_file(), () => {
     since = checkpoint()
     simulate(() => {
       first = start_command(arguments(new_cluster: true).join(" "))
@@ -1016,46 +1052,15 @@ test "whatever fails in a refused start, the placement stays as it was" {
 
 // ## Dead machines
 
-fn animal(name: Str, like: Str) -> Machine {
-  is_east = like == "ant" or like == "elk"
-  Machine {
-    name,
-    rack: if is_east { "east" } else { "west" },
-    capacity: if is_east { 200 } else { 100 },
-  }
-}
-
-// README.md's layout, with these machines in place of its own.
-fn animals(machines: Str, dead: Str = "") -> Layout {
-  Layout {
-    shards: 4,
-    copies: 2,
-    machines: machines.words().map(name => animal(name, like: name)),
-    dead: dead.words().map(name => Name(name)),
-  }
-}
-
-// Ant and bee hold shards 0 and 2, ant and cod hold 1 and 3, and every revision is 3.
-fn with_readme_cluster(scenario: fn()) {
-  with_layout_file(readme_layout, () => {
-    start(arguments(new_cluster: true))
-    confirm_all()
-    scenario()
-  })
-}
-
-const settled_status = "OK layout 1 shards 4 copies 2 machines 3 moving 0"
-
 test "a bad list of dead machines is logged, and the layout in force stays" {
   with_readme_cluster(() => {
     (machines, dead, reason) = each(
-      ("ant bee cod", `["bee"]`, "also dead"),
-      ("ant cod", `["bea"]`, "no layout has had it"),
-      ("ant cod", `["bee", "bee"]`, "twice"),
+      ("ant bee cod", "bee", "also dead"),
+      ("ant cod", "bea", "no layout has had it"),
+      ("ant cod", "bee bee", "twice"),
     )
-    bad = json.encode(animals(machines)).replace(`"dead":[]`, `"dead":` + dead)
     since = checkpoint()
-    reload_config([("layout.json", bad)])
+    reload_config([("layout.json", animals_file(machines, dead))])
     wait(5s)
     expect ask("STATUS") == settled_status and since.was_logged(reason)
 
@@ -1065,7 +1070,7 @@ test "a bad list of dead machines is logged, and the layout in force stays" {
 }
 
 test "a first layout can't have a dead machine" {
-  with_layout_file(json.encode(animals("ant cod", dead: "bee")), () => {
+  with_layout_file(animals_file("ant cod", dead: "bee"), () => {
     expect_refused(arguments(new_cluster: true), ["bee", "no layout has had it"])
     expect_no_placement("data")
   })
@@ -1074,12 +1079,12 @@ test "a first layout can't have a dead machine" {
 test "an empty list of dead machines is no new layout, and nor is a new order" {
   with_readme_cluster(() => {
     since = checkpoint()
-    reload_config([("layout.json", readme_layout.trim_suffix("}") + `, "dead": []}`)])
+    reload_config([("layout.json", animals_file().trim_suffix("}") + `, "dead": []}`)])
     wait(5s)
     expect ask("STATUS") == settled_status and not since.was_logged("reload: failed")
 
     for dead in ["ant bee", "bee ant"] {
-      change_layout(animals("cod elk", dead))
+      change_animals("cod elk", dead)
       expect ask("STATUS").starts_with("OK layout 2 ")
     }
   })
@@ -1089,7 +1094,7 @@ test "a dead machine is no destination, and its copies are made again" {
   with_readme_cluster(() => {
     expect ask("HEALTH") == "OK short 0 lost 0" and ask("SHORT 0") == "OK end"
     untouched = ask("SHARD 1")
-    change_layout(animals("ant cod", dead: "bee"))
+    change_animals("ant cod", dead: "bee")
     expect ask("LOOKUP user:42") == "OK shard 2 revision 4 read ant write ant,cod"
     expect ask("SHARD 1") == untouched
     expect ask("MOVES * 0") == "OK end\n0 cod 4\n2 cod 4"
@@ -1104,8 +1109,8 @@ test "a dead machine is no destination, and its copies are made again" {
 
 test "a dead machine that's put back is empty" {
   with_readme_cluster(() => {
-    change_layout(animals("ant cod", dead: "bee"))
-    change_layout(animals("ant bee cod"))
+    change_animals("ant cod", dead: "bee")
+    change_animals("ant bee cod")
     expect ask("SHARD 2").contains(" read ant write ")
     expect ask("STATUS bee").starts_with("OK confirmed 0 ")
     expect confirm("2 bee 1") == "ERR stale"
@@ -1114,21 +1119,13 @@ test "a dead machine that's put back is empty" {
 
 test "a machine that's draining can be declared dead, and the moves keep their tickets" {
   with_readme_cluster(() => {
-    change_layout(animals("bee cod elk"))
+    change_animals("bee cod elk")
     expect ask("HEALTH") == "OK short 0 lost 0"
 
-    change_layout(animals("bee cod elk", dead: "ant"))
+    change_animals("bee cod elk", dead: "ant")
     expect ask("LOOKUP user:42") == "OK shard 2 revision 5 read bee write bee,elk"
     expect moves("*") == ["0 elk 4", "1 elk 4", "2 elk 4", "3 elk 4"]
     expect ask("HEALTH") == "OK short 4 lost 0"
-  })
-}
-
-// Shards 0 and 2 are lost at revision 4, and shards 1 and 3 have only cod's copies.
-fn with_lost_shards(scenario: fn()) {
-  with_readme_cluster(() => {
-    change_layout(animals("cod elk", dead: "ant bee"))
-    scenario()
   })
 }
 
@@ -1151,8 +1148,9 @@ test "a lost shard has no destinations, and its moves wait, even after a crash" 
 }
 
 test "a shard that never had a confirmed copy isn't lost" {
-  with_server(animals("ant bee cod"), () => {
-    change_layout(animals("ant cod", dead: "bee"))
+  with_layout_file(animals_file(), () => {
+    start(arguments(new_cluster: true))
+    change_animals("ant cod", dead: "bee")
     expect ask("LOOKUP user:42") == "ERR not_ready"
     expect ask("HEALTH") == "OK short 4 lost 0" and ask("SHORT 2") == "OK end\n2 0\n3 0"
     expect confirm("2 bee 1") == "ERR stale" and confirm("2 ant 1") == "OK"
@@ -1181,7 +1179,7 @@ test "the short shards come in pages, each once and in order" {
 
 test "a lost shard can be recovered from a machine that isn't in the layout, which then drains" {
   with_lost_shards(() => {
-    change_layout(animals("cod elk", dead: "bee"))
+    change_animals("cod elk", dead: "bee")
     expect ask("LOOKUP user:42") == "ERR lost"
     expect recover("2 bee 4") == "ERR dead_machine" and recover("2 ant 3") == "ERR stale"
     expect recover("2 ant 4") == "OK"
@@ -1234,8 +1232,8 @@ test "a recovery gets the first refusal that applies, and changes nothing" {
 test "a recovery can't be replayed when its shard is lost again" {
   with_lost_shards(() => {
     expect recover("2 elk 4") == "OK"
-    change_layout(animals("ant cod", dead: "elk"))
-    change_layout(animals("ant cod"))
+    change_animals("ant cod", dead: "elk")
+    change_animals("ant cod")
     expect recover("2 elk 4") == "ERR stale" and listing("SHORT").has("2 lost 6 elk")
   })
 }
@@ -1285,7 +1283,7 @@ test "a confirmation or a recovery that races its machine's death leaves no copy
       () => tasks.all(
         () => confirm("1 elk 4", "elk"),
         () => recover("2 elk 4", "operator"),
-        () => change_layout(animals("ant cod", dead: "bee elk")),
+        () => change_animals("ant cod", dead: "bee elk"),
       ),
     )
 
@@ -1308,27 +1306,6 @@ fn file_of(layout: Layout, old_names: Map<Text, Text>) -> Text {
 
   json.encode(Written { shards: layout.shards, copies: layout.copies, machines, dead: layout.dead })
 }
-
-// Like `animals`. In "bee>fox", fox was bee, and has bee's rack and capacity.
-fn animals_file(machines: Str, dead: Str = "") -> Text {
-  var old_names = Map<Text, Text>(), listed = List<Machine>()
-  for word in machines.words() {
-    (first, renamed) = word.cut('>')
-    if renamed is some(name) { old_names[name] = first }
-    listed.push(animal(renamed else first, like: first))
-  }
-
-  layout = Layout {
-    shards: 4,
-    copies: 2,
-    machines: listed,
-    dead: dead.words().map(name => Name(name)),
-  }
-
-  file_of(layout, old_names)
-}
-
-fn change_animals(machines: Str, dead: Str = "") { change_file(animals_file(machines, dead)) }
 
 test "a renamed machine takes the old one's place, once, whether or not its `was` stays" {
   with_readme_cluster(() => {
@@ -1443,7 +1420,7 @@ test "a rename that can't be carried out is logged with its machine, and changes
 
 test "a `was` that isn't a string is refused, and not taken for a replacement" {
   with_readme_cluster(() => {
-    bad = readme_layout.replace(`"bee"`, `"fox", "was": ` + each("null", "7", `["bee"]`))
+    bad = animals_file().replace(`"bee"`, `"fox", "was": ` + each("null", "7", `["bee"]`))
     expect_bad_file(bad, ["to fox,", "isn't a name"])
   })
 }
@@ -1601,8 +1578,8 @@ test "a confirmation that races its machine's rename counts under one name or th
 }
 
 test "whatever fails, a rename is applied once and whole" {
-  with_restarted_server(animals("ant bee cod"), () => {
-    confirm_all()
+  with_readme_cluster(() => {
+    start(arguments())  // After a crash, `simulate` repeats the latest start.
     simulate(() => change_animals("ant bee>fox cod"))
     wait(1m)
 
@@ -1793,7 +1770,11 @@ fn Roster.try_file(edit self, turnover: Turnover) -> Bool {
   in_force = read_file("layout.json") else panic("there's a layout file")
   dead = if turnover.how is :death and leaves != arrives { leaves } else { "" }
   since = checkpoint()
-  change_file(file_of(animals("ant cod {next.in_force.keys().join(" ")}", dead), next.old_names))
+  machines = next.in_force.keys().map(name => {
+    if next.old_names.get(name) is some(was) { "{was}>{name}" } else { name }
+  })
+
+  change_animals("ant cod {machines.join(" ")}", dead)
   is_good = not since.was_logged("reload: failed")
   if is_good { self = next } else { change_file(in_force) }
   is_good
@@ -1867,9 +1848,7 @@ test "a recovery that was signed before a rename doesn't count for the name's ne
     change_animals("cod>gnu doe elk", dead: "ant bee")
     expect ask("SHORT 0") == "OK end\n0 lost 5 ant,bee\n1 1\n2 lost 5 ant,bee\n3 1"
 
-    renamed = animals("gnu doe elk", dead: "ant bee")
-    cod = Machine { name: "cod", rack: "west", capacity: 1 }
-    change_layout(Layout { ..renamed, machines: renamed.machines + [cod] })
+    change_animals("gnu doe elk cod*1", dead: "ant bee")
     expect recover("2 cod 4") == "ERR stale" and ask("SHARD 2") == "ERR lost"
   })
 }
@@ -1919,17 +1898,17 @@ fn expect_exit_with_port_taken(words: [Text], code: Int) {
 test "a start that can't listen leaves the placement as it was" {
   with_readme_cluster(() => {
     send_sigterm()
-    write_file("layout.json", readme_layout.replace(`"copies": 2`, `"copies": 1`))
+    write_file("layout.json", animals_file().replace(`"copies": 2`, `"copies": 1`))
     expect_exit_with_port_taken(arguments(), 1)
 
-    write_file("layout.json", readme_layout)
+    write_file("layout.json", animals_file())
     start(arguments())
     expect ask("STATUS") == settled_status and ask("HEALTH") == "OK short 0 lost 0"
   })
 }
 
 test "a first start that can't listen can be run again" {
-  with_layout_file(readme_layout, () => {
+  with_layout_file(animals_file(), () => {
     expect_exit_with_port_taken(arguments(new_cluster: true), 1)
     start(arguments(new_cluster: true))
     expect ask("STATUS") == first_status
