@@ -112,6 +112,49 @@ fn confirm_all() {
   for move in moves("*") { expect confirm(move) == "OK" }
 }
 
+// The server exits with 2 and answers nobody, and one line of its log has all the reasons.
+fn expect_start_refused(words: [Text], reasons: [Str]) {
+  since = checkpoint()
+  start(words)
+  expect ask("STATUS") == "" and since.exit_codes() == [2]
+  expect since.log_lines().any(line => reasons.all(reason => line.contains(reason)))
+}
+
+fn expect_no_placement(folder: Str) {
+  expect_start_refused(arguments(folder), [
+    "folder {folder} ",
+    "check the path",
+    "--new-cluster only if no machine holds any data yet",
+  ])
+}
+
+// Both a reload and a start refuse this layout file, and change nothing. The server is then started
+// again with the file that's in force.
+fn expect_layout_refused(contents: Str, reasons: [Str]) {
+  in_force = read_file("layout.json") else panic("there's a layout file")
+  (since, saved) = (checkpoint(), stored_rows())
+  reload_config([("layout.json", contents)])
+  wait(5s)
+  expect since.log_lines().any(line => reasons.all(reason => line.contains(reason)))
+
+  send_sigterm()
+  expect_start_refused(arguments(), reasons)
+  expect stored_rows() == saved
+
+  write_file("layout.json", in_force)
+  start(arguments())
+}
+
+// The layout's file, with a `was` for each machine that has an old name.
+fn file_of(layout: Layout, old_names: Map<Text, Text>) -> Text {
+  machines = layout.machines.map(machine => {
+    was = old_names.get(machine.name).map(name => json.encode_raw(name))
+    Entry { name: machine.name, rack: machine.rack, capacity: machine.capacity, was }
+  })
+
+  json.encode(Written { shards: layout.shards, copies: layout.copies, machines, dead: layout.dead })
+}
+
 // README.md's layout file, with these machines in place of its own.
 fn animals_file(machines: Str = "ant bee cod", dead: Str = "") -> Text {
   listed = machines.words().map(word => animal(word)).join(", ")
@@ -218,8 +261,10 @@ test "with DATA_THERE set, the server starts only from a folder that has its dat
   with_server(layout_of(1, 1, "a1"), () => {
     confirm_all()
     send_sigterm()
-    expect_refused(arguments("mistyped") + ["DATA_THERE=1"], ["mistyped has no placement"])
-    expect_refused(arguments("mistyped", new_cluster: true) + ["DATA_THERE=1"], ["DATA_THERE"])
+    expect_start_refused(arguments("mistyped") + ["DATA_THERE=1"], ["mistyped has no placement"])
+    expect_start_refused(arguments("mistyped", new_cluster: true) + ["DATA_THERE=1"], [
+      "DATA_THERE",
+    ])
 
     start(arguments() + ["DATA_THERE=1"])
     expect ask("SHARD 0") == "OK shard 0 revision 2 read a1 write a1"
@@ -753,7 +798,7 @@ fn has_machine(layout: Layout, name: Str) -> Bool {
 }
 
 fn try_retired_dead(edit model: Model, layout: Layout) {
-  expect_refusal(file_of(layout, model.old_names), ["is dead", "changed to"])
+  expect_layout_refused(file_of(layout, model.old_names), ["is dead", "changed to"])
   observe(edit model, :nothing)
 }
 
@@ -815,12 +860,14 @@ test "reads go only to complete copies, and no step loses a copy or a rack" (ste
   take_steps([Step.finish_all] + steps)
 }
 
-test "the same holds before the first layout's copies are confirmed" (steps: List<Step>) {
+test "the server agrees with the model before the first layout's copies are confirmed" (
+  steps: List<Step>,
+) {
   set_time_limit(120s)
   take_steps(steps)
 }
 
-test "the same holds after a shard is lost, and after it's recovered" (
+test "the server agrees with the model after a shard is lost, and after it's recovered" (
   before: List<Step>,
   machine: u8,
   after: List<Step>,
@@ -830,7 +877,7 @@ test "the same holds after a shard is lost, and after it's recovered" (
   take_steps(loss + before.first_items(5) + [Step.recover(0, machine, false)] + after)
 }
 
-test "the same holds through renames while machines share tickets" (
+test "the server agrees with the model through renames while machines share tickets" (
   renames: List<(u8, u8, Edit?)>,
   after: List<Step>,
 ) {
@@ -840,7 +887,7 @@ test "the same holds through renames while machines share tickets" (
   take_steps(moving + renaming + after.first_items(5))
 }
 
-test "the same holds if machines are renamed while a shard is lost, whatever name is given next" (
+test "after renames during a loss, the server agrees with the model on any name that's given next" (
   renames: List<(u8, u8, Edit?)>,
   is_dead: Bool,
 ) {
@@ -873,23 +920,8 @@ data LastSeen { file: LayoutFile, replies: List<Text> }
 
 fn placement_replies() -> List<Text> { [ask("STATUS"), ask("SHARD 0"), ask("MOVES * 0")] }
 
-fn expect_refused(words: [Text], reasons: [Str]) {
-  since = checkpoint()
-  start(words)
-  expect ask("STATUS") == "" and since.exit_codes() == [2]
-  expect since.log_lines().any(line => reasons.all(reason => line.contains(reason)))
-}
-
-fn expect_no_placement(folder: Str) {
-  expect_refused(arguments(folder), [
-    "folder {folder} ",
-    "check the path",
-    "--new-cluster only if no machine holds any data yet",
-  ])
-}
-
 fn expect_not_new(folder: Str) {
-  expect_refused(arguments(folder, new_cluster: true), ["leave --new-cluster out"])
+  expect_start_refused(arguments(folder, new_cluster: true), ["leave --new-cluster out"])
 }
 
 fn try_start(edit placements: Map<Text, LastSeen>, drawn: Start) {
@@ -898,7 +930,7 @@ fn try_start(edit placements: Map<Text, LastSeen>, drawn: Start) {
   match (placements.has(folder), drawn.new_cluster, drawn.file) {
     (false, false, _) => expect_no_placement(folder)
     (true, true, _) => expect_not_new(folder)
-    (_, _, :broken) => expect_refused(arguments(folder, drawn.new_cluster), ["must be JSON"])
+    (_, _, :broken) => expect_start_refused(arguments(folder, drawn.new_cluster), ["must be JSON"])
     else => {
       start(arguments(folder, drawn.new_cluster))
       expect ask("STATUS").starts_with("OK ")
@@ -981,7 +1013,7 @@ test "once a layout is saved, confirmed or not, the server starts only without -
 
 test "a first start that fails on its layout file leaves no placement" {
   with_layout_file(`{`, () => {
-    expect_refused(arguments(new_cluster: true), ["must be JSON"])
+    expect_start_refused(arguments(new_cluster: true), ["must be JSON"])
     write_file("layout.json", animals_file())
     expect_no_placement("data")
     refused = run_command("DATA_THERE=1 {arguments().join(" ")}")
@@ -1065,13 +1097,13 @@ test "a bad list of dead machines is logged, and the layout in force stays" {
     expect ask("STATUS") == settled_status and since.was_logged(reason)
 
     send_sigterm()
-    expect_refused(arguments(), [reason])
+    expect_start_refused(arguments(), [reason])
   })
 }
 
 test "a first layout can't have a dead machine" {
   with_layout_file(animals_file("ant cod", dead: "bee"), () => {
-    expect_refused(arguments(new_cluster: true), ["bee", "no layout has had it"])
+    expect_start_refused(arguments(new_cluster: true), ["bee", "no layout has had it"])
     expect_no_placement("data")
   })
 }
@@ -1297,16 +1329,6 @@ test "a confirmation or a recovery that races its machine's death leaves no copy
 
 // ## Renames
 
-// The layout's file, with a `was` for each machine that has an old name.
-fn file_of(layout: Layout, old_names: Map<Text, Text>) -> Text {
-  machines = layout.machines.map(machine => {
-    was = old_names.get(machine.name).map(name => json.encode_raw(name))
-    Entry { name: machine.name, rack: machine.rack, capacity: machine.capacity, was }
-  })
-
-  json.encode(Written { shards: layout.shards, copies: layout.copies, machines, dead: layout.dead })
-}
-
 test "a renamed machine takes the old one's place, once, whether or not its `was` stays" {
   with_readme_cluster(() => {
     since = checkpoint()
@@ -1376,30 +1398,6 @@ test "a rename plans no moves, even if the machines are unevenly filled" {
   })
 }
 
-// Both a reload and a start refuse this file. The server is left stopped.
-fn expect_bad_file(contents: Str, reasons: [Str]) {
-  (since, saved) = (checkpoint(), stored_rows())
-  reload_config([("layout.json", contents)])
-  wait(5s)
-  expect since.log_lines().any(line => reasons.all(reason => line.contains(reason)))
-
-  send_sigterm()
-  expect_refused(arguments(), reasons)
-  expect stored_rows() == saved
-}
-
-// The same, and then the server is started again with the file that's in force.
-fn expect_refusal(contents: Str, reasons: [Str]) {
-  in_force = read_file("layout.json") else panic("there's a layout file")
-  expect_bad_file(contents, reasons)
-  write_file("layout.json", in_force)
-  start(arguments())
-}
-
-fn expect_bad_animals(machines: Str, reasons: [Str], dead: Str = "") {
-  expect_refusal(animals_file(machines, dead), reasons)
-}
-
 test "a rename that can't be carried out is logged with its machine, and changes nothing" {
   with_readme_cluster(() => {
     (machines, dead, machine, reason) = each(
@@ -1414,20 +1412,20 @@ test "a rename that can't be carried out is logged with its machine, and changes
       ("ant bee>fox cod", "bee", "fox", "bee is still in"),
       ("ant bee>cod cod>bee", "", "cod", "bee is still in"),
     )
-    expect_bad_file(animals_file(machines, dead), ["to {machine},", reason])
+    expect_layout_refused(animals_file(machines, dead), ["to {machine},", reason])
   })
 }
 
 test "a `was` that isn't a string is refused, and not taken for a replacement" {
   with_readme_cluster(() => {
     bad = animals_file().replace(`"bee"`, `"fox", "was": ` + each("null", "7", `["bee"]`))
-    expect_bad_file(bad, ["to fox,", "isn't a name"])
+    expect_layout_refused(bad, ["to fox,", "isn't a name"])
   })
 }
 
 test "a first layout can't rename a machine" {
   with_layout_file(animals_file("ant bee>fox cod"), () => {
-    expect_refused(arguments(new_cluster: true), ["fox", "no layout has had bee"])
+    expect_start_refused(arguments(new_cluster: true), ["fox", "no layout has had bee"])
     expect_no_placement("data")
   })
 }
@@ -1472,7 +1470,10 @@ test "a machine can be renamed back and forth, even while it has moves" {
 test "a second rename has to give the machine's present name" {
   with_readme_cluster(() => {
     change_animals("ant bee>fox cod")
-    expect_bad_file(animals_file("ant bee>gnu cod"), ["to gnu,", "already been changed to fox"])
+    expect_layout_refused(animals_file("ant bee>gnu cod"), [
+      "to gnu,",
+      "already been changed to fox",
+    ])
   })
 }
 
@@ -1483,7 +1484,7 @@ test "a draining machine can be renamed, but its name can't be taken" {
     expect ask("SHARD 0") == "OK shard 0 revision 5 read ant,fox write ant,fox" and moves("*") == []
 
     change_animals("ant cod")
-    expect_bad_file(animals_file("ant cod>fox"), ["to fox,", "other than cod has that name"])
+    expect_layout_refused(animals_file("ant cod>fox"), ["to fox,", "other than cod has that name"])
   })
 }
 
@@ -1612,7 +1613,7 @@ test "a machine can't be declared dead under a name that was renamed away" {
   with_readme_cluster(() => {
     change_animals("ant bee>fox cod")
     machines = each("ant cod", "ant bee>fox cod")
-    expect_bad_animals(machines, ["bee is dead", "changed to fox"], dead: "bee")
+    expect_layout_refused(animals_file(machines, dead: "bee"), ["bee is dead", "changed to fox"])
 
     change_animals("ant cod", dead: "fox")
     expect ask("HEALTH") == "OK short 2 lost 0"
@@ -1646,7 +1647,7 @@ test "a leftover `was` doesn't rename the spare that has the old name" {
     change_animals("ant bee>fox cod")
     change_animals("ant bee cod", dead: "fox")
     confirm_all()
-    expect_bad_animals("ant bee>fox cod", repeat_refusal)
+    expect_layout_refused(animals_file("ant bee>fox cod"), repeat_refusal)
     expect ask("SHARD 0") == "OK shard 0 revision 6 read ant,bee write ant,bee"
 
     if each(false, true) {
@@ -1661,14 +1662,14 @@ test "a leftover `was` doesn't rename the spare that has the old name" {
   })
 }
 
-test "nor is it passed over in silence while either machine drains" {
+test "a repeated `was` is refused, and not passed over in silence, while either machine drains" {
   with_readme_cluster(() => {
     (both, drained) = each(("ant bee cod", "ant cod"), ("ant fox bee cod", "ant bee cod"))
     change_animals("ant bee>fox cod")
     change_animals(both)
     confirm_all()
     change_animals(drained)
-    expect_bad_animals("ant bee>fox cod", repeat_refusal)
+    expect_layout_refused(animals_file("ant bee>fox cod"), repeat_refusal)
     expect ask("STATUS").starts_with("OK layout 4 ")
   })
 }
@@ -1681,7 +1682,7 @@ test "a rename counts however long ago it was, and whatever its names have been 
     }
 
     expect ask("STATUS").starts_with("OK layout 6 ")
-    expect_bad_animals("ant bee>fox hen", repeat_refusal)
+    expect_layout_refused(animals_file("ant bee>fox hen"), repeat_refusal)
   })
 }
 
@@ -1705,7 +1706,7 @@ test "a spare can't undo the rename of the machine whose name it took" {
     confirm_all()
     change_animals("ant bee cod")
     confirm_all()
-    expect_bad_animals("ant bee>fox cod", repeat_refusal)
+    expect_layout_refused(animals_file("ant bee>fox cod"), repeat_refusal)
   })
 }
 
@@ -1719,7 +1720,7 @@ test "a leftover `was` is passed over if no machine has the old name" {
   })
 }
 
-test "it doesn't rename a spare that has died, and it can stay in the file after that" {
+test "a leftover `was` doesn't rename a spare that has died, and can stay in the file after that" {
   with_readme_cluster(() => {
     for machine in ["bee>fox", "fox>gnu", "bee"] { change_animals("ant {machine} cod") }
 
@@ -1828,16 +1829,16 @@ const loss_refusal: List<Str> = ["shard 0 was lost from"]
 
 test "a rename can't take the name of a machine that a shard was lost from" {
   with_lost_shards(() => {
-    expect_bad_animals("elk cod>bee", loss_refusal + ["to bee,"], dead: "ant")
+    expect_layout_refused(animals_file("elk cod>bee", dead: "ant"), loss_refusal + ["to bee,"])
     expect ask("SHORT 0") == "OK end\n0 lost 4 ant,bee\n1 1\n2 lost 4 ant,bee\n3 1"
   })
 }
 
-test "so a recovery that was signed for that machine doesn't count for another" {
+test "a recovery that was signed for a lost shard's machine can't be passed to another by a rename" {
   with_readme_cluster(() => {
     for dead in ["ant bee", "bee"] { change_animals("cod doe elk", dead) }
 
-    expect_bad_animals("cod>ant doe elk", loss_refusal + ["to ant,"], dead: "bee")
+    expect_layout_refused(animals_file("cod>ant doe elk", dead: "bee"), loss_refusal + ["to ant,"])
     expect ask("SHARD 2") == "ERR lost" and ask("STATUS ant") == "OK confirmed 0 arriving 0"
   })
 }
