@@ -4,20 +4,22 @@ import json
 import sha256
 import tasks
 import server/scenarios {
-  checkpoint, close, kill, power_loss, program_is_running, read_file, reload_config, remove_file,
-  run_command, start_command, stored_rows, udp_listen_at, wait, send_sigterm, set_disk_fault, start,
-  udp_connect_to, write_bytes, write_file,
+  checkpoint, kill, power_loss, read_file, reload_config, send_sigterm, set_disk_fault, start,
+  stored_rows, udp_connect_to, wait, write_bytes, write_file,
 }
 import ./layout { CopyCount, Entry, Layout, Machine, Name, Written }
 import ./model { Event, Listed, Model, View }
 import ./samples { layout_of }
+import ./scenes/animals {
+  animals_file, change_animals, settled_status, with_lost_shards, with_readme_cluster,
+}
 
 with scenarios
 
-const secret = "sixteen-bytes-ok"
+pub const secret = "sixteen-bytes-ok"
 
 // The server hasn't been started yet, and there's no data folder.
-fn with_layout_file(contents: Str, scenario: fn()) {
+pub fn with_layout_file(contents: Str, scenario: fn()) {
   scenarios.run(
     main,
     autostart: false,
@@ -27,7 +29,7 @@ fn with_layout_file(contents: Str, scenario: fn()) {
   )
 }
 
-fn arguments(folder: Str = "data", new_cluster: Bool = false, port: Int = 8090) -> List<Text> {
+pub fn arguments(folder: Str = "data", new_cluster: Bool = false, port: Int = 8090) -> List<Text> {
   var words: List<Text> = [
     "--listen",
     "127.0.0.1:{port}",
@@ -40,7 +42,7 @@ fn arguments(folder: Str = "data", new_cluster: Bool = false, port: Int = 8090) 
   words
 }
 
-fn with_server(first: Layout, scenario: fn()) {
+pub fn with_server(first: Layout, scenario: fn()) {
   with_layout_file(json.encode(first), () => {
     start(arguments(new_cluster: true))
     scenario()
@@ -55,6 +57,16 @@ fn with_restarted_server(first: Layout, scenario: fn()) {
   })
 }
 
+pub type Stop = shutdown | crash | power_cut
+
+pub fn stop(how: Stop) {
+  match how {
+    :shutdown => send_sigterm()
+    :crash => kill()
+    :power_cut => power_loss()
+  }
+}
+
 // Sends a datagram as it is. Returns the reply, which is empty if there wasn't one.
 fn send(datagram: [u8], client: Str = "client") -> Text {
   udp_connect_to(client, 8090)
@@ -62,18 +74,18 @@ fn send(datagram: [u8], client: Str = "client") -> Text {
 }
 
 // Sends a request with an ID and padding, and returns its reply without the ID.
-fn ask(request: Str, client: Str = "client") -> Text {
+pub fn ask(request: Str, client: Str = "client") -> Text {
   send("7 {request}".pad_end(500), client).trim_prefix("7 ").trim_suffix("\n")
 }
 
-fn change_file(contents: Str) {
+pub fn change_file(contents: Str) {
   reload_config([("layout.json", contents)])
   wait(1s)
 }
 
-fn change_layout(next: Layout) { change_file(json.encode(next)) }
+pub fn change_layout(next: Layout) { change_file(json.encode(next)) }
 
-fn restart_with(layout_file: Str) {
+pub fn restart_with(layout_file: Str) {
   send_sigterm()
   write_file("layout.json", layout_file)
   start(arguments())
@@ -91,14 +103,16 @@ fn listing(request: Str) -> List<Text> {
   }
 }
 
-fn moves(machine: Str) -> List<Text> { listing("MOVES {machine}") }
+pub fn moves(machine: Str) -> List<Text> { listing("MOVES {machine}") }
+
+pub fn placement_replies() -> List<Text> { [ask("STATUS"), ask("SHARD 0"), ask("MOVES * 0")] }
 
 fn signature(move: Str, key: Str = secret) -> Text {
   codec.hex(sha256.hmac_bytes(key, "CONFIRM {move}"))
 }
 
 // `move` is a line from MOVES.
-fn confirm(move: Str, client: Str = "client") -> Text {
+pub fn confirm(move: Str, client: Str = "client") -> Text {
   ask("CONFIRM {move} {signature(move)}", client)
 }
 
@@ -108,19 +122,19 @@ fn recover(recovery: Str, client: Str = "client") -> Text {
   ask("{request} {codec.hex(sha256.hmac_bytes(secret, request))}", client)
 }
 
-fn confirm_all() {
+pub fn confirm_all() {
   for move in moves("*") { expect confirm(move) == "OK" }
 }
 
 // The server exits with 2 and answers nobody, and one line of its log has all the reasons.
-fn expect_start_refused(words: [Text], reasons: [Str]) {
+pub fn expect_start_refused(words: [Text], reasons: [Str]) {
   since = checkpoint()
   start(words)
   expect ask("STATUS") == "" and since.exit_codes() == [2]
   expect since.log_lines().any(line => reasons.all(reason => line.contains(reason)))
 }
 
-fn expect_no_placement(folder: Str) {
+pub fn expect_no_placement(folder: Str) {
   expect_start_refused(arguments(folder), [
     "folder {folder} ",
     "check the path",
@@ -153,49 +167,6 @@ fn file_of(layout: Layout, old_names: Map<Text, Text>) -> Text {
   })
 
   json.encode(Written { shards: layout.shards, copies: layout.copies, machines, dead: layout.dead })
-}
-
-// README.md's layout file, with these machines in place of its own.
-fn animals_file(machines: Str = "ant bee cod", dead: Str = "") -> Text {
-  listed = machines.words().map(word => animal(word)).join(", ")
-  dead_names = dead.words().map(name => Text(name))
-  dead_field = if dead.is_empty() { "" } else { `, "dead": ` + json.encode(dead_names) }
-  `{"shards": 4, "copies": 2, "machines": [` + listed + "]" + dead_field + "}"
-}
-
-// Ant and elk are in east with a capacity of 200, and the others are in west with 100, unless a
-// star gives another, as in "cod*1". In "bee>fox", fox was bee, and has bee's rack and capacity.
-fn animal(word: Str) -> Text {
-  (names, starred) = word.cut('*')
-  (first, renamed) = names.cut('>')
-  is_east = first == "ant" or first == "elk"
-  (rack, usual) = if is_east { ("east", "200") } else { ("west", "100") }
-  was_field = if renamed is none { "" } else { ", \"was\": \"{first}\"" }
-  "\{\"name\": \"{renamed else first}\"{was_field},"
-    + " \"rack\": \"{rack}\", \"capacity\": {starred else usual}}"
-}
-
-const first_status = "OK layout 1 shards 4 copies 2 machines 3 moving 4"
-
-const settled_status = "OK layout 1 shards 4 copies 2 machines 3 moving 0"
-
-fn change_animals(machines: Str, dead: Str = "") { change_file(animals_file(machines, dead)) }
-
-// Ant and bee hold shards 0 and 2, ant and cod hold 1 and 3, and every revision is 3.
-fn with_readme_cluster(scenario: fn()) {
-  with_layout_file(animals_file(), () => {
-    start(arguments(new_cluster: true))
-    confirm_all()
-    scenario()
-  })
-}
-
-// Shards 0 and 2 are lost at revision 4, and shards 1 and 3 have only cod's copies.
-fn with_lost_shards(scenario: fn()) {
-  with_readme_cluster(() => {
-    change_animals("cod elk", dead: "ant bee")
-    scenario()
-  })
 }
 
 test "a reply begins with its request's ID" {
@@ -233,41 +204,6 @@ test "a restart takes up a new layout, but not a new order of the same machines"
 
     restart_with(json.encode(layout_of(8, 2, "a1 b1")))
     expect ask("STATUS").starts_with("OK layout 2 shards 8 copies 2 machines 2")
-  })
-}
-
-test "a shutdown exits with 0, and a start with a bad layout with 2" {
-  with_server(layout_of(8, 1, "a1"), () => {
-    since = checkpoint()
-    restart_with(`{"shards": 8, "copies": 1, "machines": []}`)
-    expect since.exit_codes() == [0, 2]
-    expect since.was_logged("fewer machines than copies")
-  })
-}
-
-test "a restart without its data is refused, and doesn't say that there's nothing to copy" {
-  with_server(layout_of(8, 2, "a1 b1"), () => {
-    change_layout(layout_of(8, 2, "a1 b1 c1"))
-    confirm_all()
-    send_sigterm()
-    since = checkpoint()
-    start(arguments("mistyped"))
-    expect ask("LOOKUP user:42") == ""
-    expect since.exit_codes() == [2]
-  })
-}
-
-test "with DATA_THERE set, the server starts only from a folder that has its data" {
-  with_server(layout_of(1, 1, "a1"), () => {
-    confirm_all()
-    send_sigterm()
-    expect_start_refused(arguments("mistyped") + ["DATA_THERE=1"], ["mistyped has no placement"])
-    expect_start_refused(arguments("mistyped", new_cluster: true) + ["DATA_THERE=1"], [
-      "DATA_THERE",
-    ])
-
-    start(arguments() + ["DATA_THERE=1"])
-    expect ask("SHARD 0") == "OK shard 0 revision 2 read a1 write a1"
   })
 }
 
@@ -349,15 +285,6 @@ test "while the disk is stalled, only so many confirmations wait, and lookups go
     expect recover("0 a1 2") == "ERR try_again"
     expect ask("SHARD 0") == "OK shard 0 revision 2 read a1 write a1"
     expect ask("SHARD 1") == "ERR not_ready"
-  })
-}
-
-test "the server doesn't start without a long enough secret" {
-  with_server(layout_of(1, 1, "a1"), () => {
-    send_sigterm()
-    since = checkpoint()
-    start(arguments() + ["CONFIRM_SECRET={each("", secret[1..])}"])
-    expect since.exit_codes() == [2] and since.was_logged("CONFIRM_SECRET")
   })
 }
 
@@ -570,8 +497,6 @@ const model_machines = "a1 a2 a3 b1 b2*3 c1 c2 d1*2 e1"
 
 fn model_names() -> List<Name> { model_machines.words().map(word => Name(word[..2])) }
 
-type Stop = shutdown | crash | power_cut
-
 // Each number picks from a list, modulo its size.
 type Edit =
   | toggle(machine: u8)  // Adds the machine to the layout, or removes it.
@@ -701,14 +626,6 @@ fn try_recovery(edit model: Model, shard: Int, machine: Text, is_late: Bool) {
   expect recover("{shard} {machine} {revision}") == expected
   has_recovered = view.is_lost() and expected == "OK"
   observe(edit model, if has_recovered { :recovered(shard, machine) } else { :nothing })
-}
-
-fn stop(how: Stop) {
-  match how {
-    :shutdown => send_sigterm()
-    :crash => kill()
-    :power_cut => power_loss()
-  }
 }
 
 // Returns the next layout, and the kind of change that it is. An edit that would leave too few
@@ -899,187 +816,6 @@ test "after renames during a loss, the server agrees with the model on any name 
   })
 
   take_steps(loss + renaming + naming)
-}
-
-// ## First starts, restarts and refusals
-
-type Folder = data | mistyped
-type LayoutFile = original | replaced | broken
-data Start { folder: Folder, new_cluster: Bool, file: LayoutFile, confirms: Bool, end: Stop }
-
-fn LayoutFile.contents(self) -> Text {
-  match self {
-    :original => json.encode(layout_of(1, 2, "a1 b1"))
-    :replaced => json.encode(layout_of(1, 2, "a2 b1"))
-    :broken => `{`
-  }
-}
-
-// What the server last said of a folder's placement, and the file that it was running with.
-data LastSeen { file: LayoutFile, replies: List<Text> }
-
-fn placement_replies() -> List<Text> { [ask("STATUS"), ask("SHARD 0"), ask("MOVES * 0")] }
-
-fn expect_not_new(folder: Str) {
-  expect_start_refused(arguments(folder, new_cluster: true), ["leave --new-cluster out"])
-}
-
-fn try_start(edit placements: Map<Text, LastSeen>, drawn: Start) {
-  folder = drawn.folder.name
-  write_file("layout.json", drawn.file.contents())
-  match (placements.has(folder), drawn.new_cluster, drawn.file) {
-    (false, false, _) => expect_no_placement(folder)
-    (true, true, _) => expect_not_new(folder)
-    (_, _, :broken) => expect_start_refused(arguments(folder, drawn.new_cluster), ["must be JSON"])
-    else => {
-      start(arguments(folder, drawn.new_cluster))
-      expect ask("STATUS").starts_with("OK ")
-      if drawn.confirms { confirm_all() }
-      placements[folder] = LastSeen { file: drawn.file, replies: placement_replies() }
-      stop(drawn.end)
-    }
-  }
-}
-
-test "only --new-cluster makes a placement, and a refused start changes none" (
-  starts: List<Start>,
-) {
-  set_time_limit(120s)
-  with_layout_file("", () => {
-    var placements = Map<Text, LastSeen>()
-    for drawn in starts { try_start(edit placements, drawn) }
-
-    for folder, seen in placements {
-      write_file("layout.json", seen.file.contents())
-      start(arguments(folder))
-      expect placement_replies() == seen.replies
-    }
-  })
-}
-
-test "a missing or empty folder is refused each time, and nothing is created there" {
-  with_layout_file(animals_file(), () => {
-    if each(false, true) {
-      write_file("data/stray", "")
-      remove_file("data/stray")
-    }
-
-    since = checkpoint()
-    for _ in 0..2 { expect_no_placement("data") }
-
-    expect not since.was_logged("starting with no data")
-    start(arguments(new_cluster: true))
-    expect since.was_logged("starting with no data") and ask("STATUS") == first_status
-  })
-}
-
-test "a folder with only other files has no placement" {
-  with_layout_file(animals_file(), () => {
-    write_file("data/stray", "")
-    for _ in 0..2 { expect_no_placement("data") }
-  })
-}
-
-test "once a layout is saved, confirmed or not, the server starts only without --new-cluster" {
-  with_layout_file(animals_file(), () => {
-    start(arguments(new_cluster: true))
-    listed = moves("*")
-    expect ask("STATUS") == first_status
-    expect listed.size == 8 and listed.all(move => move.ends_with(" 1"))
-
-    kill()
-    expect_not_new("data")
-    start(arguments())
-    expect ask("STATUS") == first_status and moves("*") == listed
-
-    confirm_all()
-    kill()
-    start(arguments())
-    found = "OK shard 2 revision 3 read bee,ant write bee,ant"
-    expect ask("LOOKUP user:42") == found
-
-    send_sigterm()
-    saved = stored_rows()
-    write_file("layout.json", animals_file("elk bee cod"))
-    expect_not_new("data")
-    expect stored_rows() == saved and saved.any(row => row.table == "shards")
-
-    write_file("layout.json", animals_file())
-    start(arguments())
-    expect ask("STATUS") == "OK layout 1 shards 4 copies 2 machines 3 moving 0"
-    expect ask("LOOKUP user:42") == found
-  })
-}
-
-test "a first start that fails on its layout file leaves no placement" {
-  with_layout_file(`{`, () => {
-    expect_start_refused(arguments(new_cluster: true), ["must be JSON"])
-    write_file("layout.json", animals_file())
-    expect_no_placement("data")
-    refused = run_command("DATA_THERE=1 {arguments().join(" ")}")
-    expect refused.exit_code == 2 and refused.stderr.contains("has no placement")
-
-    start(arguments(new_cluster: true))
-    expect ask("STATUS") == first_status
-  })
-}
-
-test "data that's in use exits with 3, with or without --new-cluster" {
-  with_layout_file(animals_file(), () => {
-    start(arguments(new_cluster: true))
-    second = arguments(new_cluster: each(false, true), port: 8091)
-    expect run_command(second.join(" ")).exit_code == 3
-    expect ask("STATUS") == first_status
-  })
-}
-
-test "damaged data exits with 4, with or without --new-cluster" {
-  with_server(layout_of(1, 1, "a1"), () => {
-    send_sigterm()
-    for file in ["data/state.0", "data/state.1"] { write_file(file, "garbage".repeat(100)) }
-
-    since = checkpoint()
-    start(arguments(new_cluster: each(false, true)))
-    expect since.exit_codes() == [4]
-  })
-}
-
-test "whatever fails in a first start, it can be run again unless its layout was saved" {
-  with_layout_file(animals_file(), () => {
-    since = checkpoint()
-    simulate(() => {
-      first = start_command(arguments(new_cluster: true).join(" "))
-      _ = first.wait_for_exit(500ms)
-    })
-
-    kill()
-    wait(1s)  // A killed command's exit is recorded a little later.
-    was_acknowledged = since.was_logged("applied layout 1")
-    again = checkpoint()
-    start(arguments(new_cluster: true))
-
-    // A fault may come between the save and its log line.
-    if was_acknowledged or not program_is_running() {
-      expect again.exit_codes() == [2] and again.was_logged("leave --new-cluster out")
-      start(arguments())
-    }
-
-    expect ask("STATUS") == first_status
-  })
-}
-
-test "whatever fails in a refused start, the placement stays as it was" {
-  with_server(layout_of(1, 2, "a1 b1"), () => {
-    expect confirm("0 a1 1") == "OK"
-    replies = placement_replies()
-    send_sigterm()
-    write_file("layout.json", LayoutFile.replaced.contents())
-    simulate(() => { _ = run_command(arguments(new_cluster: true).join(" ")) })
-
-    write_file("layout.json", LayoutFile.original.contents())
-    start(arguments())
-    expect placement_replies() == replies
-  })
 }
 
 // ## Dead machines
@@ -1883,43 +1619,5 @@ test "a recovery that races a rename counts before it, or not at all" {
     } else {
       expect reply == "ERR renamed" and revision_of_loss(2) == "5"
     }
-  })
-}
-
-// ## A port that's taken
-
-fn expect_exit_with_port_taken(words: [Text], code: Int) {
-  udp_listen_at("another-program", 8090)
-  since = checkpoint()
-  start(words)
-  expect since.exit_codes() == [code]
-  close("another-program")
-}
-
-test "a start that can't listen leaves the placement as it was" {
-  with_readme_cluster(() => {
-    send_sigterm()
-    write_file("layout.json", animals_file().replace(`"copies": 2`, `"copies": 1`))
-    expect_exit_with_port_taken(arguments(), 1)
-
-    write_file("layout.json", animals_file())
-    start(arguments())
-    expect ask("STATUS") == settled_status and ask("HEALTH") == "OK short 0 lost 0"
-  })
-}
-
-test "a first start that can't listen can be run again" {
-  with_layout_file(animals_file(), () => {
-    expect_exit_with_port_taken(arguments(new_cluster: true), 1)
-    start(arguments(new_cluster: true))
-    expect ask("STATUS") == first_status
-  })
-}
-
-test "a bad layout exits with 2, even if the port is taken" {
-  with_readme_cluster(() => {
-    send_sigterm()
-    write_file("layout.json", each(`{`, animals_file("ant cod", dead: "bea")))
-    expect_exit_with_port_taken(arguments(), 2)
   })
 }
