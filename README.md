@@ -185,4 +185,4 @@ These proofs begin after a request has been parsed. Parsing is only tested, and 
 - That someone without the secret gets the same replies whatever it is.
 - That acknowledged changes survive crashes and disk faults.
 
-src/main.tests runs the whole server against a model of the storage machines, with drawn changes of machines, racks, capacities and copies, renames, deaths, recoveries, late confirmations and restarts. It also draws series of right and wrong starts, and of machines that keep taking each other's names. src/fairness.tests judges the balance without the planner's code, and test/largest.py runs the built server at its largest size.
+src/scenes runs the whole server against a model of the storage machines, with drawn changes of machines, racks, capacities and copies, renames, deaths, recoveries, late confirmations and restarts. It also draws series of right and wrong starts, and of machines that keep taking each other's names. src/fairness.tests judges the balance without the planner's code, and test/largest.py runs the built server at its largest size.
