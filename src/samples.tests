@@ -1,6 +1,8 @@
-// Layouts for the tests of several modules.
+// Layouts and names for the tests of several modules.
 import ./layout { CopyCount, Layout, Machine, Name }
 import ./renames { Renames }
+
+pub fn names(text: Str) -> List<Name> { text.words().map(word => Name(word)) }
 
 // Builds a layout from words such as "a1 a2 b1*3". A machine's rack is the first letter of its
 // name, and its capacity is 1 unless a star gives another.
@@ -9,7 +11,7 @@ pub fn layout_of(shards: Int, copies: Int, machines: Str, dead: Str = "") -> Lay
     shards,
     copies,
     machines: machines.words().map(word => machine_of(word)),
-    dead: dead.words().map(word => Name(word)),
+    dead: names(dead),
   }.sorted()
 }
 

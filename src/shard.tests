@@ -1,6 +1,4 @@
-import ./samples { renames_of }
-
-fn names(text: Str) -> List<Name> { text.words().map(word => Name(word)) }
+import ./samples { names, renames_of }
 
 // As in the sample layouts, a machine's rack is the first letter of its name.
 fn Shard.finish(edit self, machine: Str, ticket: Size) {

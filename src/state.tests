@@ -2,12 +2,15 @@
 import settings
 import ./planner { Holding }
 import ./relayout
-import ./samples { layout_of, renames_of }
+import ./samples { layout_of, names, renames_of }
 import ./shard { Move }
 
 const first_machines = "a1 a2 b1 c1"
 
-fn names(text: Str) -> List<Name> { text.words().map(word => Name(word)) }
+// Confirms a move of the only shard, with no signature.
+fn State.force_confirmation(edit self, machine: Name, ticket: Size) {
+  _ = @shards.update(0, shard => shard.confirm(Move { machine, ticket }, name => name))
+}
 
 // Returns the rule that this edit breaks, if any. It starts from one shard, with two copies that
 // are moving to a1 and b1.
@@ -65,30 +68,21 @@ test "owners can't change without a new layout" {
 test "a machine can't be read from in the change that gives it the shard" {
   expect broken_rule(state => {
     state.apply_layout(layout_of(1, 2, "a1 d1"), [names("a1 d1")])
-    _ = state.shards.update(
-      0,
-      shard => shard.confirm(Move { machine: "d1", ticket: 2 }, name => name),
-    )
+    state.force_confirmation("d1", ticket: 2)
   }).contains("being written to")
 }
 
 test "a new layout can't confirm a copy that was already being written to" {
   expect broken_rule(state => {
     state.apply_layout(layout_of(1, 2, "a1 b1"), [names("a1 b1")])
-    _ = state.shards.update(
-      0,
-      shard => shard.confirm(Move { machine: "b1", ticket: 1 }, name => name),
-    )
+    state.force_confirmation("b1", ticket: 1)
   }).contains("confirms no copy")
 }
 
-test "nor can it confirm one under a new name" {
+test "a new layout can't confirm a copy under its machine's new name" {
   expect broken_rule(state => {
     state.apply_layout(layout_of(1, 2, "a1 b9"), [names("a1 b9")], renames_of("b1>b9"))
-    _ = state.shards.update(
-      0,
-      shard => shard.confirm(Move { machine: "b9", ticket: 1 }, name => name),
-    )
+    state.force_confirmation("b9", ticket: 1)
   }).contains("confirms no copy")
 }
 
@@ -104,10 +98,7 @@ test "a plan is still good after a confirmation, but not after another layout" {
   state.apply_layout(layout_of(1, 2, first_machines), [names("a1 b1")])
   plan = removal_from(state)
 
-  _ = state.shards.update(
-    0,
-    shard => shard.confirm(Move { machine: "b1", ticket: 1 }, name => name),
-  )
+  state.force_confirmation("b1", ticket: 1)
   expect state.shard(0).owners() == names("b1 a1") and state.is_start_of(plan)
 
   // Each of these differs from the start in one way.
@@ -119,10 +110,7 @@ test "a plan is still good after a confirmation, but not after another layout" {
 test "a new layout can't recover a lost shard" {
   var before = State {}
   before.apply_layout(layout_of(1, 1, "a1"), [names("a1")])
-  _ = before.shards.update(
-    0,
-    shard => shard.confirm(Move { machine: "a1", ticket: 1 }, name => name),
-  )
+  before.force_confirmation("a1", ticket: 1)
   before.apply_layout(layout_of(1, 1, "b1", dead: "a1"), [names("b1")])
 
   var after = copy before, tx = saved_state.fake_tx("", Moment.epoch())
