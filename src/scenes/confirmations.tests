@@ -7,6 +7,7 @@ import ../main {
 }
 import ../samples { layout_of }
 import ../server
+import ./animals { change_animals, with_readme_cluster }
 
 with scenarios
 
@@ -33,6 +34,15 @@ test "a confirmation has to be signed, and to match a move" {
 
     expect confirm("2 a1 1") == "ERR unknown_shard"
     expect ask("STATUS a1") == "OK confirmed 0 arriving 2"
+  })
+}
+
+test "a signature covers the numbers as the server writes them, and may be in upper case" {
+  with_readme_cluster(() => {
+    change_animals("elk bee cod")
+    expect confirm("02 elk 04") == "ERR bad_signature"
+    expect ask("CONFIRM 02 elk 04 {signature("2 elk 4").upper_ascii()}") == "OK"
+    expect ask("SHARD 02") == "OK shard 2 revision 5 read bee,elk write bee,elk"
   })
 }
 

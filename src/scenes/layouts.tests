@@ -1,11 +1,11 @@
 // Changes to the layout file, apart from deaths and renames.
 import json
 import server/scenarios { checkpoint, reload_config, set_disk_fault, wait, write_file }
-import ../layout { Layout }
+import ../layout { Layout, Machine }
 import ../main {
   ask, change_layout, confirm, confirm_all, moves, restart_with, with_restarted_server, with_server,
 }
-import ../samples { layout_of }
+import ../samples { layout_of, without }
 
 with scenarios
 
@@ -89,6 +89,31 @@ test "putting a machine back in its rack before anything is confirmed cancels it
 
     change_layout(first)
     expect moves("*") == []
+  })
+}
+
+test "after an uneven removal, the next change evens the machines out, even if it's undone" {
+  set_time_limit(120s)
+  machines = List.filled_by(13, at => {
+    Machine { name: "m{at}", rack: "r{at}", capacity: if at < 3 { 1_000 } else { 100 } }
+  })
+
+  first = Layout { shards: 1_024, copies: 3, machines }
+  with_server(first, () => {
+    confirm_all()
+    change_layout(without(first, "m0"))
+    confirm_all()
+    expect ask("STATUS m3") == "OK confirmed 147 arriving 0"
+
+    for capacity in [101, 100] {
+      var resized = copy machines
+      resized[3].capacity = capacity
+      change_layout(without(Layout { ..first, machines: resized }, "m0"))
+      expect moves("*").size == 438
+    }
+
+    confirm_all()
+    expect ask("STATUS m3") == "OK confirmed 103 arriving 0"
   })
 }
 

@@ -161,6 +161,14 @@ test "a rename raises a lost shard's revision by one in all, and its machines ma
   })
 }
 
+test "a spare under a name in a lost shard's line counts as that machine" {
+  with_lost_shards(() => {
+    for machine in ["bee", "bee>fox"] { change_animals("{machine} cod elk", dead: "ant") }
+
+    expect ask("SHORT 0") == "OK end\n0 lost 6 ant,fox\n1 1\n2 lost 6 ant,fox\n3 1"
+  })
+}
+
 test "a recovery that was signed before a rename doesn't count for the name's next machine" {
   with_readme_cluster(() => {
     change_animals("cod doe elk", dead: "ant bee")

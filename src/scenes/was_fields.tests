@@ -50,6 +50,19 @@ test "a first layout can't rename a machine" {
   })
 }
 
+test "a `was` that has been applied and a new one can't share an old name" {
+  with_readme_cluster(() => {
+    for machines in ["ant bee>fox cod", "ant bee>fox bee"] { change_animals(machines) }
+
+    confirm_all()
+    reason = "both it and fox say that they were bee"
+    expect_layout_refused(animals_file("ant bee>fox bee>gnu"), [reason])
+
+    change_animals("ant fox bee>gnu")
+    expect ask("SHARD 1") == "OK shard 1 revision 6 read ant,gnu write ant,gnu" and moves("*") == []
+  })
+}
+
 test "a second rename has to give the machine's present name" {
   with_readme_cluster(() => {
     change_animals("ant bee>fox cod")
@@ -106,6 +119,34 @@ test "a machine whose moves have just been planned may take a name that has been
   })
 }
 
+test "a spare with older tickets may take the name that its predecessor gave up" {
+  with_readme_cluster(() => {
+    since = checkpoint()
+    change_animals("ant bee>fox cod")
+    change_animals("ant cod", dead: "fox")
+    confirm_all()
+    for machines in ["ant fox cod", "ant>elk fox cod", "elk fox>bee cod"] {
+      change_animals(machines)
+    }
+
+    expect not since.was_logged("reload: failed")
+    expect ask("MOVES * 0") == "OK end\n1 bee 4\n3 bee 4"
+    expect ask("SHARD 1") == "OK shard 1 revision 6 read elk,cod write elk,cod,bee"
+  })
+}
+
+test "two machines can swap names in three layouts, by way of a spare name" {
+  with_readme_cluster(() => {
+    for machines in ["bee>gnu cod", "gnu cod>bee", "gnu>cod bee"] {
+      change_animals("ant {machines}")
+    }
+
+    expect ask("SHARD 0") == "OK shard 0 revision 5 read ant,cod write ant,cod"
+    expect ask("SHARD 1") == "OK shard 1 revision 4 read bee,ant write bee,ant"
+    expect moves("*") == [] and ask("STATUS gnu") == "ERR renamed"
+  })
+}
+
 test "a rename can't take the name of a machine that a shard was lost from" {
   with_lost_shards(() => {
     expect_layout_refused(animals_file("elk cod>bee", dead: "ant"), loss_refusal + ["to bee,"])
@@ -119,6 +160,23 @@ test "a recovery that was signed for a lost shard's machine can't be passed to a
 
     expect_layout_refused(animals_file("cod>ant doe elk", dead: "bee"), loss_refusal + ["to ant,"])
     expect ask("SHARD 2") == "ERR lost" and ask("STATUS ant") == "OK confirmed 0 arriving 0"
+  })
+}
+
+test "a refused rename to a lost machine's name is applied by itself once its shards are recovered" {
+  with_lost_shards(() => {
+    var since = checkpoint()
+    change_animals("cod>bee elk", dead: "ant")
+    for shard in [0, 2] {
+      expect since.was_logged("shard {shard} was lost from")
+      expect ask("STATUS").starts_with("OK layout 2 ")
+      since = checkpoint()
+      expect recover("{shard} elk 4") == "OK"
+      wait(1m)
+    }
+
+    expect ask("SHARD 2") == "OK shard 2 revision 6 read elk write elk,bee"
+    expect ask("MOVES * 0") == "OK end\n0 bee 5\n1 elk 4\n2 bee 5\n3 elk 4"
   })
 }
 
