@@ -54,8 +54,7 @@ claim never uses Udp.send
 // The secret is read only to check its length at startup, and to check a signature.
 claim never uses settings.Secret.expose except [
   signatures.Verifier.from_env,
-  signatures.Verifier.verify,
-  signatures.Verifier.verify_recovery,
+  signatures.Verifier.check_signature,
 ]
 
 data Options is cli.Cli {

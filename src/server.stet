@@ -11,9 +11,9 @@ import ./queries
 import ./signatures { Verifier }
 import ./state { database, State }
 
-// Without a limit, confirmations would pile up behind a stalled disk, and crowd out the lookups.
-// Recoveries count as confirmations.
-pub const max_unsaved_confirmations = 256
+// Without a limit, confirmations and recoveries would pile up behind a stalled disk, and crowd out
+// the lookups. They're counted together.
+pub const max_unsaved_requests = 256
 
 shared port Saves = semaphore.Semaphore
 
@@ -21,7 +21,7 @@ data Datagram { sender: net.Peer, bytes: List<u8> }
 
 // Returns when it's canceled, or when the socket fails.
 pub fn serve(socket: net.Socket, verifier: Verifier) {
-  with Saves = semaphore.Semaphore.new(max_unsaved_confirmations) {
+  with Saves = semaphore.Semaphore.new(max_unsaved_requests) {
     tasks.workers<Datagram>(
       limits: tasks.request_limits,
       () => receive(socket),
@@ -101,7 +101,7 @@ fn confirm(confirmation: Confirmation, verifier: Verifier) -> Text fails Rejecti
       }
   }
 
-  signed = verifier.verify(confirmation)
+  signed = verifier.verify_confirmation(confirmation)
   save(state => state.confirm(signed))
   "OK"
 }

@@ -11,10 +11,8 @@ const min_secret_size = 16
 
 pub type Verifier { secret: settings.Secret }
 
-// Only `verify` makes one, so nothing can confirm a move without a good signature.
-pub check SignedMove { pub shard: Size, pub move: Move }
-
-// The same for `verify_recovery`.
+// Only this module makes these, so nothing can confirm or recover without a good signature.
+pub check SignedConfirmation { pub shard: Size, pub move: Move }
 pub check SignedRecovery { pub shard: Size, pub machine: Name, pub revision: Size }
 
 pub fn Verifier.from_env() -> Verifier {
@@ -27,23 +25,32 @@ pub fn Verifier.from_env() -> Verifier {
   Verifier { secret }
 }
 
-spec fn Verifier.has_signed(self, confirmation: Confirmation) -> Bool {
+// The message has its numbers as the server writes them, however the request wrote them.
+fn Verifier.check_signature(self, message: Str, signature: [u8]) fails Rejection {
+  if not sha256.verify(@secret.expose(), message, signature) { fail :bad_signature }
+}
+
+spec fn Verifier.has_signed_confirmation(self, confirmation: Confirmation) -> Bool {
   Confirmation { shard, move, signature } = confirmation
   sha256.verify(@secret.expose(), "CONFIRM {shard} {move.machine} {move.ticket}", signature)
 }
 
-pub fn Verifier.verify(self, confirmation: Confirmation) -> SignedMove fails Rejection {
+pub fn Verifier.verify_confirmation(self, confirmation: Confirmation) -> SignedConfirmation
+    fails Rejection {
   claim if succeeds {
     result.shard == confirmation.shard and result.move == confirmation.move
   }
 
   // The signature covers the whole move, and a refusal says only that it was wrong.
-  claim if @has_signed(confirmation) { succeeds } else { fails Rejection.bad_signature }
+  claim if @has_signed_confirmation(confirmation) {
+    succeeds
+  } else {
+    fails Rejection.bad_signature
+  }
 
   Confirmation { shard, move, signature } = confirmation
-  message = "CONFIRM {shard} {move.machine} {move.ticket}"
-  if not sha256.verify(@secret.expose(), message, signature) { fail :bad_signature }
-  SignedMove { shard, move }
+  @check_signature("CONFIRM {shard} {move.machine} {move.ticket}", signature)
+  SignedConfirmation { shard, move }
 }
 
 spec fn Verifier.has_signed_recovery(self, recovery: Recovery) -> Bool {
@@ -61,7 +68,6 @@ pub fn Verifier.verify_recovery(self, recovery: Recovery) -> SignedRecovery fail
   claim if @has_signed_recovery(recovery) { succeeds } else { fails Rejection.bad_signature }
 
   Recovery { shard, machine, revision, signature } = recovery
-  message = "RECOVER {shard} {machine} {revision}"
-  if not sha256.verify(@secret.expose(), message, signature) { fail :bad_signature }
+  @check_signature("RECOVER {shard} {machine} {revision}", signature)
   SignedRecovery { shard, machine, revision }
 }

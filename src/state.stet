@@ -9,7 +9,7 @@ import ./planner { Plan }
 import ./protocol { Rejection }
 import ./renames { no_renames, Renames, renaming_keeps_even }
 import ./shard { gains_a_copy, Move, only_removed_copies_move, Shard, spared_owners_stay, takes_up }
-import ./signatures { SignedMove, SignedRecovery }
+import ./signatures { SignedConfirmation, SignedRecovery }
 
 // Finds shards by the machines that are in them, and by whether they're short.
 pub data ShardIndexes {
@@ -585,7 +585,7 @@ fn State.remember_renames(edit self) {
 }
 
 // Succeeds if the machine's copy is confirmed afterward, so that a repeat gets the same answer.
-pub fn State.confirm(edit self, signed: SignedMove) fails Rejection {
+pub fn State.confirm(edit self, signed: SignedConfirmation) fails Rejection {
   spec is_under_way = (old self).is_under_way(signed.shard, signed.move)
 
   // **Only the copy that was signed for becomes readable,** and only with its current ticket.

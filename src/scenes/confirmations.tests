@@ -122,7 +122,7 @@ test "a confirmation that can't be saved doesn't count" {
 }
 
 test "while the disk is stalled, only so many confirmations wait, and lookups go on" {
-  waiting = server.max_unsaved_confirmations
+  waiting = server.max_unsaved_requests
   with_server(layout_of(waiting + 2, 1, "a1"), () => {
     expect confirm("0 a1 1") == "OK"
     set_disk_fault(:slow(1m))
