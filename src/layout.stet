@@ -22,10 +22,30 @@ pub type CopyCount = Int where 1 <= it <= max_copies
 
 pub data Machine is Json { name: Name, rack: Name, capacity: Capacity }
 
-pub data Layout is Json {
+// A machine as the layout file gives it. `was` is its name until now. Anything is read there, so
+// that renaming.stet can say which machine's is wrong.
+pub data FileMachine is Json {
+  name: Name,
+  rack: Name,
+  capacity: Capacity,
+  was: json.RawJson? = none,
+}
+
+// Either kind of machine. A layout and its file have to meet the same conditions.
+pub trait Named { machine_name(self) -> read Name uses nothing }
+
+pub Machine is Named {
+  fn machine_name(self) -> read Name { @name }
+}
+
+pub FileMachine is Named {
+  fn machine_name(self) -> read Name { @name }
+}
+
+pub data Layout<M: Named + Copy = Machine> {
   shards: ShardCount,
   copies: CopyCount,
-  machines: List<Machine>,
+  machines: List<M>,
   dead: List<Name> = [],
 }
   where machines.size <= max_machines, "has more than 4096 machines",
@@ -35,31 +55,18 @@ pub data Layout is Json {
     Set.of(dead).size == dead.size, "names a dead machine twice",
     has_none_of(machines, dead), "has a machine that's also dead"
 
-// `was` is the machine's name until now. Anything is read there, so that renaming.stet can say
-// which machine's is wrong.
-pub data Entry { name: Name, rack: Name, capacity: Capacity, was: json.RawJson? = none }
+pub Layout<M: Named + Copy + Json> is Json
 
-// A layout with its renames. Those describe a change and not the cluster, so layouts are compared
-// and saved without them.
-pub data Written is Json {
-  shards: ShardCount,
-  copies: CopyCount,
-  machines: List<Entry>,
-  dead: List<Name> = [],
-}
-  where machines.size <= max_machines, "has more than 4096 machines",
-    machines.size >= copies, "has fewer machines than copies",
-    has_distinct_names(machines_of(machines)), "has two machines with the same name",
-    dead.size <= max_machines, "has more than 4096 dead machines",
-    Set.of(dead).size == dead.size, "names a dead machine twice",
-    has_none_of(machines_of(machines), dead), "has a machine that's also dead"
+// A layout with its `was` fields. Those describe a change and not the cluster, so layouts are
+// compared and saved without them.
+pub type LayoutFile = Layout<FileMachine>
 
-pub fn Written.layout(self) -> Layout {
-  Layout { shards: @shards, copies: @copies, machines: machines_of(@machines), dead: @dead }
-}
+pub fn layout_in(file: LayoutFile) -> Layout {
+  machines = file.machines.map(machine => {
+    Machine { name: machine.name, rack: machine.rack, capacity: machine.capacity }
+  })
 
-fn machines_of(entries: [Entry]) -> List<Machine> {
-  entries.map(entry => Machine { name: entry.name, rack: entry.rack, capacity: entry.capacity })
+  Layout { shards: file.shards, copies: file.copies, machines, dead: file.dead }
 }
 
 fn is_name(text: Str) -> Bool {
@@ -67,29 +74,29 @@ fn is_name(text: Str) -> Bool {
     and text.bytes.all(c => c is 'a'..='z' | 'A'..='Z' | '0'..='9' | '.' | ':' | '-' | '_')
 }
 
-fn has_distinct_names(machines: [Machine]) -> Bool {
-  Set.of(machines.map(machine => machine.name)).size == machines.size
+fn has_distinct_names<M: Named>(machines: [M]) -> Bool {
+  Set.of(machines.map(machine => machine.machine_name())).size == machines.size
 }
 
-fn has_none_of(machines: [Machine], names: [Name]) -> Bool {
+fn has_none_of<M: Named>(machines: [M], names: [Name]) -> Bool {
   excluded = Set.of(names)
-  machines.all(machine => not excluded.has(machine.name))
+  machines.all(machine => not excluded.has(machine.machine_name()))
 }
 
 // The order of the machines in the file means nothing, so layouts are compared and planned in
 // order of name.
-pub fn Layout.sorted(self) -> Layout {
+pub fn Layout.sorted(self) -> Layout<M> {
   Layout {
     ..self,
-    machines: @machines.sorted_by(machine => machine.name[..]),
+    machines: @machines.sorted_by(machine => machine.machine_name()),
     dead: @dead.sorted(),
   }
 }
 
-// Whether this layout is `before` with some machines taken out, and no other change that the
+// Whether `layout` is `before` with some machines taken out, and no other change that the
 // planner sees. It doesn't see which are dead.
-pub fn Layout.only_removes_from(self, before: Layout) -> Bool {
-  claim result == placement.is_removal(before, self)
+pub fn only_removes_from(layout: Layout, before: Layout) -> Bool {
+  claim result == placement.is_removal(before, layout)
 
-  @copies == before.copies and Set.of(before.machines).has_all(Set.of(@machines))
+  layout.copies == before.copies and Set.of(before.machines).has_all(Set.of(layout.machines))
 }

@@ -2,7 +2,7 @@ import ./samples { layout_of }
 
 fn parse(shards: Int, copies: Int, machines: [Text]) -> Layout {
   text = "\{\"shards\": {shards}, \"copies\": {copies}, \"machines\": [{machines.join(",")}]}"
-  json.decode_strict<Written>(text).layout()
+  layout_in(json.decode_strict<LayoutFile>(text))
 }
 
 fn machine(name: Str, rack: Str = "r", capacity: Int = 1) -> Text {
@@ -17,11 +17,11 @@ test "a layout is read, and sorted by name" {
 
 test "a change is a removal only if nothing else differs" {
   before = layout_of(8, 2, "a1 b1 c1 d1")
-  expect layout_of(8, 2, "a1 d1").only_removes_from(before)
-  expect not layout_of(8, 1, "a1 d1").only_removes_from(before)
-  expect not layout_of(8, 2, "a1 e1").only_removes_from(before)
-  expect not layout_of(8, 2, "a1 d1*2").only_removes_from(before)
-  expect not parse(8, 2, [machine("a1", "a"), machine("d1", "b")]).only_removes_from(before)
+  expect only_removes_from(layout_of(8, 2, "a1 d1"), before)
+  expect not only_removes_from(layout_of(8, 1, "a1 d1"), before)
+  expect not only_removes_from(layout_of(8, 2, "a1 e1"), before)
+  expect not only_removes_from(layout_of(8, 2, "a1 d1*2"), before)
+  expect not only_removes_from(parse(8, 2, [machine("a1", "a"), machine("d1", "b")]), before)
 }
 
 test "a layout needs a different machine for each copy" {
@@ -55,7 +55,7 @@ test "a number that's out of range is refused" {
 
 fn parse_dead(dead: [Text]) -> Layout {
   start = `{"shards": 8, "copies": 1, "machines": [` + machine("a") + "]"
-  json.decode_strict<Written>("{start}, \"dead\": {json.encode(dead)}}").layout()
+  layout_in(json.decode_strict<LayoutFile>("{start}, \"dead\": {json.encode(dead)}}"))
 }
 
 test "the dead machines' order means nothing, and leaving them out is the same as having none" {

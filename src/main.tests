@@ -6,7 +6,7 @@ import server/scenarios {
   checkpoint, kill, power_loss, read_file, reload_config, send_sigterm, start, stored_rows,
   udp_connect_to, wait, write_bytes, write_file,
 }
-import ./layout { Entry, Layout, Written }
+import ./layout { FileMachine, Layout, LayoutFile }
 
 pub const secret = "sixteen-bytes-ok"
 
@@ -117,10 +117,15 @@ pub fn confirm_all() {
 pub fn file_of(layout: Layout, old_names: Map<Text, Text>) -> Text {
   machines = layout.machines.map(machine => {
     was = old_names.get(machine.name).map(name => json.encode_raw(name))
-    Entry { name: machine.name, rack: machine.rack, capacity: machine.capacity, was }
+    FileMachine { name: machine.name, rack: machine.rack, capacity: machine.capacity, was }
   })
 
-  json.encode(Written { shards: layout.shards, copies: layout.copies, machines, dead: layout.dead })
+  json.encode(LayoutFile {
+    shards: layout.shards,
+    copies: layout.copies,
+    machines,
+    dead: layout.dead,
+  })
 }
 
 pub fn change_file(contents: Str) {

@@ -3,7 +3,7 @@ import ./cluster {
   Cluster, first_copies_fit, numbers_match_names, the_rest_still_fit, whole_shard_is_even,
 }
 import ./draft { Draft }
-import ./layout { Layout, Name }
+import ./layout { Layout, Name, only_removes_from }
 import ./placement
 import ./rebalance { rebalance, rebalance_around }
 
@@ -54,7 +54,7 @@ pub fn plan(layout: Layout, previous: Layout?, holdings: [Holding], seed: u64) -
   }
 
   cluster = Cluster(layout)
-  is_removal = previous is some(before) and layout.only_removes_from(before)
+  is_removal = previous is some(before) and only_removes_from(layout, before)
   draft = if is_removal {
     repaired(cluster, holdings, seed)
   } else {

@@ -218,7 +218,7 @@ test "nothing moves once the confirmed copies are right again, whatever was plan
   }
 
   // A removal has to let the moves to the other machines go on.
-  if layout.only_removes_from(previous) { return }
+  if only_removes_from(layout, previous) { return }
   take_up(edit shards, layout, previous, 1)
   expect shards.flat_map(shard => shard.moves) == []
 }

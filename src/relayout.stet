@@ -4,7 +4,7 @@ import error
 import settings
 import tasks
 import server/rules
-import ./layout { Layout, Name, Written }
+import ./layout { Layout, layout_in, LayoutFile, Name }
 import ./planner { Holding, Plan }
 import ./renames { Renames }
 import ./renaming { Pending }
@@ -12,31 +12,31 @@ import ./state { database, State }
 
 // Applies the file whenever it changes, or on SIGHUP, until it's canceled. After a failure, the
 // layout in force stays, and the file is tried again.
-pub fn follow_file(file: Path) {
+pub fn follow_file(path: Path) {
   // The work is all done in the reading step, since only that one may fail and be retried.
-  settings.on_reload([file], 1s, _ => apply_isolated(file), _ => {})
+  settings.on_reload([path], 1s, _ => apply_isolated(path), _ => {})
 }
 
 // A panic in the planner mustn't stop the lookups.
-fn apply_isolated(file: Path) {
+fn apply_isolated(path: Path) {
   tasks.isolated(count_frozen: false, () => {
-    if read_change(file) is some(change) { apply(change) }
+    if read_change(path) is some(change) { apply(change) }
   }) catch tasks.StopReport(report) {
     fail error.other("the planning stopped: {report}")
   }
 }
 
 // A good layout that isn't the one in force.
-pub type Change { written: Written, layout: Layout, pending: Pending }
+pub type Change { file: LayoutFile, layout: Layout, pending: Pending }
 
 // Fails if the file is bad, and returns none if its layout is in force. It saves nothing.
-pub fn read_change(file: Path) -> Change? {
+pub fn read_change(path: Path) -> Change? {
   // allow(mass-assignment): The operator is meant to set every field of a layout.
-  written = settings.json_file<Written>(file)
-  layout = written.layout().sorted()
+  file = settings.json_file<LayoutFile>(path)
+  layout = layout_in(file).sorted()
   saved = database.state()
   previous = saved.layout()
-  pending = renaming.pending(written, saved)
+  pending = renaming.pending(file, saved)
   if previous == layout { return none }
   if previous is some(before) and before.shards != layout.shards {
     fail settings.invalid(
@@ -46,17 +46,18 @@ pub fn read_change(file: Path) -> Change? {
   }
 
   check_dead(layout.dead, saved)
-  Change { written, layout, pending }
+  Change { file, layout, pending }
 }
 
 // Plans and saves the layout. `may_be_first` is for the start that was given --new-cluster.
 //
-// Only one change may be read and applied at a time. Confirmations may arrive while it plans, but
-// they don't change a shard's owners, so the plan is still good when it's saved.
+// Only one change may be read and applied at a time, but confirmations and recoveries may arrive
+// while it plans. They don't change a shard's owners, so the planned owners are still good. They
+// can change how a `was` is decided, and then this fails, and the file is read again later.
 pub fn apply(change: Change, may_be_first: Bool = false) {
   claim before planner.plan(_, from, _, _) { from is not none or may_be_first }
 
-  Change { written, layout, pending } = change
+  Change { file, layout, pending } = change
   renames = pending.renames
   saved = database.state()
   previous = saved.layout()
@@ -68,8 +69,7 @@ pub fn apply(change: Change, may_be_first: Bool = false) {
   plan = cores.compute(() => Plan(layout, start, holdings, seed: u64(number)))
     else fail error.other("the planning was interrupted")
   database.change(rules.no_caller(), (state, _) => {
-    // A recovery or a confirmation may have got in a rename's way during the planning.
-    if renaming.pending(written, state) != pending { fail error.other("the renames have changed") }
+    if renaming.pending(file, state) != pending { fail error.other("the renames have changed") }
     state.adopt(plan, renames, pending.leftovers)
   })
 

@@ -2,7 +2,7 @@
 // carried out already, or a mistake.
 import json
 import settings
-import ./layout { Name, Written }
+import ./layout { LayoutFile, Name }
 import ./placement
 import ./renames { Renames }
 import ./state { State }
@@ -16,7 +16,7 @@ pub data Pending {
 }
 
 // Returns what's still to be done for the file's `was` fields.
-pub fn pending(file: Written, saved: State) -> Pending fails settings.Invalid {
+pub fn pending(file: LayoutFile, saved: State) -> Pending fails settings.Invalid {
   // **A rename happens once.** Each new name is in the file and not yet in force, so once the file
   // has been applied, it has no renames left.
   claim if succeeds {

@@ -87,7 +87,7 @@ fn spares_the_rest(before: State, after: State) -> Bool {
 
   (some(previous), some(layout)) = (before.layout(), after.layout()) else return true
   renames = after.renames_since(before)
-  if not layout.only_removes_from(renames.applied_to(previous)) { return true }
+  if not only_removes_from(layout, renames.applied_to(previous)) { return true }
 
   remaining = Set.of(layout.machines.map(machine => machine.name))
   prove every name: Name { remaining.has(name) == placement.has_machine(layout, name) }

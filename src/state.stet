@@ -3,7 +3,7 @@ part save_checks
 
 import server/saved_state
 import server/store
-import ./layout { Layout, Name }
+import ./layout { Layout, Name, only_removes_from }
 import ./placement
 import ./planner { Plan }
 import ./protocol { Rejection }
