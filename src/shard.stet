@@ -1,6 +1,8 @@
 // Where one shard's copies are, and the only three ways in which that changes: a new layout renames
 // its machines, gives it owners and forgets its dead copies, a machine confirms its copy, or it's
 // recovered once lost.
+part proofs/shard_changes
+
 import server/store
 import ./layout { Layout, Name }
 import ./placement
@@ -443,92 +445,4 @@ fn least_needed(leaving: [Name], settled: [Name], rack_of: fn(Name) -> Name) -> 
   racks = (leaving + settled).map(machine => rack_of(machine))
   racks[..leaving.size].find_max_by(rack => racks.count(other => other == rack))
     else panic("some copy is leaving")
-}
-
-// A shard follows a layout if its owners do, in whatever order it lists them.
-proof fn follows_like_its_owners(shard: Shard, layout: Layout, owners: [Name]) {
-  claim if shard.is_consistent()
-      and placement.is_even(layout, owners)
-      and shard.is_owned_by(owners)
-      and (every machine in shard.confirmed() { not layout.dead.has(machine) }) {
-    shard.follows(layout)
-  } by {
-    placement.order_is_ignored(layout, owners, shard.planned())
-  }
-}
-
-// `held` is the owners of `was` as the planner saw them, and `owners` is what it chose.
-pub proof fn only_removed_copies_move(
-  was: Shard,
-  now: Shard,
-  previous: Layout,
-  layout: Layout,
-  held: [Name],
-  owners: [Name],
-  is_renamed: Bool,
-) {
-  require placement.is_even(previous, was.planned()), is_permutation(was.planned(), held)
-  require now.is_reassigned(was, owners, layout.dead, is_renamed)
-  require layout.copies == previous.copies, placement.is_even(layout, owners)
-  require if placement.is_even(previous, held) { placement.keeps_the_rest(layout, held, owners) }
-  claim now.spares_the_rest_of(was, layout, is_renamed)
-
-  placement.order_is_ignored(previous, was.planned(), held)
-  if every owner in was.planned() { placement.has_machine(layout, owner) } {
-    pigeonhole(was.planned(), owner => owner, owners)
-  }
-}
-
-pub proof fn spared_owners_stay(was: Shard, now: Shard, is_renamed: Bool) {
-  claim every layout: Layout {
-    if now.spares_the_rest_of(was, layout, is_renamed) {
-      placement.keeps_the_rest(layout, was.planned(), now.planned())
-    }
-  }
-}
-
-// From what `assign` claims. `dead` is the layout's list, in any order.
-pub proof fn takes_up(
-  was: Shard,
-  now: Shard,
-  layout: Layout,
-  owners: [Name],
-  dead: [Name],
-  is_renamed: Bool,
-) {
-  require every name: Name { dead.has(name) == layout.dead.has(name) }
-  claim if now.is_consistent()
-      and placement.is_even(layout, owners)
-      and now.is_reassigned(was, owners, dead, is_renamed)
-      and was.revision + Int(is_renamed) <= now.revision <= was.revision + 1
-      and now.can_follow(was, dead)
-      and now.records_loss_of(was, dead)
-      and (every machine in now.confirmed() { not dead.has(machine) }) {
-    now.has_taken_up(was, layout, owners, is_renamed)
-  }
-
-  filter_same(was.confirmed(), name => not dead.has(name), name => not layout.dead.has(name))
-
-  follows_like_its_owners(now, layout, owners)
-}
-
-// From what `confirm` and `recover` claim. The new copy is on a machine that isn't dead.
-pub proof fn gains_a_copy(was: Shard, now: Shard, layout: Layout) {
-  claim if was.follows(layout)
-      and now.is_consistent()
-      and now.is_owned_by(was.planned())
-      and now.can_follow(was, [])
-      and (every machine in now.confirmed() {
-        was.confirmed().has(machine) or was.planned().has(machine) or not layout.dead.has(machine)
-      }) {
-    now.follows(layout) and now.keeps_copies_of(was, [], layout.copies)
-  }
-
-  follows_like_its_owners(now, layout, was.planned())
-}
-
-// Once a shard has stopped moving, it's the copies that are read from that are evenly spread.
-pub proof fn settles_evenly(shard: Shard, layout: Layout) {
-  require shard.follows(layout), shard.moves.is_empty()
-  claim placement.is_even(layout, shard.confirmed())
 }
