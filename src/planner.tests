@@ -138,9 +138,11 @@ type Event =
   | remove(machines: List<u8>)            // A layout without some of the machines.
   | finish(moves: List<u8>)               // Each shard has up to this many moves confirmed.
 
-fn take_up(edit shards: List<Shard>, layout: Layout, previous: Layout?, seed: u64) {
+fn plan_and_apply(edit shards: List<Shard>, layout: Layout, previous: Layout?, seed: u64) {
   holdings = shards.map(shard => Holding { owners: shard.owners(), confirmed: shard.readers() })
-  for number, owners in plan(layout, previous, holdings, seed) { shards[number].assign(owners) }
+  for number, owners in plan(layout, previous, holdings, seed) {
+    shards[number].apply_layout(owners)
+  }
 
   expect_even_spread(layout, shards.map(shard => shard.owners()))
 }
@@ -160,7 +162,7 @@ test "removing machines moves only their copies, even while other moves are unde
 ) {
   var layout = generated_layout(count, first.0, first.1), shards = List.filled(count, Shard())
   var racks = Map<Name, Name>()
-  take_up(edit shards, layout, none, 0)
+  plan_and_apply(edit shards, layout, none, 0)
   for at, event in events {
     for machine in layout.machines { racks[machine.name] = machine.rack }
 
@@ -168,7 +170,7 @@ test "removing machines moves only their copies, even while other moves are unde
     match event {
       :replace(copies, machines) => {
         layout = generated_layout(count, copies, machines)
-        take_up(edit shards, layout, previous, u64(at))
+        plan_and_apply(edit shards, layout, previous, u64(at))
       }
       :remove(drawn) => {
         removed = drawn.first_items(previous.machines.size - previous.copies)
@@ -176,7 +178,7 @@ test "removing machines moves only their copies, even while other moves are unde
         for machine in removed { layout = without(layout, machine) }
 
         before = shards
-        take_up(edit shards, layout, previous, u64(at))
+        plan_and_apply(edit shards, layout, previous, u64(at))
         for number, was in before {
           expect_only_removed_copies_move(was, shards[number], removed)
         }
@@ -197,7 +199,7 @@ fn finish_moves(edit shard: Shard) {
 
 fn settled_under(layout: Layout) -> List<Shard> {
   var shards = List.filled(layout.shards, Shard())
-  take_up(edit shards, layout, none, 0)
+  plan_and_apply(edit shards, layout, none, 0)
   for edit shard in shards { finish_moves(edit shard) }
 
   shards
@@ -213,13 +215,13 @@ test "nothing moves once the confirmed copies are right again, whatever was plan
   for at, (copies, machines) in detours {
     // With fewer copies, some would be given up at once, and have to be made again.
     detour = generated_layout(count, max(copies, layout.copies), machines)
-    take_up(edit shards, detour, previous, u64(at))
+    plan_and_apply(edit shards, detour, previous, u64(at))
     previous = detour
   }
 
   // A removal has to let the moves to the other machines go on.
   if only_removes_from(layout, previous) { return }
-  take_up(edit shards, layout, previous, 1)
+  plan_and_apply(edit shards, layout, previous, 1)
   expect shards.flat_map(shard => shard.moves) == []
 }
 
@@ -228,12 +230,12 @@ test "undoing a change that has barely begun moves back only what had moved" {
   var machines = copy layout.machines, shards = settled_under(layout)
   machines[0].rack = "b"
   mistyped = Layout { ..layout, machines }
-  take_up(edit shards, mistyped, layout, 1)
+  plan_and_apply(edit shards, mistyped, layout, 1)
 
   finished = shards[..30].sum(shard => shard.moves.size)
   for number in 0..30 { finish_moves(edit shards[number]) }
 
-  take_up(edit shards, layout, mistyped, 2)
+  plan_and_apply(edit shards, layout, mistyped, 2)
   expect finished > 0 and shards.sum(shard => shard.moves.size) <= finished
 }
 
@@ -241,10 +243,10 @@ test "a machine's moves go on while another machine is added" {
   first = layout_of(1_200, 3, "a1 a2 b1 b2 c1 c2 d1 d2 e1 e2")
   second = layout_of(1_200, 3, "a1 a2 a3 b1 b2 c1 c2 d1 d2 e1 e2")
   var shards = settled_under(first)
-  take_up(edit shards, second, first, 1)
+  plan_and_apply(edit shards, second, first, 1)
   earlier = shards
 
-  take_up(edit shards, layout_of(1_200, 3, "a1 a2 a3 b1 b2 c1 c2 d1 d2 e1 e2 f1"), second, 2)
+  plan_and_apply(edit shards, layout_of(1_200, 3, "a1 a2 a3 b1 b2 c1 c2 d1 d2 e1 e2 f1"), second, 2)
   var continued = 0
   for number, was in earlier {
     continued += shards[number].moves.count(move => was.moves.has(move))

@@ -102,11 +102,7 @@ fn keeps_owners(was: Shard?, now: Shard?, renames: Renames, remaining: Set<Name>
   claim every layout: Layout {
     if was is some(earlier)
         and now is some(later)
-        and later.spares_the_rest_of(
-          earlier.renamed(renames),
-          layout,
-          earlier.is_renamed_by(renames),
-        )
+        and later.spares_the_rest_of(earlier.renamed(renames), layout)
         and (every name: Name { remaining.has(name) == placement.has_machine(layout, name) }) {
       result
     }
@@ -115,7 +111,7 @@ fn keeps_owners(was: Shard?, now: Shard?, renames: Renames, remaining: Set<Name>
   owners = Set.of(renames.names_of(was?.owners() else []))
 
   proof if was is some(earlier) and now is some(later) {
-    spared_owners_stay(earlier.renamed(renames), later, earlier.is_renamed_by(renames))
+    spared_owners_stay(earlier.renamed(renames), later)
   }
 
   owners_of(now).has_all(owners.intersection(remaining))

@@ -6,7 +6,7 @@ part proofs/shard_changes
 import server/store
 import ./layout { Layout, Name }
 import ./placement
-import ./renames { Renames }
+import ./renames { no_renames, Renames }
 
 // A copy that a machine has yet to make. The ticket is the revision that planned it, so if the
 // machine loses the shard and gets it back, a confirmation of the earlier move doesn't count.
@@ -82,7 +82,7 @@ pub spec fn Shard.renamed(self, renames: Renames) -> Shard {
 
 // The renames change what a name means for this shard, so its revision has to go up. A lost shard
 // can be recovered to any machine, so that's true of any rename.
-pub spec fn Shard.is_renamed_by(self, renames: Renames) -> Bool {
+pub spec fn Shard.is_affected_by(self, renames: Renames) -> Bool {
   (any machine in @confirmed() + @unconfirmed() { renames.new_names.has(machine) })
     or (@lost_from.size > 0 and not renames.new_names.is_empty())
 }
@@ -93,13 +93,19 @@ pub spec fn Shard.is_read_only_from(self, machines: [Name], renames: Renames) ->
   every reader in @confirmed() { machines.map(machine => renames.after(machine)).has(reader) }
 }
 
-// Nothing has changed, except that a rename has raised the revision by one.
-pub spec fn Shard.is_unchanged(self, before: Shard, is_renamed: Bool) -> Bool {
-  @revision == before.revision + Int(is_renamed)
-    and @settled == before.settled
+// Nothing has changed, except perhaps the revision.
+pub spec fn Shard.has_same_copies(self, before: Shard) -> Bool {
+  @settled == before.settled
     and @leaving == before.leaving
     and @moves == before.moves
     and @lost_from == before.lost_from
+}
+
+// **A layout raises the revision by one** if it changes the shard or its renames affect it, and
+// otherwise leaves it alone.
+pub spec fn Shard.has_revision_after(self, before: Shard, renames: Renames) -> Bool {
+  is_raised = before.is_affected_by(renames) or not @has_same_copies(before.renamed(renames))
+  @revision == before.revision + Int(is_raised)
 }
 
 // What any change to a shard keeps to. A client can tell it by the revision, no ticket is used
@@ -125,33 +131,21 @@ pub spec fn Shard.records_loss_of(self, before: Shard, dead: [Name]) -> Bool {
 }
 
 // It has just these owners. Those that it had before are undisturbed, and if that's all of them,
-// there's no new move, and nothing has changed unless it had a copy on a dead machine.
-pub spec fn Shard.is_reassigned(
-  self,
-  before: Shard,
-  owners: [Name],
-  dead: [Name],
-  is_renamed: Bool,
-) -> Bool {
+// there's no new move, and it has the same copies unless it had one on a dead machine.
+pub spec fn Shard.is_reassigned(self, before: Shard, owners: [Name], dead: [Name]) -> Bool {
   opaque
   @is_owned_by(owners)
     and (every machine in before.settled { @settled.has(machine) or not owners.has(machine) })
     and (every move in before.moves { @moves.has(move) or not owners.has(move.machine) })
     and (not before.is_owned_by(owners)
       or ((every move in @moves { before.moves.has(move) })
-        and (@is_unchanged(before, is_renamed)
-          or any machine in before.confirmed() { dead.has(machine) })))
+        and (@has_same_copies(before) or any machine in before.confirmed() { dead.has(machine) })))
 }
 
 // **Removing a machine moves only the copies that it held.** On the machines that are still in the
 // layout, each confirmed copy stays, and each move goes on with its ticket. A shard that lost no
-// owner gets no new move, and doesn't change at all unless it had a copy on a dead machine.
-pub spec fn Shard.spares_the_rest_of(
-  self,
-  before: Shard,
-  layout: Layout,
-  is_renamed: Bool,
-) -> Bool {
+// owner gets no new move, and has the same copies unless it had one on a dead machine.
+pub spec fn Shard.spares_the_rest_of(self, before: Shard, layout: Layout) -> Bool {
   opaque
   (every machine in before.settled {
     @settled.has(machine) or not placement.has_machine(layout, machine)
@@ -161,7 +155,7 @@ pub spec fn Shard.spares_the_rest_of(
     })
     and ((any owner in before.planned() { not placement.has_machine(layout, owner) })
       or ((every move in @moves { before.moves.has(move) })
-        and (@is_unchanged(before, is_renamed)
+        and (@has_same_copies(before)
           or any machine in before.confirmed() { layout.dead.has(machine) })))
 }
 
@@ -174,18 +168,19 @@ pub spec fn Shard.keeps_copies_of(self, before: Shard, dead: [Name], copies: Int
 }
 
 // All that a new layout does to a shard, if `owners` is its plan.
-pub spec fn Shard.has_taken_up(
+pub spec fn Shard.has_applied(
   self,
   before: Shard,
   layout: Layout,
   owners: [Name],
-  is_renamed: Bool,
+  renames: Renames,
 ) -> Bool {
-  @is_reassigned(before, owners, layout.dead, is_renamed)
-    and before.revision + Int(is_renamed) <= @revision <= before.revision + 1
-    and @can_follow(before, layout.dead)
-    and @keeps_copies_of(before, layout.dead, layout.copies)
-    and @records_loss_of(before, layout.dead)
+  was = before.renamed(renames)
+  @is_reassigned(was, owners, layout.dead)
+    and @has_revision_after(before, renames)
+    and @can_follow(was, layout.dead)
+    and @keeps_copies_of(was, layout.dead, layout.copies)
+    and @records_loss_of(was, layout.dead)
     and @follows(layout)
 }
 
@@ -233,70 +228,44 @@ pub fn Shard.owners(self) -> List<Name> {
   @settled + @arriving()
 }
 
-// Gives its machines their new names, and returns whether its revision has to go up. A layout
-// raises that just once, so it's left to `assign`.
-pub fn Shard.rename(edit self, renames: Renames) -> Bool {
-  claim self == (old self).renamed(renames) and result == (old self).is_renamed_by(renames)
-  claim if (old self).is_consistent() { @is_consistent() }
-  claim @is_lost() == (old self).is_lost()
-
-  if @lost_from.any(machine => renames.has(machine)) {
-    @lost_from = renames.names_of(@lost_from).sorted()
-  }
-
-  if not @writers().any(machine => renames.has(machine)) {
-    return @is_lost() and not renames.new_names.is_empty()
-  }
-
-  @settled = renames.names_of(@settled)
-  @leaving = renames.names_of(@leaving)
-  @moves = @moves.map(move => Move { ..move, machine: renames.name_of(move.machine) })
-  writers = @writers()
-  if Set.of(writers).size != writers.size { panic("a machine's new name isn't in use") }
-  true
-}
-
-// Forgets the copies on `dead` machines, plans a move to each of `owners` that has no confirmed
-// copy, and cancels any other move. `is_renamed` is what `rename` returned for the same layout.
-pub fn Shard.assign(edit self, owners: [Name], dead: Set<Name> = Set(), is_renamed: Bool = false) {
+// Gives its machines their new names, forgets the copies on `dead` machines, plans a move to each
+// of `owners` that has no confirmed copy, and cancels any other move. All that is one revision.
+pub fn Shard.apply_layout(
+  edit self,
+  owners: [Name],
+  dead: Set<Name> = Set(),
+  renames: Renames = no_renames,
+) {
+  spec was = (old self).renamed(renames)
   spec are_working = every owner in owners { not dead.has(owner) }
 
-  claim every machine in @owners() { owners.has(machine) }
-  claim every owner in owners {
-    @settled.has(owner) or any move in @moves { move.machine == owner }
-  }
-
   claim @is_owned_by(owners)
-  claim if (old self).is_consistent() and are_working {
-    @is_reassigned(old self, owners, dead.keys(), is_renamed)
-  }
-
+  claim if (old self).is_consistent() and are_working { @is_reassigned(was, owners, dead.keys()) }
   claim if (old self).is_consistent() and owners.all_distinct(owner => owner) { @is_consistent() }
 
   // **No reads without a confirmation.**
-  claim every machine in @confirmed() {
-    (old self).confirmed().has(machine) and not dead.has(machine)
-  }
+  claim every machine in @confirmed() { was.confirmed().has(machine) and not dead.has(machine) }
 
   // **No copy is given up early.**
-  claim every machine in (old self).readers() {
+  claim every machine in was.confirmed() {
     @readers().has(machine) or dead.has(machine) or every owner in owners { @readers().has(owner) }
   }
 
   // **A ticket is never used again.** Each move is one that was under way, or has a later ticket
   // than any that was ever given out.
-  claim every move in @moves { (old @moves).has(move) or move.ticket > old @revision }
-  claim self == old self or @revision > old @revision
-  claim old @revision + Int(is_renamed) <= @revision <= old @revision + 1
-  claim @can_follow(old self, dead.keys())
-  claim @records_loss_of(old self, dead.keys())
+  claim every move in @moves { was.moves.has(move) or move.ticket > old @revision }
+  claim self == was or @revision > old @revision
+  claim @has_revision_after(old self, renames)
+  claim @can_follow(was, dead.keys())
+  claim @records_loss_of(was, dead.keys())
 
+  is_affected = @rename(renames)
   current = @owners()
   held = @readers()
   has_same_owners =
     owners.all(owner => current.has(owner)) and current.all(owner => owners.has(owner))
   if has_same_owners and not held.any(reader => dead.has(reader)) {
-    if is_renamed { @revision += 1 }
+    if is_affected { @revision += 1 }
     return
   }
 
@@ -319,14 +288,35 @@ pub fn Shard.assign(edit self, owners: [Name], dead: Set<Name> = Set(), is_renam
     every owner in owners { readers.has(owner) or @unconfirmed().has(owner) }
   }
 
-  spec before = self
   @replan(readers, owners)
   prove every move in @moves { @unconfirmed().has(move.machine) }
-  prove if are_working and before.is_owned_by(owners) {
-    every move in @moves { before.moves.has(move) }
+  prove if are_working and was.is_owned_by(owners) {
+    every move in @moves { was.moves.has(move) }
   }
 
   if readers.is_empty() and not held.is_empty() { @lost_from = held.sorted() }
+}
+
+// Gives its machines their new names, and returns whether the renames affect it.
+fn Shard.rename(edit self, renames: Renames) -> Bool {
+  claim self == (old self).renamed(renames) and result == (old self).is_affected_by(renames)
+  claim if (old self).is_consistent() { @is_consistent() }
+  claim @is_lost() == (old self).is_lost()
+
+  if @lost_from.any(machine => renames.has(machine)) {
+    @lost_from = renames.names_of(@lost_from).sorted()
+  }
+
+  if not @writers().any(machine => renames.has(machine)) {
+    return @is_lost() and not renames.new_names.is_empty()
+  }
+
+  @settled = renames.names_of(@settled)
+  @leaving = renames.names_of(@leaving)
+  @moves = @moves.map(move => Move { ..move, machine: renames.name_of(move.machine) })
+  writers = @writers()
+  if Set.of(writers).size != writers.size { panic("a machine's new name isn't in use") }
+  true
 }
 
 // Starts the next revision, from just the confirmed copies in `readers`.

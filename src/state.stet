@@ -8,7 +8,9 @@ import ./placement
 import ./planner { Plan }
 import ./protocol { Rejection }
 import ./renames { no_renames, Renames, renaming_keeps_even }
-import ./shard { gains_a_copy, Move, only_removed_copies_move, Shard, spared_owners_stay, takes_up }
+import ./shard {
+  gains_a_copy, layout_is_applied, Move, only_removed_copies_move, Shard, spared_owners_stay,
+}
 import ./signatures { SignedConfirmation, SignedRecovery }
 
 // Finds shards by the machines that are in them, and by whether they're short.
@@ -153,7 +155,8 @@ pub spec fn State.moves_only_removed_copies(self, before: State) -> Bool {
     every number in 0..previous.shards {
       before.shards.row(number) is some(was)
         and @shards.row(number) is some(now)
-        and now.spares_the_rest_of(was.renamed(renames), layout, was.is_renamed_by(renames))
+        and now.spares_the_rest_of(was.renamed(renames), layout)
+        and now.has_revision_after(was, renames)
     }
   } else {
     true
@@ -188,7 +191,7 @@ pub spec fn State.keeps_copies_of(self, before: State) -> Bool {
     if before.shards.row(number) is some(was) {
       @shards.row(number) is some(now)
         and now.can_follow(was.renamed(renames), @dead_since(before))
-        and (now.revision == was.revision + 1 or not was.is_renamed_by(renames))
+        and (now.revision == was.revision + 1 or not was.is_affected_by(renames))
         and @layouts.row(@layout_number) is some(layout)
         and now.keeps_copies_of(was.renamed(renames), @dead_since(before), layout.copies)
     }
@@ -375,7 +378,7 @@ pub fn State.adopt(edit self, plan: Plan, asked: Renames, leftovers: Renames) {
         and renames.is_removal(previous, plan.layout) {
       before.shards.row(number) is some(was)
         and @shards.row(number) is some(now)
-        and now.spares_the_rest_of(was.renamed(renames), plan.layout, was.is_renamed_by(renames))
+        and now.spares_the_rest_of(was.renamed(renames), plan.layout)
     }
   } by {
     if before.layouts.row(before.layout_number) is some(previous)
@@ -385,12 +388,7 @@ pub fn State.adopt(edit self, plan: Plan, asked: Renames, leftovers: Renames) {
       prove placement.is_removal(start, plan.layout)
       renaming_keeps_even(renames, previous, start, was.planned())
       prove is_permutation(was.renamed(renames).planned(), plan.previous_owners[number])
-      prove now.is_reassigned(
-        was.renamed(renames),
-        plan.owners[number],
-        plan.layout.dead,
-        was.is_renamed_by(renames),
-      )
+      prove now.is_reassigned(was.renamed(renames), plan.owners[number], plan.layout.dead)
       only_removed_copies_move(
         was.renamed(renames),
         now,
@@ -398,7 +396,6 @@ pub fn State.adopt(edit self, plan: Plan, asked: Renames, leftovers: Renames) {
         plan.layout,
         plan.previous_owners[number],
         plan.owners[number],
-        was.is_renamed_by(renames),
       )
     }
   }
@@ -437,17 +434,6 @@ fn State.has_owners(self, number: Int, owners: [Name], renames: Renames) -> Bool
   renames.names_of(@shards.get(number)?.owners() else []).sorted() == owners.sorted()
 }
 
-spec fn is_applied(
-  saved: Shard?,
-  now: Shard,
-  layout: Layout,
-  owners: [Name],
-  renames: Renames,
-) -> Bool {
-  was = saved else Shard()
-  now.has_taken_up(was.renamed(renames), layout, owners, was.is_renamed_by(renames))
-}
-
 // `plan` has each shard's owners under the new layout.
 pub fn State.apply_layout(
   edit self,
@@ -464,7 +450,12 @@ pub fn State.apply_layout(
   claim every number: Int {
     if 0 <= number < plan.size {
       (@shards.row(number) is some(shard)
-          and is_applied((old @shards).row(number), shard, layout, plan[number], renames))
+          and shard.has_applied(
+            (old @shards).row(number) else Shard(),
+            layout,
+            plan[number],
+            renames,
+          ))
         or not is_good
     } else {
       @shards.row(number) == (old @shards).row(number)
@@ -493,7 +484,12 @@ pub fn State.apply_layout(
     invariant every other: Int {
       if 0 <= other < number {
         (@shards.row(other) is some(done)
-            and is_applied((old @shards).row(other), done, layout, plan[other], renames))
+            and done.has_applied(
+              (old @shards).row(other) else Shard(),
+              layout,
+              plan[other],
+              renames,
+            ))
           or not is_good
       } else {
         @shards.row(other) == (old @shards).row(other)
@@ -512,16 +508,14 @@ pub fn State.apply_layout(
 
     var shard = @shards.get(number) else Shard()
     saved = shard
-    is_renamed = shard.rename(renames)
-    spec was = shard
     proof placement.dead_machines_are_out(layout)
-    shard.assign(owners, dead, is_renamed)
+    shard.apply_layout(owners, dead, renames)
     prove every machine in shard.confirmed() {
-      was.confirmed().has(machine) and not dead.has(machine)
+      saved.renamed(renames).confirmed().has(machine) and not dead.has(machine)
     }
 
     prove every machine in shard.confirmed() { not dead.keys().has(machine) }
-    proof takes_up(was, shard, layout, owners, dead.keys(), is_renamed)
+    proof layout_is_applied(saved, shard, layout, owners, dead.keys(), renames)
     if shard != saved { @shards.put(number, shard) }
   }
 }

@@ -61,7 +61,7 @@ test "shards can't be added" {
 
 test "owners can't change without a new layout" {
   expect broken_rule(state => {
-    _ = state.shards.update(0, shard => shard.assign(names("a1 c1")))
+    _ = state.shards.update(0, shard => shard.apply_layout(names("a1 c1")))
   }).contains("only with the layout")
 }
 

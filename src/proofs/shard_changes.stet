@@ -21,13 +21,12 @@ pub proof fn only_removed_copies_move(
   layout: Layout,
   held: [Name],
   owners: [Name],
-  is_renamed: Bool,
 ) {
   require placement.is_even(previous, was.planned()), is_permutation(was.planned(), held)
-  require now.is_reassigned(was, owners, layout.dead, is_renamed)
+  require now.is_reassigned(was, owners, layout.dead)
   require layout.copies == previous.copies, placement.is_even(layout, owners)
   require if placement.is_even(previous, held) { placement.keeps_the_rest(layout, held, owners) }
-  claim now.spares_the_rest_of(was, layout, is_renamed)
+  claim now.spares_the_rest_of(was, layout)
 
   placement.order_is_ignored(previous, was.planned(), held)
   if every owner in was.planned() { placement.has_machine(layout, owner) } {
@@ -35,32 +34,35 @@ pub proof fn only_removed_copies_move(
   }
 }
 
-pub proof fn spared_owners_stay(was: Shard, now: Shard, is_renamed: Bool) {
+pub proof fn spared_owners_stay(was: Shard, now: Shard) {
   claim every layout: Layout {
-    if now.spares_the_rest_of(was, layout, is_renamed) {
+    if now.spares_the_rest_of(was, layout) {
       placement.keeps_the_rest(layout, was.planned(), now.planned())
     }
   }
 }
 
-// From what `assign` claims. `dead` is the layout's list, in any order.
-pub proof fn takes_up(
-  was: Shard,
+// From what `apply_layout` claims. `dead` is the layout's list, in any order.
+pub proof fn layout_is_applied(
+  before: Shard,
   now: Shard,
   layout: Layout,
   owners: [Name],
   dead: [Name],
-  is_renamed: Bool,
+  renames: Renames,
 ) {
+  spec was = before.renamed(renames)
+
   require every name: Name { dead.has(name) == layout.dead.has(name) }
+
   claim if now.is_consistent()
       and placement.is_even(layout, owners)
-      and now.is_reassigned(was, owners, dead, is_renamed)
-      and was.revision + Int(is_renamed) <= now.revision <= was.revision + 1
+      and now.is_reassigned(was, owners, dead)
+      and now.has_revision_after(before, renames)
       and now.can_follow(was, dead)
       and now.records_loss_of(was, dead)
       and (every machine in now.confirmed() { not dead.has(machine) }) {
-    now.has_taken_up(was, layout, owners, is_renamed)
+    now.has_applied(before, layout, owners, renames)
   }
 
   filter_same(was.confirmed(), name => not dead.has(name), name => not layout.dead.has(name))
