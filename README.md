@@ -140,7 +140,7 @@ An error is `ERR` and one of these: `bad_request`, `too_short` (pad the request)
 - **Lowering `copies` can give up copies at once,** with no move to confirm. If you raise it again, they have to be made again.
 
 ## How sure this is
-**Proved of everything that's saved,** for any series of layouts, confirmations and recoveries (`State.rules` in src/state.stet). A shard's owners are the machines that hold it once its moves are confirmed.
+**Proved of everything that's saved,** for any series of layouts, confirmations and recoveries (`State.rules` in src/state/rules.stet). A shard's owners are the machines that hold it once its moves are confirmed.
 - **Racks.** Each shard's owners are different machines of the layout, one for each copy. They're in different racks if there are enough, and otherwise as evenly spread as the racks' sizes allow. A shard with no moves is read from just its owners.
 - **Reads.** A copy becomes readable only by a signed confirmation or recovery of that shard and machine. A confirmation needs the ticket of the current move, and a recovery needs the lost shard's current revision and a name that isn't retired.
 - **Revisions.** A shard's revision goes up whenever its destinations change, and a new move never gets an old ticket.

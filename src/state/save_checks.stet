@@ -2,6 +2,14 @@
 // Their claims say that a good change passes them, and state.tests shows that a bad one doesn't.
 part of state
 
+// The renames that one change made. Only a new layout has any.
+fn recorded_renames(before: State, after: State) -> Renames {
+  claim identical(result, after.renames_since(before))
+
+  if after.layout_number == before.layout_number { return no_renames }
+  after.renames.get(after.layout_number) else no_renames
+}
+
 fn owners_of(shard: Shard?) -> Set<Name> {
   claim every machine: Name {
     result.has(machine) == (shard is some(found) and found.planned().has(machine))
@@ -86,7 +94,7 @@ fn spares_the_rest(before: State, after: State) -> Bool {
   }
 
   (some(previous), some(layout)) = (before.layout(), after.layout()) else return true
-  renames = after.renames_since(before)
+  renames = recorded_renames(before, after)
   if not only_removes_from(layout, renames.applied_to(previous)) { return true }
 
   remaining = Set.of(layout.machines.map(machine => machine.name))
