@@ -1,5 +1,5 @@
 // The saved data, and the rules that every change to it has to follow.
-part state/rules, state/save_checks
+part state/confirming, state/listings, state/rules, state/save_checks
 
 import server/saved_state
 import server/store
@@ -12,26 +12,6 @@ import ./shard {
   gains_a_copy, layout_is_applied, Move, only_removed_copies_move, Shard, spared_owners_stay,
 }
 import ./signatures { SignedConfirmation, SignedRecovery }
-
-// Finds shards by the machines that are in them, and by whether they're short.
-pub data ShardIndexes {
-  reader: store.Index<Text>,
-  arriving: store.Index<Text>,  // A shard with any move is also found under `any_machine`.
-  waiting: store.Index<Text>,   // The same for a lost shard, so that MOVES needn't pass over those.
-  is_short: store.Index<Bool>,
-}
-
-const any_machine = "*"
-
-pub ShardIndexes is store.Indexes<Int, Shard> {
-  fn add_keys(edit self, _number: Int, shard: Shard) {
-    for machine in shard.readers() { @reader.add(machine) }
-    edit moving = if shard.is_lost() { @waiting } else { @arriving }
-    for move in shard.moves { moving.add(move.machine) }
-    if not shard.moves.is_empty() { moving.add(any_machine) }
-    if shard.is_short() { @is_short.add(true) }
-  }
-}
 
 pub type State {
   // Every layout that has been applied is counted, but only the last is kept, under its number.
@@ -107,14 +87,6 @@ pub fn State.was_last_called(self, machine: Name, earlier: Name) -> Bool {
   @old_names.get(machine) == earlier and not @reused_names.has(machine)
 }
 
-fn State.is_dead(self, machine: Name) -> Bool {
-  @layouts.read(@layout_number, layout => layout.dead.has(machine)) == true
-}
-
-pub fn State.confirmed_count(self, machine: Name) -> Int {
-  @shards.count_by(it => it.reader, machine)
-}
-
 pub fn State.names_in_force(self) -> Set<Name> {
   Set.of((@layout()?.machines else []).map(machine => machine.name))
 }
@@ -124,68 +96,12 @@ pub fn State.is_in_use(self, name: Name, in_force: Set<Name>) -> Bool {
   in_force.has(name) or @confirmed_count(name) > 0
 }
 
-// How many shards are moving to this machine, or with none, to any machine.
-pub fn State.moving_count(self, machine: Name?) -> Int {
-  key = machine else any_machine
-  @shards.count_by(it => it.arriving, key) + @shards.count_by(it => it.waiting, key)
-}
-
-// Calls `visit` on each of those shards that isn't lost, in order from the number `first`, until it
-// returns false.
-pub fn State.visit_moving(self, machine: Name?, first: Int, visit: fn(Int, Shard) -> Bool) {
-  for row in @shards.all_with_key(it => it.arriving, machine else any_machine).from(first) {
-    if not visit(row.key(), row.value()) { return }
-  }
-}
-
-// Whether any shard has changed since its move to this machine got its ticket. Lost shards don't
-// count, since their moves get new tickets before any can be confirmed.
-pub fn State.has_older_ticket(self, machine: Name) -> Bool {
-  var is_found = false
-  @visit_moving(machine, 0, (_, shard) => {
-    is_found = shard.moves.any(move => move.machine == machine and move.ticket < shard.revision)
-    not is_found
-  })
-
-  is_found
-}
-
-pub fn State.short_count(self) -> Int { @shards.count_by(it => it.is_short, true) }
-
-// Every owner of a lost shard is waiting for it.
-pub fn State.lost_count(self) -> Int { @shards.count_by(it => it.waiting, any_machine) }
-
-// For each machine that any shard was lost from, the first such shard.
-pub fn State.losses(self) -> Map<Name, Int> {
-  var losses = Map<Name, Int>()
-  for row in @shards.all_with_key(it => it.waiting, any_machine) {
-    for machine in row.value().lost_from { _ = losses.get_or_insert(machine, row.key()) }
-  }
-
-  losses
-}
-
-// Like `visit_moving`, for the shards that are short.
-pub fn State.visit_short(self, first: Int, visit: fn(Int, Shard) -> Bool) {
-  for row in @shards.all_with_key(it => it.is_short, true).from(first) {
-    if not visit(row.key(), row.value()) { return }
-  }
-}
-
 spec fn State.confirmed(self, number: Int) -> [Name] {
   if @shards.row(number) is some(shard) { shard.confirmed() } else { [] }
 }
 
 spec fn State.planned(self, number: Int) -> [Name] {
   if @shards.row(number) is some(shard) { shard.planned() } else { [] }
-}
-
-spec fn State.lost_from(self, number: Int) -> [Name] {
-  if @shards.row(number) is some(shard) { shard.lost_from } else { [] }
-}
-
-spec fn State.is_under_way(self, number: Int, move: Move) -> Bool {
-  @shards.row(number) is some(shard) and shard.moves.has(move) and shard.lost_from.is_empty()
 }
 
 // Puts a plan's layout in force. The plan has only the new names, even in what it started from.
@@ -417,88 +333,4 @@ fn State.remember_renames(edit self) {
 
     if not @past_renames.has(rename) { @past_renames.put(rename, true) }
   }
-}
-
-// Succeeds if the machine's copy is confirmed afterward, so that a repeat gets the same answer.
-pub fn State.confirm(edit self, signed: SignedConfirmation) fails Rejection {
-  spec is_under_way = (old self).is_under_way(signed.shard, signed.move)
-
-  // **Only the copy that was signed for becomes readable,** and only with its current ticket.
-  claim every number: Int {
-    every machine in @confirmed(number) {
-      (old self).confirmed(number).has(machine)
-        or (is_under_way and number == signed.shard and machine == signed.move.machine)
-    }
-  }
-
-  claim (fails Rejection.lost) == ((old self).lost_from(signed.shard).size > 0)
-  claim every number: Int { @lost_from(number) == (old self).lost_from(number) }
-  claim succeeds == (is_under_way or (old self).confirmed(signed.shard).has(signed.move.machine))
-  claim if succeeds { @confirmed(signed.shard).has(signed.move.machine) }
-  claim if not is_under_way { identical(self, old self) }
-  claim every number: Int {
-    every machine: Name {
-      @planned(number).has(machine) == (old self).planned(number).has(machine)
-    }
-  }
-
-  claim if (old self).is_valid() { @is_valid() and @keeps_copies_of(old self) }
-  claim if (old self).is_valid() { @records_losses_since(old self) }
-  claim @layout_number == old @layout_number
-
-  var shard = @shard(signed.shard)
-  if shard.is_lost() { fail :lost }
-  if shard.readers().has(signed.move.machine) { return }
-  if not shard.moves.has(signed.move) { fail :stale }
-  spec was = shard
-  shard.confirm(signed.move, machine => @rack_of(machine))
-  proof if @layouts.row(@layout_number) is some(layout) { gains_a_copy(was, shard, layout) }
-
-  @shards.put(signed.shard, shard)
-}
-
-// Like `confirm`, this succeeds if the machine's copy is confirmed afterward.
-pub fn State.recover(edit self, signed: SignedRecovery) fails Rejection {
-  spec is_working = (old @racks).row(signed.machine) is not none
-    and not (old self).is_retired(signed.machine)
-    and not ((old @layouts).row(old @layout_number) is some(layout)
-      and layout.dead.has(signed.machine))
-  spec is_confirmed = (old self).confirmed(signed.shard).has(signed.machine)
-  spec is_due = is_working
-    and (old self).lost_from(signed.shard).size > 0
-    and (old @shards).row(signed.shard)?.revision == signed.revision
-
-  // **Only the shard that was signed for is recovered,** and only at its present revision.
-  claim succeeds == (is_due or (is_working and is_confirmed))
-  claim if not is_due { identical(self, old self) }
-  claim every number: Int {
-    number == signed.shard or @shards.row(number) == (old @shards).row(number)
-  }
-
-  claim if is_due {
-    @shards.row(signed.shard) is some(now)
-      and now.confirmed() == [signed.machine]
-      and now.lost_from.is_empty()
-      and now.revision == signed.revision + 1
-      and every move in now.moves { move.ticket == now.revision }
-  }
-
-  claim every machine: Name {
-    @planned(signed.shard).has(machine) == (old self).planned(signed.shard).has(machine)
-  }
-
-  claim if (old self).is_valid() { @is_valid() and @keeps_copies_of(old self) }
-  claim if (old self).is_valid() { @records_losses_since(old self) }
-  claim @layout_number == old @layout_number
-
-  var shard = @shard(signed.shard)
-  @check_name(signed.machine)
-  if @is_dead(signed.machine) { fail :dead_machine }
-  if shard.readers().has(signed.machine) { return }
-  if not shard.is_lost() or signed.revision != shard.revision { fail :stale }
-  spec was = shard
-  shard.recover(signed.machine)
-  proof if @layouts.row(@layout_number) is some(layout) { gains_a_copy(was, shard, layout) }
-
-  @shards.put(signed.shard, shard)
 }
