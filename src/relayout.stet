@@ -1,4 +1,4 @@
-// Takes up the operator's layout file.
+// Reads the operator's layout file, and applies it.
 import cores
 import error
 import settings
@@ -70,7 +70,7 @@ pub fn apply(change: Change, may_be_first: Bool = false) {
     else fail error.other("the planning was interrupted")
   database.change(rules.no_caller(), (state, _) => {
     if renaming.pending(file, state) != pending { fail error.other("the renames have changed") }
-    state.adopt(plan, renames, pending.leftovers)
+    state.apply_plan(plan, renames, pending.leftovers)
   })
 
   Log.line("applied layout {number}, and {database.state().moving_count(none)} shards are moving")

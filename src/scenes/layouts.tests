@@ -19,7 +19,7 @@ test "an edited file is noticed without a signal" {
   })
 }
 
-test "a restart takes up a new layout, but not a new order of the same machines" {
+test "a restart applies a new layout, but not a new order of the same machines" {
   first = layout_of(8, 2, "a1 b1 c1")
   with_server(first, () => {
     restart_with(json.encode(Layout { ..first, machines: first.machines.reversed() }))
