@@ -54,7 +54,7 @@ pub fn status(state: State) -> Text {
 }
 
 pub fn machine_status(state: State, machine: Name) -> Text fails Rejection {
-  claim if state.is_retired(machine) { fails }
+  claim if state.history.is_retired(machine) { fails }
 
   state.check_name(machine)
   "OK confirmed {state.confirmed_count(machine)} arriving {state.moving_count(machine)}"
@@ -76,7 +76,7 @@ fn Page.reply(self) -> Text { @heading + @listing }
 
 // Lists the moves to this machine, or with none, all of them.
 pub fn moves(state: State, machine: Name?, first: Int) -> Text fails Rejection {
-  claim if machine is some(name) and state.is_retired(name) { fails }
+  claim if machine is some(name) and state.history.is_retired(name) { fails }
 
   if machine is some(name) { state.check_name(name) }
 

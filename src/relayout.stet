@@ -80,12 +80,12 @@ pub fn apply(change: Change, may_be_first: Bool = false) {
 pub fn check_dead(dead: [Name], saved: State) fails settings.Invalid {
   already_dead = Set.of(saved.layout()?.dead else [])
   for name in dead {
-    if not saved.knows(name) {
+    if not saved.history.knows(name) {
       fail settings.invalid("--layout", "says that {name} is dead, but no layout has had it")
     }
 
     // Older builds let a retired name onto the list.
-    if saved.new_name_of(name) is some(later) and not already_dead.has(name) {
+    if saved.history.get(name).changed_to is some(later) and not already_dead.has(name) {
       fail settings.invalid(
         "--layout",
         "says that {name} is dead, but that name was changed to {later}",

@@ -29,7 +29,8 @@ pub fn pending(file: LayoutFile, saved: State) -> Pending fails settings.Invalid
   // **Apart from an undoing, a `was` never renames a second machine.**
   claim if succeeds {
     every was, name in result.renames.new_names {
-      not saved.has_renamed(was, name) or saved.was_last_called(was, name)
+      not saved.history.has_renamed(was, name)
+        or saved.history.get(was).origin == :renamed_from(name)
     }
   }
 
@@ -50,7 +51,7 @@ pub fn pending(file: LayoutFile, saved: State) -> Pending fails settings.Invalid
     if request.ambiguity() is some(reason) { fail refusal(name, reason) }
 
     // A `was` may be left in the file, even after its old name has gone to another machine.
-    if saved.old_name_of(name) == was { continue }
+    if saved.history.get(name).last_was() == was { continue }
     if request.obstacle() is some(reason) { fail refusal(name, reason) }
     edit kind = if request.is_repeat() { found.leftovers } else { found.renames }
     kind.new_names[was] = name
@@ -75,7 +76,8 @@ type Request {
 
 // It has been carried out before, and doesn't undo its machine's last rename.
 fn Request.is_repeat(self) -> Bool {
-  @saved.has_renamed(@was, @name) and not @saved.was_last_called(@was, @name)
+  @saved.history.has_renamed(@was, @name)
+    and @saved.history.get(@was).origin != :renamed_from(@name)
 }
 
 // A machine with the old name is giving way to the new one. The file can't show whether it's being
@@ -89,7 +91,7 @@ fn Request.ambiguity(self) -> LogLine? {
 
 fn Request.obstacle(self) -> LogLine? {
   if @was == @name { return "its `was` is its own name" }
-  if not @saved.knows(@was) { return "no layout has had {@was}" }
+  if not @saved.history.knows(@was) { return "no layout has had {@was}" }
   if @listed.has(@was) {
     return "its old name {@was} is still in `machines` or `dead`"
   }
@@ -102,7 +104,7 @@ fn Request.obstacle(self) -> LogLine? {
   if @is_in_use(@name) { return "a machine other than {@was} has that name" }
 
   // The operator probably means that machine, which would be drained and not renamed.
-  if @saved.new_name_of(@was) is some(later) and not @is_in_use(@was) {
+  if @saved.history.get(@was).changed_to is some(later) and not @is_in_use(@was) {
     return "the name {@was} has already been changed to {later}"
   }
 
@@ -120,6 +122,7 @@ fn Request.is_in_use(self, name: Name) -> Bool { @saved.is_in_use(name, @in_forc
 // that one revision plans share a ticket, and once the shard has changed again, it no longer says
 // which machines those were.
 fn Request.may_revive_a_ticket(self) -> Bool {
-  is_undoing = @saved.new_name_of(@name) == @was and @saved.old_name_of(@was) == @name
-  @saved.knows(@name) and not is_undoing and @saved.has_older_ticket(@was)
+  is_undoing =
+    @saved.history.get(@name).changed_to == @was and @saved.history.get(@was).last_was() == @name
+  @saved.history.knows(@name) and not is_undoing and @saved.has_older_ticket(@was)
 }

@@ -127,7 +127,8 @@ pub fn State.apply_layout(
     }
   }
 
-  @record_names(layout, renames, leftovers)
+  newcomers = @newcomers_in(layout)
+  @history.record(layout, newcomers, renames, leftovers)
   @layouts.remove(@layout_number)
   @renames.clear()
   @layout_number += 1
@@ -173,4 +174,12 @@ pub fn State.apply_layout(
     proof layout_is_applied(saved, shard, layout, planned, dead.keys(), renames)
     if shard != saved { @shards.put(number, shard) }
   }
+}
+
+// The names in a layout that aren't in use before it's applied.
+fn State.newcomers_in(self, layout: Layout) -> Set<Name> {
+  in_force = @names_in_force()
+  Set.of(
+    layout.machines.map(machine => machine.name).filter(name => not @is_in_use(name, in_force))
+  )
 }

@@ -49,8 +49,8 @@ pub fn State.confirm(edit self, signed: SignedConfirmation) fails Rejection {
 
 // Like `confirm`, this succeeds if the machine's copy is confirmed afterward.
 pub fn State.recover(edit self, signed: SignedRecovery) fails Rejection {
-  spec is_working = (old @racks).row(signed.machine) is not none
-    and not (old self).is_retired(signed.machine)
+  spec is_working = (old @history).knows(signed.machine)
+    and not (old @history).is_retired(signed.machine)
     and not ((old @layouts).row(old @layout_number) is some(layout)
       and layout.dead.has(signed.machine))
   spec is_confirmed = (old self).confirmed(signed.shard).has(signed.machine)
@@ -95,4 +95,8 @@ pub fn State.recover(edit self, signed: SignedRecovery) fails Rejection {
 
 fn State.is_dead(self, machine: Name) -> Bool {
   @layouts.read(@layout_number, layout => layout.dead.has(machine)) == true
+}
+
+fn State.rack_of(self, machine: Name) -> Name {
+  @history.rack_of(machine) else panic("a machine that has a copy has been in a layout")
 }
