@@ -1,5 +1,5 @@
 // Decides what each `was` in the layout file means: a rename to carry out, one that has been
-// carried out already, or a mistake.
+// carried out already, or a mistake. `Request.verdict` has the decision for one.
 import json
 import settings
 import ./layout { LayoutFile, Name }
@@ -48,13 +48,12 @@ pub fn pending(file: LayoutFile, saved: State) -> Pending fails settings.Invalid
 
     claimed_by[was] = name
     request = Request { was, name, listed, in_force, losses, saved }
-    if request.ambiguity() is some(reason) { fail refusal(name, reason) }
-
-    // A `was` may be left in the file, even after its old name has gone to another machine.
-    if saved.history.get(name).last_was() == was { continue }
-    if request.obstacle() is some(reason) { fail refusal(name, reason) }
-    edit kind = if request.is_repeat() { found.leftovers } else { found.renames }
-    kind.new_names[was] = name
+    match request.verdict() {
+      :rename => found.renames.new_names[was] = name
+      :leftover => found.leftovers.new_names[was] = name
+      :recorded => {}
+      :refused(obstacle) => fail refusal(name, request.explain(obstacle))
+    }
   }
 
   found
@@ -74,55 +73,98 @@ type Request {
   saved: read State,
 }
 
-// It has been carried out before, and doesn't undo its machine's last rename.
-fn Request.is_repeat(self) -> Bool {
-  @saved.history.has_renamed(@was, @name)
-    and @saved.history.get(@was).origin != :renamed_from(@name)
+type Verdict =
+  | rename    // It's to be carried out.
+  | leftover  // It's a repeat that does nothing, and is to be recorded so that it can stay.
+  | recorded  // It's a repeat that has been recorded as the name's last `was`.
+  | refused(Obstacle)
+
+type Obstacle =
+  | own_name
+  | unknown_old_name
+  | old_name_listed
+  | old_name_retired(changed_to: Name)
+  | new_name_in_use
+  | new_name_in_a_loss(shard: Int)
+  | late_confirmation
+  | ambiguous_repeat
+
+// In either list, the first line that applies decides.
+fn Request.verdict(self) -> Verdict {
+  (old_record, new_record) = (@saved.history.get(@was), @saved.history.get(@name))
+  is_old_name_in_use = @saved.is_in_use(@was, @in_force)
+  is_new_name_in_use = @saved.is_in_use(@name, @in_force)
+
+  // A repeat never renames anything, so it can't mix two machines up.
+  if @saved.history.has_renamed(@was, @name) and not @undoes_last_rename() {
+    // The file can't show whether a machine that's giving way is being renamed in its turn, or
+    // replaced by one whose `was` is left over.
+    is_giving_way = is_old_name_in_use and not @listed.has(@was) and not @in_force.has(@name)
+    if is_giving_way { return :refused(:ambiguous_repeat) }
+
+    // A `was` may be left in the file, even after its old name has gone to another machine.
+    if new_record.last_was() == @was { return :recorded }
+    if @listed.has(@was) { return :refused(:old_name_listed) }
+    if is_new_name_in_use { return :refused(:new_name_in_use) }
+    if old_record.changed_to is some(later) { return :refused(:old_name_retired(later)) }
+    return :leftover
+  }
+
+  // This is a new rename, or an undoing.
+  if @was == @name { return :refused(:own_name) }
+  if not @saved.history.knows(@was) { return :refused(:unknown_old_name) }
+  if @listed.has(@was) { return :refused(:old_name_listed) }
+
+  // The two machines would be mixed up in SHORT and in RECOVER.
+  if @losses.get(@name) is some(shard) { return :refused(:new_name_in_a_loss(shard)) }
+  if is_new_name_in_use { return :refused(:new_name_in_use) }
+
+  // The operator probably means the renamed machine, which would be drained and not renamed.
+  if old_record.changed_to is some(later) and not is_old_name_in_use {
+    return :refused(:old_name_retired(later))
+  }
+
+  // The moves that one revision plans share a ticket, and once the shard has changed again, it no
+  // longer says which machines those were.
+  if @may_have_shared_a_ticket() and @saved.has_older_ticket(@was) {
+    return :refused(:late_confirmation)
+  }
+
+  :rename
 }
 
-// A machine with the old name is giving way to the new one. The file can't show whether it's being
-// renamed in its turn, or replaced by a machine whose `was` is left over.
-fn Request.ambiguity(self) -> LogLine? {
-  is_giving_way = @is_in_use(@was) and not @listed.has(@was) and not @in_force.has(@name)
-  if not (is_giving_way and @is_repeat()) { return none }
-  advice: LogLine = "Take `was` out, or if you mean it, go by way of a spare name"
-  "a machine called {@was} has been renamed to {@name} before. {advice}"
+// Whether this is known to be the very machine that was last renamed from the new name.
+fn Request.undoes_last_rename(self) -> Bool {
+  @saved.history.get(@was).origin == :renamed_from(@name)
 }
 
-fn Request.obstacle(self) -> LogLine? {
-  if @was == @name { return "its `was` is its own name" }
-  if not @saved.history.knows(@was) { return "no layout has had {@was}" }
-  if @listed.has(@was) {
-    return "its old name {@was} is still in `machines` or `dead`"
-  }
-
-  // The two would be mixed up in SHORT and in RECOVER. A repeat renames nothing.
-  if @losses.get(@name) is some(shard) and not @is_repeat() {
-    return "shard {shard} was lost from a machine with that name"
-  }
-
-  if @is_in_use(@name) { return "a machine other than {@was} has that name" }
-
-  // The operator probably means that machine, which would be drained and not renamed.
-  if @saved.history.get(@was).changed_to is some(later) and not @is_in_use(@was) {
-    return "the name {@was} has already been changed to {later}"
-  }
-
-  if @may_revive_a_ticket() {
-    advice: LogLine = "Confirm those first"
-    return "a late confirmation from the last {@name} could count for moves to {@was}. {advice}"
-  }
-
-  none
+// Whether another machine may have had one of this one's tickets, under the new name. None has if
+// that name is still retired from its change to the old name, which has had no other `was` since.
+//
+// That isn't the same as an undoing, since it's about the name and not the machine. An undoing may
+// come after another machine has had the name, and shared tickets with this one. A spare undoes
+// nothing, but it got all its tickets after the name was retired.
+fn Request.may_have_shared_a_ticket(self) -> Bool {
+  history = @saved.history
+  is_going_back = history.get(@name).changed_to == @was and history.get(@was).last_was() == @name
+  history.knows(@name) and not is_going_back
 }
 
-fn Request.is_in_use(self, name: Name) -> Bool { @saved.is_in_use(name, @in_force) }
-
-// Whether another machine may have had one of this one's tickets, under the new name. The moves
-// that one revision plans share a ticket, and once the shard has changed again, it no longer says
-// which machines those were.
-fn Request.may_revive_a_ticket(self) -> Bool {
-  is_undoing =
-    @saved.history.get(@name).changed_to == @was and @saved.history.get(@was).last_was() == @name
-  @saved.history.knows(@name) and not is_undoing and @saved.has_older_ticket(@was)
+fn Request.explain(self, obstacle: Obstacle) -> LogLine {
+  match obstacle {
+    :own_name => "its `was` is its own name"
+    :unknown_old_name => "no layout has had {@was}"
+    :old_name_listed => "its old name {@was} is still in `machines` or `dead`"
+    :old_name_retired(later) => "the name {@was} has already been changed to {later}"
+    :new_name_in_use => "a machine other than {@was} has that name"
+    :new_name_in_a_loss(shard) => "shard {shard} was lost from a machine with that name"
+    :late_confirmation => {
+      advice: LogLine = "Confirm those first"
+      "a late confirmation from the last {@name} could count for moves to {@was}. {advice}"
+    }
+    :ambiguous_repeat => {
+      advice: LogLine = "Take `was` out, or if you mean it, go by way of a spare name"
+      "a machine called {@was} has been renamed to {@name} before. {advice}"
+    }
+  }
 }
