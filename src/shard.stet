@@ -260,6 +260,7 @@ pub fn Shard.apply_layout(
   claim @records_loss_of(was, dead.keys())
 
   is_affected = @rename(renames)
+  prove identical(self, was)
   current = @owners()
   held = @readers()
   has_same_owners =
@@ -270,6 +271,7 @@ pub fn Shard.apply_layout(
   }
 
   readers = held.filter(reader => not dead.has(reader))
+  proof filter_same(held, name => not dead.has(name), name => not dead.keys().has(name))
   prove readers == @surviving(dead.keys())
   prove readers.is_empty() == every machine in held { dead.has(machine) }
   prove if @is_consistent() { held.all_distinct(machine => machine) }
@@ -290,6 +292,10 @@ pub fn Shard.apply_layout(
 
   @replan(readers, owners)
   prove every move in @moves { @unconfirmed().has(move.machine) }
+  prove @is_owned_by(owners)
+  prove not @has_same_copies(was)
+  proof if was.is_consistent() { moves_are_kept(was, self, owners) }
+
   prove if are_working and was.is_owned_by(owners) {
     every move in @moves { was.moves.has(move) }
   }

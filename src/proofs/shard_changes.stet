@@ -13,6 +13,23 @@ proof fn follows_like_its_owners(shard: Shard, layout: Layout, owners: [Name]) {
   }
 }
 
+// From what `replan` claims. A machine has just one move, so if it still has one, that's the same.
+proof fn moves_are_kept(was: Shard, now: Shard, owners: [Name]) {
+  require was.unconfirmed().all_distinct(machine => machine)
+  require every move in was.moves {
+    now.unconfirmed().has(move.machine) or not owners.has(move.machine)
+  }
+
+  require every move in now.moves {
+    was.moves.has(move) or not was.unconfirmed().has(move.machine)
+  }
+
+  claim every move in was.moves { now.moves.has(move) or not owners.has(move.machine) }
+
+  prove was.moves.all_distinct(move => move.machine)
+  prove every move in was.moves { was.unconfirmed().has(move.machine) }
+}
+
 // `held` is the owners of `was` as the planner saw them, and `owners` is what it chose.
 pub proof fn only_removed_copies_move(
   was: Shard,
