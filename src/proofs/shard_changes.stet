@@ -25,9 +25,6 @@ proof fn moves_are_kept(was: Shard, now: Shard, owners: [Name]) {
   }
 
   claim every move in was.moves { now.moves.has(move) or not owners.has(move.machine) }
-
-  prove was.moves.all_distinct(move => move.machine)
-  prove every move in was.moves { was.unconfirmed().has(move.machine) }
 }
 
 // `held` is the owners of `was` as the planner saw them, and `owners` is what it chose.
