@@ -63,7 +63,11 @@ pub fn NameHistory.get(self, name: Name) -> NameRecord {
 // Requests ask these three, which cost less than a whole record.
 pub fn NameHistory.knows(self, name: Name) -> Bool { @racks.has(name) }
 pub fn NameHistory.rack_of(self, name: Name) -> Name? { @racks.get(name) }
-pub fn NameHistory.is_retired(self, name: Name) -> Bool { @changed_to.has(name) }
+pub fn NameHistory.has_changed(self, name: Name) -> Bool { @changed_to.has(name) }
+
+// Claims use these two, so that they judge the functions above.
+pub spec fn NameHistory.was_in_a_layout(self, name: Name) -> Bool { @racks.row(name) is not none }
+pub spec fn NameHistory.is_retired(self, name: Name) -> Bool { @changed_to.row(name) is not none }
 
 // Whether that rename has ever been carried out. It's in the records of its two names until they
 // change.

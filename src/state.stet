@@ -52,7 +52,7 @@ pub fn State.shard(self, number: Int) -> Shard fails Rejection {
 // that's empty, and so free to delete what it has or safe to turn off.
 pub fn State.check_name(self, machine: Name) fails Rejection {
   if not @history.knows(machine) { fail :unknown_machine }
-  if @history.is_retired(machine) { fail :renamed }
+  if @history.has_changed(machine) { fail :renamed }
 }
 
 pub fn State.names_in_force(self) -> Set<Name> {

@@ -49,7 +49,7 @@ pub fn State.confirm(edit self, signed: SignedConfirmation) fails Rejection {
 
 // Like `confirm`, this succeeds if the machine's copy is confirmed afterward.
 pub fn State.recover(edit self, signed: SignedRecovery) fails Rejection {
-  spec is_working = (old @history).knows(signed.machine)
+  spec is_working = (old @history).was_in_a_layout(signed.machine)
     and not (old @history).is_retired(signed.machine)
     and not ((old @layouts).row(old @layout_number) is some(layout)
       and layout.dead.has(signed.machine))
